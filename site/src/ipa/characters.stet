@@ -7,7 +7,12 @@ import ./signs { is_tone, sign_of }
 // A prefix is a mark that belongs to the letter after it.
 pub type Role = letter | prefix | mark | tie | stress | tone | sign
 
-pub type Character { pub readonly typed: Char, pub readonly role: Role }
+pub type Character {
+  // The position in the decomposed text, counted in characters.
+  pub readonly at: Size,
+  pub readonly typed: Char,
+  pub readonly role: Role,
+}
   claim if @typed is 'ˈ' | 'ˌ' { @role == :stress }
   claim if @typed is '\u{361}' | '\u{35C}' { @role == :tie }
 
@@ -29,7 +34,7 @@ pub fn classify(symbols: [Char]) -> List<Character> {
   for at, typed in symbols {
     role = role_of(typed)
     is_early = role == :mark and is_prefix(typed, characters, symbols.get(at + 1))
-    characters.push(Character { typed, role: if is_early { :prefix } else { role } })
+    characters.push(Character { at, typed, role: if is_early { :prefix } else { role } })
   }
 
   characters

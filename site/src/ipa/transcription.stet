@@ -1,0 +1,43 @@
+// Reads a whole transcription.
+import unicode
+import ./characters { Character, classify }
+import ./grouping { Piece, group, may_end_before }
+import ./naming { name_of }
+import ./parts { parts_of }
+import ./phone { Phone, phone_of }
+import ./ties { blend_all }
+
+pub data Sound { piece: Piece, phones: List<Phone> }
+
+pub fn Sound.name(self) -> Text { name_of(@phones) }
+
+pub fn phones_of(characters: [Character]) -> List<Phone> {
+  blend_all(parts_of(characters).map(phone_of))
+}
+
+pub type Transcription { pub readonly pieces: List<Piece>, pub readonly sounds: List<Sound> }
+  claim @sounds.map(sound => sound.piece) == @pieces.filter(piece => piece.is_sound())
+  claim every i in 1..@pieces.size { may_end_before(@pieces[i - 1], @pieces[i].characters[0]) }
+
+pub fn transcribe(text: Str) -> Transcription {
+  // Every character is kept, in order.
+  claim result.pieces.flat_map(piece => piece.characters).map(character => character.typed)
+    == unicode.nfd(text).char_list()
+
+  // No sound is a stress mark, or has one in it.
+  claim every sound in result.sounds {
+    every character in sound.piece.characters { character.typed is not 'ˈ' | 'ˌ' }
+  }
+
+  pieces = group(classify(unicode.nfd(text).char_list()))
+  sounds = pieces
+    .filter(piece => piece.is_sound())
+    .map(piece => Sound { piece, phones: phones_of(piece.characters) })
+  Transcription { pieces, sounds }
+}
+
+// Spellings that Unicode counts as the same, such as ẽ in one character or in two, read the same.
+pub proof fn equivalent_spellings_agree(a: Str, b: Str) {
+  require unicode.nfd(a) == unicode.nfd(b)
+  claim transcribe(a) == transcribe(b)
+}

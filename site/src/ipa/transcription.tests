@@ -1,0 +1,65 @@
+import ./letters { letters }
+import ./marks { Mark }
+
+fn described(text: Str) -> Text {
+  transcribe(text).sounds.map(sound => sound.name()).join("; ")
+}
+
+expect described("ˈˌ. []") == ""
+expect described("ˈwi") == "voiced labial-velar approximant; close front unrounded vowel"
+expect described("Qʰ") == "aspirated unknown letter Q"
+
+test "marks add to a description, or move the sound on the chart" {
+  expect described("t̪ʰː") == "long aspirated voiceless dental plosive"
+  expect described("p̪") == "voiceless labiodental plosive"
+  expect described("n̼") == "voiced linguolabial nasal"
+  expect described("ŋ̊") == "voiceless velar nasal"
+  expect described("b̤") == "breathy-voiced bilabial plosive"
+  expect described("β̞") == "voiced bilabial approximant"
+  expect described("ɹ̝̊") == "voiceless alveolar fricative"
+  expect described("r̝") == "raised voiced alveolar trill"
+  expect described("kʼ") == "voiceless velar ejective plosive"
+  expect described("ɯ̥") == "voiceless close back unrounded vowel"
+  expect described("ɔ̃́") == "nasalized open-mid back rounded vowel, with high tone"
+  expect described("ᵐb") == "prenasalized voiced bilabial plosive"
+}
+
+test "tied letters are described as one sound" {
+  expect described("t͡ʃʰ") == "aspirated voiceless postalveolar affricate"
+  expect described("t̠͡ʃ") == "voiceless postalveolar affricate"
+  expect described("d̪͡z") == "voiced dental affricate"
+  expect described("t͡ɬʼ") == "voiceless alveolar ejective lateral affricate"
+  expect described("c͡ç") == "voiceless palatal affricate"
+  expect described("k͡p") == "voiceless labial-velar plosive"
+  expect described("ŋ͡ǃ") == "nasalized voiced postalveolar click"
+  expect described("n͡d͡ʒ") == "prenasalized voiced postalveolar affricate"
+  expect described("a͡i̯")
+    == "diphthong from open front unrounded vowel to non-syllabic close front unrounded vowel"
+  expect described("k͡s") == "voiceless velar plosive, tied to voiceless alveolar fricative"
+}
+
+test "a mark that isn't known is named in its sound" {
+  expect described("k͈") == "voiceless velar plosive, with unknown mark U+0348"
+  expect described("t͈͡ɕ") == "voiceless alveolo-palatal affricate, with unknown mark U+0348"
+  expect described("ş") == "voiceless alveolar fricative, with unknown mark U+0327"
+}
+
+test "precomposed and combining spellings are described alike" {
+  expect described("\u{1EBD}") == "nasalized close-mid front unrounded vowel"
+  expect described("e\u{303}") == described("\u{1EBD}")
+  expect described("\u{E7}") == "voiceless palatal fricative"
+  expect described("c\u{327}") == described("\u{E7}")
+  expect described("\u{E7}\u{334}") == "velarized or pharyngealized voiceless palatal fricative"
+  expect described("a\u{303}\u{325}") == described("\u{1E01}\u{303}")
+  expect described("ɫɚɝʧ") == described("l\u{334}ə˞ɜ˞t͡ʃ")
+}
+
+test "any letter with any marks reads the same composed and decomposed" (
+  pick: u8,
+  marks: List<Mark>,
+) {
+  letter = letters[Int(pick) % letters.size].symbol
+  text = "{letter}" + marks.map(mark => mark.spellings.first_chars(1)).join("")
+  expect transcribe(unicode.nfc(text)) == transcribe(unicode.nfd(text))
+  expect transcribe(text).sounds.size == 1
+}
