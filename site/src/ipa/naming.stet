@@ -1,5 +1,6 @@
 // Puts a sound into words.
 import ./articulation { Consonant }
+import ./glyphs { code_point }
 import ./phone { Phone }
 
 pub fn name_of(phones: [Phone]) -> Text {
@@ -45,5 +46,3 @@ pub fn place_name(consonant: Consonant) -> Text {
   first = if consonant.place == :bilabial { "labial" } else { consonant.place.label }
   "{first}-{second.label}"
 }
-
-pub fn code_point(symbol: Char) -> Text { "U+{Int(symbol).hex(4).upper_ascii()}" }

@@ -1,6 +1,7 @@
 // Reads a whole transcription.
 import unicode
 import ./characters { Character, classify }
+import ./glyphs { spelling }
 import ./grouping { Piece, group, may_end_before }
 import ./naming { name_of }
 import ./parts { parts_of }
@@ -10,6 +11,18 @@ import ./ties { blend_all }
 pub data Sound { piece: Piece, phones: List<Phone> }
 
 pub fn Sound.name(self) -> Text { name_of(@phones) }
+
+pub fn Sound.spelling(self) -> Text { spelling(@piece.characters) }
+
+pub type Kind = consonant | vowel | unknown
+
+pub fn Sound.kind(self) -> Kind {
+  match @phones.first()?.articulation {
+    some(:consonant(_)) => :consonant
+    some(:vowel(_)) => :vowel
+    none => :unknown
+  }
+}
 
 pub fn phones_of(characters: [Character]) -> List<Phone> {
   blend_all(parts_of(characters).map(phone_of))

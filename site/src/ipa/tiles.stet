@@ -1,0 +1,35 @@
+// Lays a transcription out as words of tiles, with a tile for each piece.
+import ./glyphs { spelling }
+import ./grouping { Piece }
+import ./signs { sign_of, tone_name }
+import ./transcription { Transcription }
+
+pub type Tile = sound(index: Size) | sign(text: Text, label: Text) | stray(text: Text)
+
+pub fn words_of(transcription: Transcription) -> List<List<Tile>> {
+  var words = List<List<Tile>>(), word = List<Tile>(), sounds_seen = 0
+  for piece in transcription.pieces {
+    if piece.is_sound() {
+      word.push(:sound(sounds_seen))
+      sounds_seen += 1
+    } else if not piece.characters[0].typed.is_space() {
+      text = spelling(piece.characters)
+      word.push(if sign_label(piece) is some(label) { :sign(text, label) } else { :stray(text) })
+    } else if not word.is_empty() {
+      words.push(replace(edit word, []))
+    }
+  }
+
+  if not word.is_empty() { words.push(word) }
+  words
+}
+
+// Returns none for a piece that's neither a sign nor a tone.
+pub fn sign_label(piece: Piece) -> Text? {
+  first = piece.characters[0]
+  match first.role {
+    :stress | :sign => (try sign_of(first.typed)).label
+    :tone => tone_name(piece.characters.map(character => character.typed))
+    :letter | :prefix | :mark | :tie => none
+  }
+}
