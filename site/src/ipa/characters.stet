@@ -1,8 +1,8 @@
 // Decides what part each character of a transcription plays.
-import unicode
-import ./letters { articulation_of }
+import ./letters { is_letter, is_vowel }
 import ./marks { mark_before }
 import ./signs { is_tone, sign_of }
+import ./suspicion { Neighbors, Suspicion, likeliest, suspect }
 
 // A prefix is a mark that belongs to the letter after it.
 pub type Role = letter | prefix | mark | tie | stress | tone | sign
@@ -11,8 +11,15 @@ pub type Character {
   // The position in the decomposed text, counted in characters.
   pub readonly at: Size,
   pub readonly typed: Char,
+  // What it's read as, which differs from what was typed only for a lookalike.
+  pub readonly meant: Char,
+  pub readonly suspicion: Suspicion?,
   pub readonly role: Role,
 }
+  // Nothing is read as something else without being flagged.
+  claim @meant == @typed or @suspicion is not none
+  claim if @typed == ':' { @meant == 'ː' }
+  claim if @meant is 'ˈ' | 'ˌ' { @role == :stress }
   claim if @typed is 'ˈ' | 'ˌ' { @role == :stress }
   claim if @typed is '\u{361}' | '\u{35C}' { @role == :tie }
 
@@ -23,8 +30,7 @@ pub fn role_of(symbol: Char) -> Role {
   if symbol is '\u{361}' | '\u{35C}' { return :tie }
   if is_tone(symbol) { return :tone }
   if sign_of(symbol) is not none { return :sign }
-  if unicode.is_letter(symbol) and unicode.category(symbol) != :modifier_letter { return :letter }
-  :mark
+  if is_letter(symbol) { :letter } else { :mark }
 }
 
 pub fn classify(symbols: [Char]) -> List<Character> {
@@ -32,9 +38,18 @@ pub fn classify(symbols: [Char]) -> List<Character> {
 
   var characters = List<Character>()
   for at, typed in symbols {
-    role = role_of(typed)
-    is_early = role == :mark and is_prefix(typed, characters, symbols.get(at + 1))
-    characters.push(Character { at, typed, role: if is_early { :prefix } else { role } })
+    next = symbols.get(at + 1)
+    suspicion = suspect(typed, Neighbors { previous: last_unmarked(characters)?.meant, next })
+    meant = suspicion?.meant else typed
+    role = role_of(meant)
+    is_early = role == :mark and is_prefix(meant, characters, next)
+    characters.push(Character {
+      at,
+      typed,
+      meant,
+      suspicion,
+      role: if is_early { :prefix } else { role },
+    })
   }
 
   characters
@@ -44,14 +59,16 @@ pub fn classify(symbols: [Char]) -> List<Character> {
 // between a vowel and a consonant, as in [aʰt] and [aⁿd].
 fn is_prefix(symbol: Char, before: [Character], next: Char?) -> Bool {
   if mark_before(symbol) is none { return false }
-  following = next else return false
+  following = likeliest(next else return false)
   if role_of(following) != :letter { return false }
-  previous = before.last_where(character => character.role != :mark) else return true
+  previous = last_unmarked(before) else return true
   match previous.role {
-    :letter => is_vowel(previous.typed) and not is_vowel(following) and symbol != 'ˀ'
+    :letter => is_vowel(previous.meant) and not is_vowel(following) and symbol != 'ˀ'
     :tie => false
     else => true
   }
 }
 
-fn is_vowel(symbol: Char) -> Bool { articulation_of(symbol) is some(:vowel(_)) }
+fn last_unmarked(characters: [Character]) -> Character? {
+  characters.last_where(character => character.role != :mark)
+}

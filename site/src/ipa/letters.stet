@@ -1,4 +1,5 @@
 // The letters of the IPA chart, as revised to 2020.
+import unicode
 import ./articulation {
   Articulation, Backness, Consonant, Height, Manner, Place, Rounding, Voicing, Vowel,
 }
@@ -139,4 +140,13 @@ pub fn articulation_of(symbol: Char) -> Articulation? { by_symbol.get(symbol) }
 // Returns the letter that stands for exactly this articulation, if there is one.
 pub fn symbol_for(articulation: Articulation) -> Char? {
   letters.first_where(letter => letter.articulation == articulation)?.symbol
+}
+
+// This holds for the letters of any alphabet, but not for raised ones such as ʰ, which are marks.
+pub fn is_letter(symbol: Char) -> Bool {
+  unicode.is_letter(symbol) and unicode.category(symbol) != :modifier_letter
+}
+
+pub fn is_vowel(symbol: Char) -> Bool {
+  articulation_of(symbol) is some(:vowel(_)) or symbol is 'ɚ' | 'ɝ'
 }

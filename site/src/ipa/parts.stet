@@ -44,10 +44,10 @@ type Reader { parts: List<Part> = [], prefixes: List<Marking> = [] }
 pub fn parts_of(characters: [Character]) -> List<Part> {
   var reader = Reader {}
   for character in characters {
-    if spelled_out(character.typed) is some(spelling) {
+    if spelled_out(character.meant) is some(spelling) {
       for symbol in spelling.chars { reader.add(symbol, role_of(symbol), character) }
     } else {
-      reader.add(character.typed, character.role, character)
+      reader.add(character.meant, character.role, character)
     }
   }
 

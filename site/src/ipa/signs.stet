@@ -9,7 +9,7 @@ pub table Sign     | spellings: Str   | label: Str {
   major_break      | "‖"              | "major break"
   link             | "‿"              | "link, with no break"
   bracket          | "[]/()\{}⟨⟩⟦⟧<>" | "bracket"
-  punctuation      | ",;-–—…!“”‘’\""  | "punctuation"
+  punctuation      | ",;-–—…!~“”‘’\"" | "punctuation"
   rise             | "↗"              | "rising intonation"
   fall             | "↘"              | "falling intonation"
   upstep           | "ꜛ↑"             | "upstep"

@@ -28,7 +28,7 @@ pub fn words_of(transcription: Transcription) -> List<List<Tile>> {
 pub fn sign_label(piece: Piece) -> Text? {
   first = piece.characters[0]
   match first.role {
-    :stress | :sign => (try sign_of(first.typed)).label
+    :stress | :sign => (try sign_of(first.meant)).label
     :tone => tone_name(piece.characters.map(character => character.typed))
     :letter | :prefix | :mark | :tie => none
   }

@@ -1,0 +1,72 @@
+// Judges from its neighbors what a lookalike was meant to be.
+import ./letters { articulation_of, is_letter, is_vowel }
+import ./lookalikes { lookalike_of }
+import ./marks { mark_before }
+
+// `previous` skips over marks, so in [t̪'] the apostrophe's is the t.
+pub data Neighbors { previous: Char?, next: Char? }
+
+pub data Suspicion {
+  meant: Char,
+  // The symbols to offer in its place, with the likeliest first.
+  options: List<Char>,
+  // Whether it's safe to mend without asking.
+  is_sure: Bool,
+}
+
+pub fn suspect(typed: Char, around: Neighbors) -> Suspicion? {
+  options = (try lookalike_of(typed)).resembles.char_list()
+  sure = Suspicion { meant: options[0], options, is_sure: options.size == 1 }
+  unsure = Suspicion { ..sure, is_sure: false }
+  follows_letter = around.previous is some(previous) and is_letter(previous)
+  leads_letter = around.next is some(next) and starts_sound(next)
+  if options.has('ʼ') { return stress_or_ejective(around) }
+
+  match typed {
+    ',' | '!' if not leads_letter => none
+    ',' if follows_letter => unsure
+    '?' if not leads_letter => unsure
+    '~' if not follows_letter => none
+    '~' if leads_letter => unsure
+    // A bar is also the IPA's minor break, so it's only pointed out where a click could be.
+    '|' if around.next is some(next) and is_vowel(next) => Suspicion { ..unsure, meant: typed }
+    '|' => none
+    '3' if is_tone_number(around) => none
+    else => sure
+  }
+}
+
+// What a character most likely stands for, whatever is round it.
+pub fn likeliest(typed: Char) -> Char { lookalike_of(typed)?.resembles.chars.next() else typed }
+
+fn starts_sound(typed: Char) -> Bool {
+  is_letter(likeliest(typed)) or mark_before(typed) is not none
+}
+
+// Stress is marked before a syllable's consonants, so an apostrophe between [k] and a vowel is more
+// likely to mean an ejective.
+fn stress_or_ejective(around: Neighbors) -> Suspicion {
+  if not (around.previous is some(previous) and can_be_ejective(previous)) {
+    return Suspicion { meant: 'ˈ', options: ['ˈ'], is_sure: true }
+  }
+
+  if around.next is some(next) and starts_sound(next) and not is_vowel(likeliest(next)) {
+    Suspicion { meant: 'ˈ', options: ['ˈ', 'ʼ'], is_sure: false }
+  } else {
+    Suspicion { meant: 'ʼ', options: ['ʼ', 'ˈ'], is_sure: false }
+  }
+}
+
+fn can_be_ejective(letter: Char) -> Bool {
+  some(:consonant(consonant)) = articulation_of(letter) else return letter is 'ʦ' | 'ʧ' | 'ʨ'
+  consonant.voicing == :voiceless
+    and consonant.manner.is_obstruent()
+    and consonant.place != :glottal
+}
+
+// A 3 is a tone number beside another digit, or where it ends a word.
+fn is_tone_number(around: Neighbors) -> Bool {
+  if around.previous is some(previous) and previous.is_digit() { return true }
+  next = around.next else return true
+  next.is_digit() or not (starts_sound(next) or likeliest(next) == 'ː')
+}

@@ -1,0 +1,50 @@
+import unicode
+import ./characters { classify }
+import ./letters { letters }
+import ./marks { Mark }
+
+// Writes the text as it's read, with a star after each guess that the page isn't sure of.
+fn reading(text: Str) -> Text {
+  classify(text.char_list())
+    .map(character => {
+      is_guess = character.suspicion is some(suspicion) and not suspicion.is_sure
+      if is_guess { "{character.meant}*" } else { "{character.meant}" }
+    })
+    .join("")
+}
+
+expect reading("'gεtǝ:") == "ˈɡɛtəː"
+expect reading("\u{441}\u{430}\u{440}") == "cap"
+expect reading("bIt") == "bɪ*t"
+
+test "an apostrophe is an ejective only after a voiceless plosive or fricative" {
+  expect reading("ə'baʊt") == "əˈbaʊt"
+  expect reading("k'a") == "kʼ*a"
+  expect reading("t̪’") == "t̪ʼ*"
+  expect reading("ɪk'sɛpt") == "ɪkˈ*sɛpt"
+  expect reading("ɪn'ʌf") == "ɪnˈʌf"
+}
+
+test "punctuation and tone numbers are left alone where they make sense" {
+  expect reading(",a, b!") == "ˌa, b!"
+  expect reading("!a?a a?") == "ǃaʔa aʔ*"
+  expect reading("a | a |a") == "a | a |*a"
+  expect reading("a~ a ~ e") == "a\u{303} a ~ e"
+  expect reading("b3:d ma3 ma35 ma13la") == "bɜ*ːd ma3 ma35 ma13la"
+}
+
+test "no letter or mark of the IPA is taken for a lookalike" {
+  for letter in letters { expect lookalike_of(letter.symbol) is none }
+  for mark in Mark.all {
+    for symbol in mark.spellings.chars { expect lookalike_of(symbol) is none }
+  }
+}
+
+test "each lookalike survives decomposing, and resembles something that isn't one" {
+  for code in 0..0x10000 {
+    typed = Char.of(u32(code)) else continue
+    lookalike = lookalike_of(typed) else continue
+    expect unicode.nfd("{typed}") == "{typed}"
+    for symbol in lookalike.resembles.chars { expect lookalike_of(symbol) is none }
+  }
+}
