@@ -5,6 +5,7 @@ import ./features { Feature }
 // or else above or beside one that has a tail.
 pub table Mark      | spellings: Str   | label: Str                    | feature: Feature {
   long              | "ː"              | "long"                        | :length
+  overlong          | ""               | "overlong"                    | :length
   half_long         | "ˑ"              | "half-long"                   | :length
   extra_short       | "\u{306}"        | "extra-short"                 | :length
   syllabic          | "\u{329}\u{30D}" | "syllabic"                    | :other
@@ -62,6 +63,7 @@ pub table Mark      | spellings: Str   | label: Str                    | feature
 
 pub table effect(mark: Mark) -> Str {
   :long              => "Hold the sound for longer."
+  :overlong          => "A second length sign holds the sound for longer still."
   :half_long         => "Hold the sound a little longer."
   :extra_short       => "Cut the sound very short."
   :syllabic          => "The sound carries a syllable by itself, like the n of “button”."

@@ -67,6 +67,8 @@ fn Part.add_mark(edit self, symbol: Char, source: Character) {
   // Decomposing splits ç in two, but in the IPA it's a letter of its own.
   if @letter == 'c' and symbol == cedilla {
     @letter = 'ç'
+  } else if symbol == 'ː' and @marks().has(:long) {
+    @markings.push(Marking { mark: :overlong, source })
   } else if mark_after(symbol) is some(mark) {
     @markings.push(Marking { mark, source })
   } else {

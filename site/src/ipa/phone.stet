@@ -1,5 +1,6 @@
 // Works out what a letter stands for once its marks are applied.
 import ./articulation { Articulation, Consonant, Manner, Place, Voicing, Vowel }
+import ./conflicts { usable_marks }
 import ./marks { Mark }
 import ./parts { Part }
 
@@ -15,10 +16,10 @@ pub data Phone {
 pub fn phone_of(part: Part) -> Phone {
   claim result.unknown == part.unknown.map(character => character.typed)
 
-  written = part.marks()
+  usable = usable_marks(part.articulation(), part.marks())
   var articulation = part.articulation(), marks = List<Mark>()
   for mark in Mark.all {
-    if not written.has(mark) { continue }
+    if not usable.has(mark) or (mark == :long and usable.has(:overlong)) { continue }
     if articulation is some(before) and changed_by(before, mark) is some(after) {
       articulation = after
       if mark is not :breathy | :creaky { continue }

@@ -1,10 +1,13 @@
 // Builds a sound up one character at a time, to show what each of them adds.
 import ./characters { Character }
+import ./conflicts { usable_marks }
 import ./glyphs { code_point, is_invisible }
 import ./marks { effect }
 import ./naming { name_of }
 import ./parts { Part, parts_of }
 import ./transcription { Sound, phones_of }
+
+const set_aside = "This contradicts the rest of the sound, so it’s left out of the description."
 
 pub data Step {
   character: Character,
@@ -37,7 +40,8 @@ fn explain(character: Character, parts: [Part]) -> (Text, Text) {
 
   for part in parts {
     if part.markings.first_where(marking => marking.source == character) is some(marking) {
-      return (marking.mark.label, effect(marking.mark))
+      is_used = usable_marks(part.articulation(), part.marks()).has(marking.mark)
+      return (marking.mark.label, if is_used { effect(marking.mark) } else { set_aside })
     }
 
     if part.unknown.has(character) { return explain_unknown(character.typed) }

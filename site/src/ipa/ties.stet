@@ -1,5 +1,6 @@
 // Works out what tied letters stand for together.
 import ./articulation { Consonant, Manner, Place }
+import ./conflicts { clash }
 import ./marks { Mark }
 import ./phone { Phone }
 
@@ -26,6 +27,7 @@ data Blend { consonant: Consonant, implies: Mark? = none, uses_up: List<Mark> = 
 fn blend(first: Phone, second: Phone) -> Phone? {
   claim if result is some(both) { both.unknown == first.unknown + second.unknown }
 
+  if have_clashing_marks(first, second) { return none }
   (a, b) = (try first.consonant(), try second.consonant())
   found =
     try (affricate(a, b) else double_articulation(a, b) else click(a, b) else prenasalized(a, b))
@@ -40,6 +42,10 @@ fn blend(first: Phone, second: Phone) -> Phone? {
     marks,
     unknown: first.unknown + second.unknown,
   }
+}
+
+pub fn have_clashing_marks(first: Phone, second: Phone) -> Bool {
+  first.marks.any(a => second.marks.any(b => clash(a, b) is not none))
 }
 
 // In [t͡ʃ] the t is only a rough guide to the place, so the fricative decides. But [s] has no

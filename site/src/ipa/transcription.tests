@@ -63,3 +63,25 @@ test "any letter with any marks reads the same composed and decomposed" (
   expect transcribe(unicode.nfc(text)) == transcribe(unicode.nfd(text))
   expect transcribe(text).sounds.size == 1
 }
+
+test "contradictory marks are left out, in either order, and the rest still apply" {
+  expect described("s\u{325}\u{32C}ː") == "long voiceless alveolar fricative"
+  expect described("z\u{32C}\u{325}") == "voiced alveolar fricative"
+  expect described("z\u{325}\u{32C}") == "voiced alveolar fricative"
+  expect described("t̚ʰ") == "voiceless alveolar plosive"
+  expect described("ăː") == "open front unrounded vowel"
+  expect described("á̀") == "open front unrounded vowel"
+}
+
+test "a mark that contradicts its letter is left out" {
+  expect described("bʼ") == "voiced bilabial plosive"
+  expect described("b̥ʼ") == "voiceless bilabial ejective plosive"
+  expect described("k̪") == "voiceless velar plosive"
+  expect described("s̚") == "voiceless alveolar fricative"
+  expect described("i̪") == "close front unrounded vowel"
+}
+
+expect described("aːː") == "overlong open front unrounded vowel"
+
+expect described("t̟͡s̠")
+  == "advanced voiceless alveolar plosive, tied to retracted voiceless alveolar fricative"
