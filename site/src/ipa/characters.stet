@@ -36,39 +36,34 @@ pub fn role_of(symbol: Char) -> Role {
 pub fn classify(symbols: [Char]) -> List<Character> {
   claim result.map(character => character.typed) == symbols
 
-  var characters = List<Character>()
+  var characters = List<Character>(), last_unmarked: Character? = none
   for at, typed in symbols {
-    next = symbols.get(at + 1)
-    suspicion = suspect(typed, Neighbors { previous: last_unmarked(characters)?.meant, next })
-    meant = suspicion?.meant else typed
-    role = role_of(meant)
-    is_early = role == :mark and is_prefix(meant, characters, next)
-    characters.push(Character {
-      at,
-      typed,
-      meant,
-      suspicion,
-      role: if is_early { :prefix } else { role },
-    })
+    character = classify_one(at, typed, last_unmarked, symbols.get(at + 1))
+    if character.role != :mark { last_unmarked = character }
+    characters.push(character)
   }
 
   characters
 }
 
+fn classify_one(at: Size, typed: Char, previous: Character?, next: Char?) -> Character {
+  suspicion = suspect(typed, Neighbors { previous: previous?.meant, next })
+  meant = suspicion?.meant else typed
+  role = role_of(meant)
+  is_early = role == :mark and is_prefix(meant, previous, next)
+  Character { at, typed, meant, suspicion, role: if is_early { :prefix } else { role } }
+}
+
 // A raised letter such as ʰ belongs to the next letter if there's no sound before it, or if it's
 // between a vowel and a consonant, as in [aʰt] and [aⁿd].
-fn is_prefix(symbol: Char, before: [Character], next: Char?) -> Bool {
+fn is_prefix(symbol: Char, before: Character?, next: Char?) -> Bool {
   if mark_before(symbol) is none { return false }
   following = likeliest(next else return false)
   if role_of(following) != :letter { return false }
-  previous = last_unmarked(before) else return true
+  previous = before else return true
   match previous.role {
     :letter => is_vowel(previous.meant) and not is_vowel(following) and symbol != 'ˀ'
     :tie => false
     else => true
   }
-}
-
-fn last_unmarked(characters: [Character]) -> Character? {
-  characters.last_where(character => character.role != :mark)
 }

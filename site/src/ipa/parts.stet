@@ -12,7 +12,16 @@ pub data Marking { mark: Mark, source: Character }
 pub data Part { letter: Char, markings: List<Marking> = [], unknown: List<Character> = [] }
 
 pub fn Part.articulation(self) -> Articulation? { articulation_of(@letter) }
-pub fn Part.marks(self) -> List<Mark> { @markings.map(marking => marking.mark) }
+
+// Lists each mark once, however often it was typed.
+pub fn Part.marks(self) -> List<Mark> {
+  var marks = List<Mark>()
+  for marking in @markings {
+    if not marks.has(marking.mark) { marks.push(marking.mark) }
+  }
+
+  marks
+}
 
 // Unicode doesn't decompose these letters, though each means the same as a longer spelling.
 pub table spelled_out(letter: Char) -> Str? {
@@ -67,7 +76,7 @@ fn Part.add_mark(edit self, symbol: Char, source: Character) {
   // Decomposing splits ç in two, but in the IPA it's a letter of its own.
   if @letter == 'c' and symbol == cedilla {
     @letter = 'ç'
-  } else if symbol == 'ː' and @marks().has(:long) {
+  } else if symbol == 'ː' and @markings.any(marking => marking.mark == :long) {
     @markings.push(Marking { mark: :overlong, source })
   } else if mark_after(symbol) is some(mark) {
     @markings.push(Marking { mark, source })

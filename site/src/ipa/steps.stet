@@ -9,11 +9,15 @@ import ./transcription { Sound, phones_of }
 
 const set_aside = "This contradicts the rest of the sound, so it’s left out of the description."
 
+// Each name is worked out afresh, which would take too long on a pile of thousands of marks.
+const most_names = 40
+
 pub data Step {
   character: Character,
   title: Text,
   detail: Text,
-  // What the sound is called so far. It's empty until there's a letter.
+  // What the sound is called so far. It's empty before the first letter, and deep in a pile of
+  // marks.
   name: Text,
 }
 
@@ -22,32 +26,37 @@ pub fn steps_of(sound: Sound) -> List<Step> {
   claim result.map(step => step.character) == sound.piece.characters
 
   characters = sound.piece.characters
-  parts = parts_of(characters)
+  marks = explain_marks(parts_of(characters))
   var steps = List<Step>()
   for at, character in characters {
-    (title, detail) = explain(character, parts)
-    steps.push(Step { character, title, detail, name: name_of(phones_of(characters[..at + 1])) })
+    explained: (Text, Text) = match character.role {
+      :letter => ("letter", explain_letter(character))
+      :tie => ("tie bar", "The letters on either side make one sound.")
+      else => marks.get(character.at) else ("cedilla", "This is part of the letter ç.")
+    }
+
+    is_named = at < most_names or at == characters.size - 1
+    name = if is_named { name_of(phones_of(characters[..at + 1])) } else { "" }
+    steps.push(Step { character, title: explained.0, detail: explained.1, name })
   }
 
   steps
 }
 
-fn explain(character: Character, parts: [Part]) -> (Text, Text) {
-  if character.role == :letter { return ("letter", explain_letter(character)) }
-  if character.role == :tie {
-    return ("tie bar", "The letters on either side make one sound.")
-  }
-
+// Gives a title and a detail for each mark, by its position.
+fn explain_marks(parts: [Part]) -> Map<Size, (Text, Text)> {
+  var explained = Map<Size, (Text, Text)>()
   for part in parts {
-    if part.markings.first_where(marking => marking.source == character) is some(marking) {
-      is_used = usable_marks(part.articulation(), part.marks()).has(marking.mark)
-      return (marking.mark.label, if is_used { effect(marking.mark) } else { set_aside })
+    usable = usable_marks(part.articulation(), part.marks())
+    for marking in part.markings {
+      detail = if usable.has(marking.mark) { effect(marking.mark) } else { set_aside }
+      explained[marking.source.at] = (marking.mark.label, detail)
     }
 
-    if part.unknown.has(character) { return explain_unknown(character.typed) }
+    for character in part.unknown { explained[character.at] = explain_unknown(character.typed) }
   }
 
-  ("cedilla", "This is part of the letter ç, and not a separate mark.")
+  explained
 }
 
 fn explain_letter(character: Character) -> Text {

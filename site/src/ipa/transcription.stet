@@ -32,10 +32,13 @@ pub type Transcription { pub readonly pieces: List<Piece>, pub readonly sounds: 
   claim @sounds.map(sound => sound.piece) == @pieces.filter(piece => piece.is_sound())
   claim every i in 1..@pieces.size { may_end_before(@pieces[i - 1], @pieces[i].characters[0]) }
 
+pub fn Transcription.characters(self) -> List<Character> {
+  @pieces.flat_map(piece => piece.characters)
+}
+
 pub fn transcribe(text: Str) -> Transcription {
   // Every character is kept, in order.
-  claim result.pieces.flat_map(piece => piece.characters).map(character => character.typed)
-    == unicode.nfd(text).char_list()
+  claim result.characters().map(character => character.typed) == unicode.nfd(text).char_list()
 
   // No sound is a stress mark, or has one in it.
   claim every sound in result.sounds {

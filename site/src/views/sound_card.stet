@@ -27,7 +27,9 @@ view StepRow(step: Step, name_before: Str) {
       <p>
         <b class="step-title">{step.title}</b> " " <span class="step-detail">{step.detail}</span>
       </p>
-      if step.name != name_before { <NameSoFar name={step.name} before={name_before}/> }
+      if step.name != name_before and not step.name.is_empty() {
+        <NameSoFar name={step.name} before={name_before}/>
+      }
     </div>
   </li>
 }

@@ -1,0 +1,97 @@
+import ./problem { apply, mend_lookalikes }
+import ./steps { steps_of }
+import ./transcription { transcribe }
+
+fn found(text: Str) -> List<Text> {
+  review(transcribe(text)).map(problem => "{problem.severity.name}: {problem.title}")
+}
+
+// What each fix of the first problem makes of the text.
+fn fixed(text: Str) -> List<Text> {
+  transcription = transcribe(text)
+  review(transcription)[0].fixes.map(fix => apply(fix, transcription.characters()))
+}
+
+test "a sound transcription has nothing to point out" {
+  expect found("[ˈt͡ʃʰæ̃m.pi.ən] /ˌa͡ɪ̯ˈ(d)iːə˞/ ᵑɡ͡bá ç ɫ̩ ŋ͡ǃ t̪ʼ ma˨˩˦ | ‖ aːː").is_empty()
+}
+
+test "contradictions are found, with a fix for each side" {
+  expect found("s̥̬") == ["contradiction: s is marked both voiceless and voiced"]
+  expect fixed("s̥̬a") == ["s̬a", "s̥a"]
+  expect found("ă:")
+    == ["contradiction: a is marked both extra-short and long", "lookalike: colon :"]
+  expect found("bʼ") == ["contradiction: b can’t be ejective"]
+  expect found("t̟͡s̠") == ["contradiction: unusual tie in t̟͡s̠"]
+  expect fixed("ˈˌa") == ["ˌa", "ˈa"]
+}
+
+test "the same sure lookalike is listed once, and mended everywhere" {
+  expect found("a:bi:") == ["lookalike: colon :"]
+  expect fixed("ẽ:bi:") == ["ẽːbiː"]
+}
+
+test "each doubtful lookalike is mended by itself" {
+  expect found("k'at'a").size == 2
+  expect fixed("k'at'a") == ["kʼat'a", "kˈat'a"]
+  expect mend_lookalikes(transcribe("'k'a:k͈").characters()) == "ˈk'aːk͈"
+}
+
+test "marks in the wrong place are found" {
+  expect found("ts͡") == ["misplaced: tie bar with no second letter"]
+  expect found("ts͡a") == ["note: unusual tie in s͡a"]
+  expect found("a ː") == ["misplaced: ː has no letter"]
+  expect found("[aˈ] b") == ["misplaced: stress with no syllable"]
+}
+
+test "needless marks and old spellings get a note" {
+  expect found("ñ s̥ tʰʰ") == [
+    "note: nasalized mark on n",
+    "note: voiceless mark on s",
+    "note: t is marked aspirated twice",
+  ]
+  expect fixed("ʧaʧ") == ["t͡ʃat͡ʃ"]
+}
+
+test "a mark that isn't known is reported, and no fix would remove it" {
+  expect found("k͈") == ["unknown: mark ◌͈ on k"]
+  expect fixed("k͈").is_empty()
+  expect fixed("Ta") == ["ta"]
+  expect fixed("t\u{200B}a") == ["ta"]
+}
+
+const awkward =
+  "tskbagɚʧQc3 ˈˌ.:'’,?!|~˥ʰⁿʼː*\u{361}\u{325}\u{32C}\u{327}\u{31A}\u{348}\u{200B}".char_list()
+
+fn awkward_text(picks: [u8]) -> Text {
+  picks.map(pick => "{awkward[Int(pick) % awkward.size]}").join("")
+}
+
+test "mending the sure lookalikes doesn't change any description" (picks: List<u8>) {
+  before = transcribe(awkward_text(picks))
+  after = transcribe(mend_lookalikes(before.characters()))
+  expect after.sounds.map(sound => sound.name()) == before.sounds.map(sound => sound.name())
+}
+
+test "every lookalike is reported" (picks: List<u8>) {
+  transcription = transcribe(awkward_text(picks))
+  reported =
+    review(transcription).filter(it => it.severity == :lookalike).flat_map(it => it.positions)
+  suspects = transcription.characters().filter(it => it.suspicion is not none)
+  expect reported.sorted() == suspects.map(character => character.at)
+}
+
+test "any fix that's offered changes the text" (picks: List<u8>, choice: u16) {
+  transcription = transcribe(awkward_text(picks))
+  fixes = review(transcription).flat_map(problem => problem.fixes)
+  if fixes.is_empty() { return }
+  expect transcribe(apply(fixes[Int(choice) % fixes.size], transcription.characters()))
+    != transcription
+}
+
+test "a pile of thousands of marks is read and explained without a long wait" {
+  transcription = transcribe("t" + "ⁿ".repeat(4000))
+  expect review(transcription).map(problem => problem.title)
+    == ["t is marked nasally released twice"]
+  expect steps_of(transcription.sounds[0]).size == 4001
+}

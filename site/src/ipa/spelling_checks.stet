@@ -1,0 +1,83 @@
+// Finds characters that are wrong, or in the wrong place, whatever sound they belong to.
+import ./characters { Character }
+import ./glyphs { code_point, glyph }
+import ./grouping { Piece }
+import ./lookalikes { lookalike_of }
+import ./marks { mark_after }
+import ./parts { spelled_out }
+import ./problem { Problem, problem_at, removal, replacement }
+import ./signs { sign_of }
+import ./transcription { transcribe }
+
+pub fn check_lookalike(character: Character) -> Problem? {
+  claim (result is none) == (character.suspicion is none)
+
+  suspicion = try character.suspicion
+  typed = character.typed
+  name = lookalike_of(typed)?.name else "character"
+  choices = suspicion.options.map(option => "{glyph(option)} ({meaning(option)})").join(" or ")
+  reading = if character.meant == typed { "a minor break" } else { glyph(character.meant) }
+  detail = match typed {
+    'g' => "The IPA allows either shape, but searches and software treat {code_point(typed)} and U+0261 as different letters."
+    _ if suspicion.is_sure => "It only looks like {choices}, and is read as that here."
+    else => "It may stand for {choices}. It’s read as {reading} here, which is a guess."
+  }
+
+  fixes = suspicion.options.map(option => replacement(character, "{option}"))
+  problem_at(character, :lookalike, "{name} {typed}", detail, fixes: fixes)
+}
+
+fn meaning(symbol: Char) -> Text {
+  if symbol == 'ː' { return "the length sign" }
+  if symbol == '\u{361}' { return "the tie bar" }
+  if mark_after(symbol) is some(mark) { return "the {mark.label} mark" }
+  sign_of(symbol)?.label else transcribe("{symbol}").sounds.map(sound => sound.name()).join("")
+}
+
+pub fn check_ligature(character: Character) -> Problem? {
+  if character.typed is not 'ʣ'..='ʨ' { return none }
+  spelling = try spelled_out(character.typed)
+  detail = "The IPA withdrew it in 1989, in favor of two letters and a tie bar."
+  problem_at(character, :note, "old ligature {character.typed}", detail, fixes: [
+    replacement(character, spelling),
+  ])
+}
+
+// `later` has the pieces that follow this one, which isn't a sound.
+pub fn check_placement(piece: Piece, later: [Piece]) -> Problem? {
+  first = piece.characters[0]
+  match first.role {
+    :mark | :tie | :prefix => {
+      detail = "A mark goes straight after its letter, with no space or stress mark between."
+      problem_at(first, :misplaced, "{glyph(first.typed)} has no letter", detail, fixes: [
+        removal(first),
+      ])
+    }
+    :stress => check_stress(first, later)
+    :letter | :tone | :sign => none
+  }
+}
+
+fn check_stress(stress: Character, later: [Piece]) -> Problem? {
+  if later.find_where(piece => not may_follow_stress(piece)) is some(next) {
+    piece = later[next]
+    following = piece.characters[0]
+    if piece.is_sound() or following.meant == stress.meant { return none }
+    if following.role == :stress {
+      detail = "A syllable has either primary or secondary stress."
+      title = "ˈ and ˌ on one syllable"
+      return problem_at(stress, :contradiction, title, detail, fixes: [
+        removal(stress),
+        removal(following),
+      ])
+    }
+  }
+
+  detail = "A stress mark goes just before the syllable that it stresses."
+  problem_at(stress, :misplaced, "stress with no syllable", detail, fixes: [removal(stress)])
+}
+
+fn may_follow_stress(piece: Piece) -> Bool {
+  sign_of(piece.characters[0].meant)
+    is some(:bracket | :syllable_break | :upstep | :downstep | :rise | :fall)
+}
