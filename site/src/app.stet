@@ -2,6 +2,7 @@ import site
 import widgets/tooltips
 import ./session
 import ./views/editor { Editor }
+import ./views/problem_list { ProblemList }
 import ./views/sound_card { SoundCard }
 import ./views/strip { Strip, move_by_key }
 
@@ -17,6 +18,7 @@ view Page() {
     </header>
     <Editor/>
     <Strip/>
+    <ProblemList/>
     if session.sound is some(sound) {
       <div class="panels"><SoundCard sound={sound}/></div>
     } else {

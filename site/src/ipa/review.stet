@@ -33,3 +33,10 @@ fn gather(problems: [Problem]) -> List<Problem> {
     fixes: problem.fixes.map(fix => Fix { ..fix, positions: problem.positions }),
   })
 }
+
+// The positions of the characters that have more than a note against them.
+pub fn flagged_positions(problems: [Problem]) -> Set<Size> {
+  Set.of(
+    problems.filter(problem => problem.severity != :note).flat_map(problem => problem.positions)
+  )
+}

@@ -4,7 +4,7 @@ import ./grouping { Piece }
 import ./signs { sign_of, tone_name }
 import ./transcription { Transcription }
 
-pub type Tile = sound(index: Size) | sign(text: Text, label: Text) | stray(text: Text)
+pub type Tile = sound(index: Size) | sign(text: Text, label: Text, at: Size) | stray(text: Text)
 
 pub fn words_of(transcription: Transcription) -> List<List<Tile>> {
   var words = List<List<Tile>>(), word = List<Tile>(), sounds_seen = 0
@@ -14,7 +14,13 @@ pub fn words_of(transcription: Transcription) -> List<List<Tile>> {
       sounds_seen += 1
     } else if not piece.characters[0].typed.is_space() {
       text = spelling(piece.characters)
-      word.push(if sign_label(piece) is some(label) { :sign(text, label) } else { :stray(text) })
+      word.push(
+        if sign_label(piece) is some(label) {
+          :sign(text, label, piece.characters[0].at)
+        } else {
+          :stray(text)
+        }
+      )
     } else if not word.is_empty() {
       words.push(replace(edit word, []))
     }

@@ -36,6 +36,18 @@ pub fn Transcription.characters(self) -> List<Character> {
   @pieces.flat_map(piece => piece.characters)
 }
 
+// Returns the index of the sound that has the character at this position, if it's in one.
+pub fn Transcription.sound_at(self, position: Int) -> Size? {
+  index = @sounds_before(position + 1) - 1
+  sound = try @sounds.get(index)
+  if sound.piece.characters.any(character => character.at == position) { index } else { none }
+}
+
+// Counts the sounds that begin before this position.
+pub fn Transcription.sounds_before(self, position: Int) -> Size {
+  @sounds.partition_point(sound => sound.piece.characters[0].at < position)
+}
+
 pub fn transcribe(text: Str) -> Transcription {
   // Every character is kept, in order.
   claim result.characters().map(character => character.typed) == unicode.nfd(text).char_list()

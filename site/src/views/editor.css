@@ -1,4 +1,5 @@
-.editor { display: grid; gap: 0.6rem; }
+.editor { display: grid; grid-template-columns: minmax(0, 1fr) auto; gap: 0.6rem; }
+.tools { display: flex; gap: 0.15rem; align-items: center; }
 
 textarea {
   width: 100%;

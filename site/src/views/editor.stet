@@ -1,4 +1,5 @@
 // The field that a transcription is pasted into.
+import icons { Icon }
 import ../session
 
 pub view Editor() {
@@ -15,5 +16,25 @@ pub view Editor() {
       value={session.text}
       on.input={session.type_text(value)}
     ></textarea>
+    <div class="tools">
+      <button
+        class="ghost icon"
+        aria-label="Undo"
+        data-tip="Undo"
+        disabled={not session.can_undo}
+        on.click={session.go_back()}
+      >
+        <Icon name={icons.undo_2}/>
+      </button>
+      <button
+        class="ghost icon"
+        aria-label="Redo"
+        data-tip="Redo"
+        disabled={not session.can_redo}
+        on.click={session.go_forward()}
+      >
+        <Icon name={icons.redo_2}/>
+      </button>
+    </div>
   </section>
 }

@@ -52,6 +52,21 @@
 .tile[aria-current] { color: var(--card); background: var(--kind); }
 .sign { padding-inline: 0.1rem; font-size: 2rem; color: var(--muted-foreground); cursor: help; }
 .stray { border: 2px dashed var(--flag); color: var(--flag); }
+.sign.flagged { color: var(--flag); text-decoration: underline wavy 1.5px; }
+
+.tile.flagged::after {
+  content: "!";
+  position: absolute;
+  top: -0.2rem;
+  right: -0.2rem;
+  width: 1.05rem;
+  border-radius: 50%;
+  font: 700 0.72rem/1.05rem var(--font-sans);
+  text-align: center;
+  color: var(--card);
+  background: var(--flag);
+}
+
 .stepper { display: flex; gap: 0.5rem; align-items: center; }
 .counter { min-width: 7rem; text-align: center; font-variant-numeric: tabular-nums; }
 

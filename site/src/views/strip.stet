@@ -22,7 +22,13 @@ pub view Strip() {
 view Piece(tile: Tile) {
   match tile {
     :sound(index) => <SoundTile index={index}/>
-    :sign(text, label) => <span class="sign ipa" role="img" aria-label={label} data-tip={label}>
+    :sign(text, label, at) => <span
+      class="sign ipa"
+      class.flagged={session.flagged.has(at)}
+      role="img"
+      aria-label={label}
+      data-tip={label}
+    >
       {text}
     </span>
     :stray(text) => <span class="stray ipa" data-tip="a mark with no letter">{text}</span>
@@ -37,6 +43,7 @@ view SoundTile(index: Int) {
   <button
     id="sound-{index}"
     class="plain tile ipa {sound.kind().name}"
+    class.flagged={sound.piece.characters.any(character => session.flagged.has(character.at))}
     aria-label="Sound {index + 1}: {sound.name()}"
     aria-current={if @is_current { "true" }}
     tabindex={if @is_current { 0 } else { -1 }}

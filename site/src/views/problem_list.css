@@ -1,0 +1,18 @@
+.problems { outline: none; }
+.problems.panel { padding-block: 0.6rem 0.3rem; }
+.all-clear { display: flex; gap: 0.4rem; align-items: center; margin: 0; font-size: 0.9rem; color: var(--muted-foreground); }
+header { display: flex; gap: 1rem; align-items: center; justify-content: space-between; padding-bottom: 0.5rem; }
+ul { max-height: 15rem; margin: 0; padding: 0; overflow-y: auto; list-style: none; }
+li { margin: 0; padding: 0.4rem 3px; border-top: 1px solid var(--border); }
+.problem { display: grid; grid-template-columns: 6.4rem 1fr auto; gap: 0.3rem 0.75rem; align-items: center; }
+.badge { justify-self: start; }
+p { margin: 0; overflow-wrap: anywhere; }
+.title { margin-right: 0.5rem; font-family: var(--font-ipa); }
+.fixes { display: flex; flex-wrap: wrap; gap: 0.35rem; justify-content: end; }
+.fix { min-width: 4.2rem; font-family: var(--font-ipa); font-size: 1rem; }
+
+@media (max-width: 44rem) {
+  .problem { grid-template-columns: auto 1fr; }
+  .problem p { grid-area: 2 / 1 / 3 / 3; }
+  ul { max-height: 19rem; }
+}

@@ -1,0 +1,53 @@
+import test_tabs { css, open_tab }
+
+with test_tabs
+
+test "a colon is flagged, read as length, and fixed by a press that can be undone" {
+  tab = open_tab("/")
+  expect tab.count(css(".all-clear")) == 1
+  tab.type("Transcription", "si:")
+  expect tab.count(css(".all-clear")) == 0
+  expect tab.texts(css(".tile.flagged")) == ["i:"]
+  expect tab.texts(css(".problem .title")) == ["colon :"]
+  tab.click("Show colon :")
+  expect tab.texts(css("#sound-name")) == ["long close front unrounded vowel"]
+  tab.click("Use ː")
+  expect tab.value("Transcription") == "siː" and tab.count(css(".flagged")) == 0
+  tab.click("Undo")
+  expect tab.value("Transcription") == "si:"
+  tab.click("Redo")
+  expect tab.value("Transcription") == "siː"
+}
+
+test "fixing the sure lookalikes leaves the guesses and the contradictions" {
+  tab = open_tab("/")
+  tab.type("Transcription", "'gi:k'a:t̚ʰ")
+  expect tab.texts(css(".problems h2")) == ["5 things to check"]
+  expect tab.texts(css(".sign.flagged")) == ["'"]
+  tab.click("Fix 4 sure lookalikes")
+  expect tab.value("Transcription") == "ˈɡiːk'aːt̚ʰ"
+  expect tab.texts(css(".problem .title"))
+    == ["t is marked both unreleased and aspirated", "apostrophe '"]
+  tab.click("Remove ◌̚")
+  tab.click("Use ʼ")
+  expect tab.value("Transcription") == "ˈɡiːkʼaːtʰ" and tab.count(css(".all-clear")) == 1
+}
+
+test "a double click applies one fix, and not the next one too" {
+  tab = open_tab("/")
+  tab.type("Transcription", "gi:")
+  tab.double_click("Use ɡ")
+  expect tab.value("Transcription") == "ɡi:"
+}
+
+test "typing after an undo can itself be undone" {
+  tab = open_tab("/")
+  expect tab.is_disabled("Undo")
+  first = tab.value("Transcription")
+  tab.type("Transcription", "pa")
+  tab.click("Undo")
+  tab.type("Transcription", "ta")
+  expect tab.is_disabled("Redo")
+  tab.click("Undo")
+  expect tab.value("Transcription") == first
+}
