@@ -50,3 +50,5 @@ main {
   text-transform: uppercase;
   color: var(--muted-foreground);
 }
+
+mark { padding: 0 0.2em; border-radius: 0.25em; color: inherit; background: var(--changed); }

@@ -1,6 +1,7 @@
 import site
 import widgets/tooltips
 import ./session
+import ./views/change_bar { ChangeBar }
 import ./views/editor { Editor }
 import ./views/problem_list { ProblemList }
 import ./views/sound_card { SoundCard }
@@ -19,6 +20,7 @@ view Page() {
     <Editor/>
     <Strip/>
     <ProblemList/>
+    <ChangeBar/>
     if session.sound is some(sound) {
       <div class="panels"><SoundCard sound={sound}/></div>
     } else {

@@ -12,6 +12,7 @@ pub type Piece { pub readonly characters: List<Character> }
 spec fn count_letters(characters: [Character]) -> Int { characters.count(it => it.role == :letter) }
 spec fn count_ties(characters: [Character]) -> Int { characters.count(it => it.role == :tie) }
 
+pub fn Piece.start(self) -> Size { @characters[0].at }
 pub fn Piece.is_sound(self) -> Bool { @characters.any(character => character.role == :letter) }
 
 // Whether there's a tie bar with nothing after it but marks.

@@ -1,5 +1,5 @@
 // Works out what a letter stands for once its marks are applied.
-import ./articulation { Articulation, Consonant, Manner, Place, Voicing, Vowel }
+import ./articulation { Articulation, Consonant, Manner, Place, Rounding, Voicing, Vowel }
 import ./conflicts { usable_marks }
 import ./marks { Mark }
 import ./parts { Part }
@@ -72,4 +72,8 @@ pub fn Phone.consonant(self) -> Consonant? {
 
 pub fn Phone.vowel(self) -> Vowel? {
   if @articulation is some(:vowel(vowel)) { vowel } else { none }
+}
+
+pub fn Phone.has_rounded_lips(self) -> Bool {
+  @marks.has(:labialized) or @vowel()?.rounding == Rounding.rounded or @letter is 'w' | 'ʍ' | 'ɥ'
 }

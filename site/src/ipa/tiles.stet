@@ -2,7 +2,7 @@
 import ./glyphs { spelling }
 import ./grouping { Piece }
 import ./signs { sign_of, tone_name }
-import ./transcription { Transcription }
+import ./transcription { Sound, Transcription }
 
 pub type Tile = sound(index: Size) | sign(text: Text, label: Text, at: Size) | stray(text: Text)
 
@@ -16,7 +16,7 @@ pub fn words_of(transcription: Transcription) -> List<List<Tile>> {
       text = spelling(piece.characters)
       word.push(
         if sign_label(piece) is some(label) {
-          :sign(text, label, piece.characters[0].at)
+          :sign(text, label, piece.start())
         } else {
           :stray(text)
         }
@@ -28,6 +28,19 @@ pub fn words_of(transcription: Transcription) -> List<List<Tile>> {
 
   if not word.is_empty() { words.push(word) }
   words
+}
+
+// Names the signs that stand between two sounds, each of them once.
+pub fn signs_between(transcription: Transcription, first: Sound, second: Sound) -> List<Text> {
+  pieces = transcription.pieces
+  from = pieces.partition_point(piece => piece.start() <= first.piece.start())
+  to = pieces.partition_point(piece => piece.start() < second.piece.start())
+  var labels = List<Text>()
+  for label in pieces[from..to].filter_map(sign_label) {
+    if not labels.has(label) { labels.push(label) }
+  }
+
+  labels
 }
 
 // Returns none for a piece that's neither a sign nor a tone.

@@ -45,7 +45,7 @@ pub fn Transcription.sound_at(self, position: Int) -> Size? {
 
 // Counts the sounds that begin before this position.
 pub fn Transcription.sounds_before(self, position: Int) -> Size {
-  @sounds.partition_point(sound => sound.piece.characters[0].at < position)
+  @sounds.partition_point(sound => sound.piece.start() < position)
 }
 
 pub fn transcribe(text: Str) -> Transcription {

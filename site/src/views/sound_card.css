@@ -40,4 +40,3 @@ p { margin: 0; line-height: 1.4; }
 .step-detail { color: var(--muted-foreground); }
 .so-far { margin-top: 0.2rem; font-family: var(--font-heading); font-size: 0.95em; }
 .so-far::before { content: "→ "; color: var(--muted-foreground); }
-mark { padding: 0 0.2em; border-radius: 0.25em; color: inherit; background: var(--changed); }
