@@ -33,7 +33,8 @@ main {
 .masthead h1 { font-size: 1.55rem; font-weight: 600; }
 .masthead p { margin: 0; color: var(--muted-foreground); }
 
-.panels { display: grid; gap: 0.75rem; }
+.panels { display: grid; grid-template-columns: minmax(0, 1fr) minmax(0, 1.4fr); gap: 0.75rem; }
+@media (max-width: 44rem) { .panels { grid-template-columns: minmax(0, 1fr); } }
 
 .panel {
   min-width: 0;
@@ -52,3 +53,4 @@ main {
 }
 
 mark { padding: 0 0.2em; border-radius: 0.25em; color: inherit; background: var(--changed); }
+.legend { margin: 0.7rem 0 0; font-size: 0.8rem; line-height: 1.35; color: var(--muted-foreground); }

@@ -2,6 +2,7 @@ import site
 import widgets/tooltips
 import ./session
 import ./views/change_bar { ChangeBar }
+import ./views/consonant_chart { ConsonantChart }
 import ./views/editor { Editor }
 import ./views/problem_list { ProblemList }
 import ./views/sound_card { SoundCard }
@@ -22,7 +23,12 @@ view Page() {
     <ProblemList/>
     <ChangeBar/>
     if session.sound is some(sound) {
-      <div class="panels"><SoundCard sound={sound}/></div>
+      <div class="panels">
+        <SoundCard sound={sound}/>
+        if sound.phones.any(phone => phone.consonant() is not none) {
+          <ConsonantChart sound={sound}/>
+        }
+      </div>
     } else {
       <p class="empty">"There are no sounds here yet. Paste a transcription, or try an example."</p>
     }
