@@ -1,5 +1,6 @@
 import site
 import widgets/tooltips
+import ./ipa/transcription { Sound }
 import ./session
 import ./views/change_bar { ChangeBar }
 import ./views/consonant_chart { ConsonantChart }
@@ -7,6 +8,7 @@ import ./views/editor { Editor }
 import ./views/problem_list { ProblemList }
 import ./views/sound_card { SoundCard }
 import ./views/strip { Strip, move_by_key }
+import ./views/vowel_chart { VowelChart }
 
 const config = site.Config { base: "./" }
 
@@ -25,13 +27,21 @@ view Page() {
     if session.sound is some(sound) {
       <div class="panels">
         <SoundCard sound={sound}/>
-        if sound.phones.any(phone => phone.consonant() is not none) {
-          <ConsonantChart sound={sound}/>
-        }
+        <Chart sound={sound}/>
       </div>
     } else {
       <p class="empty">"There are no sounds here yet. Paste a transcription, or try an example."</p>
     }
     <tooltips.Tooltips/>
   </main>
+}
+
+view Chart(sound: Sound) {
+  match sound.kind() {
+    :consonant => <ConsonantChart sound={sound}/>
+    :vowel => <VowelChart sound={sound}/>
+    :unknown => <p class="panel empty">
+      "A letter that isn’t in the IPA has no place on its charts."
+    </p>
+  }
 }
