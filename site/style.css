@@ -33,8 +33,16 @@ main {
 .masthead h1 { font-size: 1.55rem; font-weight: 600; }
 .masthead p { margin: 0; color: var(--muted-foreground); }
 
-.panels { display: grid; grid-template-columns: minmax(0, 1fr) minmax(0, 1.4fr); gap: 0.75rem; }
-@media (max-width: 44rem) { .panels { grid-template-columns: minmax(0, 1fr); } }
+.panels { display: grid; grid-template-columns: minmax(0, 4fr) minmax(0, 3fr) minmax(0, 5.6fr); gap: 0.75rem; }
+
+@media (max-width: 68rem) {
+  .panels { grid-template-columns: minmax(0, 3fr) minmax(0, 2fr); }
+  .panels > :last-child { grid-column: 1 / -1; }
+}
+
+@media (max-width: 44rem) {
+  .panels { grid-template-columns: minmax(0, 1fr); }
+}
 
 .panel {
   min-width: 0;

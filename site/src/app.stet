@@ -5,6 +5,7 @@ import ./session
 import ./views/change_bar { ChangeBar }
 import ./views/consonant_chart { ConsonantChart }
 import ./views/editor { Editor }
+import ./views/mouth { Mouth }
 import ./views/problem_list { ProblemList }
 import ./views/sound_card { SoundCard }
 import ./views/strip { Strip, move_by_key }
@@ -27,6 +28,7 @@ view Page() {
     if session.sound is some(sound) {
       <div class="panels">
         <SoundCard sound={sound}/>
+        <Mouth sound={sound}/>
         <Chart sound={sound}/>
       </div>
     } else {

@@ -46,6 +46,8 @@ pub fn value_of(sound: Sound, feature: Feature) -> Text? {
 fn phone_value(phone: Phone, feature: Feature) -> Text? {
   match feature {
     :voicing => if phone.articulation is none { none } else { voicing_name(phone) }
+    :nasality if phone.is_nasal() => "nasal"
+    :nasality => if phone.articulation is none { none } else { "oral" }
     :release => listed(labels(phone, :release), "plain")
     :length => listed(labels(phone, :length), "normal")
     :tone => listed(labels(phone, :tone), "unmarked")
@@ -62,11 +64,6 @@ fn consonant_value(consonant: Consonant, phone: Phone, feature: Feature) -> Text
     :place => qualified(phone, :place, place_name(consonant))
     :manner => qualified(phone, :height, consonant.manner.label)
     :lips => lips(phone, if phone.has_rounded_lips() { "rounded" } else { "unrounded" })
-    :nasality => if consonant.manner == :nasal or phone.marks.has(:nasalized) {
-      "nasal"
-    } else {
-      "oral"
-    }
     :airstream if phone.marks.has(:ejective) => "ejective"
     :airstream if consonant.manner == :implosive => "implosive"
     :airstream if consonant.manner is :click | :lateral_click => "click"
@@ -81,7 +78,6 @@ fn vowel_value(vowel: Vowel, phone: Phone, feature: Feature) -> Text? {
     :manner => "vowel"
     :height => qualified(phone, :height, vowel.height.label)
     :lips => listed([vowel.rounding.name] + labels(phone, :lips), "")
-    :nasality => if phone.marks.has(:nasalized) { "nasal" } else { "oral" }
     :airstream => "lungs"
     else => none
   }

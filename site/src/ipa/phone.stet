@@ -77,3 +77,7 @@ pub fn Phone.vowel(self) -> Vowel? {
 pub fn Phone.has_rounded_lips(self) -> Bool {
   @marks.has(:labialized) or @vowel()?.rounding == Rounding.rounded or @letter is 'w' | 'ʍ' | 'ɥ'
 }
+
+pub fn Phone.is_nasal(self) -> Bool {
+  @marks.has(:nasalized) or @consonant()?.manner == Manner.nasal
+}

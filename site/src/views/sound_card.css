@@ -1,5 +1,5 @@
 header { display: flex; gap: 1rem; align-items: center; min-height: 5.5rem; margin-bottom: 0.75rem; }
-h2 { min-width: 0; font-size: 1.3rem; line-height: 1.25; font-weight: 500; overflow-wrap: anywhere; }
+h2 { margin: 0; min-width: 0; font-size: 1.3rem; line-height: 1.25; font-weight: 500; overflow-wrap: anywhere; }
 
 .symbol {
   flex: none;

@@ -1,0 +1,28 @@
+import test_tabs { css, open_tab }
+
+with test_tabs
+
+test "the mouth and its features follow the sound, marks included" {
+  tab = open_tab("/")
+  tab.type("Transcription", "n̥ỹt")
+  expect tab.texts(css(".facts dt")) == ["Voicing", "Place", "Manner", "Lips"]
+  expect tab.texts(css(".facts dd")) == ["voiceless", "alveolar", "nasal", "unrounded"]
+  expect tab.texts(css(".mouth text")) == ["air through the nose", "vocal folds are still"]
+  expect tab.attribute(css(".narrowing"), "cx") == "83"
+  flat_lips = tab.attribute(css(".palate"), "d")
+
+  tab.click("Next sound")
+  expect tab.texts(css(".facts dd")) == ["voiced", "front", "vowel", "close", "rounded"]
+  expect tab.texts(css(".mouth text")) == ["air through the nose", "vocal folds vibrate"]
+  expect tab.count(css(".narrowing")) == 0
+  expect tab.attribute(css(".palate"), "d") != flat_lips
+
+  tab.click("Next sound")
+  expect tab.texts(css(".mouth text")) == ["vocal folds are still"]
+}
+
+test "an unknown letter gets no made-up drawing" {
+  tab = open_tab("/")
+  tab.type("Transcription", "Q")
+  expect tab.count(css(".panels svg")) == 0 and tab.count(css(".panels .empty")) == 2
+}
