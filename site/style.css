@@ -8,6 +8,7 @@
   --font-heading: var(--font-ipa);
   --background: light-dark(#f8f5ef, #171614);
   --card: light-dark(#fffefb, #211f1c);
+  --bar: light-dark(#ece7dd, #37332d);
   --changed: light-dark(#ffe49a, #5d4a14);
   --flag: light-dark(#b3261e, #ff9d94);
 }

@@ -5,6 +5,7 @@ import ./session
 import ./views/change_bar { ChangeBar }
 import ./views/consonant_chart { ConsonantChart }
 import ./views/editor { Editor }
+import ./views/lane_table { LaneTable }
 import ./views/mouth { Mouth }
 import ./views/problem_list { ProblemList }
 import ./views/sound_card { SoundCard }
@@ -31,6 +32,7 @@ view Page() {
         <Mouth sound={sound}/>
         <Chart sound={sound}/>
       </div>
+      <LaneTable/>
     } else {
       <p class="empty">"There are no sounds here yet. Paste a transcription, or try an example."</p>
     }

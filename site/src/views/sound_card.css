@@ -34,9 +34,7 @@ li:not(:last-child)::before {
 }
 
 p { margin: 0; line-height: 1.4; }
-.step-title { display: inline-block; }
-.step-title::first-letter { text-transform: uppercase; }
-.step-title::after { content: "."; }
+.step-title::after { content: ":"; }
 .step-detail { color: var(--muted-foreground); }
 .so-far { margin-top: 0.2rem; font-family: var(--font-heading); font-size: 0.95em; }
 .so-far::before { content: "→ "; color: var(--muted-foreground); }

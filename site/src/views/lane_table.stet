@@ -1,0 +1,65 @@
+// Every feature along the word at once. A bar runs on for as long as its feature holds.
+import ../figures/lanes { Entry, lanes_of, stretch_around }
+import ../session
+
+pub view LaneTable() {
+  if session.count < 2 { return }
+
+  sounds = session.transcription.sounds
+  stretch = stretch_around(session.position, session.count)
+
+  <section class="panel lanes">
+    <h2 class="eyebrow" id="lanes">
+      "Along the word"
+      if stretch.to - stretch.from < session.count {
+        ": sounds {stretch.from + 1} to {stretch.to} of {session.count}"
+      }
+    </h2>
+    <table aria-labelledby="lanes">
+      <thead>
+        <tr>
+          <td class="corner"></td>
+          for index in stretch.from..stretch.to {
+            <th scope="col" class={sounds[index].kind().name} class.far={is_far(index)}>
+              <button
+                class="plain ipa"
+                tabindex="-1"
+                aria-current={if index == session.position { "true" }}
+                on.click={session.select(index)}
+              >
+                {sounds[index].spelling()}
+              </button>
+            </th>
+          }
+        </tr>
+      </thead>
+      <tbody>
+        for lane in lanes_of(sounds, stretch) {
+          <tr>
+            <th scope="row">{lane.feature.label}</th>
+            for i, entry in lane.entries key i { <Cell entry={entry} index={stretch.from + i}/> }
+          </tr>
+        }
+      </tbody>
+    </table>
+    <p class="legend">
+      "A new bar begins wherever a feature changes. The changes on either side of the chosen sound are yellow."
+    </p>
+  </section>
+}
+
+// A narrow screen only has room for the chosen sound and its neighbors.
+fn is_far(index: Int) -> Bool { (index - session.position).abs() > 1 }
+
+view Cell(entry: Entry, index: Int) {
+  live is_beside = index == session.position or index == session.position + 1
+
+  <td class.far={is_far(index)} class.current={index == session.position}>
+    match entry {
+      :absent => <span class="sr-only">"doesn’t apply"</span>
+      :opens(value) => <span class="bar">{value}</span>
+      :changes(value) => <span class="bar change" class.near={@is_beside}>{value}</span>
+      :holds(value) => <span class="bar held">{value}</span>
+    }
+  </td>
+}
