@@ -38,8 +38,8 @@ fn opposition(a: Mark, b: Mark) -> Str? {
     (:aspirated, :breathy_aspirated) => "The breath that follows is either voiceless or voiced."
     (:nasal_release, :lateral_release) => "The air is let out through either the nose or the mouth."
     (:unreleased, :aspirated | :breathy_aspirated | :ejective) =>
-      "That needs a release, and this sound has none."
-    (:unreleased, _) if is_release(b) => "That needs a release, and this sound has none."
+      "Breath can only follow a closure that’s released."
+    (:unreleased, _) if is_release(b) => "A closure is either released or not."
     (:ejective, :voiced | :breathy | :aspirated | :breathy_aspirated) =>
       "An ejective needs the vocal folds shut, so no breath can pass them."
     else => none

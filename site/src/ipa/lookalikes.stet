@@ -66,7 +66,7 @@ pub table lookalike_of(typed: Char) -> Lookalike? {
   '\u{3BF}' => like("Greek omicron", "o")
   'υ'       => like("Greek upsilon", "ʊʋ")
   'φ'       => like("Greek phi", "ɸ")
-  'ϕ'       => like("Greek phi", "ɸ")
+  'ϕ'       => like("mathematical phi", "ɸ")
   'ϑ'       => like("Greek script theta", "θ")
   'Θ'       => like("Greek capital theta", "θ")
   '\u{430}' => like("Cyrillic a", "a")

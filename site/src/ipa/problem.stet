@@ -38,8 +38,7 @@ pub fn removal(character: Character) -> Fix {
 }
 
 pub fn replacement(character: Character, by: Str) -> Fix {
-  label = if by.char_list() is [only] { glyph(only) } else { by }
-  Fix { label: "Use {label}", positions: [character.at], replacement: by }
+  Fix { label: "Use {by}", positions: [character.at], replacement: by }
 }
 
 pub fn apply(fix: Fix, characters: [Character]) -> Text {

@@ -19,15 +19,14 @@ test "a sound transcription has nothing to point out" {
 test "contradictions are found, with a fix for each side" {
   expect found("s̥̬") == ["contradiction: s is marked both voiceless and voiced"]
   expect fixed("s̥̬a") == ["s̬a", "s̥a"]
-  expect found("ă:")
-    == ["contradiction: a is marked both extra-short and long", "lookalike: colon :"]
+  expect found("ă:") == ["contradiction: a is marked both extra-short and long", "lookalike: colon"]
   expect found("bʼ") == ["contradiction: b can’t be ejective"]
   expect found("t̟͡s̠") == ["contradiction: unusual tie in t̟͡s̠"]
   expect fixed("ˈˌa") == ["ˌa", "ˈa"]
 }
 
 test "the same sure lookalike is listed once, and mended everywhere" {
-  expect found("a:bi:") == ["lookalike: colon :"]
+  expect found("a:bi:") == ["lookalike: colon"]
   expect fixed("ẽ:bi:") == ["ẽːbiː"]
 }
 

@@ -5,9 +5,8 @@ import ./grouping { Piece }
 import ./lookalikes { lookalike_of }
 import ./marks { mark_after }
 import ./parts { spelled_out }
-import ./problem { Problem, problem_at, removal, replacement }
+import ./problem { Fix, Problem, problem_at, removal, replacement }
 import ./signs { sign_of }
-import ./transcription { transcribe }
 
 pub fn check_lookalike(character: Character) -> Problem? {
   claim (result is none) == (character.suspicion is none)
@@ -15,23 +14,35 @@ pub fn check_lookalike(character: Character) -> Problem? {
   suspicion = try character.suspicion
   typed = character.typed
   name = lookalike_of(typed)?.name else "character"
-  choices = suspicion.options.map(option => "{glyph(option)} ({meaning(option)})").join(" or ")
-  reading = if character.meant == typed { "a minor break" } else { glyph(character.meant) }
+  choices = suspicion.options.map(option => "the {symbol_name(option)} ({code_point(option)})")
+  looks = "This is {code_point(typed)}, which only looks like {choices.join(" or ")}."
   detail = match typed {
-    'g' => "The IPA allows either shape, but searches and software treat {code_point(typed)} and U+0261 as different letters."
-    _ if suspicion.is_sure => "It only looks like {choices}, and is read as that here."
-    else => "It may stand for {choices}. It’s read as {reading} here, which is a guess."
+    'g' =>
+      "The IPA allows either shape, but software treats U+0067 and U+0261 as different letters."
+    '|' => "It’s read here as a minor break, but it also looks like {choices[0]}."
+    _ if suspicion.is_sure => "{looks} It’s read as that here."
+    else => "{looks} The page’s guess is the {symbol_name(character.meant)}."
   }
 
-  fixes = suspicion.options.map(option => replacement(character, "{option}"))
-  problem_at(character, :lookalike, "{name} {typed}", detail, fixes: fixes)
+  fixes = suspicion.options.map(option => Fix {
+    label: "Use {symbol_name(option)}",
+    positions: [character.at],
+    replacement: "{option}",
+  })
+
+  problem_at(character, :lookalike, name, detail, fixes: fixes)
 }
 
-fn meaning(symbol: Char) -> Text {
-  if symbol == 'ː' { return "the length sign" }
-  if symbol == '\u{361}' { return "the tie bar" }
-  if mark_after(symbol) is some(mark) { return "the {mark.label} mark" }
-  sign_of(symbol)?.label else transcribe("{symbol}").sounds.map(sound => sound.name()).join("")
+// A lookalike can't be told from the real thing by eye, so a small sign is named as well as shown.
+fn symbol_name(symbol: Char) -> Text {
+  name = match symbol {
+    'ː' => "length sign"
+    '\u{361}' => "tie bar"
+    _ if mark_after(symbol) is some(mark) => "{mark.label} mark"
+    else => "{sign_of(symbol)?.label else "IPA letter"}"
+  }
+
+  "{name} {glyph(symbol)}"
 }
 
 pub fn check_ligature(character: Character) -> Problem? {

@@ -2,6 +2,7 @@
 import ./characters { Character }
 import ./conflicts { usable_marks }
 import ./glyphs { code_point, is_invisible }
+import ./lookalikes { lookalike_of }
 import ./marks { effect }
 import ./naming { name_of }
 import ./parts { Part, parts_of }
@@ -37,7 +38,7 @@ pub fn steps_of(sound: Sound) -> List<Step> {
 
     is_named = at < most_names or at == characters.size - 1
     name = if is_named { name_of(phones_of(characters[..at + 1])) } else { "" }
-    steps.push(Step { character, title: explained.0, detail: explained.1, name })
+    steps.push(Step { character, title: titled(explained.0, character), detail: explained.1, name })
   }
 
   steps
@@ -73,4 +74,14 @@ fn explain_unknown(symbol: Char) -> (Text, Text) {
     "{title} {code_point(symbol)}",
     "This page doesn’t know what it means, so it keeps it with its sound.",
   )
+}
+
+fn titled(title: Str, character: Character) -> Text {
+  if character.meant == character.typed { return title }
+  name = lookalike_of(character.typed)?.name else "lookalike"
+  if character.role == :letter {
+    "{name}, read as {character.meant}"
+  } else {
+    "{name}, read as {title}"
+  }
 }

@@ -9,7 +9,7 @@ li { margin: 0; padding: 0.4rem 3px; border-top: 1px solid var(--border); }
 p { margin: 0; overflow-wrap: anywhere; }
 .title { margin-right: 0.5rem; font-family: var(--font-ipa); }
 .fixes { display: flex; flex-wrap: wrap; gap: 0.35rem; justify-content: end; }
-.fix { min-width: 4.2rem; font-family: var(--font-ipa); font-size: 1rem; }
+.fix { font-family: var(--font-ipa); }
 
 @media (max-width: 44rem) {
   .problem { grid-template-columns: auto 1fr; }

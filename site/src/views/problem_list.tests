@@ -8,10 +8,13 @@ test "a colon is flagged, read as length, and fixed by a press that can be undon
   tab.type("Transcription", "si:")
   expect tab.count(css(".all-clear")) == 0
   expect tab.texts(css(".tile.flagged")) == ["i:"]
-  expect tab.texts(css(".problem .title")) == ["colon :"]
-  tab.click("Show colon :")
+  expect tab.texts(css(".problem .title")) == ["colon"]
+  expect tab.texts(css(".problem .detail"))
+    == ["This is U+003A, which only looks like the length sign ː (U+02D0). It’s read as that here."]
+  tab.click("Show colon")
   expect tab.texts(css("#sound-name")) == ["long close front unrounded vowel"]
-  tab.click("Use ː")
+  expect tab.texts(css(".step-title")) == ["letter", "colon, read as long"]
+  tab.click("Use length sign ː")
   expect tab.value("Transcription") == "siː" and tab.count(css(".flagged")) == 0
   tab.click("Undo")
   expect tab.value("Transcription") == "si:"
@@ -27,16 +30,16 @@ test "fixing the sure lookalikes leaves the guesses and the contradictions" {
   tab.click("Fix 4 sure lookalikes")
   expect tab.value("Transcription") == "ˈɡiːk'aːt̚ʰ"
   expect tab.texts(css(".problem .title"))
-    == ["t is marked both unreleased and aspirated", "apostrophe '"]
+    == ["t is marked both unreleased and aspirated", "apostrophe"]
   tab.click("Remove ◌̚")
-  tab.click("Use ʼ")
+  tab.click("Use ejective mark ʼ")
   expect tab.value("Transcription") == "ˈɡiːkʼaːtʰ" and tab.count(css(".all-clear")) == 1
 }
 
 test "a double click applies one fix, and not the next one too" {
   tab = open_tab("/")
   tab.type("Transcription", "gi:")
-  tab.double_click("Use ɡ")
+  tab.double_click("Use IPA letter ɡ")
   expect tab.value("Transcription") == "ɡi:"
 }
 
