@@ -1,10 +1,12 @@
 // What the person has typed, and which of its sounds they're looking at.
+import router
 import extra/undo
+import ./examples { examples }
 import ./ipa/problem { Fix, apply, mend_lookalikes }
 import ./ipa/review { flagged_positions, review }
 import ./ipa/transcription { Sound, transcribe }
 
-pub var text = "[ˈt͡ʃʰæ̃m.pi.ən]"
+pub var text: Text = text_in_address() else examples[0].text
 var wanted = 0
 var history = undo.History<Text>.new()
 
@@ -37,6 +39,12 @@ fn change_text(changed: Str) {
   @text = changed
 }
 
+// Begins at the first sound of another transcription.
+pub fn open(other: Str) {
+  change_text(other)
+  @wanted = 0
+}
+
 pub fn fix(chosen: Fix) { change_text(apply(chosen, @transcription.characters())) }
 pub fn fix_lookalikes() { change_text(mend_lookalikes(@transcription.characters())) }
 
@@ -48,4 +56,22 @@ pub fn go_back() {
 pub fn go_forward() {
   @is_typing = false
   @history.redo(edit @text)
+}
+
+// The text is kept after the # of the address, so a reload or a link brings it back, and no host is
+// ever sent it. The prefix tells an emptied field from a first visit.
+fn text_in_address() -> Text? { router.fragment().strip_prefix("ipa=") }
+
+task keep_in_address {
+  restart on @text
+
+  // Browsers limit how often the address may change, so this waits for a pause in the typing.
+  await sleep(300ms)
+  if @text != (text_in_address() else examples[0].text) { router.replace("#ipa={@text}") }
+}
+
+task follow_address {
+  restart on router.fragment()
+
+  if text_in_address() is some(linked) and linked != @text { open(linked) }
 }

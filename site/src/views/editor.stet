@@ -1,5 +1,6 @@
 // The field that a transcription is pasted into.
 import icons { Icon }
+import ../examples { examples }
 import ../session
 
 pub view Editor() {
@@ -35,6 +36,37 @@ pub view Editor() {
       >
         <Icon name={icons.redo_2}/>
       </button>
+      <button
+        class="ghost icon"
+        aria-label="Clear"
+        data-tip="Clear"
+        disabled={session.text.is_empty()}
+        on.click={
+          session.open("")
+          Window.focus("transcription")
+        }
+      >
+        <Icon name={icons.x}/>
+      </button>
     </div>
+    <Examples/>
   </section>
+}
+
+view Examples() {
+  <div class="examples" role="group" aria-label="Examples">
+    <span class="muted">"Try"</span>
+    for example in examples {
+      <button
+        class="plain"
+        aria-pressed={session.text == example.text}
+        on.click={session.open(example.text)}
+      >
+        {example.label}
+      </button>
+    }
+    if examples.first_where(example => example.text == session.text) is some(shown) {
+      <span class="gloss">{shown.gloss}</span>
+    }
+  </div>
 }

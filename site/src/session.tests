@@ -1,0 +1,53 @@
+import test_tabs { css, open_tab, wait }
+
+with test_tabs
+
+test "an example starts at its first sound, and doesn't cost what was typed" {
+  tab = open_tab("/")
+  tab.type("Transcription", "pataka")
+  tab.click(css("#sound-4"))
+  tab.click("Georgian")
+  expect tab.texts(css(".counter")) == ["Sound 1 of 5"]
+  expect tab.texts(css(".gloss")) == ["ts’q’ali, “water”"]
+  tab.click("Georgian")
+  tab.click("Undo")
+  expect tab.value("Transcription") == "pataka" and tab.count(css(".gloss")) == 0
+}
+
+test "the address keeps the text, whatever is in it" {
+  tab = open_tab("/")
+  for text in ["[t͡ʃʰ] 50% #a+b&c=%20\n/ə/", ""] {
+    tab.type("Transcription", text)
+    wait(1s)
+    tab.reload()
+    expect tab.value("Transcription") == text
+  }
+}
+
+test "a link opens its transcription, in a new tab or an open one" {
+  tab = open_tab("/#ipa=%C5%8Ba")
+  expect tab.texts(css(".tile")) == ["ŋ", "a"]
+  tab.visit("/#ipa=mi")
+  expect tab.texts(css(".tile")) == ["m", "i"]
+}
+
+test "saving to the address doesn't disturb the typing or the chosen sound" {
+  tab = open_tab("/")
+  tab.type("Transcription", "pat")
+  tab.click(css("#sound-2"))
+  wait(1s)
+  expect tab.texts(css(".counter")) == ["Sound 3 of 3"]
+  tab.type("Transcription", "pata")
+  wait(300ms)
+  tab.type("Transcription", "patak")
+  wait(1s)
+  expect tab.value("Transcription") == "patak" and tab.is_focused("Transcription")
+}
+
+test "Clear empties the field, ready for a paste" {
+  tab = open_tab("/")
+  tab.click("Clear")
+  expect tab.count(css(".tile")) == 0 and tab.is_focused("Transcription")
+  tab.paste("Transcription", "ˈpa")
+  expect tab.texts(css(".counter")) == ["Sound 1 of 2"]
+}
