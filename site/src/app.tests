@@ -1,4 +1,5 @@
 import test_tabs { css, open_tab }
+import ./helpers { paste_over }
 
 with test_tabs
 
@@ -11,7 +12,7 @@ test "the page opens on a word that's already cut into sounds" {
 
 test "stress marks are shown, but aren't counted or stopped at" {
   tab = open_tab("/")
-  tab.type("Transcription", "ˌaˈb")
+  paste_over(tab, "ˌaˈb")
   expect tab.texts(css(".sign")) == ["ˌ", "ˈ"]
   tab.click("Next sound")
   expect tab.texts(css(".counter")) == ["Sound 2 of 2"]
@@ -21,7 +22,7 @@ test "stress marks are shown, but aren't counted or stopped at" {
 
 test "each character of a sound says what it changes" {
   tab = open_tab("/")
-  tab.type("Transcription", "t̪ʰ")
+  paste_over(tab, "t̪ʰ")
   expect tab.texts(css(".character")) == ["t", "◌̪", "ʰ"]
   expect tab.texts(css(".step-title")) == ["letter", "dental", "aspirated"]
   expect tab.texts(css(".so-far")) == [
@@ -34,7 +35,7 @@ test "each character of a sound says what it changes" {
 
 test "unknown, invisible and stray marks all stay in view" {
   tab = open_tab("/")
-  tab.type("Transcription", "k͈\u{200B}a \u{303}")
+  paste_over(tab, "k͈\u{200B}a \u{303}")
   expect tab.texts(css(".tile")) == ["k͈▯", "a"]
   expect tab.texts(css(".step-title"))
     == ["letter", "unknown mark U+0348", "invisible character U+200B"]
@@ -56,6 +57,17 @@ test "shortening or emptying the text leaves nothing stale" {
   tab.click(css("#sound-6"))
   tab.type("Transcription", "pa")
   expect tab.texts(css(".counter")) == ["Sound 2 of 2"]
-  tab.type("Transcription", "ˈ")
+  paste_over(tab, "ˈ")
   expect tab.count(css(".empty")) == 1 and tab.count(css("#sound-name")) == 0
+}
+
+test "the page turns to the sound that was just edited, or to the start of a paste" {
+  tab = open_tab("/")
+  tab.click(css("#sound-4"))
+  paste_over(tab, "[ˈpataka]")
+  expect tab.texts(css(".counter")) == ["Sound 1 of 6"]
+  tab.press("end")
+  for _ in 0..4 { tab.press("left") }
+  tab.paste("Transcription", "ʰ")
+  expect tab.texts(css(".tile[aria-current]")) == ["tʰ"]
 }

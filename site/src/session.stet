@@ -1,5 +1,6 @@
 // What the person has typed, and which of its sounds they're looking at.
 import router
+import unicode
 import extra/undo
 import ./examples { examples }
 import ./ipa/problem { Fix, apply, mend_lookalikes }
@@ -26,10 +27,13 @@ pub live sound: Sound? = @transcription.sounds.get(@position)
 
 pub fn select(index: Int) { @wanted = index }
 
+// The page turns to the sound where the text changed, which for a fresh paste is the first.
 pub fn type_text(typed: Str) {
+  changed_at = unicode.nfd(@text).common_prefix(unicode.nfd(typed)).char_count()
   if not @is_typing { @history.record(@text) }
   @is_typing = true
   @text = typed
+  @wanted = @transcription.sound_at(changed_at) else @transcription.sounds_before(changed_at)
 }
 
 fn change_text(changed: Str) {

@@ -1,10 +1,11 @@
 import test_tabs { css, open_tab }
+import ../helpers { paste_over }
 
 with test_tabs
 
 test "moving along the word shows what changes between neighbors" {
   tab = open_tab("/")
-  tab.type("Transcription", "mb ˈpp")
+  paste_over(tab, "mb ˈpp")
   expect tab.texts(css(".changes h2")) == ["m → b"]
   expect tab.texts(css(".changes dt")) == ["Manner", "Nasality"]
   expect tab.texts(css(".changes dd")) == ["nasal → plosive", "nasal → oral"]
@@ -21,8 +22,8 @@ test "moving along the word shows what changes between neighbors" {
 
 test "a lone sound has nothing to compare, and unknown letters aren't called the same" {
   tab = open_tab("/")
-  tab.type("Transcription", "t͡s")
+  paste_over(tab, "t͡s")
   expect tab.count(css(".changes")) == 0
-  tab.type("Transcription", "QT")
+  paste_over(tab, "QT")
   expect tab.texts(css(".changes p")) == ["An unknown letter can only be compared by its marks."]
 }

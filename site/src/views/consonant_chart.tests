@@ -1,10 +1,11 @@
 import test_tabs { css, open_tab }
+import ../helpers { paste_over }
 
 with test_tabs
 
 test "a consonant is in the column, row and half that its marks give it" {
   tab = open_tab("/")
-  tab.type("Transcription", "d̪̥ʰ")
+  paste_over(tab, "d̪̥ʰ")
   expect tab.texts(css(".chart th.lit")) == ["dental", "plosive"]
 
   // The row's heading comes first, so the third column is the fourth child.
@@ -15,23 +16,23 @@ test "a consonant is in the column, row and half that its marks give it" {
 
 test "the chart grows for a sound that the usual one has no cell for" {
   tab = open_tab("/")
-  tab.type("Transcription", "p")
+  paste_over(tab, "p")
   expect tab.count(css(".chart tbody tr")) == 8 and tab.count(css(".chart thead th")) == 11
-  tab.type("Transcription", "t͡ɕ")
+  paste_over(tab, "t͡ɕ")
   expect tab.count(css(".chart tbody tr")) == 9 and tab.count(css(".chart thead th")) == 12
   expect tab.texts(css(".chart th.lit")) == ["alveolo-palatal", "affricate"]
 }
 
 test "a double articulation is in both of its columns" {
   tab = open_tab("/")
-  tab.type("Transcription", "ɡ͡b")
+  paste_over(tab, "ɡ͡b")
   expect tab.texts(css(".chart th.lit")) == ["bilabial", "velar", "plosive"]
   expect tab.count(css(".slot:last-child .here")) == 2
 }
 
 test "the word's other consonants are on the chart, and can be chosen there" {
   tab = open_tab("/")
-  tab.type("Transcription", "pasm̥")
+  paste_over(tab, "pasm̥")
   expect tab.texts(css(".used")) == ["•", "s"]
   tab.click("Go to voiceless alveolar fricative")
   expect tab.texts(css(".counter")) == ["Sound 3 of 4"]

@@ -2,8 +2,11 @@
 import icons { Icon }
 import ../examples { examples }
 import ../session
+import ./symbol_picker { SymbolPicker }
 
 pub view Editor() {
+  var shows_symbols = false
+
   <section class="editor">
     <textarea
       id="transcription"
@@ -18,6 +21,9 @@ pub view Editor() {
       on.input={session.type_text(value)}
     ></textarea>
     <div class="tools">
+      <button aria-expanded={@shows_symbols} on.click={@shows_symbols = not @shows_symbols}>
+        <Icon name={icons.keyboard}/>"Symbols"
+      </button>
       <button
         class="ghost icon"
         aria-label="Undo"
@@ -49,6 +55,7 @@ pub view Editor() {
         <Icon name={icons.x}/>
       </button>
     </div>
+    if @shows_symbols { <SymbolPicker/> }
     <Examples/>
   </section>
 }

@@ -1,10 +1,11 @@
 import test_tabs { css, open_tab }
+import ../helpers { paste_over }
 
 with test_tabs
 
 test "the lanes give each feature of each sound, and mark where it changes" {
   tab = open_tab("/")
-  tab.type("Transcription", "ˈmbit")
+  paste_over(tab, "ˈmbit")
   expect tab.texts(css(".lanes tbody th")) == ["Voicing", "Place", "Manner", "Height", "Nasality"]
   expect tab.texts(css(".lanes tbody tr:nth-child(1) .bar"))
     == ["voiced", "voiced", "voiced", "voiceless"]
@@ -16,7 +17,7 @@ test "the lanes give each feature of each sound, and mark where it changes" {
 
 test "a long transcription is shown around the chosen sound" {
   tab = open_tab("/")
-  tab.type("Transcription", "pataka bada mana lava sifu xo")
+  paste_over(tab, "pataka bada mana lava sifu xo")
   expect tab.texts(css("#lanes")) == ["Along the word: sounds 1 to 12 of 24"]
   tab.click(css("#sound-10"))
   expect tab.texts(css("#lanes")) == ["Along the word: sounds 10 to 21 of 24"]

@@ -1,10 +1,11 @@
 import test_tabs { css, open_tab }
+import ../helpers { paste_over }
 
 with test_tabs
 
 test "the mouth and its features follow the sound, marks included" {
   tab = open_tab("/")
-  tab.type("Transcription", "n̥ỹt")
+  paste_over(tab, "n̥ỹt")
   expect tab.texts(css(".facts dt")) == ["Voicing", "Place", "Manner", "Lips"]
   expect tab.texts(css(".facts dd")) == ["voiceless", "alveolar", "nasal", "unrounded"]
   expect tab.texts(css(".mouth text")) == ["air through the nose", "vocal folds are still"]
@@ -23,6 +24,6 @@ test "the mouth and its features follow the sound, marks included" {
 
 test "an unknown letter gets no made-up drawing" {
   tab = open_tab("/")
-  tab.type("Transcription", "Q")
+  paste_over(tab, "Q")
   expect tab.count(css(".panels svg")) == 0 and tab.count(css(".panels .empty")) == 2
 }

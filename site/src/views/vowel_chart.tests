@@ -1,4 +1,5 @@
 import test_tabs { css, open_tab }
+import ../helpers { paste_over }
 
 with test_tabs
 
@@ -10,7 +11,7 @@ test "a vowel is beside its dot, and its marks move it" {
     ("u̞", 471, 98), ("u̝", 471, 42), ("u̟", 431, 70), ("i̠", 129, 70), ("ü", 414, 70), ("u̽", 419, 110),
   ]
   for i, (text, x, y) in plain[..] + moved[..] {
-    tab.type("Transcription", text)
+    paste_over(tab, text)
     drawn =
       ["cx", "cy"].map(name => tab.attribute(css(".marker circle"), name)?.to_float()?.round())
     expect drawn == [some(F64(x)), some(F64(y))]
@@ -20,7 +21,7 @@ test "a vowel is beside its dot, and its marks move it" {
 
 test "a diphthong is drawn as a path from its first vowel to its second" {
   tab = open_tab("/")
-  tab.type("Transcription", "a͡u")
+  paste_over(tab, "a͡u")
   expect tab.texts(css(".marker")) == ["a", "u"]
   expect ["x1", "y1", "x2", "y2"].map(name => tab.attribute(css(".glide"), name) else "")
     == ["254", "310", "471", "70"]
@@ -28,7 +29,7 @@ test "a diphthong is drawn as a path from its first vowel to its second" {
 
 test "the word's other vowels can be chosen on the chart" {
   tab = open_tab("/")
-  tab.type("Transcription", "ipo")
+  paste_over(tab, "ipo")
   expect tab.texts(css(".letter.used")) == ["i", "o"]
   tab.click(css(".letter.used", text: "o"))
   expect tab.texts(css(".counter")) == ["Sound 3 of 3"]
