@@ -63,3 +63,6 @@ main {
 
 mark { padding: 0 0.2em; border-radius: 0.25em; color: inherit; background: var(--changed); }
 .legend { margin: 0.7rem 0 0; font-size: 0.8rem; line-height: 1.35; color: var(--muted-foreground); }
+
+/* The strip of sounds sticks to the top of the window, and mustn't cover what's scrolled to. */
+#explanation { scroll-margin-top: 12rem; }

@@ -1,4 +1,5 @@
 import site
+import widgets/toasts
 import widgets/tooltips
 import ./ipa/transcription { Sound }
 import ./session
@@ -9,6 +10,7 @@ import ./views/lane_table { LaneTable }
 import ./views/mouth { Mouth }
 import ./views/problem_list { ProblemList }
 import ./views/sound_card { SoundCard }
+import ./views/sound_table { SoundTable }
 import ./views/strip { Strip, move_by_key }
 import ./views/vowel_chart { VowelChart }
 
@@ -27,16 +29,18 @@ view Page() {
     <ProblemList/>
     <ChangeBar/>
     if session.sound is some(sound) {
-      <div class="panels">
+      <div class="panels" id="explanation">
         <SoundCard sound={sound}/>
         <Mouth sound={sound}/>
         <Chart sound={sound}/>
       </div>
       <LaneTable/>
+      <SoundTable/>
     } else {
       <p class="empty">"There are no sounds here yet. Paste a transcription, or try an example."</p>
     }
     <tooltips.Tooltips/>
+    <toasts.ToastList/>
   </main>
 }
 
