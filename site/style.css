@@ -36,6 +36,11 @@ main {
 
 .panels { display: grid; grid-template-columns: minmax(0, 4fr) minmax(0, 3fr) minmax(0, 5.6fr); gap: 0.75rem; }
 
+/* A steady height keeps what's below from jumping at each move along the word. */
+@media (min-width: 68rem) {
+  .panels { min-height: 31rem; }
+}
+
 @media (max-width: 68rem) {
   .panels { grid-template-columns: minmax(0, 3fr) minmax(0, 2fr); }
   .panels > :last-child { grid-column: 1 / -1; }

@@ -71,3 +71,20 @@ test "the page turns to the sound that was just edited, or to the start of a pas
   tab.paste("Transcription", "ʰ")
   expect tab.texts(css(".tile[aria-current]")) == ["tʰ"]
 }
+
+test "the page fits a phone, with the picker and the problems open" {
+  tab = open_tab("/")
+  tab.resize(360, 740)
+  tab.click("Symbols")
+  for example in ["With mistakes", "Icelandic", "Korean"] {
+    tab.click(example)
+    expect not tab.overflows_horizontally(css("html"))
+  }
+}
+
+test "no run of clicks and keys breaks the page" {
+  set_time_limit(120s)
+  tab = open_tab("/")
+  tab.click("With mistakes")
+  tab.run_random_steps(80)
+}

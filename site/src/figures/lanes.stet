@@ -5,12 +5,12 @@ import ../ipa/transcription { Sound }
 
 pub data Stretch { from: Size, to: Size }
 
-const page_size = 10
+const page_size = 8
 
 // A long transcription is shown a page at a time, with one more sound at either end.
 pub fn stretch_around(position: Size, count: Size) -> Stretch {
   require position < count
-  claim result.from <= position < result.to <= count and result.to - result.from <= 12
+  claim result.from <= position < result.to <= count and result.to - result.from <= 10
 
   // Both of the chosen sound's neighbors are always there to compare it with.
   claim (position == 0 or result.from < position)

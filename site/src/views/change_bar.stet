@@ -22,6 +22,7 @@ view Comparison(first: Sound, second: Sound, signs: [Text]) {
 
   <section class="panel changes" aria-label="What changes">
     <div class="pair">
+      <span class="eyebrow">"What changes"</span>
       <h2 class="ipa">
         <span class={first.kind().name}>{first.spelling()}</span>
         " → "

@@ -7,7 +7,7 @@ tbody th { font-size: 0.82rem; font-weight: 400; color: var(--muted-foreground);
 button { display: block; width: 100%; padding: 0.35rem 0; overflow: hidden; border-radius: 0.5rem 0.5rem 0 0; font-size: 1.45rem; text-align: center; color: var(--kind); }
 button:hover { background: var(--kind-soft); }
 button[aria-current] { color: var(--card); background: var(--kind); }
-td.current { background: color-mix(in srgb, var(--foreground) 12%, transparent); }
+td.current { background: var(--kind-soft); }
 
 .bar {
   display: grid;
@@ -29,7 +29,11 @@ td.current { background: color-mix(in srgb, var(--foreground) 12%, transparent);
 .near { background: var(--changed); }
 td:not(:has(+ td .held)) .bar { margin-right: 4px; border-top-right-radius: 0.45rem; border-bottom-right-radius: 0.45rem; }
 
-@media (max-width: 56rem) {
-  .far { display: none; }
+@media (max-width: 68rem) {
+  [data-distance="3"] { display: none; }
+}
+
+@media (max-width: 44rem) {
+  [data-distance="2"] { display: none; }
   .corner { width: 4.4rem; }
 }

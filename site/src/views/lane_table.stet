@@ -8,7 +8,7 @@ pub view LaneTable() {
   sounds = session.transcription.sounds
   stretch = stretch_around(session.position, session.count)
 
-  <section class="panel lanes">
+  <section class="panel lanes {sounds[session.position].kind().name}">
     <h2 class="eyebrow" id="lanes">
       "Along the word"
       if stretch.to - stretch.from < session.count {
@@ -20,7 +20,7 @@ pub view LaneTable() {
         <tr>
           <td class="corner"></td>
           for index in stretch.from..stretch.to {
-            <th scope="col" class={sounds[index].kind().name} class.far={is_far(index)}>
+            <th scope="col" class={sounds[index].kind().name} data-distance={distance(index)}>
               <button
                 class="plain ipa"
                 tabindex="-1"
@@ -48,13 +48,13 @@ pub view LaneTable() {
   </section>
 }
 
-// A narrow screen only has room for the chosen sound and its neighbors.
-fn is_far(index: Int) -> Bool { (index - session.position).abs() > 1 }
+// A narrow screen only has room for the sounds that are nearest to the chosen one.
+fn distance(index: Int) -> Int { min(3, (index - session.position).abs()) }
 
 view Cell(entry: Entry, index: Int) {
   live is_beside = index == session.position or index == session.position + 1
 
-  <td class.far={is_far(index)} class.current={index == session.position}>
+  <td data-distance={distance(index)} class.current={index == session.position}>
     match entry {
       :absent => <span class="sr-only">"doesn’t apply"</span>
       :opens(value) => <span class="bar">{value}</span>

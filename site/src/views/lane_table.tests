@@ -18,9 +18,9 @@ test "the lanes give each feature of each sound, and mark where it changes" {
 test "a long transcription is shown around the chosen sound" {
   tab = open_tab("/")
   paste_over(tab, "pataka bada mana lava sifu xo")
-  expect tab.texts(css("#lanes")) == ["Along the word: sounds 1 to 12 of 24"]
+  expect tab.texts(css("#lanes")) == ["Along the word: sounds 1 to 10 of 24"]
   tab.click(css("#sound-10"))
-  expect tab.texts(css("#lanes")) == ["Along the word: sounds 10 to 21 of 24"]
-  expect tab.texts(css(".lanes button")).join("") == "amanalavasif"
+  expect tab.texts(css("#lanes")) == ["Along the word: sounds 8 to 17 of 24"]
+  expect tab.texts(css(".lanes button")).join("") == "adamanalav"
   expect tab.texts(css(".lanes button[aria-current]")) == ["m"]
 }

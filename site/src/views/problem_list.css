@@ -1,6 +1,6 @@
 .problems { outline: none; }
 .problems.panel { padding-block: 0.6rem 0.3rem; }
-.all-clear { display: flex; gap: 0.4rem; align-items: center; margin: 0; font-size: 0.9rem; color: var(--muted-foreground); }
+.all-clear { display: flex; gap: 0.4rem; align-items: center; margin: -0.3rem 0 -0.1rem; font-size: 0.87rem; color: var(--muted-foreground); }
 header { display: flex; gap: 1rem; align-items: center; justify-content: space-between; padding-bottom: 0.5rem; }
 ul { max-height: 15rem; margin: 0; padding: 0; overflow-y: auto; list-style: none; }
 li { margin: 0; padding: 0.4rem 3px; border-top: 1px solid var(--border); }
@@ -12,7 +12,7 @@ p { margin: 0; overflow-wrap: anywhere; }
 .fix { font-family: var(--font-ipa); }
 
 @media (max-width: 44rem) {
-  .problem { grid-template-columns: auto 1fr; }
-  .problem p { grid-area: 2 / 1 / 3 / 3; }
-  ul { max-height: 19rem; }
+  .problem { grid-template-columns: minmax(0, 1fr); }
+  .fixes { justify-content: start; }
+  ul { max-height: 22rem; }
 }

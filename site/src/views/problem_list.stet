@@ -24,8 +24,12 @@ pub view ProblemList() {
       <header>
         <h2 class="eyebrow">"{@problems.size.with_noun("thing", "things")} to check"</h2>
         if @sure_count > 0 {
-          <button class="primary small" on.click={session.fix_lookalikes()}>
-            "Fix {@sure_count.with_noun("sure lookalike", "sure lookalikes")}"
+          <button
+            class="primary small"
+            data-tip="This leaves any that the page had to guess at."
+            on.click={session.fix_lookalikes()}
+          >
+            "Fix {@sure_count.with_noun("lookalike", "lookalikes")}"
           </button>
         }
       </header>

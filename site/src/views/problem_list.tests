@@ -27,7 +27,7 @@ test "fixing the sure lookalikes leaves the guesses and the contradictions" {
   tab.type("Transcription", "'gi:k'a:t̚ʰ")
   expect tab.texts(css(".problems h2")) == ["5 things to check"]
   expect tab.texts(css(".sign.flagged")) == ["'"]
-  tab.click("Fix 4 sure lookalikes")
+  tab.click("Fix 4 lookalikes")
   expect tab.value("Transcription") == "ˈɡiːk'aːt̚ʰ"
   expect tab.texts(css(".problem .title"))
     == ["t is marked both unreleased and aspirated", "apostrophe"]

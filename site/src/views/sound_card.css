@@ -1,11 +1,11 @@
-header { display: flex; gap: 1rem; align-items: center; min-height: 5.5rem; margin-bottom: 0.75rem; }
+header { display: flex; gap: 1rem; align-items: center; min-height: 4.8rem; margin-bottom: 0.5rem; }
 h2 { margin: 0; min-width: 0; font-size: 1.3rem; line-height: 1.25; font-weight: 500; overflow-wrap: anywhere; }
 
 .symbol {
   flex: none;
   min-width: 4rem;
   max-width: 55%;
-  font-size: 3.6rem;
+  font-size: 3.2rem;
   line-height: 1.5;
   text-align: center;
   color: var(--kind);
@@ -33,8 +33,8 @@ li:not(:last-child)::before {
   background: var(--kind-soft);
 }
 
-p { margin: 0; line-height: 1.4; }
+p { margin: 0; font-size: 0.94rem; line-height: 1.35; }
 .step-title::after { content: ":"; }
 .step-detail { color: var(--muted-foreground); }
-.so-far { margin-top: 0.2rem; font-family: var(--font-heading); font-size: 0.95em; }
+.so-far { margin-top: 0.2rem; font-family: var(--font-heading); font-size: 0.88rem; }
 .so-far::before { content: "→ "; color: var(--muted-foreground); }

@@ -59,6 +59,8 @@ view Key(entry: Entry) {
     on.click={insert(entry.symbol)}
   >
     {glyph(entry.symbol)}
+    // Marks are too small to tell apart by their shapes alone.
+    if entry.shelf is :marks | :prosody { <small>{entry.name}</small> }
   </button>
 }
 
