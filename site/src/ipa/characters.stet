@@ -1,5 +1,5 @@
 // Decides what part each character of a transcription plays.
-import ./letters { is_letter, is_vowel }
+import ./letters { articulation_of, is_letter, is_vowel }
 import ./marks { mark_before }
 import ./signs { is_tone, sign_of }
 import ./suspicion { Neighbors, Suspicion, likeliest, suspect }
@@ -54,16 +54,24 @@ fn classify_one(at: Size, typed: Char, previous: Character?, next: Char?) -> Cha
   Character { at, typed, meant, suspicion, role: if is_early { :prefix } else { role } }
 }
 
-// A raised letter such as ʰ belongs to the next letter if there's no sound before it, or if it's
-// between a vowel and a consonant, as in [aʰt] and [aⁿd].
+// A raised letter such as ʰ belongs to the next letter if there's no sound before it. It also does
+// before a consonant, as in [aʰt] and [lⁿd], unless it could be the last sound's own release.
 fn is_prefix(symbol: Char, before: Character?, next: Char?) -> Bool {
   if mark_before(symbol) is none { return false }
   following = likeliest(next else return false)
   if role_of(following) != :letter { return false }
   previous = before else return true
   match previous.role {
-    :letter => is_vowel(previous.meant) and not is_vowel(following) and symbol != 'ˀ'
+    :letter => not is_vowel(following) and not could_release(symbol, previous.meant)
     :tie => false
     else => true
+  }
+}
+
+fn could_release(symbol: Char, letter: Char) -> Bool {
+  match symbol {
+    'ˀ' => true
+    'ʰ' => not is_vowel(letter)
+    else => articulation_of(letter) is some(:consonant(it)) and it.manner == :plosive
   }
 }

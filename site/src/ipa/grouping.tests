@@ -42,6 +42,8 @@ test "a mark that isn't known stays with its sound" {
 test "a raised letter goes with the consonant that it leads into" {
   expect grouped("ⁿdaᵐba") == "ⁿd a ᵐb a"
   expect grouped("kʰaʰta") == "kʰ a ʰt a"
+  expect grouped("alⁿda") == "a l ⁿd a"
+  expect grouped("kʰl") == "kʰ l"
   expect grouped("dⁿn") == "dⁿ n"
   expect grouped("ˈˀaˀl") == "(ˈ) ˀaˀ l"
 }

@@ -11,7 +11,7 @@ pub table lookalike_of(typed: Char) -> Lookalike? {
   '：'      => like("wide colon", "ː")
   '꞉'       => like("modifier colon", "ː")
   '∶'       => like("ratio sign", "ː")
-  '·'       => like("middle dot", "ˑ")
+  '·'       => like("middle dot", "ˑ.")
   '\''      => like("apostrophe", "ˈʼ")
   '’'       => like("curly apostrophe", "ˈʼ")
   '‘'       => like("opening quotation mark", "ˈ")

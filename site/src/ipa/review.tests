@@ -1,3 +1,4 @@
+import ./marks { Mark }
 import ./problem { apply, mend_lookalikes }
 import ./steps { steps_of }
 import ./transcription { transcribe }
@@ -93,4 +94,19 @@ test "a pile of thousands of marks is read and explained without a long wait" {
   expect review(transcription).map(problem => problem.title)
     == ["t is marked nasally released twice"]
   expect steps_of(transcription.sounds[0]).size == 4001
+}
+
+test "two marks on a letter are flagged as contradictory exactly when one is left out" {
+  marks = Mark.all.filter(mark => not mark.goes_before() and not mark.spellings.is_empty())
+  for letter in ["d", "s", "a"] {
+    for i, a in marks {
+      for b in marks[..i] {
+        transcription =
+          transcribe("{letter}{a.spellings.first_chars(1)}{b.spellings.first_chars(1)}")
+        is_flagged = review(transcription).any(problem => problem.severity == :contradiction)
+        steps = steps_of(transcription.sounds[0])
+        expect is_flagged == steps.any(step => step.detail.contains("left out"))
+      }
+    }
+  }
 }

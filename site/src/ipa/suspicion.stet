@@ -26,6 +26,8 @@ pub fn suspect(typed: Char, around: Neighbors) -> Suspicion? {
     ',' | '!' if not leads_letter => none
     ',' if follows_letter => unsure
     '?' if not leads_letter => unsure
+    // These have uses of their own near a transcription: a quotation, and the absence of a sound.
+    '‘' | '∅' => unsure
     '~' if not follows_letter => none
     '~' if leads_letter => unsure
     // A bar is also the IPA's minor break, so it's only pointed out where a click could be.

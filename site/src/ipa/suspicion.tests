@@ -28,6 +28,7 @@ test "an apostrophe is an ejective only after a voiceless plosive or fricative" 
 test "punctuation and tone numbers are left alone where they make sense" {
   expect reading(",a, b!") == "ˌa, b!"
   expect reading("!a?a a?") == "ǃaʔa aʔ*"
+  expect reading("‘a·b∅") == "ˈ*aˑ*bø*"
   expect reading("a | a |a") == "a | a |*a"
   expect reading("a~ a ~ e") == "a\u{303} a ~ e"
   expect reading("b3:d ma3 ma35 ma13la") == "bɜ*ːd ma3 ma35 ma13la"

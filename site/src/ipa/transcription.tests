@@ -1,5 +1,6 @@
+import ./glyphs { code_point }
 import ./letters { letters }
-import ./marks { Mark }
+import ./marks { Mark, mark_after }
 
 fn described(text: Str) -> Text {
   transcribe(text).sounds.map(sound => sound.name()).join("; ")
@@ -85,3 +86,27 @@ expect described("aːː") == "overlong open front unrounded vowel"
 
 expect described("t̟͡s̠")
   == "advanced voiceless alveolar plosive, tied to retracted voiceless alveolar fricative"
+
+test "every combining mark in Unicode stays in its sound, and is named there if it isn't known" {
+  set_time_limit(120s)
+  for code in 0..0x110000 {
+    mark = Char.of(u32(code)) else continue
+    if unicode.mark_category(mark) is none or mark is '\u{361}' | '\u{35C}' { continue }
+    [first, second] = transcribe("ʃ{mark}a").sounds else panic("U+{code.hex(4)} changed the count")
+    expect first.spelling() == "ʃ▯" or unicode.nfd(first.spelling()) == unicode.nfd("ʃ{mark}")
+    expect second.spelling() == "a"
+    for character in first.piece.characters[1..] {
+      is_named = first.name().contains(code_point(character.typed))
+      expect is_named == (mark_after(character.typed) is none)
+    }
+  }
+}
+
+test "any two letters of the chart are two sounds, and one when they're tied" {
+  for first in letters {
+    for second in letters {
+      expect transcribe("{first.symbol}{second.symbol}").sounds.size == 2
+      expect transcribe("ˈ{first.symbol}\u{361}{second.symbol}").sounds.size == 1
+    }
+  }
+}
