@@ -88,3 +88,15 @@ test "no run of clicks and keys breaks the page" {
   tab.click("With mistakes")
   tab.run_random_steps(80)
 }
+
+test "a long passage can be pasted, walked and edited" {
+  set_time_limit(120s)
+  tab = open_tab("/")
+  paste_over(tab, "ðə ˈnɔɹθ ˌwɪnd ən ə ˈsʌn wɚ dɪsˈpjuɾɪŋ ˈwɪt͡ʃ wəz ðə ˈstɹɑ:ŋɡɚ\n".repeat(50))
+  expect tab.texts(css(".counter")) == ["Sound 1 of 2100"]
+  tab.click(css("#sound-2098"))
+  tab.press("right")
+  expect tab.texts(css(".changes h2")) == ["ɡ → ɚ"]
+  tab.click("Fix 50 lookalikes")
+  expect tab.count(css(".all-clear")) == 1
+}

@@ -25,7 +25,11 @@ pub live can_redo = @history.can_redo()
 pub live position = max(0, min(@wanted, @count - 1))
 pub live sound: Sound? = @transcription.sounds.get(@position)
 
-pub fn select(index: Int) { @wanted = index }
+// A long transcription scrolls within its strip, so the chosen tile is brought into view.
+pub fn select(index: Int) {
+  @wanted = index
+  Window.scroll_into_view("sound-{index}")
+}
 
 // The page turns to the sound where the text changed, which for a fresh paste is the first.
 pub fn type_text(typed: Str) {
@@ -47,6 +51,7 @@ fn change_text(changed: Str) {
 pub fn open(other: Str) {
   change_text(other)
   @wanted = 0
+  Window.scroll("words", 0, 0)
 }
 
 pub fn fix(chosen: Fix) { change_text(apply(chosen, @transcription.characters())) }

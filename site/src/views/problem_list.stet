@@ -69,10 +69,7 @@ view Row(problem: Problem) {
         <button
           class="ghost small"
           aria-label="Show {problem.title}"
-          on.click={
-            session.select(index)
-            Window.scroll_into_view("sound-{index}")
-          }
+          on.click={session.select(index)}
         >
           "Show"
         </button>

@@ -56,6 +56,5 @@ pub view SoundTable() {
 
 fn explain(line: Line) {
   session.select(line.number - 1)
-  Window.scroll_into_view("sound-{session.position}")
   Window.scroll_to("explanation")
 }

@@ -79,7 +79,6 @@ fn move(to: list_keys.Move) {
   if session.count == 0 { return }
   index = list_keys.item_after(to, session.position, session.count, :stop, _ => true) else return
   session.select(index)
-  Window.scroll_into_view("sound-{index}")
 }
 
 // The left and right arrows move along the word from anywhere but a text field.
