@@ -30,6 +30,11 @@ test "each character of a sound says what it changes" {
     "voiceless dental plosive",
     "aspirated voiceless dental plosive",
   ]
+  expect tab.texts(css(".step-detail")) == [
+    "The tip of the tongue goes to the ridge behind the teeth, and the air is stopped, then let go.",
+    "The contact moves to the upper teeth.",
+    "A puff of breath follows the release.",
+  ]
   expect tab.texts(css(".so-far mark")) == ["dental", "aspirated"]
 }
 

@@ -30,3 +30,13 @@ expect vowels_where(it => it.backness == :front) == "iyeøɛœæaɶ"
 expect vowels_where(it => it.backness == :central) == "ɨʉɘɵəɜɞɐ"
 expect vowels_where(it => it.backness == :back) == "ɯuɤoʌɔɑɒ"
 expect articulation_of('Q') is none
+
+test "the letters are in the chart's rows" {
+  manners = Manner.all.map(manner => consonants_where(found => found.manner == manner))
+  expect manners.join(" ").words().list() == [
+    "pbtdʈɖcɟkɡqɢʡʔ", "mɱnɳɲŋɴ", "ʙrʀ", "ⱱɾɽ", "ɺ", "ɸβfvθðszʃʒʂʐɕʑçʝxɣχʁħʕʜʢhɦʍɧ", "ɬɮ", "ʋɹɻjɰwɥ",
+    "lɭʎʟ", "ɓɗʄɠʛ", "ʘǀǃǂ", "ǁ",
+  ]
+  heights = Height.all.map(height => vowels_where(found => found.height == height))
+  expect heights.join(" ") == "iyɨʉɯu ɪʏʊ eøɘɵɤo ə ɛœɜɞʌɔ æɐ aɶɑɒ"
+}

@@ -27,3 +27,13 @@ test "an unknown letter gets no made-up drawing" {
   paste_over(tab, "Q")
   expect tab.count(css(".panels svg")) == 0 and tab.count(css(".panels .empty")) == 2
 }
+
+// The roof of the mouth is at (194, 114) for a velar, and the wall of the throat is at (246, 104).
+test "the tongue meets the roof for [k], and the soft palate leaves the wall for [ŋ]" {
+  tab = open_tab("/")
+  paste_over(tab, "kŋ")
+  expect tab.attribute(css(".tongue"), "d")?.contains(" 192.0 112.0 C") == true
+  expect tab.attribute(css(".soft-palate"), "d")?.contains("246 104") == true
+  tab.click("Next sound")
+  expect tab.attribute(css(".soft-palate"), "d")?.contains("246 104") == false
+}
