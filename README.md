@@ -19,7 +19,7 @@ It's written in Stet, whose pages are experimental. It has only been tried in Ch
 | Stress marks never count as sounds. | No sound is ˈ or ˌ, or has one in it. | Reading an apostrophe or a comma as stress. |
 | Precomposed and combining spellings are described alike. | Two texts with the same Unicode decomposition (NFD) have exactly the same reading. | That ɚ, ɝ, ɫ and ʧ, which Unicode doesn't decompose, are named as their longer spellings are. |
 | An unknown mark stays visible, and in its sound. | Grouping keeps every character in order, a sound never ends just before a mark, and each of its characters gets a step in the explanation. | That every combining character in Unicode counts as a mark and is named in the description, and that the page draws it. |
-| Contradictory marks aren't applied. | A letter's marks are passed on to its description exactly when they suit it and none of the others clashes with them. Voiceless and voiced, for one, never both are. | Most of the list of what clashes, the flag that's shown, and marks on different letters of a tie. |
+| Contradictory marks aren't applied. | A mark counts as usable exactly when it suits its letter and none of the letter's other marks clashes with it. Voiceless and voiced, for one, never both do. | Most of the list of what clashes, that only usable marks reach the description, the flag that's shown, and marks on different letters of a tie. |
 | Lookalikes are caught. | A character is only read as another if it's marked as suspect, and a colon is always read as ː. The swap behind **Fix lookalikes** changes only those marked as sure. | The list of lookalikes, the guesses, and that each suspect is listed on the page. |
 | The changes between neighbors are complete. | A feature is listed exactly when both sounds have it and its values differ. | The values themselves. |
 

@@ -71,7 +71,6 @@ fn sound_size(characters: [Character]) -> Size {
 
   var wants_letter = true
   for at, character in characters {
-    invariant every earlier in characters[..at] { earlier.role != :stress }
     invariant if at == 0 or ends_in_tie(characters[..at]) { wants_letter }
     invariant count_letters(characters[..at])
       <= count_ties(characters[..at]) + if wants_letter { 0 } else { 1 }
