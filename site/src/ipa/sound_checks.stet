@@ -61,7 +61,11 @@ fn check_marking(marking: Marking, earlier: [Marking], part: Part) -> Problem? {
 
 // A mark that's built into its letter, as in ɚ, can't be removed by itself.
 fn removals(markings: [Marking]) -> List<Fix> {
-  markings.filter(it => it.source.role != :letter).map(it => removal(it.source))
+  separate = markings.filter(it => it.source.role != :letter)
+  separate.map(it => Fix {
+    ..removal(it.source),
+    label: "Remove {it.mark.label} {glyph(it.source.typed)}",
+  })
 }
 
 // Says why a mark that's possible is unlikely to be what the writer wanted.

@@ -31,7 +31,7 @@ test "fixing the sure lookalikes leaves the guesses and the contradictions" {
   expect tab.value("Transcription") == "ˈɡiːk'aːt̚ʰ"
   expect tab.texts(css(".problem .title"))
     == ["t is marked both unreleased and aspirated", "apostrophe"]
-  tab.click("Remove ◌̚")
+  tab.click("Remove unreleased ◌̚")
   tab.click("Use ejective mark ʼ")
   expect tab.value("Transcription") == "ˈɡiːkʼaːtʰ" and tab.count(css(".all-clear")) == 1
 }
