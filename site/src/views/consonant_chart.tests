@@ -1,5 +1,6 @@
-import test_tabs { css, open_tab }
+import test_tabs { BrowserTab, css, open_tab }
 import ../helpers { paste_over }
+import ../ipa/articulation { Manner, Place }
 
 with test_tabs
 
@@ -33,7 +34,59 @@ test "a double articulation is in both of its columns" {
 test "the word's other consonants are on the chart, and can be chosen there" {
   tab = open_tab("/")
   paste_over(tab, "pasm̥")
-  expect tab.texts(css(".used")) == ["•", "s"]
+  expect tab.texts(css(".used")) == ["m̥", "s"]
   tab.click("Go to voiceless alveolar fricative")
   expect tab.texts(css(".counter")) == ["Sound 3 of 4"]
+}
+
+// Selects a slot by the headings of its row and column.
+fn slot_at(tab: BrowserTab, voicing: Voicing, place: Place, manner: Manner) -> Text {
+  row = tab.texts(css(".chart tbody th")).find(manner.label) else panic("there's no such row")
+  column = tab.texts(css(".chart thead th")).find(place.label) else panic("there's no such column")
+  half = if voicing == :voiceless { "first" } else { "last" }
+  ".chart tbody tr:nth-child({row + 1}) td:nth-child({column + 2}) .slot:{half}-child"
+}
+
+test "w is in color as itself in both of its columns, and each goes to it" {
+  tab = open_tab("/")
+  for place in [Place.bilabial, :velar] {
+    paste_over(tab, "[twɪn]")
+    expect tab.texts(css(".here")) == ["t"] and tab.texts(css(".used")) == ["n", "w", "w"]
+    symbol = css("{slot_at(tab, :voiced, place, :approximant)} .used")
+    expect tab.name_of(symbol) == "Go to voiced labial-velar approximant"
+    expect tab.attribute(symbol, "data-tip") == "voiced labial-velar approximant"
+    tab.click(symbol)
+    expect tab.texts(css(".counter")) == ["Sound 2 of 4"]
+  }
+}
+
+test "a sound that a mark has moved keeps its own spelling" {
+  tab = open_tab("/")
+  paste_over(tab, "[dɒɡz̥]")
+  expect tab.texts(css(".used")) == ["ɡ", "z̥"]
+  expect tab.texts(css(slot_at(tab, :voiceless, :alveolar, :fricative))) == ["z̥"]
+  paste_over(tab, "[ˈbɛt̬ɚ]")
+  expect tab.texts(css(".used")) == ["t̬"]
+}
+
+test "a shared slot shows the chosen sound, or else the first" {
+  tab = open_tab("/")
+  paste_over(tab, "[nz̥s]")
+  slot = slot_at(tab, :voiceless, :alveolar, :fricative)
+  expect tab.texts(css(slot)) == ["z̥"]
+  tab.click(css("{slot} .used"))
+  expect tab.texts(css(".counter")) == ["Sound 2 of 3"]
+  tab.click("Next sound")
+  expect tab.texts(css(slot)) == ["s"]
+}
+
+test "a double articulation is in color whole, in both of its columns" {
+  tab = open_tab("/")
+  for place in [Place.bilabial, :velar] {
+    paste_over(tab, "[mak͡pa]")
+    symbol = css("{slot_at(tab, :voiceless, place, :plosive)} .used")
+    expect tab.texts(symbol) == ["k͡p"]
+    tab.click(symbol)
+    expect tab.texts(css(".counter")) == ["Sound 3 of 4"]
+  }
 }
