@@ -16,6 +16,18 @@ pub fn slots_of(sound: Sound) -> List<Slot> {
 
 // Gives the first sound that's in each slot.
 pub fn slots_used(sounds: [Sound]) -> Map<Slot, Size> {
+  // A slot leads to a sound that's really in it, and no earlier sound is.
+  claim every slot, index in result {
+    index < sounds.size
+      and slots_of(sounds[index]).has(slot)
+      and every earlier in 0..index { not slots_of(sounds[earlier]).has(slot) }
+  }
+
+  // No sound is left off the chart.
+  claim every sound in sounds {
+    every slot in slots_of(sound) { result.has(slot) }
+  }
+
   var used = Map<Slot, Size>()
   for index, sound in sounds {
     for slot in slots_of(sound) {

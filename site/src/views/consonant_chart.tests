@@ -1,6 +1,7 @@
 import test_tabs { BrowserTab, css, open_tab }
 import ../helpers { paste_over }
 import ../ipa/articulation { Manner, Place }
+import ../ipa/transcription { transcribe }
 
 with test_tabs
 
@@ -88,5 +89,50 @@ test "a double articulation is in color whole, in both of its columns" {
     expect tab.texts(symbol) == ["k͡p"]
     tab.click(symbol)
     expect tab.texts(css(".counter")) == ["Sound 3 of 4"]
+  }
+}
+
+// There are few enough of these that sounds often share a slot.
+const spellings = [
+  "t", "d", "s", "z", "k", "g", "p", "m", "w", "ɰ", "β", "ɫ", "ʧ", "t͡ʃ", "k͡p", "k͡s", "ⁿd", "a",
+  "t͡a",
+]
+
+const diacritics = ["", "\u{325}", "\u{32C}", "\u{324}", "\u{32A}", "\u{31E}", "ʰ", ":", "\u{348}"]
+
+type Picks = List<(u8, u8)> where it.size <= 6
+
+test "every symbol in color is a sound as its tile has it, and goes to that very sound" (
+  picks: Picks,
+  choice: u8,
+) {
+  set_time_limit(120s)
+  words = picks.map(
+    ((
+      letter,
+      mark,
+    )) => "{spellings[Int(letter) % spellings.size]}{diacritics[Int(mark) % diacritics.size]}"
+  )
+  text = "{words.join(" ")} n"
+  sounds = transcribe(text).sounds
+  chosen = Int(choice) % sounds.size
+  if sounds[chosen].kind() != :consonant { return }
+
+  tab = open_tab("/")
+  paste_over(tab, text)
+  tiles = tab.texts(css(".tile"))
+  slots = Set.of(sounds.flat_map(slots_of))
+  for slot in slots {
+    tab.click(css("#sound-{chosen}"))
+    expect tab.count(css(".chart .here, .chart .used")) == slots.size
+
+    sharers = List.filled_by(sounds.size, i => i).filter(i => slots_of(sounds[i]).has(slot))
+    shown = if sharers.has(chosen) { chosen } else { sharers[0] }
+    symbol = css("{slot_at(tab, slot.voicing, slot.place, slot.manner)} > *")
+    expect tab.texts(symbol) == [tiles[shown]]
+    expect tab.attribute(symbol, "data-tip") == sounds[shown].name()
+    expect tab.name_of(symbol).trim_prefix("Go to ") == sounds[shown].name()
+    tab.click(symbol)
+    expect tab.texts(css(".counter")) == ["Sound {shown + 1} of {sounds.size}"]
   }
 }
