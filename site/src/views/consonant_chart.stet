@@ -33,8 +33,7 @@ pub view ConsonantChart(sound: Sound) {
                   slot = Slot { manner, place, voicing }
                   <SlotView
                     slot={slot}
-                    first_use={@used.get(slot)}
-                    chosen={if @chosen.has(slot) { sound.spelling() } else { none }}
+                    shown={if @chosen.has(slot) { session.position } else { @used.get(slot) }}
                   />
                 }
               </td>
@@ -49,24 +48,33 @@ pub view ConsonantChart(sound: Sound) {
   </section>
 }
 
-view SlotView(slot: Slot, first_use: Int?, chosen: Text?) {
-  live letter = slot.letter().map(symbol => "{symbol}")
-
+// `shown` is the index of the sound that has the slot. Only an unused slot shows the chart's
+// letter.
+view SlotView(slot: Slot, shown: Int?) {
   <span class="slot ipa" class.impossible={is_impossible(slot.manner, slot.place, slot.voicing)}>
-    if chosen is some(spelling) {
-      <b class="here" data-tip={slot.name()}>{spelling}</b>
-    } else if first_use is some(index) {
-      <button
-        class="plain used"
-        tabindex="-1"
-        aria-label="Go to {slot.name()}"
-        data-tip={slot.name()}
-        on.click={session.select(index)}
-      >
-        {@letter else "•"}
-      </button>
-    } else if @letter is some(letter) {
-      <span data-tip={slot.name()}>{letter}</span>
+    if shown is some(index) {
+      <SoundSymbol index={index}/>
+    } else if slot.letter() is some(letter) {
+      <span data-tip={slot.name()}>"{letter}"</span>
     }
   </span>
+}
+
+view SoundSymbol(index: Int) {
+  sound = session.transcription.sounds.get(index) else return
+  name = sound.name()
+
+  if index == session.position {
+    <b class="here" role="img" aria-label={name} data-tip={name}>{sound.spelling()}</b>
+  } else {
+    <button
+      class="plain used"
+      tabindex="-1"
+      aria-label="Go to {name}"
+      data-tip={name}
+      on.click={session.select(index)}
+    >
+      {sound.spelling()}
+    </button>
+  }
 }

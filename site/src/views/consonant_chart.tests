@@ -106,7 +106,6 @@ test "every symbol in color is a sound as its tile has it, and goes to that very
   picks: Picks,
   choice: u8,
 ) {
-  set_time_limit(120s)
   words = picks.map(
     ((
       letter,
@@ -118,8 +117,7 @@ test "every symbol in color is a sound as its tile has it, and goes to that very
   chosen = Int(choice) % sounds.size
   if sounds[chosen].kind() != :consonant { return }
 
-  tab = open_tab("/")
-  paste_over(tab, text)
+  tab = open_tab("/#ipa={text}")
   tiles = tab.texts(css(".tile"))
   slots = Set.of(sounds.flat_map(slots_of))
   for slot in slots {
