@@ -33,6 +33,7 @@ It's also proved that the consonant chart has a row and a column for each slot t
 - A raised ʰ or ⁿ belongs to the next letter at the start of a word or syllable, and before a consonant when it can't be the last sound's release, as in [aʰt] and [aⁿd].
 - Tone letters and tone numbers belong to the syllable, and aren't sounds. A letter that isn't in the IPA still counts as a sound.
 - A slot in color on the consonant chart shows a sound of the transcription, spelled as on its tile, with its description as the tip and the spoken label. Of several sounds in one slot it shows the chosen one, or else the first, which pressing it goes to. A sound made in two places, such as [w], is in both columns.
+- The chart's columns widen to fit those symbols. Where two in a cell don't fit side by side, the voiced one goes below, and if that's not enough the chart scrolls sideways.
 - A fix leaves the whole text in composed form (NFC), which reads the same.
 
 ## The code

@@ -11,39 +11,43 @@ pub view ConsonantChart(sound: Sound) {
 
   <section class="panel chart consonant">
     <h2 class="eyebrow" id="consonant-chart">"On the consonant chart"</h2>
-    <table aria-labelledby="consonant-chart">
-      <thead>
-        <tr>
-          <td class="corner"></td>
-          for place in @grid.columns {
-            <th scope="col" class.lit={@chosen.any(slot => slot.place == place)}>
-              <span>{place.label}</span>
-            </th>
-          }
-        </tr>
-      </thead>
-      <tbody>
-        for manner in @grid.rows {
-          is_lit = @chosen.any(slot => slot.manner == manner)
+    <div class="scroller">
+      <table aria-labelledby="consonant-chart">
+        <thead>
           <tr>
-            <th scope="row" class.lit={is_lit}>{manner.label}</th>
+            <td class="corner"></td>
             for place in @grid.columns {
-              <td class.lit={is_lit or @chosen.any(slot => slot.place == place)}>
-                for voicing in Voicing.all {
-                  slot = Slot { manner, place, voicing }
-                  <SlotView
-                    slot={slot}
-                    shown={if @chosen.has(slot) { session.position } else { @used.get(slot) }}
-                  />
-                }
-              </td>
+              <th scope="col" class.lit={@chosen.any(slot => slot.place == place)}>
+                <span>{place.label}</span>
+              </th>
             }
           </tr>
-        }
-      </tbody>
-    </table>
+        </thead>
+        <tbody>
+          for manner in @grid.rows {
+            is_lit = @chosen.any(slot => slot.manner == manner)
+            <tr>
+              <th scope="row" class.lit={is_lit}>{manner.label}</th>
+              for place in @grid.columns {
+                <td class.lit={is_lit or @chosen.any(slot => slot.place == place)}>
+                  <div class="halves">
+                    for voicing in Voicing.all {
+                      slot = Slot { manner, place, voicing }
+                      <SlotView
+                        slot={slot}
+                        shown={if @chosen.has(slot) { session.position } else { @used.get(slot) }}
+                      />
+                    }
+                  </div>
+                </td>
+              }
+            </tr>
+          }
+        </tbody>
+      </table>
+    </div>
     <p class="legend">
-      "Voiceless sounds are on the left of each cell, and voiced on the right. Those in color are in your transcription."
+      "Voiceless sounds are on the left of each cell, and voiced on the right, or below if the two don’t fit. Those in color are in your transcription."
     </p>
   </section>
 }
@@ -51,7 +55,11 @@ pub view ConsonantChart(sound: Sound) {
 // `shown` is the index of the sound that has the slot. Only an unused slot shows the chart's
 // letter.
 view SlotView(slot: Slot, shown: Int?) {
-  <span class="slot ipa" class.impossible={is_impossible(slot.manner, slot.place, slot.voicing)}>
+  <span
+    class="slot ipa"
+    class.taken={shown is not none}
+    class.impossible={is_impossible(slot.manner, slot.place, slot.voicing)}
+  >
     if shown is some(index) {
       <SoundSymbol index={index}/>
     } else if slot.letter() is some(letter) {

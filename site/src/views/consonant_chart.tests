@@ -134,3 +134,33 @@ test "every symbol in color is a sound as its tile has it, and goes to that very
     expect tab.texts(css(".counter")) == ["Sound {shown + 1} of {sounds.size}"]
   }
 }
+
+test "symbols in color are whole, in view and clear of each other, on a phone too" {
+  set_time_limit(120s)
+  tab = open_tab("/")
+  english = "ð θ pʰ b t d kʰ ɡ ʔ t͡ʃ d͡ʒ m n ŋ f v s z ʃ ʒ h ɹ j w ɫ"
+  for text in ["t͡ʃʰ d͡ʒ s z̬ k͡p ɡ͡b w", english] {
+    for width in [360, 1100, 1280] {
+      tab.resize(width, 800)
+      paste_over(tab, text)
+      expect not tab.overflows_horizontally(css(".scroller, .taken, .here, .used"))
+      symbols = tab.bounding_boxes(css(".here, .used"))
+      letters = tab.bounding_boxes(css(".slot > span"))
+      for i, symbol in symbols {
+        expect symbol.height >= 16.0 and 0.0 <= symbol.x <= F64(width) - symbol.width
+        expect not symbols[..i].any(other => other.overlaps(symbol))
+        expect not letters.any(letter => letter.overlaps(symbol))
+      }
+    }
+  }
+}
+
+test "a chart that's too wide for a phone scrolls by itself, and not with the page" {
+  tab = open_tab("/")
+  tab.resize(360, 800)
+  paste_over(tab, "ᵐp͡fʷʰː ⁿt͡sʷʰː ⁿt͡ʃʷʰː ᵑk͡pʷʰː ᶰq͡χʷʰː ʔʷː")
+  expect tab.overflows_horizontally(css(".scroller"))
+  expect not tab.overflows_horizontally(css("html"))
+  tab.click("Go to long labialized voiceless glottal plosive")
+  expect tab.texts(css(".counter")) == ["Sound 6 of 6"]
+}
