@@ -105,3 +105,20 @@ test "a long passage can be pasted, walked and edited" {
   tab.click("Fix 50 lookalikes")
   expect tab.count(css(".all-clear")) == 1
 }
+
+test "a devoiced affricate is one affricate all over the page" {
+  tab = open_tab("/")
+  paste_over(tab, "[bɹɪd͡ʒ̊]")
+  tab.click(css("#sound-3"))
+  expect tab.texts(css(".counter")) == ["Sound 4 of 4"] and tab.count(css(".all-clear")) == 1
+  expect tab.texts(css("#sound-name")) == ["voiceless postalveolar affricate"]
+  expect tab.texts(css(".so-far mark")) == ["postalveolar", "affricate", "voiceless"]
+  expect tab.texts(css(".here")) == ["d͡ʒ̊"] and tab.count(css(".slot:first-child .here")) == 1
+  expect tab.texts(css(".chart th.lit")) == ["postalveolar", "affricate"]
+  expect tab.texts(css(".facts dd")) == ["voiceless", "postalveolar", "affricate", "unrounded"]
+  expect tab.texts(css(".mouth text")) == ["vocal folds are still"]
+  expect tab.texts(css(".changes dd"))
+    == ["voiced → voiceless", "near-front → postalveolar", "vowel → affricate"]
+  expect tab.texts(css(".all-sounds tbody tr:last-child td"))
+    == ["4", "d͡ʒ̊", "voiceless postalveolar affricate", "voiceless", "postalveolar", "affricate"]
+}
