@@ -1,3 +1,5 @@
+import ./changes { value_of }
+import ./letters { letters }
 import ./review { review }
 import ./steps { steps_of }
 import ./transcription { Sound, transcribe }
@@ -55,4 +57,76 @@ test "contradictory marks on one letter count for neither letter" {
   expect reading("d͡ʒ̬̊")
     == ["voiced postalveolar affricate", "contradiction: ʒ is marked both voiced and voiceless"]
   expect reading("tʼ͡s̬̊")[0] == "voiceless alveolar ejective affricate"
+}
+
+const voicing_marks = [Mark.voiceless, Mark.voiced, Mark.breathy, Mark.creaky]
+
+fn is_affricate_or_double(sound: Sound) -> Bool {
+  [phone] = sound.phones else return false
+  consonant = phone.consonant() else return false
+  consonant.manner is :affricate | :lateral_affricate
+    or (consonant.second_place is not none and not phone.marks.has(:prenasalized))
+}
+
+// Expects the mark to make the same sound on either letter, with the place and the manner that it
+// had before, and returns that sound.
+fn marked_once(first: Str, second: Str, mark: Char) -> Sound {
+  plain = only_sound("{first}\u{361}{second}")
+  texts = ["{first}{mark}\u{361}{second}", "{first}\u{361}{second}{mark}"]
+  for text in texts {
+    sound = only_sound(text)
+    expect value_of(sound, :place) == value_of(plain, :place)
+    expect value_of(sound, :manner) == value_of(plain, :manner)
+    expect sound.phones == only_sound(texts[0]).phones
+
+    problems = review(transcribe(text))
+    expect not problems.any(problem => problem.title.contains("tie"))
+    expect problems.any(problem => problem.severity == :contradiction)
+      == steps_of(sound).any(step => step.detail.contains("left out"))
+  }
+
+  only_sound(texts[0])
+}
+
+test "on any affricate or double articulation, one voicing mark changes just the voicing" {
+  set_time_limit(120s)
+  var tried = 0
+  for first in letters {
+    for second in letters {
+      (a, b) = ("{first.symbol}", "{second.symbol}")
+      if not is_affricate_or_double(only_sound("{a}\u{361}{b}")) { continue }
+      tried += 1
+      for mark in voicing_marks {
+        for symbol in mark.spellings.chars {
+          expect value_of(marked_once(a, b, symbol), :voicing) == mark.label
+        }
+      }
+    }
+  }
+
+  expect tried > 300
+}
+
+test "a voicing mark keeps the place and the manner beside any other mark, on either letter" {
+  set_time_limit(120s)
+  for (a, b) in [("t", "s"), ("d", "ʒ"), ("k", "p"), ("ŋ", "m")] {
+    for other in Mark.all.filter(mark => mark.feature != :voicing and not mark.goes_before()) {
+      extra = other.spellings.first_chars(1)
+      for (first, second) in [("{a}{extra}", "{b}"), ("{a}", "{b}{extra}")] {
+        if not is_affricate_or_double(only_sound("{first}\u{361}{second}")) { continue }
+        for mark in voicing_marks {
+          _ = marked_once(first, second, mark.spellings.char_list()[0])
+        }
+      }
+    }
+  }
+}
+
+test "an ejective mark is judged by the voicing of the whole sound" {
+  expect reading("d̥͡ʒʼ") == ["voiceless postalveolar ejective affricate"]
+  for text in ["t͡s̬ʼ", "t̬͡sʼ", "tʼ͡s̬"] {
+    expect reading(text)[0] == "voiceless alveolar affricate"
+    expect review(transcribe(text)).map(problem => (problem.severity.name, problem.fixes.size))
+      == [("contradiction", 2)]
+  }
 }
