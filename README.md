@@ -21,6 +21,8 @@ It's written in Stet, whose pages are experimental. It has only been tried in Ch
 | An unknown mark stays visible, and in its sound. | Grouping keeps every character in order, a sound never ends just before a mark, and each of its characters gets a step in the explanation. | That every combining character in Unicode counts as a mark and is named in the description, and that the page draws it. |
 | Contradictory marks aren't applied. | A mark counts as usable exactly when it suits its letter and none of the letter's other marks clashes with it. Voiceless and voiced, for one, never both do. | Most of the list of what clashes, that only usable marks reach the description, the flag that's shown, and marks on different letters of a tie. |
 | Lookalikes are caught. | A character is only read as another if it's marked as suspect, and a colon is always read as ː. The swap behind **Fix lookalikes** changes only those marked as sure. | The list of lookalikes, the guesses, and that each suspect is listed on the page. |
+| One voicing mark never changes the place or the manner of an affricate or a double articulation. | Nothing. | All of it, for each voicing mark on either letter of every such pair. The exception is a ring that lets an ejective mark apply, and so contradict a mark on the other letter, as in [dʰ͡ʒ̊ʼ]. |
+| Every symbol in color on the consonant chart is a sound of the transcription, and pressing it goes to that sound. | Each slot that a sound is in is found, along with the first sound that's in it, and no other slot is. | Which slots a sound is in, that the chosen sound comes before the first, and the symbol's spelling, labels, press and fit. |
 | The changes between neighbors are complete. | A feature is listed exactly when both sounds have it and its values differ. | The values themselves. |
 
 It's also proved that the consonant chart has a row and a column for each slot that it's asked to show, and that the lanes' stretch includes both neighbors of the chosen sound. The tables of letters and marks, the wording, the drawings and everything else that's drawn are only tested. The mouth is a sketch: it shows place, openness, rounding, nasality and voicing, and not finer marks such as palatalization.
@@ -28,6 +30,8 @@ It's also proved that the consonant chart has a row and a column for each slot t
 ## Where the brief was silent
 
 - Letters without a tie bar are separate sounds, so [tʃ] and [aɪ] are two each. A tie bar doesn't reach across a stress mark or a space, and is flagged there.
+- If two tied letters would make an affricate or a double articulation without their voicing marks (voiceless, voiced, breathy or creaky), and only one of them has such a mark, it counts for the whole sound. So [d͡ʒ̊], [d̥͡ʒ] and [ʤ̊] are each a voiceless postalveolar affricate. Letters stay apart if their voicing differs with no mark, as in [d͡ʃ], or if they have opposite marks, as in [d̬͡ʒ̊].
+- An ejective mark on such a pair goes by the whole sound's voicing. So [d̥͡ʒʼ] is an ejective, and [t̬͡sʼ] is an affricate with a contradiction, as [t͡s̬ʼ] is.
 - When two marks contradict each other, neither is applied. Both stay in view, with a button to remove either.
 - A lookalike is described as what it resembles, and flagged. If it could be two things, as in `k'a`, the page says what it guessed, and leaves it out of **Fix lookalikes**.
 - A raised ʰ or ⁿ belongs to the next letter at the start of a word or syllable, and before a consonant when it can't be the last sound's release, as in [aʰt] and [aⁿd].
@@ -38,7 +42,7 @@ It's also proved that the consonant chart has a row and a column for each slot t
 
 ## The code
 
-- site/src/ipa/ has the rules, with no state or views. Start at transcription.stet: text is decomposed, classified (characters), grouped (grouping), and described (parts, phone, ties, naming). review.stet finds the problems.
+- site/src/ipa/ has the rules, with no state or views. Start at transcription.stet: text is decomposed, classified (characters), grouped (grouping), and described (parts, shared_voicing, phone, ties, naming). review.stet finds the problems.
 - site/src/figures/ has the geometry of the charts, the mouth and the lanes.
 - site/src/session.stet has the state, and site/src/views/ draws it.
 

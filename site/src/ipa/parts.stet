@@ -3,19 +3,26 @@ import ./articulation { Articulation }
 import ./characters { Character, Role, role_of }
 import ./letters { articulation_of }
 import ./marks { Mark, mark_after, mark_before }
+import ./shared_voicing { share_voicing }
 
 pub const cedilla = '\u{327}'
 
 // A mark, with the character that it came from.
 pub data Marking { mark: Mark, source: Character }
 
-pub data Part { letter: Char, markings: List<Marking> = [], unknown: List<Character> = [] }
+pub data Part {
+  letter: Char,
+  markings: List<Marking> = [],
+  // Marks that were typed on the other letter of a tie, and count for this one too.
+  shared: List<Mark> = [],
+  unknown: List<Character> = [],
+}
 
 pub fn Part.articulation(self) -> Articulation? { articulation_of(@letter) }
 
 // Lists each mark once, however often it was typed.
 pub fn Part.marks(self) -> List<Mark> {
-  var marks = List<Mark>()
+  var marks = @shared
   for marking in @markings {
     if not marks.has(marking.mark) { marks.push(marking.mark) }
   }
@@ -60,6 +67,7 @@ pub fn parts_of(characters: [Character]) -> List<Part> {
     }
   }
 
+  share_voicing(edit reader.parts)
   reader.parts
 }
 

@@ -44,6 +44,12 @@ fn blend(first: Phone, second: Phone) -> Phone? {
   }
 }
 
+pub fn make_affricate_or_double(first: Phone, second: Phone) -> Bool {
+  (some(a), some(b)) = (first.consonant(), second.consonant()) else return false
+  not have_clashing_marks(first, second)
+    and (affricate(a, b) else double_articulation(a, b)) is not none
+}
+
 pub fn have_clashing_marks(first: Phone, second: Phone) -> Bool {
   first.marks.any(a => second.marks.any(b => clash(a, b) is not none))
 }

@@ -129,4 +129,7 @@ test "an ejective mark is judged by the voicing of the whole sound" {
     expect review(transcribe(text)).map(problem => (problem.severity.name, problem.fixes.size))
       == [("contradiction", 2)]
   }
+
+  // The ring lets the ejective mark apply, and then the two letters have opposite marks.
+  expect reading("dʰ͡ʒ̊ʼ")[1..] == ["contradiction: unusual tie in dʰ͡ʒ̊ʼ"]
 }
