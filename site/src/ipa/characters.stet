@@ -22,6 +22,7 @@ pub type Character {
   claim if @meant is 'ˈ' | 'ˌ' { @role == :stress }
   claim if @typed is 'ˈ' | 'ˌ' { @role == :stress }
   claim if @typed is '\u{361}' | '\u{35C}' { @role == :tie }
+  claim if @role == :prefix { mark_before(@meant) is not none }
 
 // Anything that isn't a letter or a known sign is a mark, so that it stays with the sound before
 // it.

@@ -1,5 +1,5 @@
 // Groups characters into sounds, and into the signs that stand between them.
-import ./characters { Character }
+import ./characters { Character, Role }
 
 // A sound, a stress mark, a run of tone letters, another sign, or a mark that has no letter.
 pub type Piece { pub readonly characters: List<Character> }
@@ -8,6 +8,12 @@ pub type Piece { pub readonly characters: List<Character> }
   claim every character in @characters { character.role != :stress or @characters.size == 1 }
   // Nothing but a tie bar puts two letters in one sound.
   claim count_letters(@characters) <= count_ties(@characters) + 1
+  claim if @characters.any(it => it.role == :letter) { has_letter_for_each_mark(@characters) }
+
+// A sound begins with a letter, or with one raised mark and then its letter.
+pub spec fn has_letter_for_each_mark(sound: [Character]) -> Bool {
+  starts_with_letter(sound) and every at in 1..sound.size { sound[at].role != :prefix }
+}
 
 spec fn count_letters(characters: [Character]) -> Int { characters.count(it => it.role == :letter) }
 spec fn count_ties(characters: [Character]) -> Int { characters.count(it => it.role == :tie) }
@@ -53,7 +59,7 @@ fn first_piece(characters: [Character]) -> Piece {
   claim if characters.get(result.characters.size) is some(next) { may_end_before(result, next) }
 
   size = match characters[0].role {
-    :letter | :prefix => sound_size(characters)
+    _ if starts_with_letter(characters) => sound_size(characters)
     :tone => characters.find_where(character => character.role != :tone) else characters.size
     else => 1
   }
@@ -61,10 +67,16 @@ fn first_piece(characters: [Character]) -> Piece {
   Piece { characters: characters[..size] }
 }
 
+fn starts_with_letter(characters: [Character]) -> Bool {
+  first = characters.first() else return false
+  first.role == :letter or (first.role == :prefix and characters.get(1)?.role == Role.letter)
+}
+
 // Counts the characters of the sound that `characters` begins with.
 fn sound_size(characters: [Character]) -> Size {
-  require not characters.is_empty() and characters[0].role is :letter | :prefix
+  require starts_with_letter(characters)
   claim 1 <= result <= characters.size
+  claim has_letter_for_each_mark(characters[..result])
   claim every character in characters[..result] { character.role != :stress }
   claim count_letters(characters[..result]) <= count_ties(characters[..result]) + 1
   claim if characters.get(result) is some(next) { not is_needed(characters[..result], next) }
@@ -77,7 +89,7 @@ fn sound_size(characters: [Character]) -> Size {
 
     match character.role {
       :letter if wants_letter => wants_letter = false
-      :prefix if wants_letter => {}
+      :prefix if at == 0 => {}
       :tie => wants_letter = true
       :mark => {}
       else => return at

@@ -1,6 +1,7 @@
 // Shares out a sound's marks among its letters. A sound has several letters only if they're tied.
 import ./articulation { Articulation }
-import ./characters { Character, Role, role_of }
+import ./characters { Character }
+import ./grouping { has_letter_for_each_mark }
 import ./letters { articulation_of }
 import ./marks { Mark, mark_after, mark_before }
 import ./shared_voicing { share_voicing }
@@ -8,7 +9,17 @@ import ./shared_voicing { share_voicing }
 pub const cedilla = '\u{327}'
 
 // A mark, with the character that it came from.
-pub data Marking { mark: Mark, source: Character }
+pub type Marking { pub readonly mark: Mark, pub readonly source: Character }
+  claim stands_for(@source, @mark)
+
+spec fn stands_for(source: Character, mark: Mark) -> Bool {
+  match source.role {
+    :prefix => mark_before(source.meant) == mark
+    :mark => mark_after(source.meant) == mark or (source.meant == 'ː' and mark == :overlong)
+    :letter => compound_of(source.meant) is some(:marked(_, built_in)) and built_in == mark
+    :tie | :stress | :tone | :sign => false
+  }
+}
 
 pub data Part {
   letter: Char,
@@ -30,65 +41,156 @@ pub fn Part.marks(self) -> List<Mark> {
   marks
 }
 
+pub type Compound = marked(letter: Char, mark: Mark) | tied(first: Char, second: Char)
+
 // Unicode doesn't decompose these letters, though each means the same as a longer spelling.
-pub table spelled_out(letter: Char) -> Str? {
-  'ɚ'  => "ə˞"
-  'ɝ'  => "ɜ˞"
-  'ɫ'  => "l\u{334}"
-  'ᵬ'  => "b\u{334}"
-  'ᵭ'  => "d\u{334}"
-  'ᵮ'  => "f\u{334}"
-  'ᵯ'  => "m\u{334}"
-  'ᵰ'  => "n\u{334}"
-  'ᵱ'  => "p\u{334}"
-  'ᵲ'  => "r\u{334}"
-  'ᵳ'  => "ɾ\u{334}"
-  'ᵴ'  => "s\u{334}"
-  'ᵵ'  => "t\u{334}"
-  'ᵶ'  => "z\u{334}"
-  'ʦ'  => "t͡s"
-  'ʣ'  => "d͡z"
-  'ʧ'  => "t͡ʃ"
-  'ʤ'  => "d͡ʒ"
-  'ʨ'  => "t͡ɕ"
-  'ʥ'  => "d͡ʑ"
+pub table compound_of(letter: Char) -> Compound? {
+  'ɚ'  => :marked('ə', :rhotic)
+  'ɝ'  => :marked('ɜ', :rhotic)
+  'ɫ'  => :marked('l', :dark)
+  'ᵬ'  => :marked('b', :dark)
+  'ᵭ'  => :marked('d', :dark)
+  'ᵮ'  => :marked('f', :dark)
+  'ᵯ'  => :marked('m', :dark)
+  'ᵰ'  => :marked('n', :dark)
+  'ᵱ'  => :marked('p', :dark)
+  'ᵲ'  => :marked('r', :dark)
+  'ᵳ'  => :marked('ɾ', :dark)
+  'ᵴ'  => :marked('s', :dark)
+  'ᵵ'  => :marked('t', :dark)
+  'ᵶ'  => :marked('z', :dark)
+  'ʦ'  => :tied('t', 's')
+  'ʣ'  => :tied('d', 'z')
+  'ʧ'  => :tied('t', 'ʃ')
+  'ʤ'  => :tied('d', 'ʒ')
+  'ʨ'  => :tied('t', 'ɕ')
+  'ʥ'  => :tied('d', 'ʑ')
   else => none
 }
 
-type Reader { parts: List<Part> = [], prefixes: List<Marking> = [] }
+pub spec fn is_known_mark(character: Character) -> Bool {
+  character.role == :prefix or (character.role == :mark and mark_after(character.meant) is not none)
+}
+
+// A cedilla that has a c to go on is part of the letter ç.
+pub spec fn is_unknown_mark(character: Character, sound: [Character]) -> Bool {
+  character.role == :mark
+    and mark_after(character.meant) is none
+    and not (character.meant == cedilla and sound.any(other => other.meant == 'c'))
+}
+
+pub spec fn sources_in(parts: [Part]) -> [Character] {
+  parts.flat_map(part => part.markings.map(it => it.source))
+}
+
+pub spec fn unknown_in(parts: [Part]) -> [Character] { parts.flat_map(part => part.unknown) }
 
 pub fn parts_of(characters: [Character]) -> List<Part> {
-  var reader = Reader {}
-  for character in characters {
-    if spelled_out(character.meant) is some(spelling) {
-      for symbol in spelling.chars { reader.add(symbol, role_of(symbol), character) }
-    } else {
-      reader.add(character.meant, character.role, character)
+  var parts = read_parts(characters)
+  share_voicing(edit parts)
+  parts
+}
+
+// Gives each mark to the letter that it was typed on.
+fn read_parts(characters: [Character]) -> List<Part> {
+  // No mark is dropped, whether or not the page knows it.
+  claim if has_letter_for_each_mark(characters) {
+    every character in characters {
+      (if is_unknown_mark(character, characters) { unknown_in(result).has(character) })
+        and (if is_known_mark(character) { sources_in(result).has(character) })
     }
   }
 
-  share_voicing(edit reader.parts)
-  reader.parts
+  // No mark is made up.
+  claim every source in sources_in(result) { characters.has(source) }
+  claim every character in unknown_in(result) {
+    characters.has(character) and character.role == :mark and mark_after(character.meant) is none
+  }
+
+  claim every part in result { part.shared.is_empty() }
+
+  spec is_whole = has_letter_for_each_mark(characters)
+  var parts = List<Part>(), prefixes = List<Marking>()
+  for at, source in characters {
+    invariant every part in parts {
+      if part.letter == 'c' { characters.any(it => it.meant == 'c') }
+    }
+
+    invariant every marking in prefixes { characters.has(marking.source) }
+    invariant every earlier in sources_in(parts) { characters.has(earlier) }
+    invariant if is_whole and at > 0 {
+      if at == 1 and characters[0].role == :prefix {
+        prefixes.size == 1 and prefixes[0].source == characters[0]
+      } else {
+        not parts.is_empty()
+      }
+    }
+
+    invariant if is_whole {
+      every i in 0..at {
+        if is_unknown_mark(characters[i], characters) { unknown_in(parts).has(characters[i]) }
+      }
+    }
+
+    invariant if is_whole and at > 1 {
+      every i in 0..at {
+        if is_known_mark(characters[i]) { sources_in(parts).has(characters[i]) }
+      }
+    }
+
+    match source.role {
+      :letter => parts += parts_for(source, replace(edit prefixes, []))
+      :prefix => if mark_before(source.meant) is some(mark) {
+        prefixes.push(Marking { mark, source })
+      }
+      :mark => if parts.pop() is some(last) { parts.push(with_mark(last, source)) }
+      :tie | :stress | :tone | :sign => {}
+    }
+  }
+
+  parts
 }
 
-fn Reader.add(edit self, symbol: Char, role: Role, source: Character) {
-  match role {
-    :letter => @parts.push(Part { letter: symbol, markings: replace(edit @prefixes, []) })
-    :prefix => if mark_before(symbol) is some(mark) { @prefixes.push(Marking { mark, source }) }
-    :mark => if not @parts.is_empty() { @parts[@parts.size - 1].add_mark(symbol, source) }
-    :tie | :stress | :tone | :sign => {}
+fn parts_for(source: Character, take prefixes: List<Marking>) -> List<Part> {
+  require source.role == :letter
+
+  match compound_of(source.meant) {
+    none => [Part { letter: source.meant, markings: prefixes }]
+    some(:marked(letter, mark)) => [
+      Part { letter, markings: prefixes + [Marking { mark, source }] },
+    ]
+    some(:tied(first, second)) => [
+      Part { letter: first, markings: prefixes },
+      Part { letter: second },
+    ]
   }
 }
 
-fn Part.add_mark(edit self, symbol: Char, source: Character) {
+fn with_mark(take part: Part, source: Character) -> Part {
+  require source.role == :mark
+  claim result.shared == part.shared and (result.letter == part.letter or result.letter == 'ç')
+  claim result.markings.map(it => it.source)
+    == part.markings.map(it => it.source) + if is_known_mark(source) { [source] } else { [] }
+  claim result.unknown
+    == part.unknown
+      + if is_known_mark(source) or (part.letter == 'c' and source.meant == cedilla) {
+        []
+      } else {
+        [source]
+      }
+
+  symbol = source.meant
+
   // Decomposing splits ç in two, but in the IPA it's a letter of its own.
-  if @letter == 'c' and symbol == cedilla {
-    @letter = 'ç'
-  } else if symbol == 'ː' and @markings.any(marking => marking.mark == :long) {
-    @markings.push(Marking { mark: :overlong, source })
+  if part.letter == 'c' and symbol == cedilla {
+    part.letter = 'ç'
+  } else if symbol == 'ː' and part.markings.any(marking => marking.mark == :long) {
+    part.markings.push(Marking { mark: :overlong, source })
   } else if mark_after(symbol) is some(mark) {
-    @markings.push(Marking { mark, source })
+    part.markings.push(Marking { mark, source })
   } else {
-    @unknown.push(source)
+    part.unknown.push(source)
   }
+
+  part
 }

@@ -4,7 +4,7 @@ import ./glyphs { code_point, glyph }
 import ./grouping { Piece }
 import ./lookalikes { lookalike_of }
 import ./marks { mark_after }
-import ./parts { spelled_out }
+import ./parts { compound_of }
 import ./problem { Fix, Problem, problem_at, removal, replacement }
 import ./signs { sign_of }
 
@@ -46,11 +46,10 @@ fn symbol_name(symbol: Char) -> Text {
 }
 
 pub fn check_ligature(character: Character) -> Problem? {
-  if character.typed is not 'ʣ'..='ʨ' { return none }
-  spelling = try spelled_out(character.typed)
+  some(:tied(first, second)) = compound_of(character.typed) else return none
   detail = "The IPA withdrew it in 1989, in favor of two letters and a tie bar."
   problem_at(character, :note, "old ligature {character.typed}", detail, fixes: [
-    replacement(character, spelling),
+    replacement(character, "{first}\u{361}{second}"),
   ])
 }
 

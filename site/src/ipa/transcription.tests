@@ -55,6 +55,12 @@ test "precomposed and combining spellings are described alike" {
   expect described("ɫɚɝʧ") == described("l\u{334}ə˞ɜ˞t͡ʃ")
 }
 
+test "each letter that Unicode doesn't decompose is named as its longer spelling is" {
+  expect described("ᵬᵭᵮᵯᵰᵱᵲᵳᵴᵵᵶ") == described("b̴d̴f̴m̴n̴p̴r̴ɾ̴s̴t̴z̴")
+  expect described("ʦʣʧʤʨʥ") == described("t͡sd͡zt͡ʃd͡ʒt͡ɕd͡ʑ")
+  expect described("ⁿʤʷ͈ ˀɚː") == described("ⁿd͡ʒʷ͈ ˀə˞ː")
+}
+
 test "any letter with any marks reads the same composed and decomposed" (
   pick: u8,
   marks: List<Mark>,
