@@ -1,10 +1,11 @@
 // Shares out a sound's marks among its letters. A sound has several letters only if they're tied.
 import ./articulation { Articulation }
 import ./characters { Character }
+import ./conflicts { clash, usable_marks }
 import ./grouping { has_letter_for_each_mark }
 import ./letters { articulation_of }
 import ./marks { Mark, mark_after, mark_before }
-import ./shared_voicing { share_voicing }
+import ./shared_voicing { is_in, share_voicing }
 
 pub const cedilla = '\u{327}'
 
@@ -33,6 +34,8 @@ pub fn Part.articulation(self) -> Articulation? { articulation_of(@letter) }
 
 // Lists each mark once, however often it was typed.
 pub fn Part.marks(self) -> List<Mark> {
+  claim every mark: Mark { result.has(mark) == @has(mark) }
+
   var marks = @shared
   for marking in @markings {
     if not marks.has(marking.mark) { marks.push(marking.mark) }
@@ -40,6 +43,15 @@ pub fn Part.marks(self) -> List<Mark> {
 
   marks
 }
+
+pub spec fn Part.has(self, mark: Mark) -> Bool {
+  @shared.has(mark) or @markings.any(marking => marking.mark == mark)
+}
+
+// Whether the letter has the mark, and neither it nor another of its marks contradicts that.
+pub spec fn Part.can_use(self, mark: Mark) -> Bool { @usable_marks().has(mark) }
+
+pub fn Part.usable_marks(self) -> List<Mark> { usable_marks(@articulation(), @marks()) }
 
 pub type Compound = marked(letter: Char, mark: Mark) | tied(first: Char, second: Char)
 
@@ -85,28 +97,43 @@ pub spec fn sources_in(parts: [Part]) -> [Character] {
 
 pub spec fn unknown_in(parts: [Part]) -> [Character] { parts.flat_map(part => part.unknown) }
 
+// Whether the parts have the sound's marks, with none dropped and none made up.
+pub spec fn holds_marks(parts: [Part], sound: [Character]) -> Bool {
+  (if has_letter_for_each_mark(sound) {
+    every character in sound {
+      (if is_unknown_mark(character, sound) { unknown_in(parts).has(character) })
+        and (if is_known_mark(character) { sources_in(parts).has(character) })
+    }
+  })
+    and every source in sources_in(parts) { sound.has(source) }
+    and every character in unknown_in(parts) {
+      sound.has(character) and character.role == :mark and mark_after(character.meant) is none
+    }
+}
+
+pub spec fn Part.welcomes_shared_marks(self) -> Bool {
+  every mark in @shared {
+    every own in @markings { clash(mark, own.mark) is none }
+  }
+}
+
 pub fn parts_of(characters: [Character]) -> List<Part> {
+  claim holds_marks(result, characters)
+  claim every part in result { part.welcomes_shared_marks() }
+
   var parts = read_parts(characters)
+  spec typed = parts
   share_voicing(edit parts)
+  proof keeps_sources(typed, parts)
+  proof keeps_sources(parts, typed)
+  proof flat_map_same(typed, part => part.unknown, parts, part => part.unknown)
+  prove unknown_in(parts) == unknown_in(typed)
   parts
 }
 
 // Gives each mark to the letter that it was typed on.
 fn read_parts(characters: [Character]) -> List<Part> {
-  // No mark is dropped, whether or not the page knows it.
-  claim if has_letter_for_each_mark(characters) {
-    every character in characters {
-      (if is_unknown_mark(character, characters) { unknown_in(result).has(character) })
-        and (if is_known_mark(character) { sources_in(result).has(character) })
-    }
-  }
-
-  // No mark is made up.
-  claim every source in sources_in(result) { characters.has(source) }
-  claim every character in unknown_in(result) {
-    characters.has(character) and character.role == :mark and mark_after(character.meant) is none
-  }
-
+  claim holds_marks(result, characters)
   claim every part in result { part.shared.is_empty() }
 
   spec is_whole = has_letter_for_each_mark(characters)
@@ -193,4 +220,15 @@ fn with_mark(take part: Part, source: Character) -> Part {
   }
 
   part
+}
+
+proof fn keeps_sources(before: [Part], after: [Part]) {
+  require every marking: Marking { is_in(before, marking) == is_in(after, marking) }
+  claim every source in sources_in(before) { sources_in(after).has(source) }
+
+  prove every part in before {
+    every marking in part.markings {
+      is_in(before, marking) and is_in(after, marking) and sources_in(after).has(marking.source)
+    }
+  }
 }

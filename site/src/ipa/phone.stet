@@ -1,6 +1,5 @@
 // Works out what a letter stands for once its marks are applied.
 import ./articulation { Articulation, Consonant, Manner, Place, Rounding, Voicing, Vowel }
-import ./conflicts { usable_marks }
 import ./marks { Mark }
 import ./parts { Part }
 
@@ -16,7 +15,7 @@ pub data Phone {
 pub fn phone_of(part: Part) -> Phone {
   claim result.unknown == part.unknown.map(character => character.typed)
 
-  usable = usable_marks(part.articulation(), part.marks())
+  usable = part.usable_marks()
   var articulation = part.articulation(), marks = List<Mark>()
   for mark in Mark.all {
     if not usable.has(mark) or (mark == :long and usable.has(:overlong)) { continue }

@@ -1,46 +1,141 @@
 // An affricate or a double articulation has one voicing, so a mark for it is usually written once.
-import ./conflicts { clash, usable_marks }
+import ./conflicts { clash }
 import ./marks { Mark }
-import ./parts { Part }
+import ./parts { Marking, Part }
 import ./phone { Phone, phone_of }
 import ./ties { make_affricate_or_double }
 
 // Where only one letter of such a pair has a voicing mark, makes it count for the other too.
 pub fn share_voicing(edit parts: [Part]) {
+  proved require every part in parts { part.shared.is_empty() }
+
+  // Every mark is kept, none is added, and only a voicing mark can move to another letter.
+  claim every at in 0..parts.size { only_voicing_differs(parts[at], (old parts)[at]) }
+  claim every marking: Marking { is_in(parts, marking) == is_in(old parts, marking) }
+
+  // A mark that's shared was usable where it was typed, and contradicts nothing where it arrives.
+  claim every at in 0..parts.size {
+    (at > 0 and only_shares_from(parts[at], (old parts)[at - 1]))
+      or (at + 1 < parts.size and only_shares_from(parts[at], (old parts)[at + 1]))
+      or parts[at].shared.is_empty()
+  }
+
+  // Each pair shares, unless its first letter is in a pair already, and other letters are left
+  // alone.
+  claim every at in 1..parts.size {
+    if ends_pair(old parts, at) and not ends_pair(old parts, at - 1) {
+      (parts[at - 1], parts[at]) == shared_in_pair((old parts)[at - 1], (old parts)[at])
+    }
+  }
+
+  claim every at in 0..parts.size {
+    ends_pair(old parts, at) or ends_pair(old parts, at + 1) or parts[at] == (old parts)[at]
+  }
+
   var at = 1
   while at < parts.size {
-    if not make_affricate_or_double(unmarked(parts[at - 1]), unmarked(parts[at])) {
+    invariant at >= 1 and every i in at - 1..parts.size { parts[i] == (old parts)[i] }
+    invariant at == 1
+      or at > parts.size
+      or not ends_pair(old parts, at - 1)
+      or ends_pair(old parts, at - 2)
+
+    invariant every marking: Marking { is_in(parts, marking) == is_in(old parts, marking) }
+
+    if not is_pair(parts[at - 1], parts[at]) {
       at += 1
       continue
     }
 
-    match (has_voicing_mark(parts[at - 1]), has_voicing_mark(parts[at])) {
-      (true, false) => share(edit parts[at - 1], edit parts[at])
-      (false, true) => share(edit parts[at], edit parts[at - 1])
-      else => {}
-    }
+    (first, second) = shared_in_pair(parts[at - 1], parts[at])
+    spec before = parts
+    parts[at - 1] = first
+    parts[at] = second
+    proof keeps_markings(before, parts, at)
 
     // A letter is in one pair at most.
     at += 2
   }
 }
 
+spec fn ends_pair(parts: [Part], at: Int) -> Bool {
+  1 <= at < parts.size and is_pair(parts[at - 1], parts[at])
+}
+
+spec fn only_voicing_differs(a: Part, b: Part) -> Bool {
+  a.letter == b.letter
+    and a.unknown == b.unknown
+    and every marking in a.markings { is_voicing(marking.mark) or b.markings.has(marking) }
+    and every marking in b.markings { is_voicing(marking.mark) or a.markings.has(marking) }
+}
+
+pub spec fn is_in(parts: [Part], marking: Marking) -> Bool {
+  parts.any(part => part.markings.has(marking))
+}
+
+spec fn only_shares_from(part: Part, neighbor: Part) -> Bool {
+  every mark in part.shared {
+    is_voicing(mark) and neighbor.can_use(mark) and not contradicts(mark, part)
+  }
+}
+
+fn is_pair(first: Part, second: Part) -> Bool {
+  make_affricate_or_double(unmarked(first), unmarked(second))
+}
+
 fn is_voicing(mark: Mark) -> Bool { mark.feature == :voicing }
-fn has_voicing_mark(part: Part) -> Bool { part.marks().any(is_voicing) }
+fn has_voicing_mark(part: Part) -> Bool { part.markings.any(it => is_voicing(it.mark)) }
+
+fn contradicts(mark: Mark, part: Part) -> Bool {
+  part.markings.any(own => clash(mark, own.mark) is not none)
+}
 
 // What the letter would stand for without its voicing marks.
 fn unmarked(part: Part) -> Phone {
   phone_of(Part { ..part, markings: part.markings.filter(it => not is_voicing(it.mark)) })
 }
 
-fn share(edit marked: Part, edit other: Part) {
-  for mark in usable_marks(marked.articulation(), marked.marks()).filter(is_voicing) {
-    if other.marks().all(own => clash(mark, own) is none) {
-      other.shared.push(mark)
-    } else {
-      // In [t̬͡sʼ] the mark joins the one that it contradicts, so both are flagged and left out.
-      other.markings = marked.markings.filter(it => it.mark == mark) + other.markings
-      marked.markings.retain(it => it.mark != mark)
+fn shared_in_pair(first: Part, second: Part) -> (Part, Part) {
+  match (has_voicing_mark(first), has_voicing_mark(second)) {
+    (true, false) => share(first, second)
+    (false, true) => {
+      (marked, other) = share(second, first)
+      (other, marked)
     }
+    else => (first, second)
   }
+}
+
+fn share(marked: Part, other: Part) -> (Part, Part) {
+  claim only_voicing_differs(result.0, marked) and only_voicing_differs(result.1, other)
+  claim every marking: Marking {
+    (result.0.markings.has(marking) or result.1.markings.has(marking))
+      == (marked.markings.has(marking) or other.markings.has(marking))
+  }
+
+  claim result.0.shared == marked.shared and only_shares_from(result.1, marked)
+
+  marks = marked.usable_marks().filter(is_voicing)
+
+  // In [t̬͡sʼ] the mark joins the one that it contradicts, so both are flagged and left out.
+  moving = marks.filter(mark => contradicts(mark, other))
+  (
+    Part { ..marked, markings: marked.markings.filter(it => not moving.has(it.mark)) },
+    Part {
+      ..other,
+      markings: marked.markings.filter(it => moving.has(it.mark)) + other.markings,
+      shared: marks.filter(mark => not moving.has(mark)),
+    },
+  )
+}
+
+proof fn keeps_markings(before: [Part], after: [Part], at: Int) {
+  require 1 <= at < before.size == after.size
+  require every i in 0..before.size { i == at - 1 or i == at or after[i] == before[i] }
+  require every marking: Marking {
+    (after[at - 1].markings.has(marking) or after[at].markings.has(marking))
+      == (before[at - 1].markings.has(marking) or before[at].markings.has(marking))
+  }
+
+  claim every marking: Marking { is_in(after, marking) == is_in(before, marking) }
 }

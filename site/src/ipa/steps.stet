@@ -1,6 +1,5 @@
 // Builds a sound up one character at a time, to show what each of them adds.
 import ./characters { Character }
-import ./conflicts { usable_marks }
 import ./glyphs { code_point, is_invisible }
 import ./lookalikes { lookalike_of }
 import ./marks { effect }
@@ -48,7 +47,7 @@ pub fn steps_of(sound: Sound) -> List<Step> {
 fn explain_marks(parts: [Part]) -> Map<Size, (Text, Text)> {
   var explained = Map<Size, (Text, Text)>()
   for part in parts {
-    usable = usable_marks(part.articulation(), part.marks())
+    usable = part.usable_marks()
     for marking in part.markings {
       detail = if usable.has(marking.mark) { effect(marking.mark) } else { set_aside }
       explained[marking.source.at] = (marking.mark.label, detail)

@@ -1,5 +1,6 @@
 import ./changes { value_of }
 import ./letters { letters }
+import ./problem { apply }
 import ./review { review }
 import ./steps { steps_of }
 import ./transcription { Sound, transcribe }
@@ -132,4 +133,10 @@ test "an ejective mark is judged by the voicing of the whole sound" {
 
   // The ring lets the ejective mark apply, and then the two letters have opposite marks.
   expect reading("dʰ͡ʒ̊ʼ")[1..] == ["contradiction: unusual tie in dʰ͡ʒ̊ʼ"]
+}
+
+test "a voicing mark that moves to the other letter can still be removed from its own" {
+  transcription = transcribe("t̬͡sʼ")
+  expect review(transcription)[0].fixes.map(fix => apply(fix, transcription.characters()))
+    == ["t͡sʼ", "t̬͡s"]
 }
