@@ -85,6 +85,10 @@ pub fn Consonant.places(self) -> List<Place> {
   if @second_place is some(second) { [@place, second] } else { [@place] }
 }
 
+pub fn Consonant.is_made_at(self, place: Place) -> Bool {
+  @place == place or @second_place == place
+}
+
 // Whether the mouth is shut for a moment, so that there's a closure to release.
 pub fn Manner.has_closure(self) -> Bool {
   self is :plosive | :nasal | :affricate | :lateral_affricate | :implosive | :click | :lateral_click

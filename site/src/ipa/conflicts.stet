@@ -53,19 +53,24 @@ fn is_release(mark: Mark) -> Bool {
 // Returns why the mark can't go on the letter, or none if it can. `marks` has all of the letter's.
 pub fn misfit(mark: Mark, letter: Articulation?, marks: [Mark]) -> Str? {
   match try letter {
-    :consonant(consonant) => consonant_misfit(mark, consonant, marks.has(:voiceless))
+    :consonant(consonant) => consonant_misfit(mark, consonant, is_devoiced(marks))
     :vowel(_) if is_for_consonants(mark) =>
       "This mark describes a consonant, and the letter is a vowel."
     :vowel(_) => none
   }
 }
 
+// A ring that another mark contradicts isn't applied, so it can't make way for an ejective mark.
+fn is_devoiced(marks: [Mark]) -> Bool {
+  marks.has(:voiceless) and marks.all(other => clash(:voiceless, other) is none)
+}
+
 fn is_for_consonants(mark: Mark) -> Bool {
   is_release(mark) or mark is :dental | :linguolabial | :apical | :laminal | :unreleased | :ejective
 }
 
-fn consonant_misfit(mark: Mark, consonant: Consonant, is_devoiced: Bool) -> Str? {
-  is_voiced = consonant.voicing == :voiced and not is_devoiced
+fn consonant_misfit(mark: Mark, consonant: Consonant, has_ring: Bool) -> Str? {
+  is_voiced = consonant.voicing == :voiced and not has_ring
   uses_tongue_tip = Int(Place.linguolabial) <= Int(consonant.place) <= Int(Place.palatal)
   match mark {
     :dental | :linguolabial if place_from(mark, consonant.place) is none =>
@@ -98,6 +103,10 @@ pub fn usable_marks(letter: Articulation?, marks: [Mark]) -> List<Mark> {
   claim not (result.has(:long) and result.has(:extra_short))
   claim not (result.has(:raised) and result.has(:lowered))
   claim not (result.has(:unreleased) and result.has(:aspirated))
+  claim if result.has(:ejective) and letter is some(articulation) {
+    articulation is :consonant(consonant)
+      and (consonant.voicing == :voiceless or result.has(:voiceless))
+  }
 
   marks.filter(
     mark => misfit(mark, letter, marks) is none and marks.all(other => clash(mark, other) is none)

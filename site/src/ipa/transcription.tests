@@ -83,6 +83,7 @@ test "contradictory marks are left out, in either order, and the rest still appl
 test "a mark that contradicts its letter is left out" {
   expect described("bʼ") == "voiced bilabial plosive"
   expect described("b̥ʼ") == "voiceless bilabial ejective plosive"
+  expect described("d̥̰ʼ") == "voiced alveolar plosive"
   expect described("k̪") == "voiceless velar plosive"
   expect described("s̚") == "voiceless alveolar fricative"
   expect described("i̪") == "close front unrounded vowel"
