@@ -2,19 +2,34 @@
 import ./articulation { Consonant, Manner, Place }
 import ./conflicts { clash }
 import ./marks { Mark }
-import ./phone { Phone }
+import ./parts { Part, unknown_in }
+import ./phone { Phone, phone_of }
+
+// A letter by itself, or tied letters that blend into one consonant.
+pub type Segment { pub readonly parts: List<Part>, pub readonly phone: Phone }
+  claim not @parts.is_empty() and @phone.is_coherent()
+  claim if @parts.size == 1 { @phone == phone_of(@parts[0]) }
+  claim @phone.unknown == unknown_in(@parts).map(character => character.typed)
+  // A blend only has marks that are usable on its letters, or that stand for a nasal among them.
+  claim every mark in @phone.marks {
+    @parts.any(part => part.can_use(mark))
+      or (@parts.size > 1 and mark is :prenasalized | :nasalized)
+  }
 
 // Letters that don't blend into one consonant, such as those of a diphthong, stay side by side.
-pub fn blend_all(phones: [Phone]) -> List<Phone> {
-  claim result.flat_map(phone => phone.unknown) == phones.flat_map(phone => phone.unknown)
+pub fn blend_all(parts: [Part]) -> List<Segment> {
+  claim result.flat_map(segment => segment.parts) == parts
 
-  var current = phones.first() else return []
-  var blended = List<Phone>()
-  for next in phones[1..] {
-    if blend(current, next) is some(both) {
-      current = both
+  first = parts.first() else return []
+  var current = Segment { parts: [first], phone: phone_of(first) }, blended = List<Segment>()
+  for at, part in parts[1..] {
+    invariant blended.flat_map(segment => segment.parts) + current.parts == parts[..at + 1]
+
+    next = phone_of(part)
+    if blend(current.phone, next) is some(both) {
+      current = Segment { parts: current.parts + [part], phone: both }
     } else {
-      blended.push(replace(edit current, next))
+      blended.push(replace(edit current, Segment { parts: [part], phone: next }))
     }
   }
 
@@ -24,24 +39,67 @@ pub fn blend_all(phones: [Phone]) -> List<Phone> {
 // A blend has the marks of both its letters, and may imply one more or use some up.
 data Blend { consonant: Consonant, implies: Mark? = none, uses_up: List<Mark> = [] }
 
-fn blend(first: Phone, second: Phone) -> Phone? {
+pub fn blend(first: Phone, second: Phone) -> Phone? {
   claim if result is some(both) { both.unknown == first.unknown + second.unknown }
+  claim if result is some(both) and first.is_coherent() and second.is_coherent() {
+    both.is_coherent()
+  }
+
+  claim if result is some(both) {
+    every mark in both.marks {
+      first.marks.has(mark)
+        or second.marks.has(mark)
+        or (mark is :prenasalized | :nasalized and first.is_nasal())
+    }
+  }
+
+  // Its voicing and its place come from its letters.
+  claim if result is some(both) {
+    both.consonant() is some(whole)
+      and first.consonant() is some(a)
+      and second.consonant() is some(b)
+      and (whole.voicing == a.voicing or whole.voicing == b.voicing)
+      and (whole.place == a.place or whole.place == b.place)
+  }
 
   if have_clashing_marks(first, second) { return none }
   (a, b) = (try first.consonant(), try second.consonant())
   found =
     try (affricate(a, b) else double_articulation(a, b) else click(a, b) else prenasalized(a, b))
-  marks = Mark.all.filter(
-    mark => (first.marks.has(mark) and not found.uses_up.has(mark))
-      or second.marks.has(mark)
-      or found.implies == mark
-  )
+  marks = Mark.all.filter(mark => is_in_blend(mark, first, second, found))
+  prove found.implies is none | some(:prenasalized) | some(:nasalized)
+  prove every mark: Mark {
+    clash(mark, :prenasalized) is none
+      and clash(mark, :nasalized) is none
+      and clash(:prenasalized, mark) is none
+      and clash(:nasalized, mark) is none
+  }
+
+  prove every x in first.marks {
+    every y in second.marks { clash(x, y) is none and clash(y, x) is none }
+  }
+
+  prove every mark: Mark { marks.has(mark) == is_in_blend(mark, first, second, found) }
+  prove not found.uses_up.has(:creaky)
   Phone {
     ..second,
     articulation: :consonant(found.consonant),
     marks,
     unknown: first.unknown + second.unknown,
   }
+}
+
+fn is_in_blend(mark: Mark, first: Phone, second: Phone, found: Blend) -> Bool {
+  (carries_over(mark, first, found) and not found.uses_up.has(mark))
+    or carries_over(mark, second, found)
+    or found.implies == mark
+}
+
+// In [n̤͡t] the blend is voiceless, so it can't be breathy-voiced as its n is.
+fn carries_over(mark: Mark, letter: Phone, found: Blend) -> Bool {
+  letter.marks.has(mark)
+    and (mark is not :breathy | :creaky | :ejective
+      or letter.consonant()?.voicing == found.consonant.voicing)
 }
 
 pub fn make_affricate_or_double(first: Phone, second: Phone) -> Bool {

@@ -140,3 +140,13 @@ test "a voicing mark that moves to the other letter can still be removed from it
   expect review(transcription)[0].fixes.map(fix => apply(fix, transcription.characters()))
     == ["t͡sʼ", "t̬͡s"]
 }
+
+test "a blend doesn't take a mark that its voicing rules out" {
+  expect reading("n̤͡t")[0] == "prenasalized voiceless alveolar plosive"
+  expect reading("n̤͡d̥")[0] == "prenasalized voiceless alveolar plosive"
+  expect reading("k͡ǃ̰")[0] == "voiceless postalveolar click"
+  expect reading("n̥ʼ͡d")[0] == "prenasalized voiced alveolar plosive"
+  expect reading("ɡ͡ǃʼ")[0] == "voiced postalveolar click"
+  expect reading("n̤͡d") == ["prenasalized breathy-voiced alveolar plosive"]
+  expect reading("k͡ǃʼ") == ["voiceless postalveolar ejective click"]
+}

@@ -4,11 +4,28 @@ import ./characters { Character, classify }
 import ./glyphs { spelling }
 import ./grouping { Piece, group, may_end_before }
 import ./naming { name_of }
-import ./parts { parts_of }
-import ./phone { Phone, phone_of }
-import ./ties { blend_all }
+import ./parts { holds_marks, parts_of }
+import ./phone { Phone }
+import ./ties { Segment, blend_all }
 
-pub data Sound { piece: Piece, phones: List<Phone> }
+pub type Sound {
+  pub readonly piece: Piece,
+  pub readonly segments: List<Segment>,
+  pub readonly phones: List<Phone>,
+}
+  claim @piece.is_sound() and @phones == @segments.map(segment => segment.phone)
+  claim holds_marks(@segments.flat_map(segment => segment.parts), @piece.characters)
+  claim every segment in @segments {
+    every part in segment.parts { part.welcomes_shared_marks() }
+  }
+
+fn sound_of(piece: Piece) -> Sound {
+  proved require piece.is_sound()
+  claim result.piece == piece
+
+  segments = blend_all(parts_of(piece.characters))
+  Sound { piece, segments, phones: segments.map(segment => segment.phone) }
+}
 
 pub fn Sound.name(self) -> Text { name_of(@phones) }
 
@@ -25,7 +42,7 @@ pub fn Sound.kind(self) -> Kind {
 }
 
 pub fn phones_of(characters: [Character]) -> List<Phone> {
-  blend_all(parts_of(characters).map(phone_of))
+  blend_all(parts_of(characters)).map(segment => segment.phone)
 }
 
 pub type Transcription { pub readonly pieces: List<Piece>, pub readonly sounds: List<Sound> }
@@ -58,9 +75,7 @@ pub fn transcribe(text: Str) -> Transcription {
   }
 
   pieces = group(classify(unicode.nfd(text).char_list()))
-  sounds = pieces
-    .filter(piece => piece.is_sound())
-    .map(piece => Sound { piece, phones: phones_of(piece.characters) })
+  sounds = pieces.filter(piece => piece.is_sound()).map(sound_of)
   Transcription { pieces, sounds }
 }
 
