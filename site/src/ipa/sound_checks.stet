@@ -4,6 +4,7 @@ import ./characters { Character }
 import ./conflicts { clash, misfit }
 import ./glyphs { code_point, glyph, is_invisible }
 import ./letters { articulation_of }
+import ./marks { Mark }
 import ./parts { Marking, Part, parts_of }
 import ./phone { Phone }
 import ./problem { Fix, Problem, Severity, problem_at, removal, replacement }
@@ -12,9 +13,12 @@ import ./transcription { Sound }
 
 pub fn check_sound(sound: Sound) -> List<Problem> {
   var problems = List<Problem>()
-  for part in parts_of(sound.piece.characters) {
-    problems += check_markings(part)
-    problems += part.unknown.map(character => unknown_mark(character, part))
+  for segment in sound.segments {
+    for part in segment.parts {
+      problems += check_markings(part)
+      problems += segment.overruled(part).filter_map(mark => overruled_mark(mark, part))
+      problems += part.unknown.map(character => unknown_mark(character, part))
+    }
   }
 
   problems += sound.piece.characters.filter_map(check_letter)
@@ -82,6 +86,14 @@ fn oddity(marking: Marking, part: Part) -> Str? {
     (:voiced, _, _) if articulation.voicing() == :voiced => "The letter is already voiced."
     else => none
   }
+}
+
+// A mark that's only shared is reported on the letter that it was typed on.
+fn overruled_mark(mark: Mark, part: Part) -> Problem? {
+  marking = try part.markings.first_where(it => it.mark == mark)
+  title = "{mark.label} mark on {part.letter} isn’t in the description"
+  detail = "The tied letters are described as one sound, and another of them decides this."
+  problem_at(marking.source, :note, title, detail, fixes: removals([marking]))
 }
 
 fn unknown_mark(character: Character, part: Part) -> Problem {

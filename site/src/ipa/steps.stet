@@ -4,10 +4,11 @@ import ./glyphs { code_point, is_invisible }
 import ./lookalikes { lookalike_of }
 import ./marks { effect }
 import ./naming { name_of }
-import ./parts { Part, parts_of }
+import ./ties { Segment }
 import ./transcription { Sound, phones_of }
 
 const set_aside = "This contradicts the rest of the sound, so it’s left out of the description."
+const decided_elsewhere = "Another letter of the tie decides this, so it isn’t in the description."
 
 // Each name is worked out afresh, which would take too long on a pile of thousands of marks.
 const most_names = 40
@@ -26,7 +27,7 @@ pub fn steps_of(sound: Sound) -> List<Step> {
   claim result.map(step => step.character) == sound.piece.characters
 
   characters = sound.piece.characters
-  marks = explain_marks(parts_of(characters))
+  marks = explain_marks(sound.segments)
   var steps = List<Step>()
   for at, character in characters {
     explained: (Text, Text) = match character.role {
@@ -44,16 +45,23 @@ pub fn steps_of(sound: Sound) -> List<Step> {
 }
 
 // Gives a title and a detail for each mark, by its position.
-fn explain_marks(parts: [Part]) -> Map<Size, (Text, Text)> {
+fn explain_marks(segments: [Segment]) -> Map<Size, (Text, Text)> {
   var explained = Map<Size, (Text, Text)>()
-  for part in parts {
-    usable = part.usable_marks()
-    for marking in part.markings {
-      detail = if usable.has(marking.mark) { effect(marking.mark) } else { set_aside }
-      explained[marking.source.at] = (marking.mark.label, detail)
-    }
+  for segment in segments {
+    for part in segment.parts {
+      (usable, overruled) = (part.usable_marks(), segment.overruled(part))
+      for marking in part.markings {
+        detail = match marking.mark {
+          mark if not usable.has(mark) => set_aside
+          mark if overruled.has(mark) => decided_elsewhere
+          mark => effect(mark)
+        }
 
-    for character in part.unknown { explained[character.at] = explain_unknown(character.typed) }
+        explained[marking.source.at] = (marking.mark.label, detail)
+      }
+
+      for character in part.unknown { explained[character.at] = explain_unknown(character.typed) }
+    }
   }
 
   explained

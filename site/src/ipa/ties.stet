@@ -16,6 +16,28 @@ pub type Segment { pub readonly parts: List<Part>, pub readonly phone: Phone }
       or (@parts.size > 1 and mark is :prenasalized | :nasalized)
   }
 
+// Lists the usable marks of one of its letters that the blend doesn't show, as in [t̪͡ʃ], whose place
+// is decided by the ʃ.
+pub fn Segment.overruled(self, part: Part) -> List<Mark> {
+  proved require @parts.has(part)
+  claim every mark: Mark {
+    result.has(mark) == (part.can_use(mark) and not @bears_out(part, mark))
+  }
+
+  // Only a blend overrules anything.
+  if @parts.size == 1 { return [] }
+  part.usable_marks().filter(mark => not @bears_out(part, mark))
+}
+
+// A place that's further back than its letter's shows a retracted mark, as in [t̠͡ʃ].
+pub fn Segment.bears_out(self, part: Part, mark: Mark) -> Bool {
+  if @phone.shows(mark) { return true }
+  (some(:consonant(letter)), some(whole)) =
+    (part.articulation(), @phone.consonant()) else return false
+  (mark == :retracted and Int(whole.place) > Int(letter.place))
+    or (mark == :advanced and Int(whole.place) < Int(letter.place))
+}
+
 // Letters that don't blend into one consonant, such as those of a diphthong, stay side by side.
 pub fn blend_all(parts: [Part]) -> List<Segment> {
   claim result.flat_map(segment => segment.parts) == parts

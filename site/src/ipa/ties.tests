@@ -49,7 +49,10 @@ test "letters that differ in voicing by themselves, or by marks on both, stay ap
 test "a mark stays on its own letter in any other tie" {
   expect reading("d̥͡ʃ") == ["voiceless postalveolar affricate"]
   expect reading("ɡ͡z̥")[0] == "voiced velar plosive, tied to voiceless alveolar fricative"
-  expect reading("n̥͡d") == ["prenasalized voiced alveolar plosive"]
+  expect reading("n̥͡d") == [
+    "prenasalized voiced alveolar plosive",
+    "note: voiceless mark on n isn’t in the description",
+  ]
   expect reading("a͡i̥")
     == ["diphthong from open front unrounded vowel to voiceless close front unrounded vowel"]
 }
@@ -149,4 +152,66 @@ test "a blend doesn't take a mark that its voicing rules out" {
   expect reading("ɡ͡ǃʼ")[0] == "voiced postalveolar click"
   expect reading("n̤͡d") == ["prenasalized breathy-voiced alveolar plosive"]
   expect reading("k͡ǃʼ") == ["voiceless postalveolar ejective click"]
+}
+
+// The marks that have a note for not being in the description, each with its letter.
+fn overruled(text: Str) -> List<Text> {
+  review(transcribe(text)).filter_map(
+    problem => problem.title.strip_suffix(" isn’t in the description").map(it => "{it}")
+  )
+}
+
+test "a mark that a blend overrules gets a note" {
+  expect reading("t̪͡ʃ")
+    == ["voiceless postalveolar affricate", "note: dental mark on t isn’t in the description"]
+  expect overruled("t̟͡ʃ") == ["advanced mark on t"]
+  expect overruled("t̠͡θ") == ["retracted mark on t"]
+  expect overruled("n̪͡d") == ["dental mark on n"]
+  expect overruled("p̪͡ɸ") == ["dental mark on p"]
+  expect overruled("ɡ͡ǃ̥") == ["voiceless mark on ǃ"]
+  expect overruled("n̤͡t") == ["breathy-voiced mark on n"]
+  expect overruled("n̥ʼ͡d") == ["voiceless mark on n", "ejective mark on n"]
+  expect overruled("n̪̪͡d͡ʒ") == ["dental mark on n"]
+}
+
+test "a mark that a blend shows gets no note" {
+  for text in ["t̠͡ʃ", "t̟͡θ", "t̪͡s", "p̪͡f", "n̪͡d̪", "n̥͡t", "n̠͡d͡ʒ", "t͡ɹ̝̊", "t̪͡p", "ŋ̊͡ǃ", "t͡sːː"] {
+    expect reading(text)[1..].is_empty()
+  }
+}
+
+test "an overruled mark's step says so, and its fix removes just that mark" {
+  transcription = transcribe("t̪͡ʃt̪")
+  expect transcription.sounds.map(sound => steps_of(sound)[1].detail) == [
+    "Another letter of the tie decides this, so it isn’t in the description.",
+    "The contact moves to the upper teeth.",
+  ]
+  expect review(transcription)[0].fixes.map(fix => apply(fix, transcription.characters()))
+    == ["t͡ʃt̪"]
+}
+
+// Each of these may be in a name by its own label, or by one of the words that it leads to.
+table shown_by(mark: Mark) -> Str {
+  :raised    => "fricative affricate"
+  :lowered   => "approximant"
+  :retracted => "postalveolar uvular"
+  :advanced  => "dental"
+  else       => ""
+}
+
+test "any mark on either letter of any kind of blend is in its name, or has something to check" {
+  set_time_limit(120s)
+  blends = ["ts", "tʃ", "dð", "pɸ", "kχ", "tɬ", "kp", "ŋm", "ɡǃ", "kǃ", "ŋǃ", "nd", "nt", "mv"]
+  for pair in blends.map(it => it.char_list()) {
+    for mark in Mark.all.filter(it => not it.goes_before() and not it.spellings.is_empty()) {
+      symbol = mark.spellings.first_chars(1)
+      for text in ["{pair[0]}{symbol}\u{361}{pair[1]}", "{pair[0]}\u{361}{pair[1]}{symbol}"] {
+        transcription = transcribe(text)
+        name = transcription.sounds[0].name()
+        is_shown =
+          name.contains(mark.label) or shown_by(mark).words().any(word => name.contains(word))
+        expect is_shown or review(transcription).any(problem => problem.title.contains(mark.label))
+      }
+    }
+  }
 }
