@@ -26,6 +26,21 @@ test "contradictions are found, with a fix for each side" {
   expect fixed("ˈˌa") == ["ˌa", "ˈa"]
 }
 
+test "one contradiction doesn't hide another" {
+  expect found("tˡʼ̚") == [
+    "contradiction: t is marked both laterally released and unreleased",
+    "contradiction: t is marked both ejective and unreleased",
+  ]
+  expect found("bʰʼ") == [
+    "contradiction: b is marked both aspirated and ejective",
+    "contradiction: b can’t be ejective",
+  ]
+  expect found("a͡t̟͡s̠") == ["contradiction: unusual tie in a͡t̟͡s̠"]
+  expect found("t̟͡s̠͡")
+    == ["contradiction: unusual tie in t̟͡s̠͡", "misplaced: tie bar with no second letter"]
+  expect fixed("t̟͡s̠͡") == ["t̟s̠͡"]
+}
+
 test "the same sure lookalike is listed once, and mended everywhere" {
   expect found("a:bi:") == ["lookalike: colon"]
   expect fixed("ẽ:bi:") == ["ẽːbiː"]

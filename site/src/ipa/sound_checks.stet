@@ -8,33 +8,106 @@ import ./marks { Mark }
 import ./parts { Marking, Part, parts_of }
 import ./phone { Phone }
 import ./problem { Fix, Problem, Severity, problem_at, removal, replacement }
-import ./ties { have_clashing_marks }
+import ./reporting {
+  has_contradiction, has_contradictory_tie, has_unusable_mark, is_fully_reported, is_in_sound,
+  joining_keeps_reports, reports_segment, reports, reports_clash, reports_contradictions,
+  reports_part,
+}
+import ./ties { Segment, have_clashing_marks }
 import ./transcription { Sound }
 
 pub fn check_sound(sound: Sound) -> List<Problem> {
-  var problems = List<Problem>()
-  for segment in sound.segments {
-    for part in segment.parts {
-      problems += check_markings(part)
-      problems += segment.overruled(part).filter_map(mark => overruled_mark(mark, part))
-      problems += part.unknown.map(character => unknown_mark(character, part))
-    }
+  claim is_fully_reported(sound, result)
+
+  // There's no false alarm.
+  claim every problem in result {
+    problem.severity != :lookalike
+      and (problem.severity != :contradiction or has_contradiction(sound))
   }
 
-  problems += sound.piece.characters.filter_map(check_letter)
-  if check_tie(sound) is some(found) { problems.push(found) }
+  var problems = List<Problem>()
+  for at, segment in sound.segments {
+    invariant every earlier in sound.segments[..at] { reports_segment(problems, earlier) }
+    invariant every problem in problems {
+      problem.severity != :lookalike
+        and (problem.severity != :contradiction or has_contradiction(sound))
+    }
+
+    found = check_segment(segment)
+    proof joining_keeps_reports(problems, found)
+    problems += found
+  }
+
+  rest = sound.piece.characters.filter_map(check_letter) + check_ties(sound)
+  proof joining_keeps_reports(problems, rest)
+  problems + rest
+}
+
+fn check_segment(segment: Segment) -> List<Problem> {
+  claim reports_segment(result, segment)
+  claim every problem in result {
+    problem.severity != :lookalike
+      and (problem.severity != :contradiction or segment.parts.any(has_unusable_mark))
+  }
+
+  var problems = List<Problem>()
+  for at, part in segment.parts {
+    invariant every earlier in segment.parts[..at] { reports_part(problems, segment, earlier) }
+
+    found = check_part(segment, part)
+    proof joining_keeps_reports(problems, found)
+    problems += found
+  }
+
   problems
 }
 
+fn check_part(segment: Segment, part: Part) -> List<Problem> {
+  proved require segment.parts.has(part)
+  claim reports_part(result, segment, part)
+  claim every problem in result {
+    problem.severity != :lookalike
+      and (problem.severity != :contradiction or has_unusable_mark(part))
+  }
+
+  check_markings(part)
+    + segment.overruled(part).filter_map(mark => overruled_mark(mark, part))
+    + part.unknown.map(character => unknown_mark(character, part))
+}
+
 fn check_markings(part: Part) -> List<Problem> {
-  var problems = List<Problem>(), seen = List<Marking>(), repeats = List<Marking>()
-  for marking in part.markings {
-    if not seen.any(other => other.mark == marking.mark) {
-      if check_marking(marking, seen, part) is some(found) { problems.push(found) }
-      seen.push(marking)
-    } else if not repeats.any(other => other.mark == marking.mark) {
-      repeats.push(marking)
+  claim reports_contradictions(result, part)
+  claim every problem in result {
+    problem.severity == :note or (problem.severity == :contradiction and has_unusable_mark(part))
+  }
+
+  (firsts, repeats) = firsts_and_repeats(part.markings)
+  var problems = List<Problem>()
+  for at, marking in firsts {
+    invariant every problem in problems {
+      problem.severity == :note or (problem.severity == :contradiction and has_unusable_mark(part))
     }
+
+    invariant every later in 0..at {
+      every earlier in 0..later {
+        clash(firsts[earlier].mark, firsts[later].mark) is none
+          or reports_clash(problems, part, firsts[earlier].mark, firsts[later].mark)
+      }
+    }
+
+    invariant every i in 0..at {
+      misfit(firsts[i].mark, part.articulation(), part.marks()) is none
+        or reports(
+          problems,
+          :contradiction,
+          misfit_title(part, firsts[i].mark),
+          part,
+          firsts[i].mark,
+        )
+    }
+
+    problems += check_clashes(firsts[..at], marking, part)
+    if check_marking(marking, part) is some(found) { problems.push(found) }
   }
 
   problems + repeats.map(marking => {
@@ -43,24 +116,76 @@ fn check_markings(part: Part) -> List<Problem> {
   })
 }
 
-fn check_marking(marking: Marking, earlier: [Marking], part: Part) -> Problem? {
-  (mark, source) = (marking.mark, marking.source)
-  for other in earlier {
-    reason = clash(other.mark, mark) else continue
-    title = "{part.letter} is marked both {other.mark.label} and {mark.label}"
-    return problem_at(source, :contradiction, title, reason, fixes: removals([other, marking]))
+// Gives the first time that each mark was typed, and the second time for those that have one.
+fn firsts_and_repeats(markings: [Marking]) -> (List<Marking>, List<Marking>) {
+  claim every marking in result.0 { markings.has(marking) }
+  claim every marking in markings { result.0.any(first => first.mark == marking.mark) }
+
+  var firsts = List<Marking>(), repeats = List<Marking>()
+  for marking in markings {
+    if not firsts.any(other => other.mark == marking.mark) {
+      firsts.push(marking)
+    } else if not repeats.any(other => other.mark == marking.mark) {
+      repeats.push(marking)
+    }
   }
 
+  (firsts, repeats)
+}
+
+fn check_clashes(earlier: [Marking], later: Marking, part: Part) -> List<Problem> {
+  proved require part.markings.has(later) and every other in earlier { part.markings.has(other) }
+  claim every problem in result {
+    problem.severity == :contradiction and has_unusable_mark(part)
+  }
+
+  claim every other in earlier {
+    clash(other.mark, later.mark) is none or reports_clash(result, part, other.mark, later.mark)
+  }
+
+  var problems = List<Problem>()
+  for other in earlier {
+    reason = clash(other.mark, later.mark) else continue
+    title = clash_title(part, other.mark, later.mark)
+    fixes = removals([other, copy later])
+    problems.push(problem_at(later.source, :contradiction, title, reason, fixes: fixes))
+  }
+
+  problems
+}
+
+fn check_marking(marking: Marking, part: Part) -> Problem? {
+  proved require part.markings.has(marking)
+  claim if misfit(marking.mark, part.articulation(), part.marks()) is none {
+    result is none or result?.severity == Severity.note
+  } else {
+    has_unusable_mark(part)
+      and result is some(found)
+      and found.severity == :contradiction
+      and found.title == misfit_title(part, marking.mark)
+      and found.positions == [marking.source.at]
+  }
+
+  (mark, source) = (marking.mark, marking.source)
   fixes = removals([marking])
   if misfit(mark, part.articulation(), part.marks()) is some(reason) {
-    title = "{part.letter} can’t be {mark.label}"
-    return problem_at(source, :contradiction, title, reason, fixes: fixes)
+    return problem_at(source, :contradiction, misfit_title(part, mark), reason, fixes: fixes)
   }
 
-  // A mark that a later one contradicts is reported with that one.
+  // A mark that another contradicts is reported with that one.
   if part.marks().any(other => clash(mark, other) is not none) { return none }
   reason = try oddity(marking, part)
   problem_at(source, :note, "{mark.label} mark on {part.letter}", reason, fixes: fixes)
+}
+
+pub fn clash_title(part: Part, earlier: Mark, later: Mark) -> Text {
+  "{part.letter} is marked both {earlier.label} and {later.label}"
+}
+
+pub fn misfit_title(part: Part, mark: Mark) -> Text { "{part.letter} can’t be {mark.label}" }
+
+pub fn overruled_title(part: Part, mark: Mark) -> Text {
+  "{mark.label} mark on {part.letter} isn’t in the description"
 }
 
 // A mark that's built into its letter, as in ɚ, can't be removed by itself.
@@ -91,9 +216,8 @@ fn oddity(marking: Marking, part: Part) -> Str? {
 // A mark that's only shared is reported on the letter that it was typed on.
 fn overruled_mark(mark: Mark, part: Part) -> Problem? {
   marking = try part.markings.first_where(it => it.mark == mark)
-  title = "{mark.label} mark on {part.letter} isn’t in the description"
   detail = "The tied letters are described as one sound, and another of them decides this."
-  problem_at(marking.source, :note, title, detail, fixes: removals([marking]))
+  problem_at(marking.source, :note, overruled_title(part, mark), detail, fixes: removals([marking]))
 }
 
 fn unknown_mark(character: Character, part: Part) -> Problem {
@@ -109,6 +233,8 @@ fn unknown_mark(character: Character, part: Part) -> Problem {
 }
 
 fn check_letter(character: Character) -> Problem? {
+  claim if result is some(found) { found.severity == :unknown }
+
   if character.role != :letter { return none }
   if parts_of([character]).all(part => part.articulation() is not none) { return none }
   lower = unicode.lower_char(character.typed)
@@ -127,24 +253,43 @@ fn check_letter(character: Character) -> Problem? {
   ])
 }
 
-fn check_tie(sound: Sound) -> Problem? {
-  unmarked = sound.piece.characters.filter(character => character.role != :mark)
-  tie = try unmarked.last_where(character => character.role == :tie)
-  fixes = [removal(tie)]
-  if unmarked.last() == tie {
+fn check_ties(sound: Sound) -> List<Problem> {
+  claim result.any(problem => problem.severity == :contradiction) == has_contradictory_tie(sound)
+  claim every problem in result {
+    problem.severity != :lookalike and is_in_sound(problem, sound)
+  }
+
+  characters = sound.piece.characters
+  last_letter = characters.find_last_where(it => it.role == :letter) else return []
+  var problems = List<Problem>()
+  if characters[last_letter..].last_where(it => it.role == :tie) is some(tie) {
     detail = "A tie bar is typed between the two letters that it joins."
-    return problem_at(tie, :misplaced, "tie bar with no second letter", detail, fixes: fixes)
+    problems.push(problem_at(tie, :misplaced, "tie bar with no second letter", detail, fixes: [
+      removal(tie),
+    ]))
   }
 
-  [first, second, ..] = sound.phones else return none
-  detail = try tie_oddity(first, second)
-  severity: Severity = if have_clashing_marks(first, second) and first.vowel() is none {
-    :contradiction
-  } else {
-    :note
+  (severity, detail) = worst_tie(sound.phones) else return problems
+
+  // A ligature such as ʧ has no tie bar to remove.
+  at = characters[..last_letter].find_last_where(it => it.role == :tie) else last_letter
+  fixes: List<Fix> = if at == last_letter { [] } else { [removal(characters[at])] }
+  title = "unusual tie in {sound.spelling()}"
+  problems + [problem_at(characters[at], severity, title, detail, fixes: fixes)]
+}
+
+fn worst_tie(phones: [Phone]) -> (Severity, Str)? {
+  for at in 1..phones.size {
+    (first, second) = (phones[at - 1], phones[at])
+    if first.consonant() is not none
+        and have_clashing_marks(first, second)
+        and tie_oddity(first, second) is some(detail) {
+      return (:contradiction, detail)
+    }
   }
 
-  problem_at(tie, severity, "unusual tie in {sound.spelling()}", detail, fixes: fixes)
+  [first, second, ..] = phones else return none
+  (:note, try tie_oddity(first, second))
 }
 
 fn tie_oddity(first: Phone, second: Phone) -> Str? {
