@@ -1,5 +1,6 @@
 // Decides what part each character of a transcription plays.
 import ./letters { articulation_of, is_letter, is_vowel }
+import ./lookalikes { lookalike_of }
 import ./marks { mark_before }
 import ./signs { is_tone, sign_of }
 import ./suspicion { Neighbors, Suspicion, likeliest, suspect }
@@ -18,6 +19,10 @@ pub type Character {
 }
   // Nothing is read as something else without being flagged.
   claim @meant == @typed or @suspicion is not none
+  // A lookalike is always flagged, unless it has a use of its own in a transcription.
+  claim lookalike_of(@typed) is none
+    or @suspicion is not none
+    or @typed is ',' | '!' | '~' | '|' | '3'
   claim if @typed == ':' { @meant == 'ː' }
   claim if @meant is 'ˈ' | 'ˌ' { @role == :stress }
   claim if @typed is 'ˈ' | 'ˌ' { @role == :stress }
@@ -36,6 +41,7 @@ pub fn role_of(symbol: Char) -> Role {
 
 pub fn classify(symbols: [Char]) -> List<Character> {
   claim result.map(character => character.typed) == symbols
+  claim every at, character in result { character.at == at }
 
   var characters = List<Character>(), last_unmarked: Character? = none
   for at, typed in symbols {

@@ -1,3 +1,4 @@
+import ./lookalikes { lookalike_of }
 import ./marks { Mark }
 import ./problem { apply, mend_lookalikes }
 import ./steps { steps_of }
@@ -124,4 +125,21 @@ test "two marks on a letter are flagged as contradictory exactly when one is lef
       }
     }
   }
+}
+
+// Sure lookalikes share a line and a fix if they have one name, so two of a name would be mixed up.
+test "each lookalike has a line of its own, whose fix is the symbol that it's read as" {
+  var titles = Set<Text>()
+  for code in 0..0x10000 {
+    typed = Char.of(u32(code)) else continue
+    if lookalike_of(typed) is none or typed == '|' { continue }
+    transcription = transcribe("a{typed}a")
+    [problem] = review(transcription).filter(it => it.severity == :lookalike)
+      else panic("U+{code.hex(4)} isn't listed once")
+    expect problem.positions == [1] and not titles.has(problem.title)
+    expect problem.fixes[0].replacement == "{transcription.characters()[1].meant}"
+    titles.add(problem.title)
+  }
+
+  expect titles.size > 75
 }

@@ -10,6 +10,9 @@ import ./signs { sign_of }
 
 pub fn check_lookalike(character: Character) -> Problem? {
   claim (result is none) == (character.suspicion is none)
+  claim if result is some(found) {
+    found.severity == :lookalike and found.positions == [character.at]
+  }
 
   suspicion = try character.suspicion
   typed = character.typed
@@ -55,6 +58,14 @@ pub fn check_ligature(character: Character) -> Problem? {
 
 // `later` has the pieces that follow this one, which isn't a sound.
 pub fn check_placement(piece: Piece, later: [Piece]) -> Problem? {
+  claim if result is some(found) { found.severity != :lookalike }
+  claim if later.first() is some(next)
+      and are_opposite_stresses(piece.characters[0], next.characters[0]) {
+    result is some(found)
+      and found.severity == :contradiction
+      and found.positions == [piece.characters[0].at]
+  }
+
   first = piece.characters[0]
   match first.role {
     :mark | :tie | :prefix => {
@@ -66,6 +77,10 @@ pub fn check_placement(piece: Piece, later: [Piece]) -> Problem? {
     :stress => check_stress(first, later)
     :letter | :tone | :sign => none
   }
+}
+
+pub spec fn are_opposite_stresses(first: Character, second: Character) -> Bool {
+  (first.meant, second.meant) is ('ˈ', 'ˌ') | ('ˌ', 'ˈ')
 }
 
 fn check_stress(stress: Character, later: [Piece]) -> Problem? {
@@ -88,6 +103,8 @@ fn check_stress(stress: Character, later: [Piece]) -> Problem? {
 }
 
 fn may_follow_stress(piece: Piece) -> Bool {
-  sign_of(piece.characters[0].meant)
-    is some(:bracket | :syllable_break | :upstep | :downstep | :rise | :fall)
+  first = piece.characters[0]
+  first.role == :sign
+    and sign_of(first.meant)
+      is some(:bracket | :syllable_break | :upstep | :downstep | :rise | :fall)
 }

@@ -68,6 +68,7 @@ pub fn Transcription.sounds_before(self, position: Int) -> Size {
 pub fn transcribe(text: Str) -> Transcription {
   // Every character is kept, in order.
   claim result.characters().map(character => character.typed) == unicode.nfd(text).char_list()
+  claim every at, character in result.characters() { character.at == at }
 
   // No sound is a stress mark, or has one in it.
   claim every sound in result.sounds {

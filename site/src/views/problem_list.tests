@@ -54,3 +54,13 @@ test "typing after an undo can itself be undone" {
   tab.click("Undo")
   expect tab.value("Transcription") == first
 }
+
+test "a long list begins with the contradictions and lookalikes, and counts what it leaves for later" {
+  tab = open_tab("/")
+  tab.type("Transcription", "t̪͡ʃ ".repeat(51) + "a: bʼ")
+  expect tab.texts(css(".problems h2")) == ["53 things to check"]
+  expect tab.count(css(".problem")) == 50
+  expect tab.texts(css(".problem .title"))[..3]
+    == ["b can’t be ejective", "colon", "dental mark on t isn’t in the description"]
+  expect tab.is_visible("3 more will appear as these are mended.")
+}
