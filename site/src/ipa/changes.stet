@@ -2,7 +2,7 @@
 import ./articulation { Consonant, Vowel }
 import ./features { Feature }
 import ./glyphs { glyph }
-import ./naming { place_name, voicing_name }
+import ./naming { labels, place_name, voicing_name }
 import ./phone { Phone }
 import ./transcription { Sound }
 
@@ -88,10 +88,6 @@ fn lips(phone: Phone, rounding: Str) -> Text {
   degree =
     phone.marks.first_where(mark => mark is :more_rounded | :less_rounded) else return rounding
   "{rounding}, {degree.label}"
-}
-
-fn labels(phone: Phone, feature: Feature) -> List<Text> {
-  phone.marks.filter(mark => mark.feature == feature).map(mark => "{mark.label}")
 }
 
 fn qualified(phone: Phone, feature: Feature, value: Str) -> Text {

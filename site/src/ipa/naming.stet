@@ -1,39 +1,106 @@
 // Puts a sound into words.
 import ./articulation { Consonant }
+import ./containing { join_keeps, joining_keeps }
+import ./features { Feature }
 import ./glyphs { code_point }
 import ./phone { Phone }
 
+// Whether the name has a term for each of the phone's marks, known or not.
+pub spec fn names_all_of(name: [u8], phone: Phone) -> Bool {
+  (every mark in phone.marks { name.contains(mark.label) })
+    and every symbol in phone.unknown { name.contains(unknown_term(symbol)) }
+}
+
 pub fn name_of(phones: [Phone]) -> Text {
+  claim every phone in phones { names_all_of(result, phone) }
+
   names = phones.map(phone_name)
   if phones.size < 2 or phones.any(phone => phone.vowel() is none) {
-    return names.join(", tied to ")
+    name = names.join(", tied to ")
+    prove every term: Text {
+      if names.any(it => it.contains(term)) { name.contains(term) }
+    } by {
+      join_keeps(names, ", tied to ", term)
+    }
+
+    return name
   }
 
-  kind = if phones.size == 2 { "diphthong" } else { "glide" }
-  "{kind} from {names.join(" to ")}"
+  opening = if phones.size == 2 { "diphthong from " } else { "glide from " }
+  path = names.join(" to ")
+  prove every term: Text {
+    if names.any(it => it.contains(term)) { (opening + path).contains(term) }
+  } by {
+    join_keeps(names, " to ", term)
+    joining_keeps(opening, path, term)
+  }
+
+  opening + path
 }
 
 fn phone_name(phone: Phone) -> Text {
-  adjectives = phone.marks.filter(mark => mark.feature is not :voicing | :airstream | :tone)
-  tones = phone.marks.filter(mark => mark.feature == :tone).map(mark => "{mark.label}")
-  extras = tones + phone.unknown.map(symbol => "unknown mark {code_point(symbol)}")
-  name = (adjectives.map(mark => "{mark.label}") + [core_name(phone)]).join(" ")
-  if extras.is_empty() { name } else { "{name}, with {extras.join(" and ")}" }
+  claim names_all_of(result, phone)
+
+  (terms, extras) = (terms_of(phone), extras_of(phone))
+  name = terms.join(" ")
+  prove every term in terms { name.contains(term) } by { join_keeps(terms, " ", term) }
+  if extras.is_empty() { return name }
+  ending = extras.join(" and ")
+  prove every term in terms + extras { (name + ", with " + ending).contains(term) } by {
+    join_keeps(extras, " and ", term)
+    joining_keeps(name, ", with ", term)
+    joining_keeps(name + ", with ", ending, term)
+  }
+
+  name + ", with " + ending
 }
 
-fn core_name(phone: Phone) -> Text {
-  voicing = voicing_name(phone)
+// The terms of a name, in order, but for those that come after "with".
+pub fn terms_of(phone: Phone) -> List<Text> {
+  claim every mark in phone.marks { mark.feature == :tone or result.has(mark.label) }
+
+  adjectives = phone.marks.filter(mark => mark.feature is not :voicing | :airstream | :tone)
+  adjectives.map(mark => "{mark.label}") + voicing_terms(phone) + core_terms(phone)
+}
+
+pub fn extras_of(phone: Phone) -> List<Text> {
+  claim every mark in phone.marks { mark.feature != :tone or result.has(mark.label) }
+  claim every symbol in phone.unknown { result.has(unknown_term(symbol)) }
+
+  labels(phone, :tone) + phone.unknown.map(unknown_term)
+}
+
+pub fn unknown_term(symbol: Char) -> Text { "unknown mark {code_point(symbol)}" }
+
+// A vowel is taken to be voiced, so its name doesn't say that.
+fn voicing_terms(phone: Phone) -> List<Text> {
+  marked = labels(phone, :voicing)
   match phone.articulation {
-    some(:consonant(consonant)) => {
-      ejective = if phone.marks.has(:ejective) { "ejective " } else { "" }
-      "{voicing} {place_name(consonant)} {ejective}{consonant.manner.label}"
-    }
-    some(:vowel(vowel)) => {
-      name = "{vowel.height.label} {vowel.backness.label} {vowel.rounding.name} vowel"
-      if voicing == "voiced" { name } else { "{voicing} {name}" }
-    }
-    none => "unknown letter {phone.letter}"
+    _ if not marked.is_empty() => marked
+    some(:consonant(consonant)) => [consonant.voicing.name]
+    some(:vowel(vowel)) if vowel.voicing == :voiceless => ["voiceless"]
+    else => []
   }
+}
+
+fn core_terms(phone: Phone) -> List<Text> {
+  airstream = labels(phone, :airstream)
+  match phone.articulation {
+    some(:consonant(consonant)) =>
+      [place_name(consonant)] + airstream + ["{consonant.manner.label}"]
+    some(:vowel(vowel)) =>
+      airstream + [vowel.height.label, vowel.backness.label, vowel.rounding.name, "vowel"]
+    none => airstream + ["unknown letter {phone.letter}"]
+  }
+}
+
+pub fn labels(phone: Phone, feature: Feature) -> List<Text> {
+  claim every mark in phone.marks { mark.feature != feature or result.has(mark.label) }
+  claim every label in result {
+    phone.marks.any(mark => mark.feature == feature and mark.label == label)
+  }
+
+  phone.marks.filter(mark => mark.feature == feature).map(mark => "{mark.label}")
 }
 
 pub fn voicing_name(phone: Phone) -> Text {

@@ -36,12 +36,8 @@ pub fn Part.articulation(self) -> Articulation? { articulation_of(@letter) }
 pub fn Part.marks(self) -> List<Mark> {
   claim every mark: Mark { result.has(mark) == @has(mark) }
 
-  var marks = @shared
-  for marking in @markings {
-    if not marks.has(marking.mark) { marks.push(marking.mark) }
-  }
-
-  marks
+  if @shared.is_empty() and @markings.is_empty() { return [] }
+  Mark.all.filter(mark => @shared.has(mark) or @markings.any(marking => marking.mark == mark))
 }
 
 pub spec fn Part.has(self, mark: Mark) -> Bool {

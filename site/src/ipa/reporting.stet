@@ -1,7 +1,7 @@
 // What the list of things to check has to say about a sound. Only claims use this.
 import ./conflicts { clash, misfit }
 import ./marks { Mark }
-import ./parts { Part }
+import ./parts { Marking, Part }
 import ./problem { Problem, Severity }
 import ./sound_checks { clash_title, misfit_title, overruled_title }
 import ./ties { Segment }
@@ -72,6 +72,21 @@ pub spec fn reports(
   )
 }
 
+pub spec fn names_mark(problems: [Problem], part: Part, mark: Mark) -> Bool {
+  reports(problems, :note, overruled_title(part, mark), part, mark)
+    or reports(problems, :contradiction, misfit_title(part, mark), part, mark)
+    or any other in part.markings {
+      reports_clash(problems, part, mark, other.mark)
+        or reports_clash(problems, part, other.mark, mark)
+    }
+}
+
+pub spec fn accounts_for(problems: [Problem], segment: Segment, part: Part) -> Bool {
+  every marking in part.markings {
+    segment.bears_out(part, marking.mark) or names_mark(problems, part, marking.mark)
+  }
+}
+
 pub spec fn has_contradiction(sound: Sound) -> Bool {
   has_contradictory_tie(sound)
     or sound.segments.any(segment => segment.parts.any(has_unusable_mark))
@@ -112,4 +127,40 @@ pub proof fn more_keeps_reports(fewer: [Problem], more: [Problem]) {
       if reports_part(fewer, segment, part) { reports_part(more, segment, part) }
     }
   }
+}
+
+pub proof fn reports_account_for_marks(problems: [Problem], segment: Segment) {
+  require reports_segment(problems, segment)
+  require every part in segment.parts { part.welcomes_shared_marks() }
+  claim every part in segment.parts { accounts_for(problems, segment, part) }
+
+  prove every part in segment.parts { accounts_for(problems, segment, part) } by {
+    reports_account_for_part(problems, segment, part)
+  }
+}
+
+proof fn reports_account_for_part(problems: [Problem], segment: Segment, part: Part) {
+  require reports_part(problems, segment, part) and part.welcomes_shared_marks()
+  claim accounts_for(problems, segment, part)
+
+  prove reports_contradictions(problems, part) by { unfold reports_part(problems, segment, part) }
+  prove every marking in part.markings {
+    part.can_use(marking.mark) or names_mark(problems, part, marking.mark)
+  } by {
+    unusable_mark_is_named(problems, part, marking)
+  }
+}
+
+proof fn unusable_mark_is_named(problems: [Problem], part: Part, marking: Marking) {
+  require reports_contradictions(problems, part)
+    and part.welcomes_shared_marks()
+    and part.markings.has(marking)
+  claim part.can_use(marking.mark) or names_mark(problems, part, marking.mark)
+
+  prove part.marks().has(marking.mark)
+  prove every other in part.shared { clash(marking.mark, other) is none }
+  prove every other in part.marks() { part.has(other) }
+  prove part.can_use(marking.mark)
+    or misfit(marking.mark, part.articulation(), part.marks()) is not none
+    or part.markings.any(other => clash(marking.mark, other.mark) is not none)
 }

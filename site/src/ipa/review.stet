@@ -1,11 +1,14 @@
 // Gathers everything that there is to point out in a transcription.
 import ./characters { Character }
 import ./grouping { Piece }
+import ./parts { is_known_mark, sources_in }
 import ./problem { Fix, Problem, is_sure_lookalike }
-import ./reporting { is_fully_reported, more_keeps_reports }
+import ./reporting {
+  accounts_for, is_fully_reported, more_keeps_reports, names_mark, reports_account_for_marks,
+}
 import ./sound_checks { check_sound }
 import ./spelling_checks { are_opposite_stresses, check_ligature, check_lookalike, check_placement }
-import ./transcription { Transcription }
+import ./transcription { Sound, Transcription }
 
 pub fn review(transcription: Transcription) -> List<Problem> {
   // Each lookalike is listed, and nothing else is called one.
@@ -48,6 +51,33 @@ pub fn review(transcription: Transcription) -> List<Problem> {
   }
 
   sorted
+}
+
+// No mark goes missing in silence. Wherever it's typed in a sound, either the description says what
+// it says, or there's something to check that names it.
+pub proof fn no_mark_is_lost(transcription: Transcription, sound: Sound, character: Character) {
+  require transcription.sounds.has(sound) and sound.piece.characters.has(character)
+  require is_known_mark(character)
+  claim if review(transcription) returns problems {
+    any segment in sound.segments {
+      any part in segment.parts {
+        any marking in part.markings {
+          marking.source == character
+            and (segment.bears_out(part, marking.mark) or names_mark(problems, part, marking.mark))
+        }
+      }
+    }
+  }
+
+  if review(transcription) returns problems {
+    prove every segment in sound.segments {
+      every part in segment.parts { accounts_for(problems, segment, part) }
+    } by {
+      reports_account_for_marks(problems, segment)
+    }
+  }
+
+  prove sources_in(sound.segments.flat_map(segment => segment.parts)).has(character)
 }
 
 spec fn lists_lookalike(problems: [Problem], at: Size) -> Bool {

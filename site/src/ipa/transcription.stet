@@ -3,8 +3,8 @@ import unicode
 import ./characters { Character, classify }
 import ./glyphs { spelling }
 import ./grouping { Piece, group, may_end_before }
-import ./naming { name_of }
-import ./parts { holds_marks, parts_of }
+import ./naming { name_of, names_all_of, unknown_term }
+import ./parts { holds_marks, is_unknown_mark, parts_of, unknown_in }
 import ./phone { Phone }
 import ./ties { Segment, blend_all }
 
@@ -27,7 +27,48 @@ fn sound_of(piece: Piece) -> Sound {
   Sound { piece, segments, phones: segments.map(segment => segment.phone) }
 }
 
-pub fn Sound.name(self) -> Text { name_of(@phones) }
+pub fn Sound.name(self) -> Text {
+  // Each mark that the page doesn't know is named by its code point.
+  claim every character in @piece.characters {
+    if is_unknown_mark(character, @piece.characters) {
+      result.contains(unknown_term(character.typed))
+    }
+  }
+
+  claim every phone in @phones { names_all_of(result, phone) }
+
+  name = name_of(@phones)
+  prove every segment in @segments { names_all_of(name, segment.phone) }
+  proof unknown_marks_reach_phones(self)
+  name
+}
+
+proof fn unknown_marks_reach_phones(sound: Sound) {
+  claim every character in sound.piece.characters {
+    if is_unknown_mark(character, sound.piece.characters) {
+      sound.phones.any(phone => phone.unknown.has(character.typed))
+    }
+  }
+
+  parts = sound.segments.flat_map(segment => segment.parts)
+  prove every segment in sound.segments {
+    every part in segment.parts {
+      every character in part.unknown {
+        unknown_in(segment.parts).has(character) and segment.phone.unknown.has(character.typed)
+      }
+    }
+  }
+
+  prove every part in parts {
+    every character in part.unknown {
+      sound.phones.any(phone => phone.unknown.has(character.typed))
+    }
+  }
+
+  prove every character in unknown_in(parts) {
+    sound.phones.any(phone => phone.unknown.has(character.typed))
+  }
+}
 
 pub fn Sound.spelling(self) -> Text { spelling(@piece.characters) }
 

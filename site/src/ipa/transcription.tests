@@ -1,6 +1,7 @@
 import ./glyphs { code_point }
 import ./letters { letters }
 import ./marks { Mark, mark_after }
+import ./samples { Sample, spell }
 
 fn described(text: Str) -> Text {
   transcribe(text).sounds.map(sound => sound.name()).join("; ")
@@ -9,6 +10,7 @@ fn described(text: Str) -> Text {
 expect described("ˈˌ. []") == ""
 expect described("ˈwi") == "voiced labial-velar approximant; close front unrounded vowel"
 expect described("Qʰ") == "aspirated unknown letter Q"
+expect described("Q̥ʼ") == "voiceless ejective unknown letter Q"
 
 test "marks add to a description, or move the sound on the chart" {
   expect described("t̪ʰː") == "long aspirated voiceless dental plosive"
@@ -116,4 +118,21 @@ test "any two letters of the chart are two sounds, and one when they're tied" {
       expect transcribe("ˈ{first.symbol}\u{361}{second.symbol}").sounds.size == 1
     }
   }
+}
+
+test "an unknown mark is named once for each time that it's typed, on any letter of a tie" (
+  sample: Sample,
+) {
+  text = spell(sample)
+  [sound] = transcribe(text).sounds else panic("this needs one sound")
+  for (mark, code) in [('\u{348}', "U+0348"), ('\u{327}', "U+0327")] {
+    expect sound.name().split_text("unknown mark {code}").list().size - 1
+      == text.char_list().count(it => it == mark)
+  }
+}
+
+test "a cedilla is part of a letter only on a c, and only once" {
+  expect described("c\u{327}\u{327}") == "voiceless palatal fricative, with unknown mark U+0327"
+  expect described("c͡ş")
+    == "voiceless palatal plosive, tied to voiceless alveolar fricative, with unknown mark U+0327"
 }
