@@ -1,9 +1,14 @@
 // An affricate or a double articulation has one voicing, so a mark for it is usually written once.
-import ./conflicts { clash }
+import ./conflicts { clash, misfit }
 import ./marks { Mark }
 import ./parts { Marking, Part }
 import ./phone { Phone, phone_of }
-import ./ties { make_affricate_or_double }
+import ./ties {
+  blend, differs_in_voicing_at_most, have_clashing_marks, make_affricate_or_double,
+  voicing_keeps_the_blend,
+}
+
+part shared_voicing_proof
 
 // Where only one letter of such a pair has a voicing mark, makes it count for the other too.
 pub fn share_voicing(edit parts: [Part]) {
@@ -58,6 +63,46 @@ pub fn share_voicing(edit parts: [Part]) {
   }
 }
 
+// Voicing marks on one letter of a pair count for the whole sound, and leave its place and its
+// manner alone.
+pub proof fn one_letter_voices_the_pair(first: Part, second: Part) {
+  require first.shared.is_empty() and second.shared.is_empty() and is_pair(first, second)
+  require has_voicing_mark(first) != has_voicing_mark(second)
+  claim if shared_in_pair(first, second) returns pair
+      and blend(unmarked(first), unmarked(second)) returns plain
+      and blend(phone_of(pair.0), phone_of(pair.1)) returns marked {
+    is_split_by_ejective(pair.0, pair.1)
+      or (marked is some(whole)
+        and plain is some(before)
+        and differs_in_voicing_at_most(whole, before)
+        and every mark: Mark {
+          if counts_for_both(mark, first, second) { whole.shows(mark) }
+        })
+  }
+
+  if shared_in_pair(first, second) returns pair {
+    pair_is_voiced_alike(first, second, pair.0, pair.1)
+    stays_one_sound(without_voicing(first), without_voicing(second), pair.0, pair.1)
+  }
+}
+
+// Whether it's a voicing mark that's usable where it was typed, and that neither letter
+// contradicts.
+spec fn counts_for_both(mark: Mark, first: Part, second: Part) -> Bool {
+  is_voicing(mark)
+    and (first.can_use(mark) or second.can_use(mark))
+    and not contradicts(mark, first)
+    and not contradicts(mark, second)
+}
+
+// In [dʰ͡ʒ̊ʼ] the ring lets the ejective mark apply, which then contradicts a mark on the other
+// letter.
+spec fn is_split_by_ejective(first: Part, second: Part) -> Bool {
+  first.can_use(:voiceless)
+    and ((first.can_use(:ejective) and contradicts(:ejective, second))
+      or (second.can_use(:ejective) and contradicts(:ejective, first)))
+}
+
 spec fn ends_pair(parts: [Part], at: Int) -> Bool {
   1 <= at < parts.size and is_pair(parts[at - 1], parts[at])
 }
@@ -91,8 +136,10 @@ fn contradicts(mark: Mark, part: Part) -> Bool {
 }
 
 // What the letter would stand for without its voicing marks.
-fn unmarked(part: Part) -> Phone {
-  phone_of(Part { ..part, markings: part.markings.filter(it => not is_voicing(it.mark)) })
+fn unmarked(part: Part) -> Phone { phone_of(without_voicing(part)) }
+
+fn without_voicing(part: Part) -> Part {
+  Part { ..part, markings: part.markings.filter(it => not is_voicing(it.mark)) }
 }
 
 fn shared_in_pair(first: Part, second: Part) -> (Part, Part) {
@@ -114,11 +161,23 @@ fn share(marked: Part, other: Part) -> (Part, Part) {
   }
 
   claim result.0.shared == marked.shared and only_shares_from(result.1, marked)
+  claim if marked.shared.is_empty() and other.shared.is_empty() {
+    is_shared(marked, other, result.0, result.1)
+  }
 
   marks = marked.usable_marks().filter(is_voicing)
 
   // In [t̬͡sʼ] the mark joins the one that it contradicts, so both are flagged and left out.
   moving = marks.filter(mark => contradicts(mark, other))
+  prove every mark: Mark {
+    marks.has(mark) == (is_voicing(mark) and marked.can_use(mark))
+  }
+
+  prove every mark: Mark {
+    moving.has(mark) == (marks.has(mark) and contradicts(mark, other))
+  }
+
+  prove every mark in marks { marked.has(mark) }
   (
     Part { ..marked, markings: marked.markings.filter(it => not moving.has(it.mark)) },
     Part {
@@ -127,15 +186,4 @@ fn share(marked: Part, other: Part) -> (Part, Part) {
       shared: marks.filter(mark => not moving.has(mark)),
     },
   )
-}
-
-proof fn keeps_markings(before: [Part], after: [Part], at: Int) {
-  require 1 <= at < before.size == after.size
-  require every i in 0..before.size { i == at - 1 or i == at or after[i] == before[i] }
-  require every marking: Marking {
-    (after[at - 1].markings.has(marking) or after[at].markings.has(marking))
-      == (before[at - 1].markings.has(marking) or before[at].markings.has(marking))
-  }
-
-  claim every marking: Marking { is_in(after, marking) == is_in(before, marking) }
 }

@@ -41,6 +41,9 @@ pub fn Segment.bears_out(self, part: Part, mark: Mark) -> Bool {
 // Letters that don't blend into one consonant, such as those of a diphthong, stay side by side.
 pub fn blend_all(parts: [Part]) -> List<Segment> {
   claim result.flat_map(segment => segment.parts) == parts
+  claim if parts.size == 2 and blend(phone_of(parts[0]), phone_of(parts[1])) is some(both) {
+    result.size == 1 and result[0].phone == both
+  }
 
   first = parts.first() else return []
   var current = Segment { parts: [first], phone: phone_of(first) }, blended = List<Segment>()
@@ -82,6 +85,14 @@ pub fn blend(first: Phone, second: Phone) -> Phone? {
       and second.consonant() is some(b)
       and (whole.voicing == a.voicing or whole.voicing == b.voicing)
       and (whole.place == a.place or whole.place == b.place)
+  }
+
+  claim if make_affricate_or_double(first, second) {
+    result is some(both)
+      and first.consonant() is some(a)
+      and second.consonant() is some(b)
+      and both.consonant() == (affricate(a, b) else double_articulation(a, b))?.consonant
+      and every mark in second.marks { both.marks.has(mark) }
   }
 
   if have_clashing_marks(first, second) { return none }
@@ -128,6 +139,30 @@ pub fn make_affricate_or_double(first: Phone, second: Phone) -> Bool {
   (some(a), some(b)) = (first.consonant(), second.consonant()) else return false
   not have_clashing_marks(first, second)
     and (affricate(a, b) else double_articulation(a, b)) is not none
+}
+
+pub spec fn differs_in_voicing_at_most(a: Phone, b: Phone) -> Bool {
+  a.consonant() is some(x)
+    and b.consonant() is some(y)
+    and x.place == y.place
+    and x.second_place == y.second_place
+    and x.manner == y.manner
+}
+
+// Voicing both letters of an affricate or a double articulation alike changes nothing else about
+// it.
+pub proof fn voicing_keeps_the_blend(first: Phone, second: Phone, a: Phone, b: Phone) {
+  require make_affricate_or_double(first, second)
+  require differs_in_voicing_at_most(a, first) and differs_in_voicing_at_most(b, second)
+  require a.consonant()?.voicing == b.consonant()?.voicing
+  claim if blend(first, second) returns plain and blend(a, b) returns marked {
+    have_clashing_marks(a, b)
+      or (marked is some(whole)
+        and plain is some(before)
+        and differs_in_voicing_at_most(whole, before)
+        and whole.consonant()?.voicing == b.consonant()?.voicing
+        and every mark in b.marks { whole.marks.has(mark) })
+  }
 }
 
 pub fn have_clashing_marks(first: Phone, second: Phone) -> Bool {
