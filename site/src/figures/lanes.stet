@@ -43,6 +43,18 @@ pub fn lanes_of(sounds: [Sound], stretch: Stretch) -> List<Lane> {
 }
 
 fn entry(feature: Feature, sounds: [Sound], at: Int) -> Entry {
+  require 0 <= at < sounds.size
+
+  // A bar has its own sound's value, and begins just where that differs from the one before.
+  spec own = value_of(sounds[at], feature)
+  spec before = if at > 0 { value_of(sounds[at - 1], feature) } else { none }
+  claim match result {
+    :absent => own is none
+    :opens(value) => own == value and before is none
+    :holds(value) => own == value and before == value
+    :changes(value) => own == value and before is not none and before != value
+  }
+
   value = value_of(sounds[at], feature) else return :absent
   previous = sounds.get(at - 1) else return :opens(value)
   if change_in(feature, previous, sounds[at]) is not none { return :changes(value) }

@@ -1,5 +1,6 @@
 // Compares sounds feature by feature.
 import ./articulation { Consonant, Vowel }
+import ./feature_values { described_value, described_values }
 import ./features { Feature }
 import ./glyphs { glyph }
 import ./naming { labels, place_name, voicing_name }
@@ -24,6 +25,9 @@ pub fn changes_between(first: Sound, second: Sound) -> List<Change> {
     }
   }
 
+  // Nothing is said to change between two sounds that are described alike.
+  claim if first.phones == second.phones { result.is_empty() }
+
   Feature.all.filter_map(feature => change_in(feature, first, second))
 }
 
@@ -34,8 +38,17 @@ pub fn change_in(feature: Feature, first: Sound, second: Sound) -> Change? {
 
 // A sound that moves, such as a diphthong, has a value such as "open to close".
 pub fn value_of(sound: Sound, feature: Feature) -> Text? {
+  spec described = described_values(sound.phones, feature)
+  claim if result is some(value) {
+    not described.is_empty() and value == described.join(" to ")
+  } else {
+    described.is_empty()
+  }
+
   var values = List<Text>()
-  for phone in sound.phones {
+  for at, phone in sound.phones {
+    invariant values == described_values(sound.phones[..at], feature)
+
     value = phone_value(phone, feature) else continue
     if values.last() != value { values.push(value) }
   }
@@ -44,6 +57,8 @@ pub fn value_of(sound: Sound, feature: Feature) -> Text? {
 }
 
 fn phone_value(phone: Phone, feature: Feature) -> Text? {
+  claim result == described_value(phone, feature)
+
   match feature {
     :voicing => if phone.articulation is none { none } else { voicing_name(phone) }
     :nasality if phone.is_nasal() => "nasal"

@@ -4,10 +4,31 @@ import ./containing { join_keeps, joining_keeps }
 import ./features { Feature }
 import ./glyphs { code_point }
 import ./phone { Phone }
+import ./marks
 
-// Whether the name has a term for each of the phone's marks, known or not.
+// What a phone's name says about a feature, term by term.
+pub spec fn stated(phone: Phone, feature: Feature) -> [Text] {
+  marked = labels(phone, feature)
+  match (feature, phone.articulation) {
+    (:voicing, some(:consonant(it))) if marked.is_empty() => [it.voicing.name]
+    (:voicing, some(:vowel(it))) if marked.is_empty() and it.voicing == :voiceless => ["voiceless"]
+    (:place, some(:consonant(it))) => marked + [place_name(it)]
+    (:place, some(:vowel(it))) => marked + [it.backness.label]
+    (:manner, some(:consonant(it))) => labels(phone, :height) + [it.manner.label]
+    (:manner, some(:vowel(_))) => ["vowel"]
+    (:height, some(:consonant(_))) => []
+    (:height, some(:vowel(it))) => marked + [it.height.label]
+    (:lips, some(:vowel(it))) => [it.rounding.name] + marked
+    else => marked
+  }
+}
+
+// Whether the name has the terms for each feature, and a term for each mark, known or not.
 pub spec fn names_all_of(name: [u8], phone: Phone) -> Bool {
-  (every mark in phone.marks { name.contains(mark.label) })
+  (every feature: Feature {
+    every term in stated(phone, feature) { name.contains(term) }
+  })
+    and (every mark in phone.marks { name.contains(mark.label) })
     and every symbol in phone.unknown { name.contains(unknown_term(symbol)) }
 }
 
@@ -58,14 +79,41 @@ fn phone_name(phone: Phone) -> Text {
 // The terms of a name, in order, but for those that come after "with".
 pub fn terms_of(phone: Phone) -> List<Text> {
   claim every mark in phone.marks { mark.feature == :tone or result.has(mark.label) }
+  claim every feature: Feature {
+    feature == :tone or every term in stated(phone, feature) { result.has(term) }
+  }
+
+  // It says nothing more.
+  claim every term in result {
+    (any feature: Feature { stated(phone, feature).has(term) })
+      or (phone.articulation is none and term == "unknown letter {phone.letter}")
+  }
 
   adjectives = phone.marks.filter(mark => mark.feature is not :voicing | :airstream | :tone)
+  prove every mark: marks.Mark { mark.feature != :manner }
+  prove every mark in adjectives { labels(phone, mark.feature).has(mark.label) }
+  prove every mark in adjectives {
+    stated(phone, mark.feature).has(mark.label) or stated(phone, :manner).has(mark.label)
+  }
+
+  prove every term in core_terms(phone) {
+    stated(phone, :airstream).has(term)
+      or stated(phone, :place).has(term)
+      or stated(phone, :manner).has(term)
+      or stated(phone, :height).has(term)
+      or stated(phone, :lips).has(term)
+      or (phone.articulation is none and term == "unknown letter {phone.letter}")
+  }
+
   adjectives.map(mark => "{mark.label}") + voicing_terms(phone) + core_terms(phone)
 }
 
 pub fn extras_of(phone: Phone) -> List<Text> {
   claim every mark in phone.marks { mark.feature != :tone or result.has(mark.label) }
   claim every symbol in phone.unknown { result.has(unknown_term(symbol)) }
+  claim every term in result {
+    stated(phone, :tone).has(term) or phone.unknown.any(symbol => term == unknown_term(symbol))
+  }
 
   labels(phone, :tone) + phone.unknown.map(unknown_term)
 }
@@ -74,6 +122,8 @@ pub fn unknown_term(symbol: Char) -> Text { "unknown mark {code_point(symbol)}" 
 
 // A vowel is taken to be voiced, so its name doesn't say that.
 fn voicing_terms(phone: Phone) -> List<Text> {
+  claim result == stated(phone, :voicing)
+
   marked = labels(phone, :voicing)
   match phone.articulation {
     _ if not marked.is_empty() => marked
