@@ -8,6 +8,15 @@ pub data Slot { manner: Manner, place: Place, voicing: Voicing }
 
 // A sound that's made in two places, such as [w], has a slot in each.
 pub fn slots_of(sound: Sound) -> List<Slot> {
+  claim every slot: Slot {
+    result.has(slot) == any phone in sound.phones {
+      phone.consonant() is some(it)
+        and it.manner == slot.manner
+        and it.voicing == slot.voicing
+        and it.is_made_at(slot.place)
+    }
+  }
+
   sound.phones
     .filter_map(phone => phone.consonant())
     .flat_map(consonant => consonant.places()
