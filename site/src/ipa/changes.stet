@@ -60,7 +60,9 @@ fn phone_value(phone: Phone, feature: Feature) -> Text? {
   claim result == described_value(phone, feature)
 
   match feature {
-    :voicing => if phone.articulation is none { none } else { voicing_name(phone) }
+    :voicing if phone.articulation is none => labels(phone, :voicing).first()
+    :voicing => voicing_name(phone)
+    :airstream if phone.articulation is none => labels(phone, :airstream).first()
     :nasality if phone.is_nasal() => "nasal"
     :nasality => if phone.articulation is none { none } else { "oral" }
     :release => listed(labels(phone, :release), "plain")

@@ -27,6 +27,8 @@ expect changes("t̪ʰtʼː") == [
 
 expect changes("a͡ia") == ["height: open to close > open"]
 expect changes("k͈k") == ["other: unknown ◌͈ > none"]
+expect changes("Q̥ʼd") == ["voicing: voiceless > voiced", "airstream: ejective > lungs"]
+expect changes("Qd").is_empty()
 expect changes("ɚə˞").is_empty()
 
 test "any two different letters differ in some feature" {

@@ -23,6 +23,7 @@ pub spec fn described_value(phone: Phone, feature: Feature) -> [u8]? {
     (:tone, _) => listed_or(terms, "unmarked")
     (:other, _) => listed_or(terms + phone.unknown.map(it => "unknown {glyph(it)}"), "none")
     (:nasality, _) if phone.marks.has(:nasalized) => "nasal"
+    (:voicing | :airstream, none) => terms.first()
     (_, none) | (:height, some(:consonant(_))) => none
     (:voicing, _) => terms.first() else "voiced"
     (:place | :manner | :height, _) => terms.join(" ")
