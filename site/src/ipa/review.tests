@@ -1,6 +1,8 @@
+import unicode
 import ./lookalikes { lookalike_of }
 import ./marks { Mark }
 import ./problem { apply, mend_lookalikes }
+import ./samples { Sample, spell }
 import ./steps { steps_of }
 import ./transcription { transcribe }
 
@@ -103,6 +105,31 @@ test "any fix that's offered changes the text" (picks: List<u8>, choice: u16) {
   if fixes.is_empty() { return }
   expect transcribe(apply(fixes[Int(choice) % fixes.size], transcription.characters()))
     != transcription
+}
+
+test "a contradiction's fixes each take out one of its marks, and nothing else" (sample: Sample) {
+  transcription = transcribe(spell(sample))
+  characters = transcription.characters()
+  for problem in review(transcription).filter(it => it.severity == :contradiction) {
+    for fix in problem.fixes {
+      [at] = fix.positions else panic("this fix changes several characters")
+      expect characters[at].role is :mark | :prefix | :tie
+      kept = characters.filter(it => it.at != at).map(it => "{it.typed}")
+      expect apply(fix, characters) == unicode.nfc(kept.join(""))
+    }
+  }
+}
+
+test "a step says that its mark is left out only if there's something to check" (sample: Sample) {
+  transcription = transcribe(spell(sample))
+  titles = review(transcription).map(problem => problem.title)
+  for step in steps_of(transcription.sounds[0]) {
+    is_set_aside = titles.any(it => it.contains(step.title) and (it.contains("both") or it.contains("can’t be")))
+    if step.detail.contains("left out") { expect is_set_aside }
+    if step.detail.contains("decides this") {
+      expect titles.any(it => it.starts_with(step.title) and it.ends_with("isn’t in the description"))
+    }
+  }
 }
 
 test "a pile of thousands of marks is read and explained without a long wait" {
