@@ -68,7 +68,10 @@ fn phone_value(phone: Phone, feature: Feature) -> Text? {
     :release => listed(labels(phone, :release), "plain")
     :length => listed(labels(phone, :length), "normal")
     :tone => listed(labels(phone, :tone), "unmarked")
-    :other => listed(labels(phone, :other) + phone.unknown.map(it => "unknown {glyph(it)}"), "none")
+    :other => listed(
+      labels(phone, :other) + phone.unknown.sorted().map(it => "unknown {glyph(it)}"),
+      "none",
+    )
     else => match try phone.articulation {
       :consonant(consonant) => consonant_value(consonant, phone, feature)
       :vowel(vowel) => vowel_value(vowel, phone, feature)

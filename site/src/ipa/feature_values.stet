@@ -21,7 +21,8 @@ pub spec fn described_value(phone: Phone, feature: Feature) -> [u8]? {
     (:release, _) => listed_or(terms, "plain")
     (:length, _) => listed_or(terms, "normal")
     (:tone, _) => listed_or(terms, "unmarked")
-    (:other, _) => listed_or(terms + phone.unknown.map(it => "unknown {glyph(it)}"), "none")
+    (:other, _) =>
+      listed_or(terms + phone.unknown.sorted().map(it => "unknown {glyph(it)}"), "none")
     (:nasality, _) if phone.marks.has(:nasalized) => "nasal"
     (:voicing | :airstream, none) => terms.first()
     (_, none) | (:height, some(:consonant(_))) => none

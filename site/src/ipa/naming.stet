@@ -115,7 +115,8 @@ pub fn extras_of(phone: Phone) -> List<Text> {
     stated(phone, :tone).has(term) or phone.unknown.any(symbol => term == unknown_term(symbol))
   }
 
-  labels(phone, :tone) + phone.unknown.map(unknown_term)
+  // Unicode reorders marks when a lookalike between them is mended, so these go by code point.
+  labels(phone, :tone) + phone.unknown.sorted().map(unknown_term)
 }
 
 pub fn unknown_term(symbol: Char) -> Text { "unknown mark {code_point(symbol)}" }

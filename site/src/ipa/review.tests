@@ -1,4 +1,5 @@
 import unicode
+import ./changes { changes_between }
 import ./lookalikes { lookalike_of }
 import ./marks { Mark }
 import ./problem { apply, mend_lookalikes }
@@ -91,6 +92,13 @@ test "mending the sure lookalikes doesn't change any description" (picks: List<u
   expect after.sounds.map(sound => sound.name()) == before.sounds.map(sound => sound.name())
 }
 
+test "mending a lookalike between two unknown marks leaves the sound as it was described" {
+  before = transcribe("t\u{348}~\u{327}")
+  after = transcribe(mend_lookalikes(before.characters()))
+  expect after.sounds[0].name() == before.sounds[0].name()
+  expect changes_between(before.sounds[0], after.sounds[0]).is_empty()
+}
+
 test "every lookalike is reported" (picks: List<u8>) {
   transcription = transcribe(awkward_text(picks))
   reported =
@@ -124,10 +132,13 @@ test "a step says that its mark is left out only if there's something to check" 
   transcription = transcribe(spell(sample))
   titles = review(transcription).map(problem => problem.title)
   for step in steps_of(transcription.sounds[0]) {
-    is_set_aside = titles.any(it => it.contains(step.title) and (it.contains("both") or it.contains("can’t be")))
+    is_set_aside =
+      titles.any(it => it.contains(step.title) and (it.contains("both") or it.contains("can’t be")))
     if step.detail.contains("left out") { expect is_set_aside }
     if step.detail.contains("decides this") {
-      expect titles.any(it => it.starts_with(step.title) and it.ends_with("isn’t in the description"))
+      expect titles.any(
+        it => it.starts_with(step.title) and it.ends_with("isn’t in the description")
+      )
     }
   }
 }
