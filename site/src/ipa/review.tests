@@ -135,11 +135,6 @@ test "a step says that its mark is left out only if there's something to check" 
     is_set_aside =
       titles.any(it => it.contains(step.title) and (it.contains("both") or it.contains("can’t be")))
     if step.detail.contains("left out") { expect is_set_aside }
-    if step.detail.contains("decides this") {
-      expect titles.any(
-        it => it.starts_with(step.title) and it.ends_with("isn’t in the description")
-      )
-    }
   }
 }
 

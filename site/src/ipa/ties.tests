@@ -211,6 +211,8 @@ test "any mark on either letter of any kind of blend is in its name, or has some
         is_shown =
           name.contains(mark.label) or shown_by(mark).words().any(word => name.contains(word))
         expect is_shown or review(transcription).any(problem => problem.title.contains(mark.label))
+        expect steps_of(transcription.sounds[0]).count(step => step.detail.contains("decides this"))
+          == overruled(text).size
       }
     }
   }
