@@ -39,14 +39,8 @@ pub fn slots_used(sounds: [Sound]) -> Map<Slot, Size> {
 
   var used = Map<Slot, Size>()
   for index, sound in sounds {
-    invariant every slot, first in used { first < index and is_first_in(sounds, slot, first) }
-    invariant every earlier in 0..index {
-      every slot in slots_of(sounds[earlier]) { used.has(slot) }
-    }
-
     slots = slots_of(sound)
     for at, slot in slots {
-      invariant every other, first in used { first <= index and is_first_in(sounds, other, first) }
       invariant every earlier in 0..index {
         every other in slots_of(sounds[earlier]) { used.has(other) }
       }
@@ -58,12 +52,6 @@ pub fn slots_used(sounds: [Sound]) -> Map<Slot, Size> {
   }
 
   used
-}
-
-spec fn is_first_in(sounds: [Sound], slot: Slot, index: Size) -> Bool {
-  index < sounds.size
-    and slots_of(sounds[index]).has(slot)
-    and every earlier in 0..index { not slots_of(sounds[earlier]).has(slot) }
 }
 
 pub data Grid { rows: List<Manner>, columns: List<Place> }

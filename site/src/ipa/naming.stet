@@ -3,8 +3,8 @@ import ./articulation { Consonant }
 import ./containing { join_keeps, joining_keeps }
 import ./features { Feature }
 import ./glyphs { code_point }
+import ./marks { Mark }
 import ./phone { Phone }
-import ./marks
 
 // What a phone's name says about a feature, term by term.
 pub spec fn stated(phone: Phone, feature: Feature) -> [Text] {
@@ -37,26 +37,11 @@ pub fn name_of(phones: [Phone]) -> Text {
 
   names = phones.map(phone_name)
   if phones.size < 2 or phones.any(phone => phone.vowel() is none) {
-    name = names.join(", tied to ")
-    prove every term: Text {
-      if names.any(it => it.contains(term)) { name.contains(term) }
-    } by {
-      join_keeps(names, ", tied to ", term)
-    }
-
-    return name
+    return names.join(", tied to ")
   }
 
   opening = if phones.size == 2 { "diphthong from " } else { "glide from " }
-  path = names.join(" to ")
-  prove every term: Text {
-    if names.any(it => it.contains(term)) { (opening + path).contains(term) }
-  } by {
-    join_keeps(names, " to ", term)
-    joining_keeps(opening, path, term)
-  }
-
-  opening + path
+  opening + names.join(" to ")
 }
 
 fn phone_name(phone: Phone) -> Text {
@@ -77,7 +62,7 @@ fn phone_name(phone: Phone) -> Text {
 }
 
 // The terms of a name, in order, but for those that come after "with".
-pub fn terms_of(phone: Phone) -> List<Text> {
+fn terms_of(phone: Phone) -> List<Text> {
   claim every mark in phone.marks { mark.feature == :tone or result.has(mark.label) }
   claim every feature: Feature {
     feature == :tone or every term in stated(phone, feature) { result.has(term) }
@@ -90,7 +75,7 @@ pub fn terms_of(phone: Phone) -> List<Text> {
   }
 
   adjectives = phone.marks.filter(mark => mark.feature is not :voicing | :airstream | :tone)
-  prove every mark: marks.Mark { mark.feature != :manner }
+  prove every mark: Mark { mark.feature != :manner }
   prove every mark in adjectives { labels(phone, mark.feature).has(mark.label) }
   prove every mark in adjectives {
     stated(phone, mark.feature).has(mark.label) or stated(phone, :manner).has(mark.label)
@@ -108,7 +93,7 @@ pub fn terms_of(phone: Phone) -> List<Text> {
   adjectives.map(mark => "{mark.label}") + voicing_terms(phone) + core_terms(phone)
 }
 
-pub fn extras_of(phone: Phone) -> List<Text> {
+fn extras_of(phone: Phone) -> List<Text> {
   claim every mark in phone.marks { mark.feature != :tone or result.has(mark.label) }
   claim every symbol in phone.unknown { result.has(unknown_term(symbol)) }
   claim every term in result {

@@ -122,8 +122,6 @@ pub fn parts_of(characters: [Character]) -> List<Part> {
   share_voicing(edit parts)
   proof keeps_sources(typed, parts)
   proof keeps_sources(parts, typed)
-  proof flat_map_same(typed, part => part.unknown, parts, part => part.unknown)
-  prove unknown_in(parts) == unknown_in(typed)
   parts
 }
 

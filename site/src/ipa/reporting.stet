@@ -115,9 +115,6 @@ pub proof fn joining_keeps_reports(a: [Problem], b: [Problem]) {
       }
     }
   }
-
-  more_keeps_reports(a, a + b)
-  more_keeps_reports(b, a + b)
 }
 
 pub proof fn more_keeps_reports(fewer: [Problem], more: [Problem]) {
@@ -143,7 +140,6 @@ proof fn reports_account_for_part(problems: [Problem], segment: Segment, part: P
   require reports_part(problems, segment, part) and part.welcomes_shared_marks()
   claim accounts_for(problems, segment, part)
 
-  prove reports_contradictions(problems, part) by { unfold reports_part(problems, segment, part) }
   prove every marking in part.markings {
     part.can_use(marking.mark) or names_mark(problems, part, marking.mark)
   } by {

@@ -22,7 +22,8 @@ pub fn review(transcription: Transcription) -> List<Problem> {
     }
   }
 
-  // So is each contradiction in a sound, each unknown mark, and each mark that a blend overrules.
+  // Each contradiction in a sound is listed, as is each unknown mark and each that a blend
+  // overrules.
   claim every sound in transcription.sounds { is_fully_reported(sound, result) }
 
   // So are two different stress marks in a row.

@@ -45,8 +45,6 @@ pub fn share_voicing(edit parts: [Part]) {
       or not ends_pair(old parts, at - 1)
       or ends_pair(old parts, at - 2)
 
-    invariant every marking: Marking { is_in(parts, marking) == is_in(old parts, marking) }
-
     if not is_pair(parts[at - 1], parts[at]) {
       at += 1
       continue

@@ -74,7 +74,6 @@ proof fn sharing_voices_alike(marked: Part, other: Part, a: Part, b: Part) {
 
   prove is_shared(marked, other, a, b)
 
-  removing_voicing(marked)
   removing_voicing(other)
   prove every mark: Mark {
     if is_voicing(mark) {
@@ -147,17 +146,6 @@ proof fn voicing_leaves_one_mark(plain: Part, marked: Part, mark: Mark) {
 
   usable_means(plain, mark)
   usable_means(marked, mark)
-  usable_means(marked, :voiceless)
-  prove if mark != :ejective {
-    every other: Mark { not is_voicing(other) or clash(mark, other) is none }
-  }
-
-  prove if mark != :ejective { is_unopposed(marked, mark) == is_unopposed(plain, mark) }
-  prove if is_unopposed(marked, mark) { is_unopposed(plain, mark) }
-  prove if mark != :ejective or not is_unopposed(marked, :voiceless) {
-    (misfit(mark, plain.articulation(), plain.marks()) is none)
-      == (misfit(mark, marked.articulation(), marked.marks()) is none)
-  }
 }
 
 proof fn voicing_leaves_the_rest(plain: Part, marked: Part) {
@@ -216,10 +204,7 @@ proof fn no_new_clash(first: Part, second: Part, a: Part, b: Part, x: Mark) {
     prove a.can_use(x) and b.can_use(y)
     usable_means(a, x)
     usable_means(b, y)
-    usable_means(a, y)
-    usable_means(b, x)
     prove (clash(x, y) is none) == (clash(y, x) is none)
-    prove if is_voicing(x) or is_voicing(y) { clash(x, y) is none }
     prove if phone_of(first).marks.has(x) and phone_of(second).marks.has(y) { clash(x, y) is none }
     prove if not is_voicing(x) { a.markings.any(it => it.mark == x) }
     prove if not is_voicing(y) { b.markings.any(it => it.mark == y) }

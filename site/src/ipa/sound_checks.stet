@@ -10,8 +10,8 @@ import ./phone { Phone }
 import ./problem { Fix, Problem, Severity, problem_at, removal, replacement }
 import ./reporting {
   has_contradiction, has_contradictory_tie, has_unusable_mark, is_fully_reported, is_in_sound,
-  joining_keeps_reports, reports_segment, reports, reports_clash, reports_contradictions,
-  reports_part,
+  joining_keeps_reports, reports, reports_clash, reports_contradictions, reports_part,
+  reports_segment,
 }
 import ./ties { Segment, have_clashing_marks }
 import ./transcription { Sound }
@@ -54,9 +54,7 @@ fn check_segment(segment: Segment) -> List<Problem> {
   for at, part in segment.parts {
     invariant every earlier in segment.parts[..at] { reports_part(problems, segment, earlier) }
 
-    found = check_part(segment, part)
-    proof joining_keeps_reports(problems, found)
-    problems += found
+    problems += check_part(segment, part)
   }
 
   problems
@@ -84,10 +82,6 @@ fn check_markings(part: Part) -> List<Problem> {
   (firsts, repeats) = firsts_and_repeats(part.markings)
   var problems = List<Problem>()
   for at, marking in firsts {
-    invariant every problem in problems {
-      problem.severity == :note or (problem.severity == :contradiction and has_unusable_mark(part))
-    }
-
     invariant every later in 0..at {
       every earlier in 0..later {
         clash(firsts[earlier].mark, firsts[later].mark) is none

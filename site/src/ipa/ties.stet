@@ -10,7 +10,7 @@ pub type Segment { pub readonly parts: List<Part>, pub readonly phone: Phone }
   claim not @parts.is_empty() and @phone.is_coherent()
   claim if @parts.size == 1 { @phone == phone_of(@parts[0]) }
   claim @phone.unknown == unknown_in(@parts).map(character => character.typed)
-  // A blend only has marks that are usable on its letters, or that stand for a nasal among them.
+  // A blend only has marks that are usable on its letters, or the two that a nasal letter becomes.
   claim every mark in @phone.marks {
     @parts.any(part => part.can_use(mark))
       or (@parts.size > 1 and mark is :prenasalized | :nasalized)

@@ -37,10 +37,8 @@ pub fn Sound.name(self) -> Text {
 
   claim every phone in @phones { names_all_of(result, phone) }
 
-  name = name_of(@phones)
-  prove every segment in @segments { names_all_of(name, segment.phone) }
   proof unknown_marks_reach_phones(self)
-  name
+  name_of(@phones)
 }
 
 proof fn unknown_marks_reach_phones(sound: Sound) {
