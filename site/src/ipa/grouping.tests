@@ -47,3 +47,9 @@ test "a raised letter goes with the consonant that it leads into" {
   expect grouped("dⁿn") == "dⁿ n"
   expect grouped("ˈˀaˀl") == "(ˈ) ˀaˀ l"
 }
+
+test "a raised letter stays with its sound before a break or punctuation" {
+  expect grouped("aʰ|ta") == "aʰ (|) t a"
+  expect grouped("aʰ!") == "aʰ (!)"
+  expect grouped("aʰ!a") == "a ʰ! a"
+}
