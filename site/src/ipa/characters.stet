@@ -1,4 +1,5 @@
 // Decides what part each character of a transcription plays.
+import ./grouping { ends_in_tie }
 import ./letters { articulation_of, is_letter, is_vowel }
 import ./lookalikes { lookalike_of }
 import ./marks { mark_before }
@@ -42,6 +43,14 @@ pub fn role_of(symbol: Char) -> Role {
 pub fn classify(symbols: [Char]) -> List<Character> {
   claim result.map(character => character.typed) == symbols
   claim every at, character in result { character.at == at }
+
+  // A raised mark is only taken from the sound before it to be given to a letter, and never from
+  // between a tie bar and its second letter.
+  claim every at, character in result {
+    if character.role == :prefix {
+      result.get(at + 1)?.role == Role.letter and not ends_in_tie(result[..at])
+    }
+  }
 
   var characters = List<Character>(), last_unmarked: Character? = none
   for at, typed in symbols {

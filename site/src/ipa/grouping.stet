@@ -22,7 +22,7 @@ pub fn Piece.start(self) -> Size { @characters[0].at }
 pub fn Piece.is_sound(self) -> Bool { @characters.any(character => character.role == :letter) }
 
 // Whether there's a tie bar with nothing after it but marks.
-spec fn ends_in_tie(characters: [Character]) -> Bool {
+pub spec fn ends_in_tie(characters: [Character]) -> Bool {
   any tie in 0..characters.size {
     characters[tie].role == :tie
       and every later in tie + 1..characters.size { characters[later].role == :mark }
