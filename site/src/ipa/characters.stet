@@ -4,7 +4,7 @@ import ./letters { articulation_of, is_letter, is_vowel }
 import ./lookalikes { lookalike_of }
 import ./marks { mark_before }
 import ./signs { is_tone, sign_of }
-import ./suspicion { Neighbors, Suspicion, likeliest, suspect }
+import ./suspicion { Neighbors, Suspicion, suspect }
 
 // A prefix is a mark that belongs to the letter after it.
 pub type Role = letter | prefix | mark | tie | stress | tone | sign
@@ -52,33 +52,38 @@ pub fn classify(symbols: [Char]) -> List<Character> {
     }
   }
 
-  var characters = List<Character>(), last_unmarked: Character? = none
+  var characters = List<Character>(), previous: Char? = none
   for at, typed in symbols {
-    character = classify_one(at, typed, last_unmarked, symbols.get(at + 1))
-    if character.role != :mark { last_unmarked = character }
+    invariant if ends_in_tie(characters) { previous is some(tie) and role_of(tie) == :tie }
+
+    character = classify_one(at, typed, Neighbors { previous, next: symbols.get(at + 1) })
+    if characters.last() is some(raised) and is_prefix(raised, previous, character) {
+      characters[at - 1] = Character { ..raised, role: :prefix }
+    }
+
+    if character.role != :mark { previous = character.meant }
     characters.push(character)
   }
 
   characters
 }
 
-fn classify_one(at: Size, typed: Char, previous: Character?, next: Char?) -> Character {
-  suspicion = suspect(typed, Neighbors { previous: previous?.meant, next })
+fn classify_one(at: Size, typed: Char, around: Neighbors) -> Character {
+  suspicion = suspect(typed, around)
   meant = suspicion?.meant else typed
-  role = role_of(meant)
-  is_early = role == :mark and is_prefix(meant, previous, next)
-  Character { at, typed, meant, suspicion, role: if is_early { :prefix } else { role } }
+  Character { at, typed, meant, suspicion, role: role_of(meant) }
 }
 
 // A raised letter such as ʰ belongs to the next letter if there's no sound before it. It also does
 // before a consonant, as in [aʰt] and [lⁿd], unless it could be the last sound's own release.
-fn is_prefix(symbol: Char, before: Character?, next: Char?) -> Bool {
-  if mark_before(symbol) is none { return false }
-  following = likeliest(next else return false)
-  if role_of(following) != :letter { return false }
+fn is_prefix(raised: Character, before: Char?, next: Character) -> Bool {
+  if raised.role != :mark or mark_before(raised.meant) is none or next.role != :letter {
+    return false
+  }
+
   previous = before else return true
-  match previous.role {
-    :letter => not is_vowel(following) and not could_release(symbol, previous.meant)
+  match role_of(previous) {
+    :letter => not is_vowel(next.meant) and not could_release(raised.meant, previous)
     :tie => false
     else => true
   }
