@@ -63,6 +63,12 @@ test "each letter that Unicode doesn't decompose is named as its longer spelling
   expect described("ⁿʤʷ͈ ˀɚː") == described("ⁿd͡ʒʷ͈ ˀə˞ː")
 }
 
+test "a letter in one piece takes the marks that follow as its longer spelling does" {
+  expect described("ᵭⁿn") == described("d̴ⁿn")
+  expect described("ᵵ'a") == described("t̴'a")
+  expect described("çⁿd") == "voiceless palatal fricative; prenasalized voiced alveolar plosive"
+}
+
 test "any letter with any marks reads the same composed and decomposed" (
   pick: u8,
   marks: List<Mark>,
