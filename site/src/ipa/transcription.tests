@@ -1,6 +1,7 @@
 import ./glyphs { code_point }
 import ./letters { letters }
 import ./marks { Mark, mark_after }
+import ./parts { compound_of }
 import ./samples { Sample, spell }
 
 fn described(text: Str) -> Text {
@@ -67,6 +68,41 @@ test "a letter in one piece takes the marks that follow as its longer spelling d
   expect described("ᵭⁿn") == described("d̴ⁿn")
   expect described("ᵵ'a") == described("t̴'a")
   expect described("çⁿd") == "voiceless palatal fricative; prenasalized voiced alveolar plosive"
+}
+
+// Each mark and each lookalike, with nothing after it, or a consonant, or a vowel.
+fn continuations() -> List<Text> {
+  symbols = Mark.all.flat_map(mark => mark.spellings.char_list()) + "':~,!|3?\u{361}".char_list()
+  symbols.flat_map(symbol => ["{symbol}", "{symbol}d", "{symbol}a"][..])
+}
+
+test "whatever is round it, a letter that Unicode doesn't decompose reads as its longer spelling" {
+  set_time_limit(120s)
+  for code in 0..0x10000 {
+    letter = Char.of(u32(code)) else continue
+    longer = match compound_of(letter) else continue {
+      :marked(base, mark) => "{base}{mark.spellings}"
+      :tied(first, second) => "{first}\u{361}{second}"
+    }
+
+    for after in continuations() {
+      expect described("{letter}{after}") == described("{longer}{after}")
+    }
+
+    for before in ["aʰ", "aⁿ", "tⁿ", "k'", "a,", "|", "3", "n\u{361}"] {
+      expect described("{before}{letter}") == described("{before}{longer}")
+    }
+  }
+}
+
+fn tiles(text: Str) -> Text {
+  unicode.nfd(transcribe(text).sounds.map(sound => sound.spelling()).join(" "))
+}
+
+test "whatever follows it, ç is grouped as another fricative is" {
+  for after in continuations() {
+    expect tiles("ç{after}").replace("\u{327}", "").replace("c", "x") == tiles("x{after}")
+  }
 }
 
 test "any letter with any marks reads the same composed and decomposed" (
