@@ -3,6 +3,7 @@ import ./grouping { ends_in_tie }
 import ./letters { articulation_of, is_letter, is_vowel }
 import ./lookalikes { lookalike_of }
 import ./marks { mark_before }
+import ./parts { cedilla, compound_of }
 import ./signs { is_tone, sign_of }
 import ./suspicion { Neighbors, Suspicion, suspect }
 
@@ -61,7 +62,7 @@ pub fn classify(symbols: [Char]) -> List<Character> {
       characters[at - 1] = Character { ..raised, role: :prefix }
     }
 
-    if character.role != :mark { previous = character.meant }
+    previous = latest_symbol(character, previous)
     characters.push(character)
   }
 
@@ -72,6 +73,16 @@ fn classify_one(at: Size, typed: Char, around: Neighbors) -> Character {
   suspicion = suspect(typed, around)
   meant = suspicion?.meant else typed
   Character { at, typed, meant, suspicion, role: role_of(meant) }
+}
+
+// The last letter or sign so far. It's the same however a letter is spelled: d for both ᵭ and d̴,
+// and ç for a c with a cedilla.
+fn latest_symbol(character: Character, previous: Char?) -> Char? {
+  match (character.role, compound_of(character.meant)) {
+    (:letter, some(:marked(letter, _) | :tied(_, letter))) => letter
+    (:mark, _) => if previous == 'c' and character.meant == cedilla { 'ç' } else { previous }
+    else => character.meant
+  }
 }
 
 // A raised letter such as ʰ belongs to the next letter if there's no sound before it. It also does

@@ -60,7 +60,7 @@ fn stress_or_ejective(around: Neighbors) -> Suspicion {
 }
 
 fn can_be_ejective(letter: Char) -> Bool {
-  some(:consonant(consonant)) = articulation_of(letter) else return letter is 'ʦ' | 'ʧ' | 'ʨ'
+  some(:consonant(consonant)) = articulation_of(letter) else return false
   consonant.voicing == :voiceless
     and consonant.manner.is_obstruent()
     and consonant.place != :glottal
