@@ -30,6 +30,15 @@ test "contradictions are found, with a fix for each side" {
   expect fixed("ˈˌa") == ["ˌa", "ˈa"]
 }
 
+test "an ejective that couldn't be made is a contradiction" {
+  expect found("t̰ʼ") == ["contradiction: t is marked both creaky-voiced and ejective"]
+  expect found("t̰͡sʼ") == ["contradiction: s is marked both creaky-voiced and ejective"]
+  expect found("ɓ̥ʼ") == ["contradiction: ɓ can’t be ejective"]
+  expect found("hʼ ʔʼ")
+    == ["contradiction: h can’t be ejective", "contradiction: ʔ can’t be ejective"]
+  expect found("kʼ sʼ t͡ɬʼ b̥ʼ k͡ǃʼ").is_empty()
+}
+
 test "one contradiction doesn't hide another" {
   expect found("tˡʼ̚") == [
     "contradiction: t is marked both laterally released and unreleased",
