@@ -103,9 +103,13 @@ pub fn usable_marks(letter: Articulation?, marks: [Mark]) -> List<Mark> {
   claim not (result.has(:long) and result.has(:extra_short))
   claim not (result.has(:raised) and result.has(:lowered))
   claim not (result.has(:unreleased) and result.has(:aspirated))
+
+  // An ejective pushes out air that's trapped above the shut vocal folds.
   claim if result.has(:ejective) and letter is some(articulation) {
     articulation is :consonant(consonant)
       and (consonant.voicing == :voiceless or result.has(:voiceless))
+      and consonant.manner != :implosive
+      and consonant.place != :glottal
   }
 
   marks.filter(

@@ -23,7 +23,7 @@ pub spec fn Phone.is_coherent(self) -> Bool {
 spec fn suit_voicing(marks: [Mark], voicing: Voicing) -> Bool {
   not marks.has(:voiceless) and not marks.has(:voiced) and match voicing {
     :voiceless => not marks.has(:breathy) and not marks.has(:creaky)
-    :voiced => marks.has(:creaky) or not marks.has(:ejective)
+    :voiced => not marks.has(:ejective)
   }
 }
 
