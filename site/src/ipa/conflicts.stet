@@ -40,7 +40,7 @@ fn opposition(a: Mark, b: Mark) -> Str? {
     (:unreleased, :aspirated | :breathy_aspirated | :ejective) =>
       "Breath can only follow a closure that’s released."
     (:unreleased, _) if is_release(b) => "A closure is either released or not."
-    (:ejective, :voiced | :breathy | :aspirated | :breathy_aspirated) =>
+    (:ejective, :voiced | :breathy | :creaky | :aspirated | :breathy_aspirated) =>
       "An ejective needs the vocal folds shut, so no breath can pass them."
     else => none
   }
@@ -79,6 +79,10 @@ fn consonant_misfit(mark: Mark, consonant: Consonant, has_ring: Bool) -> Str? {
       "The letter isn’t made with the front of the tongue."
     :unreleased | :nasal_release | :lateral_release if not consonant.manner.has_closure() =>
       "The letter has no closure to release."
+    :ejective if consonant.manner == :implosive =>
+      "An ejective pushes air out, and the letter draws it in."
+    :ejective if consonant.place == :glottal =>
+      "An ejective traps air above the vocal folds, and the letter is made at the folds themselves."
     :ejective if is_voiced => "An ejective needs the vocal folds shut, and the letter is voiced."
     :centralized | :mid_centralized => "This mark describes a vowel, and the letter is a consonant."
     else => none

@@ -45,6 +45,7 @@ pub fn phone_of(part: Part) -> Phone {
   prove not (usable.has(:voiceless) and usable.has(:creaky))
   prove not (usable.has(:ejective) and usable.has(:voiced))
   prove not (usable.has(:ejective) and usable.has(:breathy))
+  prove not (usable.has(:ejective) and usable.has(:creaky))
   Phone {
     letter: part.letter,
     articulation: plain.map(articulation => changed_by(articulation, usable)),
