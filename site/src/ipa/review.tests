@@ -65,6 +65,12 @@ test "each doubtful lookalike is mended by itself" {
   expect mend_lookalikes(transcribe("'k'a:k͈").characters()) == "ˈk'aːk͈"
 }
 
+test "mending the sure lookalikes leaves one that could mean something else" {
+  for text in ["k͡ǃ'a", "d̥͡ʒ'a", "b̥'a", "‘pa’", "‘pa’!", "ı̃"] {
+    expect mend_lookalikes(transcribe(text).characters()) == text
+  }
+}
+
 test "marks in the wrong place are found" {
   expect found("ts͡") == ["misplaced: tie bar with no second letter"]
   expect found("ts͡a") == ["note: unusual tie in s͡a"]
