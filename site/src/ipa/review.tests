@@ -1,5 +1,6 @@
 import unicode
 import ./changes { changes_between }
+import ./letters { letters }
 import ./lookalikes { lookalike_of }
 import ./marks { Mark }
 import ./problem { apply, mend_lookalikes }
@@ -112,6 +113,45 @@ test "mending a lookalike between two unknown marks leaves the sound as it was d
   after = transcribe(mend_lookalikes(before.characters()))
   expect after.sounds[0].name() == before.sounds[0].name()
   expect changes_between(before.sounds[0], after.sounds[0]).is_empty()
+}
+
+// Whether an ejective mark after the sound would apply, and contradict nothing.
+fn makes_ejective(sound: Str) -> Bool {
+  transcription = transcribe("{sound}ʼ")
+  transcription.sounds[0].name().contains("ejective")
+    and not review(transcription).any(problem => problem.severity == :contradiction)
+}
+
+fn expect_ejective_is_offered(sound: Str) {
+  if not makes_ejective(sound) { return }
+  for after in ["a", "t", ""] {
+    apostrophe =
+      transcribe("{sound}'{after}").characters().first_where(it => it.typed == '\'')?.suspicion
+    expect apostrophe is some(suspicion) and not suspicion.is_sure and suspicion.options.has('ʼ')
+  }
+}
+
+test "an apostrophe isn't surely stress after any letter that could be an ejective" {
+  for letter in letters {
+    for ring in ["", "\u{325}", "\u{30A}"] { expect_ejective_is_offered("{letter.symbol}{ring}") }
+  }
+}
+
+test "an apostrophe isn't surely stress after any sound that could be an ejective" (
+  sample: Sample,
+) {
+  // An ejective mark that's already there would answer for the new one.
+  expect_ejective_is_offered(spell(sample).replace("ʼ", ""))
+}
+
+test "nothing is surely a stress mark unless a sound follows it" (picks: List<u8>) {
+  pieces = transcribe(awkward_text(picks)).pieces
+  for at, piece in pieces {
+    character = piece.characters[0]
+    if character.role == :stress and is_sure_lookalike(character) {
+      expect pieces.get(at + 1)?.is_sound() == true
+    }
+  }
 }
 
 test "every lookalike is reported" (picks: List<u8>) {
