@@ -2,7 +2,7 @@
 import ./grouping { ends_in_tie }
 import ./letters { articulation_of, is_letter, is_vowel }
 import ./lookalikes { lookalike_of }
-import ./marks { mark_before }
+import ./marks { Mark, mark_after, mark_before }
 import ./parts { cedilla, compound_of }
 import ./signs { is_tone, sign_of }
 import ./suspicion { Neighbors, Suspicion, suspect }
@@ -53,15 +53,16 @@ pub fn classify(symbols: [Char]) -> List<Character> {
     }
   }
 
-  var characters = List<Character>(), previous: Char? = none
+  var characters = List<Character>(), previous: Char? = none, marks = List<Mark>()
   for at, typed in symbols {
     invariant if ends_in_tie(characters) { previous is some(tie) and role_of(tie) == :tie }
 
-    character = classify_one(at, typed, Neighbors { previous, next: symbols.get(at + 1) })
+    character = classify_one(at, typed, Neighbors { previous, marks, later: symbols[at + 1..] })
     if characters.last() is some(raised) and is_prefix(raised, previous, character) {
       characters[at - 1] = Character { ..raised, role: :prefix }
     }
 
+    track_marks(edit marks, character, previous)
     previous = latest_symbol(character, previous)
     characters.push(character)
   }
@@ -82,6 +83,18 @@ fn latest_symbol(character: Character, previous: Char?) -> Char? {
     (:letter, some(:marked(letter, _) | :tied(_, letter))) => letter
     (:mark, _) => if previous == 'c' and character.meant == cedilla { 'ç' } else { previous }
     else => character.meant
+  }
+}
+
+// Keeps a list of the last letter's marks. A ring may count for a letter that's tied to it too.
+fn track_marks(edit marks: List<Mark>, character: Character, previous: Char?) {
+  is_tied = previous is some(symbol) and role_of(symbol) == :tie
+  match character.role {
+    :mark => if mark_after(character.meant) is some(mark) and not marks.has(mark) {
+      marks.push(mark)
+    }
+    :tie => {}
+    else => marks.retain(mark => is_tied and mark == :voiceless)
   }
 }
 

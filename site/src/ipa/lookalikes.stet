@@ -39,7 +39,7 @@ pub table lookalike_of(typed: Char) -> Lookalike? {
   'ꭓ'       => like("Latin chi", "χ")
   'đ'       => like("d with a stroke", "ð")
   'ł'       => like("Polish l", "ɫɬ")
-  'ı'       => like("dotless i", "ɪ")
+  'ı'       => like("dotless i", "ɪi")
   'ȝ'       => like("yogh", "ʒ")
   '∫'       => like("integral sign", "ʃ")
   '∂'       => like("partial derivative sign", "ð")

@@ -1,10 +1,11 @@
 // Judges from its neighbors what a lookalike was meant to be.
+import ./conflicts { usable_marks }
 import ./letters { articulation_of, is_letter, is_vowel }
 import ./lookalikes { lookalike_of }
-import ./marks { mark_before }
+import ./marks { Mark, mark_before }
 
-// `previous` skips over marks, so in [t̪'] the apostrophe's is the t.
-pub data Neighbors { previous: Char?, next: Char? }
+// `previous` skips over marks, which are in `marks`, so in [t̪'] the apostrophe's is the t.
+pub data Neighbors { previous: Char?, marks: [Mark], later: [Char] }
 
 pub data Suspicion {
   meant: Char,
@@ -16,10 +17,11 @@ pub data Suspicion {
 
 pub fn suspect(typed: Char, around: Neighbors) -> Suspicion? {
   options = (try lookalike_of(typed)).resembles.char_list()
-  sure = Suspicion { meant: options[0], options, is_sure: options.size == 1 }
+  is_idle_stress = options[0] is 'ˈ' | 'ˌ' and not surely_starts_sound(around.later)
+  sure = Suspicion { meant: options[0], options, is_sure: options.size == 1 and not is_idle_stress }
   unsure = Suspicion { ..sure, is_sure: false }
   follows_letter = around.previous is some(previous) and is_letter(previous)
-  leads_letter = around.next is some(next) and starts_sound(next)
+  leads_letter = around.later.first() is some(next) and starts_sound(next)
   if options.has('ʼ') { return stress_or_ejective(around) }
 
   match typed {
@@ -31,7 +33,10 @@ pub fn suspect(typed: Char, around: Neighbors) -> Suspicion? {
     '~' if not follows_letter => none
     '~' if leads_letter => unsure
     // A bar is also the IPA's minor break, so it's only pointed out where a click could be.
-    '|' if around.next is some(next) and is_vowel(next) => Suspicion { ..unsure, meant: typed }
+    '|' if around.later.first() is some(next) and is_vowel(next) => Suspicion {
+      ..unsure,
+      meant: typed,
+    }
     '|' => none
     '3' if is_tone_number(around) => none
     else => sure
@@ -39,36 +44,54 @@ pub fn suspect(typed: Char, around: Neighbors) -> Suspicion? {
 }
 
 // What a character most likely stands for, whatever is round it.
-pub fn likeliest(typed: Char) -> Char { lookalike_of(typed)?.resembles.chars.next() else typed }
+fn likeliest(typed: Char) -> Char { lookalike_of(typed)?.resembles.chars.next() else typed }
 
 fn starts_sound(typed: Char) -> Bool {
   is_letter(likeliest(typed)) or mark_before(typed) is not none
 }
 
+fn surely_starts_sound(later: [Char]) -> Bool {
+  letter = match later {
+    [raised, next, ..] if mark_before(raised) is not none => next
+    [first, ..] => first
+    [] => return false
+  }
+
+  is_letter(likeliest(letter)) and letter is not '!' | '|' | '3'
+}
+
 // Stress is marked before a syllable's consonants, so an apostrophe between [k] and a vowel is more
 // likely to mean an ejective.
 fn stress_or_ejective(around: Neighbors) -> Suspicion {
-  if not (around.previous is some(previous) and can_be_ejective(previous)) {
-    return Suspicion { meant: 'ˈ', options: ['ˈ'], is_sure: true }
+  if not can_be_ejective(around) {
+    return Suspicion { meant: 'ˈ', options: ['ˈ'], is_sure: surely_starts_sound(around.later) }
   }
 
-  if around.next is some(next) and starts_sound(next) and not is_vowel(likeliest(next)) {
-    Suspicion { meant: 'ˈ', options: ['ˈ', 'ʼ'], is_sure: false }
+  leads_consonant =
+    around.later.first() is some(next) and starts_sound(next) and not is_vowel(likeliest(next))
+  options: List<Char> = if is_often_ejective(around.previous) and not leads_consonant {
+    ['ʼ', 'ˈ']
   } else {
-    Suspicion { meant: 'ʼ', options: ['ʼ', 'ˈ'], is_sure: false }
+    ['ˈ', 'ʼ']
   }
+
+  Suspicion { meant: options[0], options, is_sure: false }
 }
 
-fn can_be_ejective(letter: Char) -> Bool {
-  some(:consonant(consonant)) = articulation_of(letter) else return false
-  consonant.voicing == :voiceless
-    and consonant.manner.is_obstruent()
-    and consonant.place != :glottal
+fn can_be_ejective(around: Neighbors) -> Bool {
+  letter = around.previous else return false
+  is_letter(letter)
+    and usable_marks(articulation_of(letter), around.marks + [Mark.ejective]).has(:ejective)
+}
+
+fn is_often_ejective(previous: Char?) -> Bool {
+  some(:consonant(consonant)) = articulation_of(previous else return false) else return false
+  consonant.manner.is_obstruent() or consonant.manner is :click | :lateral_click
 }
 
 // A 3 is a tone number beside another digit, or where it ends a word.
 fn is_tone_number(around: Neighbors) -> Bool {
   if around.previous is some(previous) and previous.is_digit() { return true }
-  next = around.next else return true
+  next = around.later.first() else return true
   next.is_digit() or not (starts_sound(next) or likeliest(next) == 'ː')
 }

@@ -17,12 +17,14 @@ expect reading("'gεtǝ:") == "ˈɡɛtəː"
 expect reading("\u{441}\u{430}\u{440}") == "cap"
 expect reading("bIt") == "bɪ*t"
 
-test "an apostrophe is an ejective only after a voiceless plosive or fricative" {
+test "an apostrophe is read as an ejective only after a voiceless plosive, fricative or click" {
   expect reading("ə'baʊt") == "əˈbaʊt"
   expect reading("k'a") == "kʼ*a"
   expect reading("t̪’") == "t̪ʼ*"
   expect reading("ɪk'sɛpt") == "ɪkˈ*sɛpt"
   expect reading("ɪn'ʌf") == "ɪnˈʌf"
+  expect reading("k͡ǃ'a d̥͡ʒ'a") == "k͡ǃʼ*a d̥͡ʒʼ*a"
+  expect reading("l̥'a kʰ'a t̥ad'a 'ⁿda") == "l̥ˈ*a kʰˈa t̥adˈa ˈⁿda"
 }
 
 test "punctuation and tone numbers are left alone where they make sense" {
