@@ -72,6 +72,14 @@ test "mending the sure lookalikes leaves one that could mean something else" {
   }
 }
 
+test "a digit or a punctuation mark that's used as a letter is caught" {
+  expect found("f3˞") == ["lookalike: digit three"]
+  expect fixed("bɹɪd͡3") == ["bɹɪd͡ɜ", "bɹɪd͡ʒ"]
+  expect found("!ʼa") == ["lookalike: exclamation mark"]
+  expect fixed("|ʰa") == ["ǀʰa"]
+  expect found("|ǝ") == ["lookalike: vertical bar", "lookalike: turned e"]
+}
+
 test "marks in the wrong place are found" {
   expect found("ts͡") == ["misplaced: tie bar with no second letter"]
   expect found("ts͡a") == ["note: unusual tie in s͡a"]
