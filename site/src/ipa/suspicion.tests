@@ -51,3 +51,18 @@ test "each lookalike survives decomposing, and resembles something that isn't on
     for symbol in lookalike.resembles.chars { expect lookalike_of(symbol) is none }
   }
 }
+
+test "anything that resembles a letter is suspected if it has a mark, a tie bar or a vowel" {
+  marks = Mark.all.flat_map(mark => mark.spellings.char_list()) + ":⁀\u{361}\u{35C}".char_list()
+  for code in 0..0x10000 {
+    typed = Char.of(u32(code)) else continue
+    if not is_letter(likeliest(typed)) or lookalike_of(typed) is none { continue }
+    for after in marks + "aǝɚ".char_list() {
+      expect classify(['a', typed, after])[1].suspicion is not none
+    }
+
+    for tie in ['\u{361}', '\u{35C}', '⁀'] {
+      expect classify(['k', tie, typed])[2].suspicion is not none
+    }
+  }
+}
