@@ -2,7 +2,7 @@
 import ./grouping { ends_in_tie }
 import ./letters { articulation_of, is_letter, is_vowel }
 import ./lookalikes { lookalike_of }
-import ./marks { Mark, mark_after, mark_before }
+import ./marks { Mark, is_tie, mark_after, mark_before }
 import ./parts { cedilla, compound_of }
 import ./signs { is_tone, sign_of }
 import ./suspicion { Neighbors, Suspicion, suspect }
@@ -35,7 +35,7 @@ pub type Character {
 // it.
 pub fn role_of(symbol: Char) -> Role {
   if symbol is 'ˈ' | 'ˌ' { return :stress }
-  if symbol is '\u{361}' | '\u{35C}' { return :tie }
+  if is_tie(symbol) { return :tie }
   if is_tone(symbol) { return :tone }
   if sign_of(symbol) is not none { return :sign }
   if is_letter(symbol) { :letter } else { :mark }
@@ -55,7 +55,7 @@ pub fn classify(symbols: [Char]) -> List<Character> {
 
   var characters = List<Character>(), previous: Char? = none, marks = List<Mark>()
   for at, typed in symbols {
-    invariant if ends_in_tie(characters) { previous is some(tie) and role_of(tie) == :tie }
+    invariant if ends_in_tie(characters) { previous is some(tie) and is_tie(tie) }
 
     character = classify_one(at, typed, Neighbors { previous, marks, later: symbols[at + 1..] })
     if characters.last() is some(raised) and is_prefix(raised, previous, character) {
@@ -88,7 +88,7 @@ fn latest_symbol(character: Character, previous: Char?) -> Char? {
 
 // Keeps a list of the last letter's marks. A ring may count for a letter that's tied to it too.
 fn track_marks(edit marks: List<Mark>, character: Character, previous: Char?) {
-  is_tied = previous is some(symbol) and role_of(symbol) == :tie
+  is_tied = previous is some(symbol) and is_tie(symbol)
   match character.role {
     :mark => if mark_after(character.meant) is some(mark) and not marks.has(mark) {
       marks.push(mark)

@@ -1,6 +1,7 @@
 // How characters are shown, so that none of them goes unseen.
 import unicode
 import ./characters { Character }
+import ./marks { is_tie }
 
 pub fn code_point(symbol: Char) -> Text { "U+{Int(symbol).hex(4).upper_ascii()}" }
 
@@ -10,7 +11,7 @@ pub fn is_invisible(symbol: Char) -> Bool {
 
 // A combining mark needs something to sit on, and by custom that's a dotted circle.
 pub fn glyph(symbol: Char) -> Text {
-  if symbol is '\u{361}' | '\u{35C}' { return "◌{symbol}◌" }
+  if is_tie(symbol) { return "◌{symbol}◌" }
   if is_invisible(symbol) { return "▯" }
   if unicode.mark_category(symbol) is none { "{symbol}" } else { "◌{symbol}" }
 }

@@ -137,3 +137,6 @@ const suffixes = by_spelling(false)
 // A raised letter means one thing before its symbol and another after it, as in [ⁿd] and [dⁿ].
 pub fn mark_before(symbol: Char) -> Mark? { prefixes.get(symbol) }
 pub fn mark_after(symbol: Char) -> Mark? { suffixes.get(symbol) }
+
+// A tie bar can go above its letters or below them.
+pub fn is_tie(symbol: Char) -> Bool { symbol is '\u{361}' | '\u{35C}' }

@@ -2,7 +2,7 @@
 import ./conflicts { usable_marks }
 import ./letters { articulation_of, is_letter, is_vowel }
 import ./lookalikes { lookalike_of }
-import ./marks { Mark, mark_before }
+import ./marks { Mark, is_tie, mark_after, mark_before }
 
 // `previous` skips over marks, which are in `marks`, so in [t̪'] the apostrophe's is the t.
 pub data Neighbors { previous: Char?, marks: [Mark], later: [Char] }
@@ -22,10 +22,12 @@ pub fn suspect(typed: Char, around: Neighbors) -> Suspicion? {
   unsure = Suspicion { ..sure, is_sure: false }
   follows_letter = around.previous is some(previous) and is_letter(previous)
   leads_letter = around.later.first() is some(next) and starts_sound(next)
+  leads_vowel = around.later.first() is some(next) and is_vowel(likeliest(next))
   if options.has('ʼ') { return stress_or_ejective(around) }
 
   match typed {
-    ',' | '!' if not leads_letter => none
+    ',' if not leads_letter => none
+    '!' if not leads_letter and not is_marked_or_tied(around) => none
     ',' if follows_letter => unsure
     '?' if not leads_letter => unsure
     // These have uses of their own near a transcription: a quotation, and the absence of a sound.
@@ -33,10 +35,7 @@ pub fn suspect(typed: Char, around: Neighbors) -> Suspicion? {
     '~' if not follows_letter => none
     '~' if leads_letter => unsure
     // A bar is also the IPA's minor break, so it's only pointed out where a click could be.
-    '|' if around.later.first() is some(next) and is_vowel(next) => Suspicion {
-      ..unsure,
-      meant: typed,
-    }
+    '|' if leads_vowel or is_marked_or_tied(around) => Suspicion { ..unsure, meant: typed }
     '|' => none
     '3' if is_tone_number(around) => none
     else => sure
@@ -48,6 +47,13 @@ fn likeliest(typed: Char) -> Char { lookalike_of(typed)?.resembles.chars.next() 
 
 fn starts_sound(typed: Char) -> Bool {
   is_letter(likeliest(typed)) or mark_before(typed) is not none
+}
+
+// Only a letter takes a mark or a tie bar.
+fn is_marked_or_tied(around: Neighbors) -> Bool {
+  if around.previous is some(previous) and is_tie(previous) { return true }
+  next = around.later.first() else return false
+  mark_after(next) is not none or likeliest(next) == 'ː' or is_tie(likeliest(next))
 }
 
 fn surely_starts_sound(later: [Char]) -> Bool {
@@ -92,6 +98,7 @@ fn is_often_ejective(previous: Char?) -> Bool {
 // A 3 is a tone number beside another digit, or where it ends a word.
 fn is_tone_number(around: Neighbors) -> Bool {
   if around.previous is some(previous) and previous.is_digit() { return true }
+  if is_marked_or_tied(around) { return false }
   next = around.later.first() else return true
-  next.is_digit() or not (starts_sound(next) or likeliest(next) == 'ː')
+  next.is_digit() or not starts_sound(next)
 }
