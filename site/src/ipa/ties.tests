@@ -217,3 +217,19 @@ test "any mark on either letter of any kind of blend is in its name, or has some
     }
   }
 }
+
+// What removing the unusual tie bar makes of the text.
+fn untied(text: Str) -> List<Text> {
+  transcription = transcribe(text)
+  review(transcription)
+    .filter(problem => problem.title.starts_with("unusual tie"))
+    .flat_map(problem => problem.fixes.map(fix => apply(fix, transcription.characters())))
+}
+
+test "of several tie bars, the one that's pointed out is the one at fault" {
+  expect untied("a͡k͡p") == ["ak͡p"]
+  expect untied("k͡p͡a") == ["k͡pa"]
+  expect untied("t̟͡s̠͡a") == ["t̟s̠͡a"]
+  expect untied("a͡i͡t") == ["a͡it"]
+  expect untied("n͡ʧ̞").is_empty()
+}
