@@ -2,6 +2,7 @@ import ./changes { value_of }
 import ./letters { letters }
 import ./problem { apply }
 import ./review { review }
+import ./samples { Sample, spell }
 import ./steps { steps_of }
 import ./transcription { Sound, transcribe }
 
@@ -232,4 +233,33 @@ test "of several tie bars, the one that's pointed out is the one at fault" {
   expect untied("t̟͡s̠͡a") == ["t̟s̠͡a"]
   expect untied("a͡i͡t") == ["a͡it"]
   expect untied("n͡ʧ̞").is_empty()
+}
+
+// Counts the letters before each place where two known sounds are tied that neither blend nor make
+// a diphthong.
+fn odd_joins(sound: Sound) -> List<Int> {
+  var joins = List<Int>(), letters_before = 0
+  for at, segment in sound.segments {
+    letters_before += segment.parts.size
+    next = sound.phones.get(at + 1) else break
+    is_known = segment.phone.articulation is not none and next.articulation is not none
+    if is_known and (segment.phone.vowel() is none or next.vowel() is none) {
+      joins.push(letters_before)
+    }
+  }
+
+  joins
+}
+
+test "a tie is unusual just where its letters don't go together, and its fix parts them there" (
+  sample: Sample,
+) {
+  text = spell(sample)
+  joins = odd_joins(only_sound(text))
+  expect reading(text).any(line => line.contains("unusual tie")) == not joins.is_empty()
+  if not text.contains("ʧ") { expect untied(text).size == min(1, joins.size) }
+  for fixed in untied(text) {
+    [first, _] = transcribe(fixed).sounds else panic("the fix has to leave two sounds")
+    expect joins.has(first.segments.sum(segment => segment.parts.size))
+  }
 }
