@@ -24,6 +24,8 @@ spec fn stands_for(source: Character, mark: Mark) -> Bool {
 
 pub data Part {
   letter: Char,
+  // The position of the letter, which the two parts of a ligature share.
+  at: Size,
   markings: List<Marking> = [],
   // Marks that were typed on the other letter of a tie, and count for this one too.
   shared: List<Mark> = [],
@@ -175,14 +177,15 @@ fn read_parts(characters: [Character]) -> List<Part> {
 fn parts_for(source: Character, take prefixes: List<Marking>) -> List<Part> {
   require source.role == :letter
 
+  at = source.at
   match compound_of(source.meant) {
-    none => [Part { letter: source.meant, markings: prefixes }]
+    none => [Part { letter: source.meant, at, markings: prefixes }]
     some(:marked(letter, mark)) => [
-      Part { letter, markings: prefixes + [Marking { mark, source }] },
+      Part { letter, at, markings: prefixes + [Marking { mark, source }] },
     ]
     some(:tied(first, second)) => [
-      Part { letter: first, markings: prefixes },
-      Part { letter: second },
+      Part { letter: first, at, markings: prefixes },
+      Part { letter: second, at },
     ]
   }
 }

@@ -263,27 +263,39 @@ fn check_ties(sound: Sound) -> List<Problem> {
     ]))
   }
 
-  (severity, detail) = worst_tie(sound.phones) else return problems
+  (severity, detail, index) = worst_tie(sound.phones) else return problems
+  joint = joint_before(sound, index)
 
   // A ligature such as ʧ has no tie bar to remove.
-  at = characters[..last_letter].find_last_where(it => it.role == :tie) else last_letter
-  fixes: List<Fix> = if at == last_letter { [] } else { [removal(characters[at])] }
+  fixes: List<Fix> = if joint.role == :tie { [removal(joint)] } else { [] }
   title = "unusual tie in {sound.spelling()}"
-  problems + [problem_at(characters[at], severity, title, detail, fixes: fixes)]
+  problems + [problem_at(joint, severity, title, detail, fixes: fixes)]
 }
 
-fn worst_tie(phones: [Phone]) -> (Severity, Str)? {
+// Gives what's wrong, and the index of the phone that comes after that tie.
+fn worst_tie(phones: [Phone]) -> (Severity, Str, Size)? {
   for at in 1..phones.size {
     (first, second) = (phones[at - 1], phones[at])
     if first.consonant() is not none
         and have_clashing_marks(first, second)
         and tie_oddity(first, second) is some(detail) {
-      return (:contradiction, detail)
+      return (:contradiction, detail, at)
     }
   }
 
-  [first, second, ..] = phones else return none
-  (:note, try tie_oddity(first, second))
+  for at in 1..phones.size {
+    if tie_oddity(phones[at - 1], phones[at]) is some(detail) { return (:note, detail, at) }
+  }
+
+  none
+}
+
+// The tie bar or the ligature that joins a segment to the one before it.
+fn joint_before(sound: Sound, index: Size) -> Character {
+  letter_at = sound.segments[index].parts[0].at
+  is_ligature = sound.segments[index - 1].parts.any(part => part.at == letter_at)
+  sound.piece.characters.last_where(it => it.at <= letter_at and (is_ligature or it.role == :tie))
+    else panic("only a tie bar or a ligature puts two letters in one sound")
 }
 
 fn tie_oddity(first: Phone, second: Phone) -> Str? {
