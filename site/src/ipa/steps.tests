@@ -1,3 +1,4 @@
+import ./letters { letters }
 import ./transcription { transcribe }
 
 fn steps(text: Str) -> List<Step> { steps_of(transcribe(text).sounds[0]) }
@@ -14,4 +15,17 @@ test "a letter's step explains that very letter, and all of it" {
     == "The lips come together. The back of the tongue rises to the soft palate, and the air flows "
       + "through without a hiss."
   expect steps("ɚ")[0].detail.ends_with("The tongue bunches or curls, as in American “bird”.")
+}
+
+test "the steps of any letter give each place, the manner and each mark that its name has" {
+  compounds = "ɚɝɫᵬᵭᵮᵯᵰᵱᵲᵳᵴᵵᵶʦʣʧʤʨʥ".char_list()
+  for letter in letters.map(it => it.symbol) + compounds {
+    sound = transcribe("{letter}").sounds[0]
+    (phone, explained) = (sound.phones[0], steps_of(sound).map(step => step.detail).join(" "))
+    for mark in phone.marks { expect explained.contains(effect(mark)) }
+    for step in steps_of(sound) { expect step.name.is_empty() or step.name == sound.name() }
+    consonant = phone.consonant() else continue
+    for place in consonant.places() { expect explained.contains(place.gesture) }
+    expect explained.contains(consonant.manner.airflow)
+  }
 }
