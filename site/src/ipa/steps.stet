@@ -1,9 +1,12 @@
 // Builds a sound up one character at a time, to show what each of them adds.
+import ./articulation { Articulation }
 import ./characters { Character }
 import ./glyphs { code_point, is_invisible }
+import ./letters { articulation_of }
 import ./lookalikes { lookalike_of }
 import ./marks { effect }
 import ./naming { name_of }
+import ./parts { cedilla }
 import ./ties { Segment }
 import ./transcription { Sound, phones_of }
 
@@ -17,7 +20,7 @@ pub data Step {
   character: Character,
   title: Text,
   detail: Text,
-  // What the sound is called so far. It's empty before the first letter, and deep in a pile of
+  // What the sound is called so far. It's empty before its letter is whole, and deep in a pile of
   // marks.
   name: Text,
 }
@@ -28,15 +31,22 @@ pub fn steps_of(sound: Sound) -> List<Step> {
 
   characters = sound.piece.characters
   marks = explain_marks(sound.segments)
-  var steps = List<Step>()
+  parts = sound.segments.flat_map(segment => segment.parts)
+  letters = Map.of(parts, part => (part.at, part.letter))
+  var steps = List<Step>(), awaits_cedilla = false
   for at, character in characters {
+    // Decomposing splits ç in two, and its c isn't the letter c.
+    if letters.get(character.at) == 'ç' { awaits_cedilla = true }
+    if character.meant == cedilla { awaits_cedilla = false }
+
     explained: (Text, Text) = match character.role {
+      :letter if awaits_cedilla => ("letter", explain_articulation(articulation_of('ç')))
       :letter => ("letter", explain_letter(character))
       :tie => ("tie bar", "The letters on either side make one sound.")
       else => marks.get(character.at) else ("cedilla", "This is part of the letter ç.")
     }
 
-    is_named = at < most_names or at == characters.size - 1
+    is_named = not awaits_cedilla and (at < most_names or at == characters.size - 1)
     name = if is_named { name_of(phones_of(characters[..at + 1])) } else { "" }
     steps.push(Step { character, title: titled(explained.0, character), detail: explained.1, name })
   }
@@ -67,9 +77,18 @@ fn explain_marks(segments: [Segment]) -> Map<Size, (Text, Text)> {
   explained
 }
 
+// A letter such as ɚ has a mark built in.
 fn explain_letter(character: Character) -> Text {
-  match phones_of([character]).last()?.articulation {
-    some(:consonant(consonant)) => "{consonant.place.gesture}, and {consonant.manner.airflow}."
+  phone = phones_of([character])[0]
+  explain_articulation(phone.articulation) + phone.marks.map(mark => " {effect(mark)}").join("")
+}
+
+fn explain_articulation(articulation: Articulation?) -> Text {
+  match articulation {
+    some(:consonant(consonant)) => {
+      gestures = consonant.places().map(place => "{place.gesture}").join(". ")
+      "{gestures}, and {consonant.manner.airflow}."
+    }
     some(:vowel(vowel)) => "The tongue is {vowel.height.gesture} and {vowel.backness.gesture}, and the lips are {vowel.rounding.name}."
     none => "This letter isn’t on the IPA chart. It still counts as a sound."
   }
