@@ -34,3 +34,13 @@ test "the word's other vowels can be chosen on the chart" {
   tab.click(css(".letter.used", text: "o"))
   expect tab.texts(css(".counter")) == ["Sound 3 of 3"]
 }
+
+test "a vowel in color is spelled as on its tile" {
+  tab = open_tab("/")
+  tab.click("French")
+  expect tab.texts(css(".marker")) == ["œ̃"]
+  expect tab.texts(css(".letter.used")) == ["ɛ̃", "ɔ̃", "ɑ̃"]
+  paste_over(tab, "ˈɝːli a͡ɪ")
+  expect tab.texts(css(".marker")) == ["ɝː"]
+  expect tab.texts(css(".letter.used")) == ["i", "a͡ɪ", "a͡ɪ"]
+}
