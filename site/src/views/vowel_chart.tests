@@ -1,5 +1,6 @@
 import test_tabs { css, open_tab }
 import ../helpers { paste_over }
+import ../ipa/transcription { transcribe }
 
 with test_tabs
 
@@ -43,4 +44,47 @@ test "a vowel in color is spelled as on its tile" {
   paste_over(tab, "ˈɝːli a͡ɪ")
   expect tab.texts(css(".marker")) == ["ɝː"]
   expect tab.texts(css(".letter.used")) == ["i", "a͡ɪ", "a͡ɪ"]
+}
+
+// There are few enough of these that sounds often share a letter.
+const spellings = ["i", "e", "ə", "ɚ", "ǝ", "a", "ɪ", "a͡ɪ", "e͡ə", "i͡t", "t"]
+const diacritics = ["", "\u{303}", "\u{325}", "\u{31E}", "ː", ":", "\u{301}", "\u{348}"]
+
+type Picks = List<(u8, u8)> where it.size <= 6
+
+fn spell(pick: (u8, u8)) -> Text {
+  "{spellings[Int(pick.0) % spellings.size]}{diacritics[Int(pick.1) % diacritics.size]}"
+}
+
+fn vowel_letters(sound: Sound) -> List<Char> {
+  sound.phones.filter(phone => phone.vowel() is not none).map(phone => phone.letter)
+}
+
+test "every vowel in color is a sound as its tile has it, and goes to that very sound" (
+  picks: Picks,
+  choice: u8,
+) {
+  text = "{picks.map(spell).join(" ")} u"
+  sounds = transcribe(text).sounds
+  chosen = Int(choice) % sounds.size
+  if sounds[chosen].kind() != :vowel { return }
+
+  tab = open_tab("/#ipa={text}")
+  tiles = tab.texts(css(".tile"))
+  tab.click(css("#sound-{chosen}"))
+  own = vowel_letters(sounds[chosen])
+  expect tab.texts(css(".marker")) == own.map(_ => tiles[chosen])
+
+  // The chart draws its letters in the order of their table.
+  others = letters
+    .filter(letter => not own.has(letter.symbol))
+    .filter_map(letter => sounds.find_where(sound => vowel_letters(sound).has(letter.symbol)))
+  expect tab.texts(css(".letter.used")) == others.map(index => tiles[index])
+  for at, index in others {
+    tab.click(css("#sound-{chosen}"))
+    symbol = css(".letter:nth-child({at + 1} of .used)")
+    expect tab.attribute(symbol, "data-tip") == sounds[index].name()
+    tab.click(symbol)
+    expect tab.texts(css(".counter")) == ["Sound {index + 1} of {sounds.size}"]
+  }
 }
