@@ -1,4 +1,5 @@
 // The vowel chart, with the chosen sound in its place.
+import unicode
 import ../figures/vowel_space { Point, letter_point, plain_spot }
 import ../ipa/articulation { Backness, Height, Vowel }
 import ../ipa/letters { letters }
@@ -17,15 +18,19 @@ pub view VowelChart(sound: Sound) {
     <svg viewBox="0 0 540 362" role="img" aria-label="Vowel chart, showing the {sound.name()}">
       <Frame/>
       for letter in letters key letter.symbol {
-        if letter.articulation is :vowel(vowel) { <Letter symbol={letter.symbol} vowel={vowel}/> }
+        if letter.articulation is :vowel(vowel) {
+          <Letter symbol={letter.symbol} vowel={vowel} chosen={sound}/>
+        }
       }
       for i in 1..@stops.size {
         <Line class="glide" from={@stops[i - 1]} to={@stops[i]}/>
       }
-      for i, phone in sound.phones key i { <Marker phone={phone} is_first={i == 0}/> }
+      for i, phone in sound.phones key i {
+        <Marker sound={sound} phone={phone} is_first={i == 0}/>
+      }
     </svg>
     <p class="legend">
-      "The chart maps the tongue’s highest point, with the lips to the left. In each pair, the rounded vowel is on the right."
+      "The chart maps the tongue’s highest point, with the lips to the left. In each pair, the rounded vowel is on the right. Those in color are in your transcription."
     </p>
   </section>
 }
@@ -49,34 +54,57 @@ view Frame() {
 
 view Line(from: Point, to: Point, ...line) {<line x1={from.x} y1={from.y} x2={to.x} y2={to.y} .../>}
 
-view Letter(symbol: Char, vowel: Vowel) {
+// A letter that the transcription uses gives way to the first sound that has it. If the chosen
+// sound has it, that one's marker stands for it.
+view Letter(symbol: Char, vowel: Vowel, chosen: Sound) {
   live point = letter_point(vowel, [])
-  live first_use = session.transcription.sounds.find_where(
-    sound => sound.phones.any(phone => phone.letter == symbol)
-  )
+  live first_use = session.transcription.sounds.find_where(sound => has_letter(sound, symbol))
 
-  // Clicking a letter is only a shortcut for the mouse. The keyboard goes by the tiles.
-  <g
-    class="letter ipa"
-    role="presentation"
-    class.used={@first_use is not none}
-    data-tip="{vowel.height.label} {vowel.backness.label} {vowel.rounding.name}"
-    on.click={if @first_use is some(index) { session.select(index) }}
-  >
-    <circle cx={@point.x} cy={@point.y} r="14"/>
-    <text x={@point.x} y={@point.y}>"{symbol}"</text>
-  </g>
+  if @first_use is some(index) and not has_letter(chosen, symbol) {
+    sound = session.transcription.sounds[index]
+
+    // Clicking it is only a shortcut for the mouse. The keyboard goes by the tiles.
+    <g
+      class="letter ipa used"
+      role="presentation"
+      data-tip={sound.name()}
+      on.click={session.select(index)}
+    >
+      <Disc text={sound.spelling()} at={@point} radius={14}/>
+    </g>
+  } else {
+    <g
+      class="letter ipa"
+      data-tip="{vowel.height.label} {vowel.backness.label} {vowel.rounding.name}"
+    >
+      <Disc text="{symbol}" at={@point} radius={14}/>
+    </g>
+  }
+}
+
+fn has_letter(sound: Sound, symbol: Char) -> Bool {
+  sound.phones.any(phone => phone.letter == symbol)
 }
 
 // A dashed line leads from where the letter is to where its marks have moved it.
-view Marker(phone: Phone, is_first: Bool) {
+view Marker(sound: Sound, phone: Phone, is_first: Bool) {
   vowel = phone.vowel() else return
   home = letter_point(vowel, [])
   point = letter_point(vowel, phone.marks)
 
   if home != point { <Line class="shift" from={home} to={point}/> }
-  <g class="marker ipa" class.later={not is_first}>
-    <circle cx={point.x} cy={point.y} r="18"/>
-    <text x={point.x} y={point.y}>"{phone.letter}"</text>
+  <g class="marker ipa" class.later={not is_first} data-tip={sound.name()}>
+    <Disc text={sound.spelling()} at={point} radius={18}/>
   </g>
+}
+
+// The nearest letters are 40 apart, so a disc grows no wider, and a long spelling is squeezed to
+// fit.
+view Disc(text: Str, at: Point, radius: Int) {
+  width = text.char_list().count(symbol => unicode.mark_category(symbol) is none)
+
+  <circle cx={at.x} cy={at.y} r={if width > 1 { 20 } else { radius }}/>
+  <text x={at.x} y={at.y} textLength={if width > 2 { 34 }} lengthAdjust="spacingAndGlyphs">
+    {text}
+  </text>
 }

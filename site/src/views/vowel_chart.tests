@@ -23,7 +23,7 @@ test "a vowel is beside its dot, and its marks move it" {
 test "a diphthong is drawn as a path from its first vowel to its second" {
   tab = open_tab("/")
   paste_over(tab, "a͡u")
-  expect tab.texts(css(".marker")) == ["a", "u"]
+  expect tab.texts(css(".marker")) == ["a͡u", "a͡u"]
   expect ["x1", "y1", "x2", "y2"].map(name => tab.attribute(css(".glide"), name) else "")
     == ["254", "310", "471", "70"]
 }
@@ -31,7 +31,7 @@ test "a diphthong is drawn as a path from its first vowel to its second" {
 test "the word's other vowels can be chosen on the chart" {
   tab = open_tab("/")
   paste_over(tab, "ipo")
-  expect tab.texts(css(".letter.used")) == ["i", "o"]
+  expect tab.texts(css(".letter.used")) == ["o"] and tab.texts(css(".marker")) == ["i"]
   tab.click(css(".letter.used", text: "o"))
   expect tab.texts(css(".counter")) == ["Sound 3 of 3"]
 }
@@ -86,5 +86,17 @@ test "every vowel in color is a sound as its tile has it, and goes to that very 
     expect tab.attribute(symbol, "data-tip") == sounds[index].name()
     tab.click(symbol)
     expect tab.texts(css(".counter")) == ["Sound {index + 1} of {sounds.size}"]
+  }
+}
+
+test "long spellings stay in their discs, and clear of each other" {
+  tab = open_tab("/")
+  paste_over(tab, "uː ɚː ɝ̃ːː ɞː ɘː ɵ̃ːˠ e͡iː øː ˀœːˤʷ a͡ʊ̯")
+  discs = tab.bounding_boxes(css(".used circle, .marker circle"))
+  texts = tab.bounding_boxes(css(".used text, .marker text"))
+  expect texts.size == 12
+  for i, text in texts {
+    expect text.width <= discs[i].width
+    expect not texts[..i].any(other => other.overlaps(text))
   }
 }
