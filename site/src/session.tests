@@ -51,3 +51,12 @@ test "Clear empties the field, ready for a paste" {
   tab.paste("Transcription", "ˈpa")
   expect tab.texts(css(".counter")) == ["Sound 1 of 2"]
 }
+
+test "Undo brings back a transcription that was pasted over" {
+  tab = open_tab("/")
+  tab.type("Transcription", "pataka")
+  tab.press("ctrl+a")
+  tab.paste("Transcription", "mi")
+  tab.click("Undo")
+  expect tab.value("Transcription") == "pataka"
+}
