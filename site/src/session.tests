@@ -1,4 +1,4 @@
-import test_tabs { css, open_tab, wait }
+import test_tabs { BrowserTab, css, open_tab, wait }
 
 with test_tabs
 
@@ -59,4 +59,46 @@ test "Undo brings back a transcription that was pasted over" {
   tab.paste("Transcription", "mi")
   tab.click("Undo")
   expect tab.value("Transcription") == "pataka"
+}
+
+type Edit = insert(u8) | paste_over(u8) | backspace | delete_all | example
+type Edits = List<Edit> where it.size <= 6
+
+const pieces = ["pa", "ŋ", "ti", "ʃə"]
+
+fn make(change: Edit, tab: BrowserTab) {
+  if change is :paste_over(_) | :delete_all { tab.press_in("Transcription", "ctrl+a") }
+  match change {
+    :insert(pick) | :paste_over(pick) => tab.paste("Transcription", pieces[Int(pick) % pieces.size])
+    :backspace | :delete_all => tab.press_in("Transcription", "backspace")
+    :example => tab.click("Korean")
+  }
+}
+
+// Whether the whole has the part's characters in order, with or without others between them.
+fn is_within(part: Str, whole: Str) -> Bool {
+  sought = part.char_list()
+  var found = 0
+  for symbol in whole.chars {
+    if sought.get(found) == symbol { found += 1 }
+  }
+
+  found == sought.size
+}
+
+test "whatever has been in the field is in some text that Undo goes back to" (edits: Edits) {
+  tab = open_tab("/#ipa=mu")
+  var written: List<Text> = ["mu"]
+  for change in edits {
+    make(change, tab)
+    written.push(tab.value("Transcription"))
+  }
+
+  var reached: List<Text> = [tab.value("Transcription")]
+  while tab.is_enabled("Undo") {
+    tab.click("Undo")
+    reached.push(tab.value("Transcription"))
+  }
+
+  expect written.filter(earlier => not reached.any(it => is_within(earlier, it))).is_empty()
 }
