@@ -11,8 +11,10 @@ pub var text: Text = text_in_address() else examples[0].text
 var wanted = 0
 var history = undo.History<Text>.new()
 
-// A run of typing is one step of the history.
-var is_typing = false
+// A run of typing is one step of the history. Erasing what it has added begins another, so that
+// Undo can bring that back.
+type Typing = idle | erasing | adding
+var typing = Typing.idle
 
 pub live transcription = transcribe(@text)
 pub live problems = review(@transcription)
@@ -33,17 +35,25 @@ pub fn select(index: Int) {
 
 // The page turns to the sound where the text changed, which for a fresh paste is the first.
 pub fn type_text(typed: Str) {
+  if typed == @text { return }
   changed_at = unicode.nfd(@text).common_prefix(unicode.nfd(typed)).char_count()
-  if not @is_typing { @history.record(@text) }
-  @is_typing = true
+  kept = size_kept(@text, typed)
+  if @typing == :idle or (@typing == :adding and kept < @text.size) { @history.record(@text) }
+  @typing = if kept < typed.size { :adding } else { :erasing }
   @text = typed
   @wanted = @transcription.sound_at(changed_at) else @transcription.sounds_before(changed_at)
+}
+
+// Counts the bytes that an edit left alone, before it and after it.
+fn size_kept(before: Str, after: Str) -> Int {
+  start = before.common_prefix(after).size
+  start + before[start..].common_suffix(after[start..]).size
 }
 
 fn change_text(changed: Str) {
   if changed == @text { return }
   @history.record(@text)
-  @is_typing = false
+  @typing = :idle
   @text = changed
 }
 
@@ -58,12 +68,12 @@ pub fn fix(chosen: Fix) { change_text(apply(chosen, @transcription.characters())
 pub fn fix_lookalikes() { change_text(mend_lookalikes(@transcription.characters())) }
 
 pub fn go_back() {
-  @is_typing = false
+  @typing = :idle
   @history.undo(edit @text)
 }
 
 pub fn go_forward() {
-  @is_typing = false
+  @typing = :idle
   @history.redo(edit @text)
 }
 

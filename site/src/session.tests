@@ -61,7 +61,7 @@ test "Undo brings back a transcription that was pasted over" {
   expect tab.value("Transcription") == "pataka"
 }
 
-type Edit = insert(u8) | paste_over(u8) | backspace | delete_all | example
+type Edit = insert(u8) | paste_over(u8) | backspace | delete_all | clear
 type Edits = List<Edit> where it.size <= 6
 
 const pieces = ["pa", "ŋ", "ti", "ʃə"]
@@ -71,7 +71,7 @@ fn make(change: Edit, tab: BrowserTab) {
   match change {
     :insert(pick) | :paste_over(pick) => tab.paste("Transcription", pieces[Int(pick) % pieces.size])
     :backspace | :delete_all => tab.press_in("Transcription", "backspace")
-    :example => tab.click("Korean")
+    :clear => if tab.is_enabled("Clear") { tab.click("Clear") }
   }
 }
 
