@@ -1,4 +1,4 @@
-import test_tabs { css, open_tab }
+import test_tabs { css, open_tab, role, wait }
 import ./helpers { paste_over }
 
 with test_tabs
@@ -55,6 +55,15 @@ test "the arrow keys move along the word, but not from inside the field" {
   expect tab.is_focused(css("#sound-2"))
   tab.press_in("Transcription", "left")
   expect tab.texts(css(".tile[aria-current]")) == ["m"]
+}
+
+test "the keyboard can ask what the tone at the end of a word means" {
+  tab = open_tab("/")
+  tab.click("Mandarin")
+  tab.click(css("#sound-3"))
+  tab.press("tab")
+  wait(1s)
+  expect tab.texts(role(:tooltip)) == ["falling-rising tone"]
 }
 
 test "shortening or emptying the text leaves nothing stale" {
