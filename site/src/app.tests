@@ -66,6 +66,17 @@ test "the keyboard can ask what the tone at the end of a word means" {
   expect tab.texts(role(:tooltip)) == ["falling-rising tone"]
 }
 
+type Picks = List<u8> where it.size <= 6
+
+test "Tab stops at just the signs that aren't named between two sounds" (picks: Picks) {
+  symbols = "taˈˌ˥˩.↗‖ ".char_list()
+  text = picks.map(pick => "{symbols[Int(pick) % symbols.size]}").join("")
+  tab = open_tab("/#ipa={text}")
+  runs = text.replace("t", "a").replace(" ", "").split('a').list()
+  outside = if runs.size == 1 { "{runs[0]}" } else { runs[0] + runs[runs.size - 1] }
+  expect tab.texts(css(".sign[tabindex='0']")).join("") == outside
+}
+
 test "shortening or emptying the text leaves nothing stale" {
   tab = open_tab("/")
   tab.click(css("#sound-6"))
