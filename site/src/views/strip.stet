@@ -28,11 +28,17 @@ view Piece(tile: Tile) {
       role="img"
       aria-label={label}
       data-tip={label}
+      tabindex={if not is_between_sounds(at) { 0 }}
     >
       {text}
     </span>
     :stray(text) => <span class="stray ipa" data-tip="a mark with no letter">{text}</span>
   }
+}
+
+// A sign there is named beside the changes. Any other is only named by its tip, so Tab stops at it.
+fn is_between_sounds(at: Size) -> Bool {
+  0 < session.transcription.sounds_before(at) < session.count
 }
 
 view SoundTile(index: Int) {
