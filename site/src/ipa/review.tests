@@ -116,6 +116,15 @@ test "mending the sure lookalikes doesn't change any description" (picks: List<u
   expect after.sounds.map(sound => sound.name()) == before.sounds.map(sound => sound.name())
 }
 
+test "a 3 with a mark is a letter both before and after the mark is mended" {
+  for text in ["3\u{31A}~\u{327}", "3°", "3\u{348}"] {
+    before = transcribe(text)
+    after = transcribe(mend_lookalikes(before.characters()))
+    expect before.sounds.size == 1
+    expect after.sounds.map(sound => sound.name()) == before.sounds.map(sound => sound.name())
+  }
+}
+
 test "mending a lookalike between two unknown marks leaves the sound as it was described" {
   before = transcribe("t\u{348}~\u{327}")
   after = transcribe(mend_lookalikes(before.characters()))
