@@ -33,6 +33,7 @@ test "punctuation and tone numbers are left alone where they make sense" {
   expect reading("‘a·b∅") == "ˈ*aˑ*bø*"
   expect reading("a | a |a") == "a | a |*a"
   expect reading("a~ a ~ e") == "a\u{303} a ~ e"
+  expect reading("ma3~ma3·ma") == "ma3~ma3ˑ*ma"
   expect reading("b3:d ma3 ma35 ma13la") == "bɜ*ːd ma3 ma35 ma13la"
 }
 
@@ -53,7 +54,8 @@ test "each lookalike survives decomposing, and resembles something that isn't on
 }
 
 test "anything that resembles a letter is suspected if it has a mark, a tie bar or a vowel" {
-  marks = Mark.all.flat_map(mark => mark.spellings.char_list()) + ":⁀\u{361}\u{35C}".char_list()
+  marks = Mark.all.flat_map(mark => mark.spellings.char_list())
+    + ":°˚˜⁀\u{361}\u{35C}\u{348}\u{327}".char_list()
   for code in 0..0x10000 {
     typed = Char.of(u32(code)) else continue
     if not is_letter(likeliest(typed)) or lookalike_of(typed) is none { continue }
