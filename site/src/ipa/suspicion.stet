@@ -1,4 +1,5 @@
 // Judges from its neighbors what a lookalike was meant to be.
+import unicode
 import ./conflicts { usable_marks }
 import ./letters { articulation_of, is_letter, is_vowel }
 import ./lookalikes { lookalike_of }
@@ -17,6 +18,8 @@ pub data Suspicion {
 
 pub fn suspect(typed: Char, around: Neighbors) -> Suspicion? {
   options = (try lookalike_of(typed)).resembles.char_list()
+
+  // With no sound to stress, it may be a quotation mark.
   is_idle_stress = options[0] is 'ˈ' | 'ˌ' and not surely_starts_sound(around.later)
   sure = Suspicion { meant: options[0], options, is_sure: options.size == 1 and not is_idle_stress }
   unsure = Suspicion { ..sure, is_sure: false }
@@ -53,7 +56,10 @@ fn starts_sound(typed: Char) -> Bool {
 fn is_marked_or_tied(around: Neighbors) -> Bool {
   if around.previous is some(previous) and is_tie(previous) { return true }
   next = around.later.first() else return false
-  mark_after(next) is not none or likeliest(next) == 'ː' or is_tie(likeliest(next))
+
+  // These two also stand between words or syllables, as after the tone number of ma3~ma2.
+  if next is '~' | '·' { return false }
+  mark_after(likeliest(next)) is not none or unicode.mark_category(likeliest(next)) is not none
 }
 
 fn surely_starts_sound(later: [Char]) -> Bool {
@@ -95,7 +101,7 @@ fn is_often_ejective(previous: Char?) -> Bool {
   consonant.manner.is_obstruent() or consonant.manner is :click | :lateral_click
 }
 
-// A 3 is a tone number beside another digit, or where it ends a word.
+// A 3 is a tone number beside another digit, or where it ends a word with no mark or tie bar.
 fn is_tone_number(around: Neighbors) -> Bool {
   if around.previous is some(previous) and previous.is_digit() { return true }
   if is_marked_or_tied(around) { return false }
