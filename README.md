@@ -11,37 +11,50 @@ Paste a transcription or choose an example. Move along it by clicking a tile, or
 
 It's written in Stet, whose pages are experimental. It has only been tried in Chromium, and it uses whichever IPA font the device has.
 
+## Open questions for the owner
+
+- **Should [ɡ͡ǃʼ] be a voiced ejective click?** Some languages have them. Today it's a voiced click, with a note that its ejective mark isn't in the description, since nothing is described as both voiced and ejective.
+- **Should [t͡ʃ̚] be an unreleased affricate?** Today it's a contradiction, since ʃ has no closure, while [t̚͡ʃ] is accepted. A mark of release could count for the whole sound, as a voicing mark does.
+- **Which rule wins in [dʰ͡ʒ̊ʼ]?** One voicing mark should never break up an affricate, but letters with opposite marks stay apart. Today it comes apart, and is flagged as a contradiction.
+- **Should opposite voicing marks on tied letters be a contradiction?** [d̥͡ʒ̤] only gets a note, as [d͡ʃ] does.
+- **Should a mark reach its letter across a bracket or a tone letter?** Dictionaries write [i(ː)] and [ma˧ˀ˥]. Today the mark is shown by itself, as out of place, with a button to remove it.
+- **Should a raised letter take marks of its own?** In [aⁿ̥t] both the ⁿ and its ring go to the vowel, and that's flagged.
+
 ## The rules that it keeps
 
 | Rule | Proved, for any text | Only tested |
 |-|-|-|
 | Letters joined by a tie bar are one sound. | A sound never ends between a tie bar and the letter after it, even with marks between them. It has at most one more letter than it has tie bars. | Which characters are letters, and the name that tied letters get. |
 | Stress marks never count as sounds. | No sound is ˈ or ˌ, or has one in it. | Reading an apostrophe or a comma as stress. |
-| Precomposed and combining spellings are described alike. | Two texts with the same Unicode decomposition (NFD) have exactly the same reading. | That ɚ, ɝ, ɫ and ʧ, which Unicode doesn't decompose, are named as their longer spellings are. |
-| An unknown mark stays visible, and in its sound. | Grouping keeps every character in order, a sound never ends just before a mark, and each of its characters gets a step in the explanation. Each unknown mark of a sound is in its name, and is listed as something to check. That leaves out a cedilla in a sound that has a c, which may be part of ç. | Those cedillas, that every combining character in Unicode counts as a mark, how its code point is written, and that every character is on a tile. |
+| Precomposed and combining spellings are described alike. | Two texts with the same Unicode decomposition (NFD) have exactly the same reading. | That ɚ, ɝ, ɫ and ʧ, which Unicode doesn't decompose, are named as their longer spellings are, and have the same effect on their neighbors. |
+| An unknown mark stays visible, and in its sound. | Grouping keeps every character in order, a sound never ends just before a mark (but for a raised one such as ʰ, with a letter straight after it), and each of its characters gets a step in the explanation. Each unknown mark of a sound is in its name, and is listed as something to check. That leaves out a cedilla in a sound that has a c, which may be part of ç. | Those cedillas, that every combining character in Unicode counts as a mark, how its code point is written, and that every character is on a tile. |
 | A known mark is never lost in silence. | Each one in a sound is either shown by the description, or named by something to check. A mark that's usable on a letter that stands alone is always shown. | Which letter of a tie a mark is on, what counts as showing a mark that moves the sound, such as a dental place for the dental mark, and what its step says. |
-| Contradictory marks aren't applied. | A mark counts as usable exactly when it suits its letter and none of the letter's other marks clashes with it. Only usable marks are named or move a letter on the chart, though a blend may also be called prenasalized or nasalized for its nasal letter. No letter or blend is described with two marks that clash, as both voiceless and breathy or creaky, or as a voiced ejective, unless it's creaky. | Most of the list of what clashes and what suits a letter, where a mark moves its letter to, and that joining the terms into a name adds only linking words. |
-| Contradictions are flagged. | The list of things to check names every two marks that clash on a letter, and every mark that doesn't suit its letter. It has a contradiction for a sound in which a consonant's marks clash with those of the known letter that's tied after it, and for ˈ and ˌ side by side. Checking a sound finds no contradiction but those. | The wording, the fixes, and the flag on the tile. |
-| Lookalikes are caught. | Each character in the table of lookalikes is suspected, apart from `,` `!` `~` `\|` and `3`, which have uses of their own. Each suspect is in the list of things to check, and nothing else is called a lookalike there. A character is only read as another if it's suspected, and a colon is always read as ː. The swap behind **Fix lookalikes** changes only those marked as sure. | The table itself, when those five are suspected, the guesses, and the fixes. |
+| Contradictory marks aren't applied. | A mark counts as usable exactly when it suits its letter and none of the letter's other marks clashes with it. Only usable marks are named or move a letter on the chart, though a blend may also be called prenasalized or nasalized for its nasal letter. No letter or blend is described with two marks that clash, as both voiceless and breathy or creaky, or as a voiced ejective. An ejective mark is never usable on an implosive or a glottal letter. | Most of the list of what clashes and what suits a letter, where a mark moves its letter to, and that joining the terms into a name adds only linking words. |
+| Contradictions are flagged. | The list of things to check names every two marks that clash on a letter, and every mark that doesn't suit its letter. It has a contradiction for a sound in which a consonant's marks clash with those of the known letter that's tied after it, and for ˈ and ˌ side by side. Between two letters, a mark that only moves its letter on the chart doesn't count, so a ring or a dental mark doesn't. Checking a sound finds no contradiction but those. | The wording, the fixes, which tie bar is pointed out, and the flag on the tile. |
+| Lookalikes are caught. | Each character in the table of lookalikes is suspected, apart from `,` `!` `~` `\|` and `3`, which have uses of their own. Each suspect is in the list of things to check, and nothing else is called a lookalike there. A character is only read as another if it's suspected, and a colon is always read as ː. The swap behind **Fix lookalikes** changes only those marked as sure. | The table itself, when those five are suspected, which are marked as sure, the guesses, and the fixes. |
 | One voicing mark never changes the place or the manner of an affricate or a double articulation. | If only one letter of such a pair has voicing marks, the two still blend with the same place and manner, and the blend shows each of those marks that's usable and that neither letter contradicts. The exception is a ring that lets an ejective mark apply, and so contradict a mark on the other letter, as in [dʰ͡ʒ̊ʼ]. Sharing loses no mark and adds none, and moves only a voicing mark. | Which letters make such a pair, that a sound's letters go through that sharing, and a pair that's tied to a third letter. |
 | Every symbol in color on the consonant chart is a sound of the transcription, and pressing it goes to that sound. | A sound is in just the slots that have the voicing, place and manner of one of its consonants. Each slot that a sound is in is found, along with the first sound that's in it, and no other slot is. | That the chosen sound comes before the first, and the symbol's spelling, labels, press and fit. |
 | The changes between neighbors are complete, and agree with their descriptions. | A feature is listed exactly when both sounds have it and its values differ. Each value is made of the terms that the sound's name has for that feature, or is a fixed word such as "plain" if there are none. Nasality, airstream and a consonant's lips follow from its marks, manner and letter. A bar in the lanes has the same value. | The terms themselves, that different things have different terms, and their order in a name. |
 
-The proofs stop at the values that the views are given, and say nothing of a call that panics. It's also proved that the list of things to check has the worst first, which matters since the page shows 50 at a time, that the consonant chart has a row and a column for each slot that it's asked to show, and that the lanes' stretch includes both neighbors of the chosen sound. The tables of letters and marks, the wording, the drawings and everything else that's drawn are only tested. The mouth is a sketch: it shows place, openness, rounding, nasality and voicing, and not finer marks such as palatalization.
+The proofs stop at the values that the views are given, and say nothing of a call that panics. It's also proved that the list of things to check has the worst first, which matters since the page shows 50 at a time, that the consonant chart has a row and a column for each slot that it's asked to show, and that the lanes' stretch includes both neighbors of the chosen sound. The tables of letters and marks, the vowel chart, Undo, the wording, the drawings and everything else that's drawn are only tested. The mouth is a sketch: it shows place, openness, rounding, nasality and voicing, and not finer marks such as palatalization.
 
 ## Where the brief was silent
 
 - Letters without a tie bar are separate sounds, so [tʃ] and [aɪ] are two each. A tie bar doesn't reach across a stress mark or a space, and is flagged there.
 - If two tied letters would make an affricate or a double articulation without their voicing marks (voiceless, voiced, breathy or creaky), and only one of them has such a mark, it counts for the whole sound. So [d͡ʒ̊], [d̥͡ʒ] and [ʤ̊] are each a voiceless postalveolar affricate. Letters stay apart if their voicing differs with no mark, as in [d͡ʃ], or if they have opposite marks, as in [d̬͡ʒ̊].
 - An ejective mark on such a pair goes by the whole sound's voicing. So [d̥͡ʒʼ] is an ejective, and [t̬͡sʼ] is an affricate with a contradiction, as [t͡s̬ʼ] is.
-- When two marks contradict each other, neither is applied. Both stay in view, with a button to remove either. Each such pair has a line of its own.
+- When two marks on a letter contradict each other, neither is applied. Both stay in view, with a button to remove either. Each such pair has a line of its own. If they're on two tied letters, each letter keeps its mark, and the tie is flagged.
 - When tied letters blend into one consonant, one of them may decide its place or its voicing. A mark that this overrules gets a note, and isn't in the description. So [t̪͡ʃ] is a voiceless postalveolar affricate with a note on its dental mark, and [n̥͡d] has one on its ring. A breathy, creaky or ejective mark is overruled along with its letter's voicing, as in [n̤͡t]. A mark that the blend bears out, as in [t̠͡ʃ], gets no note.
-- A lookalike is described as what it resembles, and flagged. If it could be two things, as in `k'a`, the page says what it guessed, and leaves it out of **Fix lookalikes**.
+- A lookalike is described as what it resembles, and flagged. If it could be two things, as in `k'a`, the page says what it guessed, and leaves it out of **Fix lookalikes**. That includes an apostrophe after any sound that could be an ejective, or with no sound after it.
+- A `3`, `!` or `|` that has a mark or a tie bar is taken for a lookalike, unless it's a 3 after another digit.
 - A raised ʰ or ⁿ belongs to the next letter at the start of a word or syllable, and before a consonant when it can't be the last sound's release, as in [aʰt] and [aⁿd].
 - Tone letters and tone numbers belong to the syllable, and aren't sounds. A letter that isn't in the IPA still counts as a sound. Its name has its marks, but it has no place, manner, height or lips to compare.
 - A name lists a letter's unknown marks in the order of their code points.
 - A slot in color on the consonant chart shows a sound of the transcription, spelled as on its tile, with its description as the tip and the spoken label. Of several sounds in one slot it shows the chosen one, or else the first, which pressing it goes to. A sound made in two places, such as [w], is in both columns.
-- The chart's columns widen to fit those symbols. Where two in a cell don't fit side by side, the voiced one goes below, and if that's not enough the chart scrolls sideways.
+- The vowel chart does the same for each letter that the transcription uses, so [ɛ̃] is in color where ɛ would be. A diphthong is whole at both of its ends.
+- The consonant chart's columns widen to fit those symbols. Where two in a cell don't fit side by side, the voiced one goes below, and if that's not enough the chart scrolls sideways.
+- A run of typing is one step of Undo, until it erases or pastes over something that it added.
+- Tab stops at the signs before the first sound and after the last, to show their names. The others are named beside the changes.
 - A fix leaves the whole text in composed form (NFC), which reads the same.
 
 ## The code
