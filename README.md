@@ -30,7 +30,7 @@ It's written in Stet, whose pages are experimental. It has only been tried in Ch
 | An unknown mark stays visible, and in its sound. | Grouping keeps every character in order, a sound never ends just before a mark (but for a raised one such as ʰ, with a letter straight after it), and each of its characters gets a step in the explanation. Each unknown mark of a sound is in its name, and is listed as something to check. That leaves out a cedilla in a sound that has a c, which may be part of ç. | Those cedillas, that every combining character in Unicode counts as a mark, how its code point is written, and that every character is on a tile. |
 | A known mark is never lost in silence. | Each one in a sound is either shown by the description, or named by something to check. A mark that's usable on a letter that stands alone is always shown. | Which letter of a tie a mark is on, what counts as showing a mark that moves the sound, such as a dental place for the dental mark, and what its step says. |
 | Contradictory marks aren't applied. | A mark counts as usable exactly when it suits its letter and none of the letter's other marks clashes with it. Only usable marks are named or move a letter on the chart, though a blend may also be called prenasalized or nasalized for its nasal letter. No letter or blend is described with two marks that clash, as both voiceless and breathy or creaky, or as a voiced ejective. An ejective mark is never usable on an implosive or a glottal letter. | Most of the list of what clashes and what suits a letter, where a mark moves its letter to, and that joining the terms into a name adds only linking words. |
-| Contradictions are flagged. | The list of things to check names every two marks that clash on a letter, and every mark that doesn't suit its letter. It has a contradiction for a sound in which a consonant's marks clash with those of the known letter that's tied after it, and for ˈ and ˌ side by side. Between two letters, a mark that only moves its letter on the chart doesn't count, so a ring or a dental mark doesn't. Checking a sound finds no contradiction but those. | The wording, the fixes, which tie bar is pointed out, and the flag on the tile. |
+| Contradictions are flagged. | The list of things to check names every two marks that clash on a letter, and every mark that doesn't suit its letter. It has a contradiction for a sound in which a consonant's marks clash with those of the known letter that's tied after it, and for ˈ and ˌ side by side. Between two letters, that leaves out a mark that only moves its letter on the chart, such as a ring. Checking a sound finds no contradiction but those. | The wording, the fixes, which tie bar is pointed out, and the flag on the tile. |
 | Lookalikes are caught. | Each character in the table of lookalikes is suspected, apart from `,` `!` `~` `\|` and `3`, which have uses of their own. Each suspect is in the list of things to check, and nothing else is called a lookalike there. A character is only read as another if it's suspected, and a colon is always read as ː. The swap behind **Fix lookalikes** changes only those marked as sure. | The table itself, when those five are suspected, which are marked as sure, the guesses, and the fixes. |
 | One voicing mark never changes the place or the manner of an affricate or a double articulation. | If only one letter of such a pair has voicing marks, the two still blend with the same place and manner, and the blend shows each of those marks that's usable and that neither letter contradicts. The exception is a ring that lets an ejective mark apply, and so contradict a mark on the other letter, as in [dʰ͡ʒ̊ʼ]. Sharing loses no mark and adds none, and moves only a voicing mark. | Which letters make such a pair, that a sound's letters go through that sharing, and a pair that's tied to a third letter. |
 | Every symbol in color on the consonant chart is a sound of the transcription, and pressing it goes to that sound. | A sound is in just the slots that have the voicing, place and manner of one of its consonants. Each slot that a sound is in is found, along with the first sound that's in it, and no other slot is. | That the chosen sound comes before the first, and the symbol's spelling, labels, press and fit. |
