@@ -263,7 +263,7 @@ fn check_ties(sound: Sound) -> List<Problem> {
     ]))
   }
 
-  (severity, detail, index) = worst_tie(sound.phones) else return problems
+  (severity, detail, index) = worst_tie(sound) else return problems
   joint = joint_before(sound, index)
 
   // A ligature such as ʧ has no tie bar to remove.
@@ -273,7 +273,10 @@ fn check_ties(sound: Sound) -> List<Problem> {
 }
 
 // Gives what's wrong, and the index of the phone that comes after that tie.
-fn worst_tie(phones: [Phone]) -> (Severity, Str, Size)? {
+fn worst_tie(sound: Sound) -> (Severity, Str, Size)? {
+  claim (result is some((:contradiction, _, _))) == has_contradictory_tie(sound)
+
+  phones = sound.phones
   for at in 1..phones.size {
     (first, second) = (phones[at - 1], phones[at])
     if first.consonant() is not none
