@@ -11,15 +11,6 @@ Paste a transcription or choose an example. Move along it by clicking a tile, or
 
 It's written in Stet, whose pages are experimental. It has only been tried in Chromium, and it uses whichever IPA font the device has.
 
-## Open questions for the owner
-
-- **Should [ɡ͡ǃʼ] be a voiced ejective click?** Some languages have them. Today it's a voiced click, with a note that its ejective mark isn't in the description, since nothing is described as both voiced and ejective.
-- **Should [t͡ʃ̚] be an unreleased affricate?** Today it's a contradiction, since ʃ has no closure, while [t̚͡ʃ] is accepted. A mark of release could count for the whole sound, as a voicing mark does.
-- **Which rule wins in [dʰ͡ʒ̊ʼ]?** One voicing mark should never break up an affricate, but letters with opposite marks stay apart. Today it comes apart, and is flagged as a contradiction.
-- **Should opposite voicing marks on tied letters be a contradiction?** [d̥͡ʒ̤] only gets a note, as [d͡ʃ] does.
-- **Should a mark reach its letter across a bracket or a tone letter?** Dictionaries write [i(ː)] and [ma˧ˀ˥]. Today the mark is shown by itself, as out of place, with a button to remove it.
-- **Should a raised letter take marks of its own?** In [aⁿ̥t] both the ⁿ and its ring go to the vowel, and that's flagged.
-
 ## The rules that it keeps
 
 | Rule | Proved, for any text | Only tested |
@@ -37,6 +28,14 @@ It's written in Stet, whose pages are experimental. It has only been tried in Ch
 | The changes between neighbors are complete, and agree with their descriptions. | A feature is listed exactly when both sounds have it and its values differ. Each value is made of the terms that the sound's name has for that feature, or is a fixed word such as "plain" if there are none. Nasality, airstream and a consonant's lips follow from its marks, manner and letter. A bar in the lanes has the same value. | The terms themselves, that different things have different terms, and their order in a name. |
 
 The proofs stop at the values that the views are given, and say nothing of a call that panics. It's also proved that the list of things to check has the worst first, which matters since the page shows 50 at a time, that the consonant chart has a row and a column for each slot that it's asked to show, and that the lanes' stretch includes both neighbors of the chosen sound. The tables of letters and marks, the vowel chart, Undo, the wording, the drawings and everything else that's drawn are only tested. The mouth is a sketch: it shows place, openness, rounding, nasality and voicing, and not finer marks such as palatalization.
+
+## Limits
+
+- [ɡ͡ǃʼ] is a voiced click, with a note that its ejective mark isn't in the description. Nothing is described as both voiced and ejective.
+- [t͡ʃ̚] is a contradiction, since an affricate's friction is its release. [t̚͡ʃ] is accepted.
+- In [dʰ͡ʒ̊ʼ] the rule on opposite marks wins over the rule on one voicing mark, so the letters stay apart and are flagged as a contradiction. [d̥͡ʒ̤] gets only a note, as [d͡ʃ] does.
+- A raised letter takes no marks of its own. In [aⁿ̥t] both the ⁿ and its ring go to the vowel, and that's flagged.
+- A reload within 300 ms of an edit may lose that edit.
 
 ## Where the brief was silent
 

@@ -248,3 +248,12 @@ test "each lookalike has a line of its own, whose fix is the symbol that it's re
 
   expect titles.size > 75
 }
+
+test "the limits that README.md lists are read as it says" {
+  expect found("ɡ͡ǃʼ") == ["note: ejective mark on ǃ isn’t in the description"]
+  expect transcribe("ɡ͡ǃʼ").sounds[0].name() == "voiced postalveolar click"
+  expect found("t͡ʃ̚ t̚͡ʃ") == ["contradiction: ʃ can’t be unreleased"]
+  expect found("dʰ͡ʒ̊ʼ") == ["contradiction: unusual tie in dʰ͡ʒ̊ʼ"]
+  expect found("d̥͡ʒ̤") == ["note: unusual tie in d̥͡ʒ̤"]
+  expect found("aⁿ̥t") == ["contradiction: a can’t be nasally released"]
+}
