@@ -142,3 +142,22 @@ test "a devoiced affricate is one affricate all over the page" {
   expect tab.texts(css(".all-sounds tbody tr:last-child td"))
     == ["4", "d͡ʒ̊", "voiceless postalveolar affricate", "voiceless", "postalveolar", "affricate"]
 }
+
+test "a dictionary's optional length stays with its vowel, all over the page" {
+  tab = open_tab("/")
+  paste_over(tab, "[bi(ː)n]")
+  tab.click(css("#sound-1"))
+  name = "long close front unrounded vowel (optionally long)"
+  expect tab.texts(css(".tile")) == ["b", "i(ː)", "n"] and tab.count(css(".all-clear")) == 1
+  expect tab.texts(css("#sound-name")) == [name]
+  expect tab.texts(css(".character")) == ["i", "(", "ː", ")"]
+  expect tab.texts(css(".step-title")) == ["letter", "opening bracket", "long", "closing bracket"]
+  expect tab.texts(css(".so-far")) == ["close front unrounded vowel", name]
+  expect tab.texts(css(".marker")) == ["i(ː)"]
+  expect tab.texts(css(".all-sounds tbody tr:nth-child(2) td"))
+    == ["2", "i(ː)", name, "voiced", "front", "vowel"]
+  expect tab.texts(css(".changes dd")) == ["bilabial → front", "plosive → vowel", "normal → long"]
+  tab.click("Next sound")
+  expect tab.texts(css(".changes dd"))
+    == ["front → alveolar", "vowel → nasal", "oral → nasal", "long → normal"]
+}
