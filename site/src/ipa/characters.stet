@@ -1,4 +1,5 @@
 // Decides what part each character of a transcription plays.
+import ./brackets { Scanned, find_brackets }
 import ./grouping { ends_in_tie }
 import ./letters { articulation_of, is_letter, is_vowel }
 import ./lookalikes { lookalike_of }
@@ -7,8 +8,13 @@ import ./parts { cedilla, compound_of }
 import ./signs { is_tone, sign_of }
 import ./suspicion { Neighbors, Suspicion, suspect }
 
-// A prefix is a mark that belongs to the letter after it.
-pub type Role = letter | prefix | mark | tie | stress | tone | sign
+// A prefix is a mark that belongs to the letter after it. A bracket round optional marks goes with
+// the nearest of them, and any other bracket is a sign.
+pub type Role = letter | prefix | prefix_bracket | mark | mark_bracket | tie | stress | tone | sign
+
+pub fn Role.leads(self) -> Bool { self is :prefix | :prefix_bracket }
+pub fn Role.trails(self) -> Bool { self is :mark | :mark_bracket }
+pub fn Role.is_bracket(self) -> Bool { self is :prefix_bracket | :mark_bracket }
 
 pub type Character {
   // The position in the decomposed text, counted in characters.
@@ -18,6 +24,8 @@ pub type Character {
   pub readonly meant: Char,
   pub readonly suspicion: Suspicion?,
   pub readonly role: Role,
+  // Whether it's a mark in round brackets.
+  pub readonly is_optional: Bool = false,
 }
   // Nothing is read as something else without being flagged.
   claim @meant == @typed or @suspicion is not none
@@ -30,6 +38,7 @@ pub type Character {
   claim if @typed is 'ˈ' | 'ˌ' { @role == :stress }
   claim if @typed is '\u{361}' | '\u{35C}' { @role == :tie }
   claim if @role == :prefix { mark_before(@meant) is not none }
+  claim if @role.is_bracket() { @typed is '(' | ')' }
 
 // Anything that isn't a letter or a known sign is a mark, so that it stays with the sound before
 // it.
@@ -44,6 +53,42 @@ pub fn role_of(symbol: Char) -> Role {
 pub fn classify(symbols: [Char]) -> List<Character> {
   claim result.map(character => character.typed) == symbols
   claim every at, character in result { character.at == at }
+
+  classify_through_brackets(find_brackets(symbols))
+}
+
+// Reads the text as if the brackets that hold marks weren't there, and then puts them back.
+pub fn classify_through_brackets(text: [Scanned]) -> List<Character> {
+  claim result.map(character => character.typed) == text.map(it => it.typed)
+  claim every at, character in result { character.at == at }
+
+  bare = classify_bare(text.filter(it => not it.holds_marks).map(it => it.typed))
+  var characters = List<Character>(), next = 0, depth = 0
+  for at, scanned in text {
+    if not scanned.holds_marks {
+      characters.push(Character { ..bare[next], at, is_optional: depth > 0 })
+      next += 1
+    } else if scanned.typed == '(' {
+      characters.push(bracket_of(bare[next], at, '('))
+      depth += 1
+    } else {
+      characters.push(bracket_of(bare[next - 1], at, ')'))
+      depth -= 1
+    }
+  }
+
+  characters
+}
+
+fn bracket_of(mark: Character, at: Size, typed: Char) -> Character {
+  proved require typed is '(' | ')'
+
+  role: Role = if mark.role == :prefix { :prefix_bracket } else { :mark_bracket }
+  Character { at, typed, meant: typed, suspicion: none, role }
+}
+
+fn classify_bare(symbols: [Char]) -> List<Character> {
+  claim result.map(character => character.typed) == symbols
 
   // A raised mark is only taken from the sound before it to be given to a letter, and never from
   // between a tie bar and its second letter.

@@ -10,9 +10,10 @@ pub type Piece { pub readonly characters: List<Character> }
   claim count_letters(@characters) <= count_ties(@characters) + 1
   claim if @characters.any(it => it.role == :letter) { has_letter_for_each_mark(@characters) }
 
-// A sound begins with a letter, or with one raised mark and then its letter.
+// A sound begins with a letter, or with a raised mark, any brackets of that, and then its letter.
 pub spec fn has_letter_for_each_mark(sound: [Character]) -> Bool {
-  starts_with_letter(sound) and every at in 1..sound.size { sound[at].role != :prefix }
+  starts_with_letter(sound)
+    and every at in lead_size(sound)..sound.size { not sound[at].role.leads() }
 }
 
 spec fn count_letters(characters: [Character]) -> Int { characters.count(it => it.role == :letter) }
@@ -21,17 +22,18 @@ spec fn count_ties(characters: [Character]) -> Int { characters.count(it => it.r
 pub fn Piece.start(self) -> Size { @characters[0].at }
 pub fn Piece.is_sound(self) -> Bool { @characters.any(character => character.role == :letter) }
 
-// Whether there's a tie bar with nothing after it but marks.
+// Whether there's a tie bar with nothing after it but marks and their brackets.
 pub spec fn ends_in_tie(characters: [Character]) -> Bool {
   any tie in 0..characters.size {
     characters[tie].role == :tie
-      and every later in tie + 1..characters.size { characters[later].role == :mark }
+      and every later in tie + 1..characters.size { characters[later].role.trails() }
   }
 }
 
-// A sound takes in the marks and tie bars that follow it, and the letter that follows a tie bar.
+// A sound takes in the marks that follow it, their brackets, its tie bars, and the letter that
+// follows a tie bar.
 spec fn is_needed(sound: [Character], next: Character) -> Bool {
-  next.role is :mark | :tie or (next.role == :letter and ends_in_tie(sound))
+  next.role.trails() or next.role == :tie or (next.role == :letter and ends_in_tie(sound))
 }
 
 pub spec fn may_end_before(piece: Piece, next: Character) -> Bool {
@@ -68,8 +70,12 @@ fn first_piece(characters: [Character]) -> Piece {
 }
 
 fn starts_with_letter(characters: [Character]) -> Bool {
-  first = characters.first() else return false
-  first.role == :letter or (first.role == :prefix and characters.get(1)?.role == Role.letter)
+  characters.get(lead_size(characters))?.role == Role.letter
+}
+
+// Counts the characters at the start that belong to a letter after them.
+pub fn lead_size(characters: [Character]) -> Size {
+  characters.find_where(character => not character.role.leads()) else characters.size
 }
 
 // Counts the characters of the sound that `characters` begins with.
@@ -81,17 +87,18 @@ fn sound_size(characters: [Character]) -> Size {
   claim count_letters(characters[..result]) <= count_ties(characters[..result]) + 1
   claim if characters.get(result) is some(next) { not is_needed(characters[..result], next) }
 
+  lead = lead_size(characters)
   var wants_letter = true
   for at, character in characters {
-    invariant if at == 0 or ends_in_tie(characters[..at]) { wants_letter }
+    invariant if at <= lead or ends_in_tie(characters[..at]) { wants_letter }
     invariant count_letters(characters[..at])
       <= count_ties(characters[..at]) + if wants_letter { 0 } else { 1 }
 
     match character.role {
       :letter if wants_letter => wants_letter = false
-      :prefix if at == 0 => {}
+      :prefix | :prefix_bracket if at < lead => {}
       :tie => wants_letter = true
-      :mark => {}
+      :mark | :mark_bracket => {}
       else => return at
     }
   }

@@ -2,7 +2,7 @@
 import ./articulation { Articulation }
 import ./characters { Character }
 import ./conflicts { clash, usable_marks }
-import ./grouping { has_letter_for_each_mark }
+import ./grouping { has_letter_for_each_mark, lead_size }
 import ./letters { articulation_of }
 import ./marks { Mark, mark_after, mark_before }
 import ./shared_voicing { is_in, share_voicing }
@@ -18,7 +18,7 @@ spec fn stands_for(source: Character, mark: Mark) -> Bool {
     :prefix => mark_before(source.meant) == mark
     :mark => mark_after(source.meant) == mark or (source.meant == 'ː' and mark == :overlong)
     :letter => compound_of(source.meant) is some(:marked(_, built_in)) and built_in == mark
-    :tie | :stress | :tone | :sign => false
+    :prefix_bracket | :mark_bracket | :tie | :stress | :tone | :sign => false
   }
 }
 
@@ -133,6 +133,7 @@ fn read_parts(characters: [Character]) -> List<Part> {
   claim every part in result { part.shared.is_empty() }
 
   spec is_whole = has_letter_for_each_mark(characters)
+  spec lead = lead_size(characters)
   var parts = List<Part>(), prefixes = List<Marking>()
   for at, source in characters {
     invariant every part in parts {
@@ -141,11 +142,10 @@ fn read_parts(characters: [Character]) -> List<Part> {
 
     invariant every marking in prefixes { characters.has(marking.source) }
     invariant every earlier in sources_in(parts) { characters.has(earlier) }
-    invariant if is_whole and at > 0 {
-      if at == 1 and characters[0].role == :prefix {
-        prefixes.size == 1 and prefixes[0].source == characters[0]
-      } else {
-        not parts.is_empty()
+    invariant if is_whole and at > lead { not parts.is_empty() }
+    invariant if at <= lead {
+      every i in 0..at {
+        if is_known_mark(characters[i]) { prefixes.any(it => it.source == characters[i]) }
       }
     }
 
@@ -155,7 +155,7 @@ fn read_parts(characters: [Character]) -> List<Part> {
       }
     }
 
-    invariant if is_whole and at > 1 {
+    invariant if is_whole and at > lead {
       every i in 0..at {
         if is_known_mark(characters[i]) { sources_in(parts).has(characters[i]) }
       }
@@ -167,7 +167,7 @@ fn read_parts(characters: [Character]) -> List<Part> {
         prefixes.push(Marking { mark, source })
       }
       :mark => if parts.pop() is some(last) { parts.push(with_mark(last, source)) }
-      :tie | :stress | :tone | :sign => {}
+      :prefix_bracket | :mark_bracket | :tie | :stress | :tone | :sign => {}
     }
   }
 

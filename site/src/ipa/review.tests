@@ -104,7 +104,7 @@ test "a mark that isn't known is reported, and no fix would remove it" {
 }
 
 const awkward =
-  "tskbagɚʧQc3 ˈˌ.:'’,?!|~°⁀˥ʰⁿʼː*\u{361}\u{325}\u{32C}\u{327}\u{31A}\u{348}\u{200B}".char_list()
+  "tskbagɚʧQc3 ˈˌ.:'’,?!|()~°⁀˥ʰⁿʼː*\u{361}\u{325}\u{32C}\u{327}\u{31A}\u{348}\u{200B}".char_list()
 
 fn awkward_text(picks: [u8]) -> Text {
   picks.map(pick => "{awkward[Int(pick) % awkward.size]}").join("")

@@ -75,7 +75,7 @@ pub fn check_placement(piece: Piece, later: [Piece]) -> Problem? {
       ])
     }
     :stress => check_stress(first, later)
-    :letter | :tone | :sign => none
+    :letter | :prefix_bracket | :mark_bracket | :tone | :sign => none
   }
 }
 

@@ -5,10 +5,9 @@ import ./glyphs { code_point, is_invisible }
 import ./letters { articulation_of }
 import ./lookalikes { lookalike_of }
 import ./marks { effect }
-import ./naming { name_of }
 import ./parts { cedilla }
 import ./ties { Segment }
-import ./transcription { Sound, phones_of }
+import ./transcription { Sound, name_so_far, phones_of }
 
 const set_aside = "This contradicts the rest of the sound, so it’s left out of the description."
 const decided_elsewhere = "Another letter of the tie decides this, so it isn’t in the description."
@@ -43,11 +42,12 @@ pub fn steps_of(sound: Sound) -> List<Step> {
       :letter if awaits_cedilla => ("letter", explain_articulation(articulation_of('ç')))
       :letter => ("letter", explain_letter(character))
       :tie => ("tie bar", "The letters on either side make one sound.")
+      :prefix_bracket | :mark_bracket => explain_bracket(character.typed)
       else => marks.get(character.at) else ("cedilla", "This is part of the letter ç.")
     }
 
     is_named = not awaits_cedilla and (at < most_names or at == characters.size - 1)
-    name = if is_named { name_of(phones_of(characters[..at + 1])) } else { "" }
+    name = if is_named { name_so_far(characters[..at + 1]) } else { "" }
     steps.push(Step { character, title: titled(explained.0, character), detail: explained.1, name })
   }
 
@@ -92,6 +92,11 @@ fn explain_articulation(articulation: Articulation?) -> Text {
     some(:vowel(vowel)) => "The tongue is {vowel.height.gesture} and {vowel.backness.gesture}, and the lips are {vowel.rounding.name}."
     none => "This letter isn’t on the IPA chart. It still counts as a sound."
   }
+}
+
+table explain_bracket(symbol: Char) -> (Text, Text) {
+  '('  => ("opening bracket", "Marks in round brackets are optional, so a speaker may go without them.")
+  else => ("closing bracket", "The optional marks end here.")
 }
 
 fn explain_unknown(symbol: Char) -> (Text, Text) {

@@ -47,7 +47,7 @@ pub fn signs_between(transcription: Transcription, first: Sound, second: Sound) 
 pub fn sign_label(piece: Piece) -> Text? {
   first = piece.characters[0]
   match first.role {
-    :stress | :sign => (try sign_of(first.meant)).label
+    :stress | :sign | :prefix_bracket | :mark_bracket => (try sign_of(first.meant)).label
     :tone => tone_name(piece.characters.map(character => character.typed))
     :letter | :prefix | :mark | :tie => none
   }

@@ -1,7 +1,7 @@
 import unicode
 import ./transcription { transcribe }
 
-const mixed = "taʧɚQc3 \nˈˌ.:'[|˥ʰⁿː*\u{361}\u{325}\u{327}\u{348}\u{200B}".char_list()
+const mixed = "taʧɚQc3 \nˈˌ.:'[()|˥ʰⁿː*\u{361}\u{325}\u{327}\u{348}\u{200B}".char_list()
 
 fn text_on(tile: Tile, sounds: [Sound]) -> Text {
   match tile {

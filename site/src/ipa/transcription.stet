@@ -4,6 +4,7 @@ import ./characters { Character, classify }
 import ./glyphs { spelling }
 import ./grouping { Piece, group, may_end_before }
 import ./naming { name_of, names_all_of, unknown_term }
+import ./optional { optional_note }
 import ./parts { holds_marks, is_unknown_mark, parts_of, unknown_in }
 import ./phone { Phone }
 import ./ties { Segment, blend_all }
@@ -38,7 +39,7 @@ pub fn Sound.name(self) -> Text {
   claim every phone in @phones { names_all_of(result, phone) }
 
   proof unknown_marks_reach_phones(self)
-  name_of(@phones)
+  name_of(@phones) + optional_note(@piece.characters, @segments)
 }
 
 proof fn unknown_marks_reach_phones(sound: Sound) {
@@ -82,6 +83,13 @@ pub fn Sound.kind(self) -> Kind {
 
 pub fn phones_of(characters: [Character]) -> List<Phone> {
   blend_all(parts_of(characters)).map(segment => segment.phone)
+}
+
+// Names the start of a sound.
+pub fn name_so_far(characters: [Character]) -> Text {
+  segments = blend_all(parts_of(characters))
+  if segments.is_empty() { return "" }
+  name_of(segments.map(segment => segment.phone)) + optional_note(characters, segments)
 }
 
 pub type Transcription { pub readonly pieces: List<Piece>, pub readonly sounds: List<Sound> }

@@ -1,0 +1,103 @@
+import ./changes { changes_between }
+import ./marks { Mark }
+import ./problem { mend_lookalikes }
+import ./review { review }
+import ./steps { steps_of }
+import ./tiles { words_of }
+import ./transcription { transcribe }
+
+// Writes the tiles with a space between them.
+fn tiles(text: Str) -> Text {
+  transcription = transcribe(text)
+  spellings = words_of(transcription)[0].map(tile => match tile {
+    :sound(index) => transcription.sounds[index].spelling()
+    :sign(spelling, _, _) | :stray(spelling) => spelling
+  })
+
+  spellings.join(" ")
+}
+
+fn names(text: Str) -> List<Text> { transcribe(text).sounds.map(sound => sound.name()) }
+
+fn found(text: Str) -> List<Text> {
+  review(transcribe(text)).map(problem => "{problem.severity.name}: {problem.title}")
+}
+
+test "a length sign in brackets is its vowel's, and is optional" {
+  expect tiles("[bi(ː)n]") == "[ b i(ː) n ]" and found("[bi(ː)n]").is_empty()
+  expect names("[bi(ː)n]")[1] == "long close front unrounded vowel (optionally long)"
+  expect names("[bi(:)n]") == names("[bi(ː)n]") and found("[bi(:)n]") == ["lookalike: colon"]
+  (optional, long) = (transcribe("[bi(ː)n]").sounds, transcribe("[biːn]").sounds)
+  for at in 1..3 {
+    expect changes_between(optional[at - 1], optional[at])
+      == changes_between(long[at - 1], long[at])
+  }
+}
+
+test "a raised letter takes its brackets to whichever sound it belongs to" {
+  expect tiles("[t(ʰ)ɒp]") == "[ t(ʰ) ɒ p ]" and tiles("[a(ʰ)t]") == "[ a (ʰ)t ]"
+  expect names("[t(ʰ)ɒp]")[0] == "aspirated voiceless alveolar plosive (optionally aspirated)"
+  expect names("[a(ʰ)t]") == [
+    "open front unrounded vowel",
+    "preaspirated voiceless alveolar plosive (optionally preaspirated)",
+  ]
+  expect tiles("ˈ(ⁿ)da") == "ˈ (ⁿ)d a" and found("ˈ(ⁿ)da").is_empty()
+  expect tiles("a(ːʰ)t") == "a(ː ʰ)t"
+}
+
+test "brackets may be in a tie, side by side or inside others" {
+  expect tiles("t(ʲ)\u{361}sa") == "t(ʲ)\u{361}s a" and tiles("t͡(ʲ)sa") == "t͡(ʲ)s a"
+  expect tiles("k(ʷ)(ʰ)a") == "k(ʷ)(ʰ) a" and tiles("k(ʷ(ʰ))a") == "k(ʷ(ʰ)) a"
+  expect tiles("(a(ː))") == "( a(ː) )"
+}
+
+test "a description says which of its marks are optional, and no others" {
+  expect names("k(ʷ)ʰ") == ["aspirated labialized voiceless velar plosive (optionally labialized)"]
+  expect names("k((ʷ)ʰ)ː")[0].ends_with("plosive (optionally labialized, optionally aspirated)")
+  expect names("d͡ʒ(\u{30A})") == ["voiceless postalveolar affricate (optionally voiceless)"]
+  expect names("a(\u{301})") == ["open front unrounded vowel, with high tone (optional high tone)"]
+  expect names("t(\u{32A})\u{361}ʃ") == ["voiceless postalveolar affricate (optional mark ◌̪)"]
+}
+
+test "any mark is named as optional, by its sound and by its last step" {
+  for mark in Mark.all {
+    for symbol in mark.spellings.chars {
+      sound = transcribe(if mark.goes_before() { "({symbol})Q" } else { "Q({symbol})" }).sounds[0]
+      expect sound.name().replace("optionally", "optional").ends_with("(optional {mark.label})")
+      expect steps_of(sound).last()?.name == sound.name()
+    }
+  }
+}
+
+test "an optional mark is checked as any other is" {
+  for text in ["[\u{12D}(ː)]", "[i\u{306}(ː)]"] {
+    expect found(text) == ["contradiction: i is marked both extra-short and long"]
+    expect names(text) == ["close front unrounded vowel (optional mark ː)"]
+  }
+
+  expect tiles("/fɑː(ʳ)/") == "/ f ɑː(ʳ) /" and found("/fɑː(ʳ)/") == ["unknown: mark ʳ on ɑ"]
+  expect review(transcribe("/fɑː(ʳ)/"))[0].detail.contains("U+02B3")
+  expect names("/fɑː(ʳ)/")[1]
+    == "long open back unrounded vowel, with unknown mark U+02B3 (optional mark ʳ)"
+}
+
+test "brackets that are empty or unclosed, or hold more than marks, are signs" {
+  expect tiles("[ˈbʌt(ə)n]") == "[ ˈ b ʌ t ( ə ) n ]" and names("[ˈbʌt(ə)n]").size == 5
+  expect names("[(ˌ)ʌn]").size == 2 and found("[(ˌ)ʌn]").is_empty()
+  for rest in "()ː;(ː;ː);(ː());(ːt);(\u{361})i;(⁀)i;(ː˥);(ː5);(ːˈ)t;(ː );[ː]".split(';') {
+    for character in transcribe("a{rest}").characters() {
+      expect not character.is_optional and not character.role.is_bracket()
+    }
+  }
+}
+
+test "an apostrophe in brackets is optional only where it's read as a mark" {
+  expect tiles("k(')a") == "k(') a" and tiles("ɪk(')sɛ") == "ɪ k ( ' ) s ɛ"
+  expect tiles("k(')(ʰ')a") == "k(') ( ʰ ' ) a"
+  expect mend_lookalikes(transcribe("(')ʌ(:)n").characters()) == "(')ʌ(ː)n"
+}
+
+test "marks with no sound to go to are out of place" {
+  expect tiles("[(ː)a]") == "[ ( ː ) a ]" and found("[(ː)a]") == ["misplaced: ː has no letter"]
+  expect found("a (ː)") == found("a˥(ː)") == ["misplaced: ː has no letter"]
+}
