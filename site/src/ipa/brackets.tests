@@ -1,6 +1,6 @@
 import ./changes { changes_between }
 import ./marks { Mark }
-import ./problem { mend_lookalikes }
+import ./problem { apply, mend_lookalikes }
 import ./review { review }
 import ./steps { steps_of }
 import ./tiles { words_of }
@@ -100,4 +100,17 @@ test "an apostrophe in brackets is optional only where it's read as a mark" {
 test "marks with no sound to go to are out of place" {
   expect tiles("[(ː)a]") == "[ ( ː ) a ]" and found("[(ː)a]") == ["misplaced: ː has no letter"]
   expect found("a (ː)") == found("a˥(ː)") == ["misplaced: ː has no letter"]
+}
+
+// What each fix of the first problem makes of the text.
+fn fixed(text: Str) -> List<Text> {
+  transcription = transcribe(text)
+  review(transcription)[0].fixes.map(fix => apply(fix, transcription.characters()))
+}
+
+test "a fix takes away the brackets that it empties in a sound, and no others" {
+  expect fixed("t(˭)ʰa()") == ["tʰa()", "t(˭)a()"]
+  expect fixed("t(˭ʰ)") == ["t(ʰ)", "t(˭)"]
+  expect fixed("(d((ʼ))\u{361}z)") == ["(d͡z)"]
+  expect fixed("bi(:)n") == ["bi(ː)n"] and fixed("(ː)a") == ["()a"]
 }

@@ -2,6 +2,7 @@
 import unicode
 import ./characters { Character }
 import ./glyphs { glyph }
+import ./grouping { group }
 
 // The worst come first.
 pub table Severity | label: Str {
@@ -43,9 +44,21 @@ pub fn replacement(character: Character, by: Str) -> Fix {
 
 pub fn apply(fix: Fix, characters: [Character]) -> Text {
   positions = Set.of(fix.positions)
-  spellings =
-    characters.map(it => if positions.has(it.at) { fix.replacement } else { "{it.typed}" })
-  unicode.nfc(spellings.join(""))
+  var text = ""
+  for piece in group(characters) {
+    for character in piece.characters {
+      if positions.has(character.at) {
+        text.add(fix.replacement)
+      } else if character.typed == ')' and text.ends_with("(") and piece.is_sound() {
+        // Brackets that the fix has emptied would cut their sound in two.
+        text.truncate(text.size - 1)
+      } else {
+        text.push_char(character.typed)
+      }
+    }
+  }
+
+  unicode.nfc(text)
 }
 
 pub fn is_sure_lookalike(character: Character) -> Bool {
