@@ -161,3 +161,11 @@ test "a dictionary's optional length stays with its vowel, all over the page" {
   expect tab.texts(css(".changes dd"))
     == ["front → alveolar", "vowel → nasal", "oral → nasal", "long → normal"]
 }
+
+test "a glottalized tone is one tone, and no mistake" {
+  tab = open_tab("/")
+  paste_over(tab, "[ma˧ˀ˥]")
+  expect tab.texts(css(".tile")) == ["m", "a"] and tab.texts(css(".sign")) == ["[", "˧ˀ˥", "]"]
+  expect tab.name_of(css(".sign", text: "˧ˀ˥")) == "glottalized rising tone"
+  expect tab.count(css(".all-clear")) == 1
+}

@@ -1,4 +1,3 @@
-import unicode
 import ./changes { value_of }
 import ./features { Feature }
 import ./naming { name_of }
