@@ -1,7 +1,9 @@
 import unicode
+import ./marks { Mark }
+import ./review { review }
 import ./transcription { transcribe }
 
-const mixed = "taʧɚQc3 \nˈˌ.:'[()|˥ʰⁿː*\u{361}\u{325}\u{327}\u{348}\u{200B}".char_list()
+const mixed = "taʧɚQc3 \nˈˌ.:'[()|˥ˀʰⁿː*\u{361}\u{325}\u{327}\u{348}\u{200B}".char_list()
 
 fn text_on(tile: Tile, sounds: [Sound]) -> Text {
   match tile {
@@ -17,4 +19,30 @@ test "every character but a space is on a tile, in its own word and in order" (p
     .map(word => word.map(tile => unicode.nfd(text_on(tile, transcription.sounds))).join(""))
   expect drawn.join(" ").replace("◌", "")
     == unicode.nfd(text).words().list().join(" ").replace("\u{200B}", "▯")
+}
+
+data ToneLetter { pick: u8, is_glottalized: Bool }
+type Tone = List<ToneLetter> where 1 <= it.size <= 4
+
+fn spell(letter: ToneLetter) -> Text {
+  "{"˥˦˧˨˩".char_list()[Int(letter.pick) % 5]}{if letter.is_glottalized { "ˀ" } else { "" }}"
+}
+
+fn labels(text: Str) -> List<Text> { transcribe(text).pieces.filter_map(sign_label) }
+
+test "a ˀ after any letters of a tone leaves it whole, and only adds to its name" (tone: Tone) {
+  typed = tone.map(spell).join("")
+  plain = labels(typed.replace("ˀ", ""))[0]
+  name = if typed.contains("ˀ") { "glottalized {plain}" } else { plain }
+  for after in ["", "]", " ta", ".ta", "ˈta", "ⁿda", "(t)a", "!"] {
+    transcription = transcribe("ma{typed}{after}")
+    expect words_of(transcription)[0][..3] == [Tile.sound(0), :sound(1), :sign(typed, name, 2)]
+    expect review(transcription).is_empty()
+  }
+}
+
+test "any other mark after a tone letter is out of place" {
+  for symbol in Mark.all.flat_map(mark => mark.spellings.char_list()).filter(it => it != 'ˀ') {
+    expect review(transcribe("ma˥{symbol}")).map(it => it.severity.name) == ["misplaced"]
+  }
 }
