@@ -5,7 +5,7 @@ import ./letters { articulation_of, is_letter, is_vowel }
 import ./lookalikes { lookalike_of }
 import ./marks { Mark, is_tie, mark_after, mark_before }
 import ./parts { cedilla, compound_of }
-import ./signs { is_tone, sign_of }
+import ./signs { is_tone, is_tone_letter, sign_of }
 import ./suspicion { Neighbors, Suspicion, suspect }
 
 // A prefix is a mark that belongs to the letter after it. A bracket round optional marks goes with
@@ -102,7 +102,14 @@ fn classify_bare(symbols: [Char]) -> List<Character> {
   for at, typed in symbols {
     invariant if ends_in_tie(characters) { previous is some(tie) and is_tie(tie) }
 
-    character = classify_one(at, typed, Neighbors { previous, marks, later: symbols[at + 1..] })
+    // A ˀ after a tone letter is part of the tone, unless a letter comes next and takes it as a
+    // prefix.
+    character = if typed == 'ˀ' and at > 0 and is_tone_letter(symbols[at - 1]) {
+      Character { at, typed, meant: typed, suspicion: none, role: :tone }
+    } else {
+      classify_one(at, typed, Neighbors { previous, marks, later: symbols[at + 1..] })
+    }
+
     if characters.last() is some(raised) and is_prefix(raised, previous, character) {
       characters[at - 1] = Character { ..raised, role: :prefix }
     }
@@ -146,7 +153,7 @@ fn track_marks(edit marks: List<Mark>, character: Character, previous: Char?) {
 // A raised letter such as ʰ belongs to the next letter if there's no sound before it. It also does
 // before a consonant, as in [aʰt] and [lⁿd], unless it could be the last sound's own release.
 fn is_prefix(raised: Character, before: Char?, next: Character) -> Bool {
-  if raised.role != :mark or mark_before(raised.meant) is none or next.role != :letter {
+  if raised.role is not :mark | :tone or mark_before(raised.meant) is none or next.role != :letter {
     return false
   }
 

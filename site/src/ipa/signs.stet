@@ -31,8 +31,10 @@ table pitch_of(symbol: Char) -> Int? {
   else => none
 }
 
+pub fn is_tone_letter(symbol: Char) -> Bool { pitch_of(symbol) is not none }
+
 pub fn is_tone(symbol: Char) -> Bool {
-  pitch_of(symbol) is not none or symbol is '0'..='9' | '⁰' | '¹' | '²' | '³' | '⁴'..='⁹'
+  is_tone_letter(symbol) or symbol is '0'..='9' | '⁰' | '¹' | '²' | '³' | '⁴'..='⁹'
 }
 
 table level_name(pitch: Int) -> Str {
@@ -43,8 +45,13 @@ table level_name(pitch: Int) -> Str {
   else => "extra-low"
 }
 
-// Names a run of tone letters. What digits mean depends on the language, so they aren't read.
 pub fn tone_name(symbols: [Char]) -> Text {
+  name = contour_name(symbols.filter(symbol => symbol != 'ˀ'))
+  if symbols.has('ˀ') { "glottalized {name}" } else { name }
+}
+
+// Names a run of tone letters. What digits mean depends on the language, so they aren't read.
+fn contour_name(symbols: [Char]) -> Text {
   pitches = symbols.filter_map(pitch_of)
   if pitches.is_empty() or pitches.size < symbols.size { return "tone number" }
   moves = List.filled_by(pitches.size - 1, i => pitches[i + 1] - pitches[i])

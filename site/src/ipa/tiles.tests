@@ -46,3 +46,15 @@ test "any other mark after a tone letter is out of place" {
     expect review(transcribe("ma˥{symbol}")).map(it => it.severity.name) == ["misplaced"]
   }
 }
+
+test "a ˀ is in a tone only straight after a tone letter, and with no letter next" {
+  expect labels("ma˧ˀ˥") == ["glottalized rising tone"]
+  expect labels("ma˨˩ˀ") == ["glottalized falling tone"]
+  expect labels("ma˥ˀta") == ["extra-high tone"]
+  expect transcribe("ma˥ˀta").sounds[2].name() == "preglottalized voiceless alveolar plosive"
+  expect transcribe("ma˥ˀa").sounds[2].spelling() == "ˀa"
+  expect transcribe("ma˥(ˀ)ta").sounds[2].spelling() == "(ˀ)t"
+  for text in ["ma˥ˀˀ", "ma2ˀ5", "ma˥ ˀ", "ma˧(ˀ)˥"] {
+    expect review(transcribe(text)).map(problem => problem.title) == ["ˀ has no letter"]
+  }
+}
