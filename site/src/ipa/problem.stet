@@ -44,30 +44,30 @@ pub fn replacement(character: Character, by: Str) -> Fix {
 
 pub fn apply(fix: Fix, characters: [Character]) -> Text {
   positions = Set.of(fix.positions)
-  var text = ""
+  var kept = List<Char>()
   for piece in group(characters) {
     for character in piece.characters {
       if positions.has(character.at) {
-        text.add(fix.replacement)
-      } else if character.typed == ')' and text.ends_with("(") and piece.is_sound() {
+        kept += fix.replacement.char_list()
+      } else if character.typed == ')' and kept.last() == '(' and piece.is_sound() {
         // Brackets that the fix has emptied would cut their sound in two.
-        text.truncate(text.size - 1)
+        _ = kept.pop()
       } else {
-        text.push_char(character.typed)
+        kept.push(character.typed)
       }
     }
   }
 
-  unicode.nfc(text)
+  composed(kept)
 }
+
+fn composed(symbols: [Char]) -> Text { unicode.nfc(symbols.map(symbol => "{symbol}").join("")) }
 
 pub fn is_sure_lookalike(character: Character) -> Bool {
   character.suspicion is some(suspicion) and suspicion.is_sure
 }
 
-pub fn mend_lookalikes(characters: [Character]) -> Text {
-  unicode.nfc(mended(characters).map(symbol => "{symbol}").join(""))
-}
+pub fn mend_lookalikes(characters: [Character]) -> Text { composed(mended(characters)) }
 
 fn mended(characters: [Character]) -> List<Char> {
   // Nothing is added or removed, and nothing changes that wasn't flagged as a sure lookalike.
