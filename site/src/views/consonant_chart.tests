@@ -164,3 +164,23 @@ test "a chart that's too wide for a phone scrolls by itself, and not with the pa
   tab.click("Go to long labialized voiceless glottal plosive")
   expect tab.texts(css(".counter")) == ["Sound 6 of 6"]
 }
+
+const wide = "[p͡fʰ t̪ʰ d͡ʒʷ t͡ɕʰ ʈ͡ʂʰ kʷʰ qʷʼ ħ h]"
+
+// The rows' headings stay put, and hide whatever scrolls under them.
+fn shows_chosen(tab: BrowserTab) -> Bool {
+  (frame, headings) = (tab.bounding_box(css(".scroller")), tab.bounding_box(css(".chart .corner")))
+  tab.bounding_boxes(css(".here"))
+    .any(it => headings.x + headings.width <= it.x and it.x + it.width <= frame.x + frame.width)
+}
+
+test "on a phone, a wide chart scrolls to the chosen sound" {
+  tab = open_tab("/")
+  tab.resize(390, 800)
+  paste_over(tab, wide)
+  expect tab.overflows_horizontally(css(".scroller"))
+  tab.click(css("#sound-8"))
+  expect tab.texts(css(".here")) == ["h"] and shows_chosen(tab)
+  tab.click(css("#sound-0"))
+  expect tab.texts(css(".here")) == ["p͡fʰ"] and shows_chosen(tab)
+}
