@@ -184,3 +184,30 @@ test "on a phone, a wide chart scrolls to the chosen sound" {
   tab.click(css("#sound-0"))
   expect tab.texts(css(".here")) == ["p͡fʰ"] and shows_chosen(tab)
 }
+
+type Move = choose(u8) | next | add(u8) | undo
+type Moves = List<Move> where it.size <= 4
+
+const additions = ["ʔʷː", "ᵐp͡fʷʰː", "k͡pʷʰ", "a", "."]
+
+test "the chart follows each change of the choice or the text, and the page stays put" (
+  moves: Moves,
+) {
+  set_time_limit(120s)
+  tab = open_tab("/#ipa={wide}")
+
+  // The controls are in view, and the chart is below the fold.
+  tab.resize(390, 800)
+  top = tab.bounding_box(css(".masthead"))
+  for move in moves {
+    match move {
+      :choose(pick) => tab.click(css("#sound-{Int(pick) % tab.count(css(".tile"))}"))
+      :next => tab.press_in(css(".tile[aria-current]"), "right")
+      :add(pick) => tab.paste("Transcription", additions[Int(pick) % additions.size])
+      :undo => if tab.is_enabled("Undo") { tab.click("Undo") }
+    }
+
+    expect tab.count(css(".scroller")) == 0 or shows_chosen(tab)
+    expect tab.bounding_box(css(".masthead")) == top
+  }
+}
