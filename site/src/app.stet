@@ -4,6 +4,7 @@ import widgets/tooltips
 import ./ipa/transcription { Sound }
 import ./session
 import ./views/change_bar { ChangeBar }
+import ./views/chart_scrolling { BrowserScrolling, ChartScrolling }
 import ./views/consonant_chart { ConsonantChart }
 import ./views/editor { Editor }
 import ./views/lane_table { LaneTable }
@@ -13,6 +14,8 @@ import ./views/sound_card { SoundCard }
 import ./views/sound_table { SoundTable }
 import ./views/strip { Strip, move_by_key }
 import ./views/vowel_chart { VowelChart }
+
+with ChartScrolling = BrowserScrolling {}
 
 const config = site.Config { base: "./" }
 

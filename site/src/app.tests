@@ -1,5 +1,5 @@
 import test_tabs { css, open_tab, role, wait }
-import ./helpers { paste_over }
+import ./helpers { NoScrolling, paste_over }
 
 with test_tabs
 
@@ -68,7 +68,8 @@ test "the keyboard can ask what the tone at the end of a word means" {
 
 type Picks = List<u8> where it.size <= 6
 
-test "Tab stops at just the signs that aren't named between two sounds" (picks: Picks) {
+test "Tab stops at just the signs that aren't named between two sounds" (picks: Picks)
+    with ChartScrolling = NoScrolling {} {
   symbols = "taˈˌ˥˩.↗‖ ".char_list()
   text = picks.map(pick => "{symbols[Int(pick) % symbols.size]}").join("")
   tab = open_tab("/#ipa={text}")

@@ -1,6 +1,8 @@
 import test_tabs { BrowserTab, css, open_tab, wait }
+import ./helpers { NoScrolling }
+import ./views/chart_scrolling { ChartScrolling }
 
-with test_tabs
+with test_tabs, ChartScrolling = NoScrolling {}
 
 test "an example starts at its first sound, and doesn't cost what was typed" {
   tab = open_tab("/")

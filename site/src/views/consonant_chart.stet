@@ -3,15 +3,23 @@ import ../figures/consonant_grid { Slot, grid_for, is_impossible, slots_of, slot
 import ../ipa/articulation { Voicing }
 import ../ipa/transcription { Sound }
 import ../session
+import ./chart_scrolling { ChartScrolling }
 
 pub view ConsonantChart(sound: Sound) {
   live used = slots_used(session.transcription.sounds)
   live grid = grid_for(@used.keys())
   live chosen = slots_of(sound)
 
+  task follow_choice {
+    restart on session.position, session.text
+
+    await next_draw()
+    ChartScrolling.show_chosen()
+  }
+
   <section class="panel chart consonant">
     <h2 class="eyebrow" id="consonant-chart">"On the consonant chart"</h2>
-    <div class="scroller">
+    <div class="scroller" id="consonant-scroller">
       <table aria-labelledby="consonant-chart">
         <thead>
           <tr>

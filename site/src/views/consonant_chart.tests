@@ -1,5 +1,6 @@
+import random
 import test_tabs { BrowserTab, css, open_tab }
-import ../helpers { paste_over }
+import ../helpers { NoScrolling, paste_over }
 import ../ipa/articulation { Manner, Place }
 import ../ipa/transcription { transcribe }
 
@@ -105,7 +106,7 @@ type Picks = List<(u8, u8)> where it.size <= 6
 test "every symbol in color is a sound as its tile has it, and goes to that very sound" (
   picks: Picks,
   choice: u8,
-) {
+) with ChartScrolling = NoScrolling {} {
   words = picks.map(
     ((
       letter,
@@ -185,29 +186,34 @@ test "on a phone, a wide chart scrolls to the chosen sound" {
   expect tab.texts(css(".here")) == ["p͡fʰ"] and shows_chosen(tab)
 }
 
-type Move = choose(u8) | next | add(u8) | undo
-type Moves = List<Move> where it.size <= 4
-
 const additions = ["ʔʷː", "ᵐp͡fʷʰː", "k͡pʷʰ", "a", "."]
 
-test "the chart follows each change of the choice or the text, and the page stays put" (
-  moves: Moves,
-) {
-  set_time_limit(120s)
+// Opening a tab in Chromium is slow, so the moves are drawn in one long run.
+test "the chart follows each change of the choice or the text, and the page stays put" {
+  set_time_limit(300s)
   tab = open_tab("/#ipa={wide}")
 
   // The controls are in view, and the chart is below the fold.
   tab.resize(390, 800)
   top = tab.bounding_box(css(".masthead"))
-  for move in moves {
-    match move {
-      :choose(pick) => tab.click(css("#sound-{Int(pick) % tab.count(css(".tile"))}"))
-      :next => tab.press_in(css(".tile[aria-current]"), "right")
-      :add(pick) => tab.paste("Transcription", additions[Int(pick) % additions.size])
-      :undo => if tab.is_enabled("Undo") { tab.click("Undo") }
+  var dice = random.new(1)
+  for _ in 0..60 {
+    match dice.below(4) {
+      0 => tab.click(css("#sound-{dice.below(tab.count(css(".tile")))}"))
+      1 => tab.press_in(css(".tile[aria-current]"), "right")
+      2 => tab.paste("Transcription", additions[dice.below(additions.size)])
+      else => if tab.is_enabled("Undo") { tab.click("Undo") }
     }
 
     expect tab.count(css(".scroller")) == 0 or shows_chosen(tab)
     expect tab.bounding_box(css(".masthead")) == top
   }
+}
+
+test "the chart follows a sound that an edit pushes out of view" {
+  tab = open_tab("/#ipa=h{wide}")
+  tab.resize(390, 800)
+  tab.visit("/#ipa=h")
+  tab.click("Undo")
+  expect tab.texts(css(".counter")) == ["Sound 1 of 10"] and shows_chosen(tab)
 }

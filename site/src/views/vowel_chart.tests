@@ -1,8 +1,9 @@
 import test_tabs { css, open_tab }
-import ../helpers { paste_over }
+import ../helpers { NoScrolling, paste_over }
 import ../ipa/transcription { transcribe }
+import ./chart_scrolling { ChartScrolling }
 
-with test_tabs
+with test_tabs, ChartScrolling = NoScrolling {}
 
 // The corners of the chart are at (110, 70), (450, 70), (275, 310) and (450, 310).
 test "a vowel is beside its dot, and its marks move it" {
