@@ -104,3 +104,13 @@ test "whatever has been in the field is in some text that Undo goes back to" (ed
 
   expect written.filter(earlier => not reached.any(it => is_within(earlier, it))).is_empty()
 }
+
+test "Back to an address with no # shows the first example, and Undo brings the link's text back" {
+  tab = open_tab("/")
+  tab.visit("/#ipa=[pa]")
+  tab.back()
+  expect tab.value("Transcription") == "[ˈt͡ʃʰæ̃m.pi.ən]"
+  tab.click("Undo")
+  wait(1s)
+  expect tab.value("Transcription") == "[pa]"
+}
