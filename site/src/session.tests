@@ -114,3 +114,20 @@ test "Back to an address with no # shows the first example, and Undo brings the 
   wait(1s)
   expect tab.value("Transcription") == "[pa]"
 }
+
+const addresses = ["/", "/#", "/#ipa=", "/#ipa=pa", "/#ipa=mi", "/#other"]
+
+test "an address shows what a fresh visit does, whether by a link, Back or Forward" {
+  (first, second) = (each(addresses), each(addresses))
+  if first == second { return }
+  fresh = [first, second].map(address => open_tab(address).value("Transcription"))
+  tab = open_tab(first)
+  tab.visit(second)
+  expect tab.value("Transcription") == fresh[1]
+  wait(1s)
+  tab.back()
+  expect tab.value("Transcription") == fresh[0]
+  wait(1s)
+  tab.forward()
+  expect tab.value("Transcription") == fresh[1]
+}
