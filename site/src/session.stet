@@ -7,7 +7,7 @@ import ./ipa/problem { Fix, apply, mend_lookalikes }
 import ./ipa/review { flagged_positions, review }
 import ./ipa/transcription { Sound, transcribe }
 
-pub var text: Text = text_in_address() else examples[0].text
+pub var text: Text = text_in_address()
 var wanted = 0
 var history = undo.History<Text>.new()
 
@@ -79,18 +79,19 @@ pub fn go_forward() {
 
 // The text is kept after the # of the address, so a reload or a link brings it back, and no host is
 // ever sent it. The prefix tells an emptied field from a first visit.
-fn text_in_address() -> Text? { router.fragment().strip_prefix("ipa=") }
+fn text_in_address() -> Text { router.fragment().strip_prefix("ipa=") else examples[0].text }
 
 task keep_in_address {
   restart on @text
 
   // Browsers limit how often the address may change, so this waits for a pause in the typing.
   await sleep(300ms)
-  if @text != (text_in_address() else examples[0].text) { router.replace("#ipa={@text}") }
+  if @text != text_in_address() { router.replace("#ipa={@text}") }
 }
 
 task follow_address {
   restart on router.fragment()
 
-  if text_in_address() is some(linked) and linked != @text { open(linked) }
+  linked = text_in_address()
+  if linked != @text { open(linked) }
 }
