@@ -34,3 +34,11 @@ test "the arrow keys on the picker's tabs don't move along the word" {
   expect tab.is_visible("Insert close front unrounded vowel")
   expect tab.texts(css(".counter")) == ["Sound 1 of 7"]
 }
+
+test "a symbol goes in at the caret after a link with CRLF line ends" {
+  tab = open_tab("/#ipa=pa%0D%0Ata%0D%0Aka")
+  tab.press_in("Transcription", "ctrl+end")
+  tab.click("Symbols")
+  tab.click("Insert voiced velar nasal")
+  expect tab.value("Transcription") == "pa\nta\nkaŋ"
+}
