@@ -42,3 +42,18 @@ test "a symbol goes in at the caret after a link with CRLF line ends" {
   tab.click("Insert voiced velar nasal")
   expect tab.value("Transcription") == "pa\nta\nkaŋ"
 }
+
+test "a symbol goes where a pasted one would, whatever line ends or odd characters a link has" {
+  between = each("%0A", "%0D", "%0D%0A", "%0A%0D", "%0D%0D%0A", "%00%C2%85%E2%80%A8%F0%9D%BC%8A")
+  tab = open_tab("/#ipa={between}pa{between}ka")
+  tab.press_in("Transcription", "ctrl+end")
+  tab.press("left")
+  tab.click("Symbols")
+  tab.click("Insert voiced velar nasal")
+
+  other = open_tab("/#ipa={between}pa{between}ka")
+  other.press_in("Transcription", "ctrl+end")
+  other.press("left")
+  other.paste("Transcription", "ŋ")
+  expect tab.value("Transcription") == other.value("Transcription")
+}
