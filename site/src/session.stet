@@ -79,7 +79,12 @@ pub fn go_forward() {
 
 // The text is kept after the # of the address, so a reload or a link brings it back, and no host is
 // ever sent it. The prefix tells an emptied field from a first visit.
-fn text_in_address() -> Text { router.fragment().strip_prefix("ipa=") else examples[0].text }
+fn text_in_address() -> Text {
+  linked = router.fragment().strip_prefix("ipa=") else return examples[0].text
+
+  // The field changes line ends in this way, and its caret counts in the changed text.
+  linked.replace("\r\n", "\n").replace("\r", "\n")
+}
 
 task keep_in_address {
   restart on @text
