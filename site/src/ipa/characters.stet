@@ -61,18 +61,26 @@ pub fn classify(symbols: [Char]) -> List<Character> {
 pub fn classify_through_brackets(text: [Scanned]) -> List<Character> {
   claim result.map(character => character.typed) == text.map(it => it.typed)
   claim every at, character in result { character.at == at }
+  claim if classify_bare(without_brackets(text)) returns plain {
+    result.filter(it => not it.role.is_bracket()).map(reading) == plain.map(reading)
+  }
 
-  bare = classify_bare(text.filter(it => not it.holds_marks).map(it => it.typed))
+  bare = classify_bare(without_brackets(text))
   var characters = List<Character>(), next = 0, depth = 0
   for at, scanned in text {
+    invariant next == text[..at].filter(it => not it.holds_marks).size
+    invariant characters.map(character => character.typed) == text[..at].map(it => it.typed)
+    invariant characters.filter(it => not it.role.is_bracket()).map(reading)
+      == bare[..next].map(reading)
+
     if not scanned.holds_marks {
       characters.push(Character { ..bare[next], at, is_optional: depth > 0 })
       next += 1
     } else if scanned.typed == '(' {
-      characters.push(bracket_of(bare[next], at, '('))
+      characters.push(bracket_of(bare.get(next)?.role, at, '('))
       depth += 1
     } else {
-      characters.push(bracket_of(bare[next - 1], at, ')'))
+      characters.push(bracket_of(bare.get(next - 1)?.role, at, ')'))
       depth -= 1
     }
   }
@@ -80,15 +88,24 @@ pub fn classify_through_brackets(text: [Scanned]) -> List<Character> {
   characters
 }
 
-fn bracket_of(mark: Character, at: Size, typed: Char) -> Character {
+fn without_brackets(text: [Scanned]) -> List<Char> {
+  text.filter(it => not it.holds_marks).map(it => it.typed)
+}
+
+spec fn reading(character: Character) -> (Char, Role, Suspicion?) {
+  (character.meant, character.role, character.suspicion)
+}
+
+fn bracket_of(nearest: Role?, at: Size, typed: Char) -> Character {
   proved require typed is '(' | ')'
 
-  role: Role = if mark.role == :prefix { :prefix_bracket } else { :mark_bracket }
+  role: Role = if nearest == Role.prefix { :prefix_bracket } else { :mark_bracket }
   Character { at, typed, meant: typed, suspicion: none, role }
 }
 
 fn classify_bare(symbols: [Char]) -> List<Character> {
   claim result.map(character => character.typed) == symbols
+  claim every character in result { not character.role.is_bracket() }
 
   // A raised mark is only taken from the sound before it to be given to a letter, and never from
   // between a tie bar and its second letter.
@@ -101,15 +118,12 @@ fn classify_bare(symbols: [Char]) -> List<Character> {
   var characters = List<Character>(), previous: Char? = none, marks = List<Mark>()
   for at, typed in symbols {
     invariant if ends_in_tie(characters) { previous is some(tie) and is_tie(tie) }
-
-    // A ˀ after a tone letter is part of the tone, unless a letter comes next and takes it as a
-    // prefix.
-    character = if typed == 'ˀ' and at > 0 and is_tone_letter(symbols[at - 1]) {
-      Character { at, typed, meant: typed, suspicion: none, role: :tone }
-    } else {
-      classify_one(at, typed, Neighbors { previous, marks, later: symbols[at + 1..] })
+    invariant if characters.last() is some(last) and glottalizes_tone(last) {
+      at >= 2 and characters[at - 2].role == :tone
     }
 
+    around = Neighbors { previous, marks, later: symbols[at + 1..] }
+    character = classify_one(at, typed, around, characters.last())
     if characters.last() is some(raised) and is_prefix(raised, previous, character) {
       characters[at - 1] = Character { ..raised, role: :prefix }
     }
@@ -122,10 +136,14 @@ fn classify_bare(symbols: [Char]) -> List<Character> {
   characters
 }
 
-fn classify_one(at: Size, typed: Char, around: Neighbors) -> Character {
+fn classify_one(at: Size, typed: Char, around: Neighbors, last: Character?) -> Character {
   suspicion = suspect(typed, around)
   meant = suspicion?.meant else typed
-  Character { at, typed, meant, suspicion, role: role_of(meant) }
+  follows_tone_letter = last is some(it) and it.role == :tone and is_tone_letter(it.typed)
+
+  // Such a ˀ is part of the tone, unless a letter comes next and takes it as a prefix.
+  role: Role = if typed == 'ˀ' and follows_tone_letter { :tone } else { role_of(meant) }
+  Character { at, typed, meant, suspicion, role }
 }
 
 // The last letter or sign so far. It's the same however a letter is spelled: d for both ᵭ and d̴,
@@ -153,9 +171,8 @@ fn track_marks(edit marks: List<Mark>, character: Character, previous: Char?) {
 // A raised letter such as ʰ belongs to the next letter if there's no sound before it. It also does
 // before a consonant, as in [aʰt] and [lⁿd], unless it could be the last sound's own release.
 fn is_prefix(raised: Character, before: Char?, next: Character) -> Bool {
-  if raised.role is not :mark | :tone or mark_before(raised.meant) is none or next.role != :letter {
-    return false
-  }
+  if raised.role != :mark and not glottalizes_tone(raised) { return false }
+  if mark_before(raised.meant) is none or next.role != :letter { return false }
 
   previous = before else return true
   match role_of(previous) {
@@ -163,6 +180,10 @@ fn is_prefix(raised: Character, before: Char?, next: Character) -> Bool {
     :tie => false
     else => true
   }
+}
+
+fn glottalizes_tone(character: Character) -> Bool {
+  character.role == :tone and character.typed == 'ˀ'
 }
 
 fn could_release(symbol: Char, letter: Char) -> Bool {
