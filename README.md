@@ -11,14 +11,20 @@ Paste a transcription or choose an example. Move along it by clicking a tile, or
 
 It's written in Stet, whose pages are experimental. It has only been tried in Chromium, and it uses whichever IPA font the device has.
 
+## Open questions for the owner
+
+- **Should [ma˧(ˀ)˥] be an optionally glottalized tone?** Today its ˀ is out of place, since it isn't straight after a tone letter and has no sound to go to.
+- **Should a ˀ join a tone number too, as in [ma2ˀ5]?** Today it only joins tone letters, so this one is out of place.
+
 ## The rules that it keeps
 
 | Rule | Proved, for any text | Only tested |
 |-|-|-|
 | Letters joined by a tie bar are one sound. | A sound never ends between a tie bar and the letter after it, even with marks between them. It has at most one more letter than it has tie bars. | Which characters are letters, and the name that tied letters get. |
-| Stress marks never count as sounds. | No sound is ˈ or ˌ, or has one in it. | Reading an apostrophe or a comma as stress. |
+| Stress marks and tones never count as sounds. | No sound is ˈ or ˌ, or has one in it. | Reading an apostrophe or a comma as stress, and all about tones. |
+| Round brackets round a sound's marks never change how many sounds there are, or their features. | Every other character is read just as it is without the brackets that were found to hold marks: as the same symbol, in the same role, and with the same suspicion. | Finding those brackets, that the sounds, their features and their checks then come out the same, and which marks are called optional. |
 | Precomposed and combining spellings are described alike. | Two texts with the same Unicode decomposition (NFD) have exactly the same reading. | That ɚ, ɝ, ɫ and ʧ, which Unicode doesn't decompose, are named as their longer spellings are, and have the same effect on their neighbors. |
-| An unknown mark stays visible, and in its sound. | Grouping keeps every character in order, a sound never ends just before a mark (but for a raised one such as ʰ, with a letter straight after it), and each of its characters gets a step in the explanation. Each unknown mark of a sound is in its name, and is listed as something to check. That leaves out a cedilla in a sound that has a c, which may be part of ç. | Those cedillas, that every combining character in Unicode counts as a mark, how its code point is written, and that every character is on a tile. |
+| An unknown mark stays visible, and in its sound. | Grouping keeps every character in order, a sound never ends just before a mark (but for a raised one such as ʰ, with a letter straight after it or its brackets), and each of its characters gets a step in the explanation. Each unknown mark of a sound is in its name, and is listed as something to check. That leaves out a cedilla in a sound that has a c, which may be part of ç. | Those cedillas, that every combining character in Unicode counts as a mark, how its code point is written, and that every character is on a tile. |
 | A known mark is never lost in silence. | Each one in a sound is either shown by the description, or named by something to check. A mark that's usable on a letter that stands alone is always shown. | Which letter of a tie a mark is on, what counts as showing a mark that moves the sound, such as a dental place for the dental mark, and what its step says. |
 | Contradictory marks aren't applied. | A mark counts as usable exactly when it suits its letter and none of the letter's other marks clashes with it. Only usable marks are named or move a letter on the chart, though a blend may also be called prenasalized or nasalized for its nasal letter. No letter or blend is described with two marks that clash, as both voiceless and breathy or creaky, or as a voiced ejective. An ejective mark is never usable on an implosive or a glottal letter. | Most of the list of what clashes and what suits a letter, where a mark moves its letter to, and that joining the terms into a name adds only linking words. |
 | Contradictions are flagged. | The list of things to check names every two marks that clash on a letter, and every mark that doesn't suit its letter. It has a contradiction for a sound in which a consonant's marks clash with those of the known letter that's tied after it, and for ˈ and ˌ side by side. Between two letters, that leaves out a mark that only moves its letter on the chart, such as a ring. Checking a sound finds no contradiction but those. | The wording, the fixes, which tie bar is pointed out, and the flag on the tile. |
@@ -47,20 +53,24 @@ The proofs stop at the values that the views are given, and say nothing of a cal
 - A lookalike is described as what it resembles, and flagged. If it could be two things, as in `k'a`, the page says what it guessed, and leaves it out of **Fix lookalikes**. That includes an apostrophe after any sound that could be an ejective, or with no sound after it.
 - A `3`, `!` or `|` that has a mark or a tie bar is taken for a lookalike, unless it's a 3 after another digit.
 - A raised ʰ or ⁿ belongs to the next letter at the start of a word or syllable, and before a consonant when it can't be the last sound's release, as in [aʰt] and [aⁿd].
+- Round brackets that hold nothing but marks, known or not, make those marks optional. They go to the sound that they'd go to without the brackets, whose tile keeps the brackets and whose name ends as in "(optionally long)". A mark that's unknown or left out of the description is only pointed to, as in "(optional mark ʳ)". Marks with no sound to go to are out of place.
+- Such brackets may hold others, as in [k(ʷ(ʰ))]. Each bracket goes with its nearest mark, so [a(ːʰ)t] has the tiles `a(ː` and `ʰ)t`. A lookalike counts as a mark where it would be read as one, so the apostrophe is optional in `k(')a`, and is stress in `(')a`. Any other brackets are signs.
+- A ˀ straight after a tone letter is part of that tone, unless a letter follows it at once. So [ma˧ˀ˥] has a glottalized rising tone, and [ma˥ˀta] a preglottalized t.
 - Tone letters and tone numbers belong to the syllable, and aren't sounds. A letter that isn't in the IPA still counts as a sound. Its name has its marks, but it has no place, manner, height or lips to compare.
 - A name lists a letter's unknown marks in the order of their code points.
 - A slot in color on the consonant chart shows a sound of the transcription, spelled as on its tile, with its description as the tip and the spoken label. Of several sounds in one slot it shows the chosen one, or else the first, which pressing it goes to. A sound made in two places, such as [w], is in both columns.
 - The vowel chart does the same for each letter that the transcription uses, so [ɛ̃] is in color where ɛ would be. A diphthong is whole at both of its ends.
-- The consonant chart's columns widen to fit those symbols. Where two in a cell don't fit side by side, the voiced one goes below, and if that's not enough the chart scrolls sideways.
+- The consonant chart's columns widen to fit those symbols. Where two in a cell don't fit side by side, the voiced one goes below, and if that's not enough the chart scrolls sideways. Whenever the choice or the text changes, it scrolls as far as it takes to show the chosen sound, in the nearer of its places, and the page stays put.
+- A link, Back or Forward shows what a fresh visit to that address would, and can be undone. A link's CR and CRLF line ends become LF, as they do in the field.
 - A run of typing is one step of Undo, until it erases or pastes over something that it added.
 - Tab stops at the signs before the first sound and after the last, to show their names. The others are named beside the changes.
-- A fix leaves the whole text in composed form (NFC), which reads the same.
+- A fix leaves the whole text in composed form (NFC), which reads the same. It takes away any brackets that it empties in a sound.
 
 ## The code
 
-- site/src/ipa/ has the rules, with no state or views. Start at transcription.stet: text is decomposed, classified (characters), grouped (grouping), and described (parts, shared_voicing, phone, ties, naming). review.stet finds the problems. reporting.stet and feature_values.stet define what the claims ask of the problems and the changes, and containing.stet and shared_voicing_proof.stet have lemmas. None of those four is built into the page.
+- site/src/ipa/ has the rules, with no state or views. Start at transcription.stet: text is decomposed, classified (brackets, characters), grouped (grouping), and described (parts, shared_voicing, phone, ties, naming, optional). review.stet finds the problems. reporting.stet and feature_values.stet define what the claims ask of the problems and the changes, and containing.stet and shared_voicing_proof.stet have lemmas. None of those four is built into the page.
 - site/src/figures/ has the geometry of the charts, the mouth and the lanes.
-- site/src/session.stet has the state, and site/src/views/ draws it.
+- site/src/session.stet has the state, and site/src/views/ draws it. Scrolling the consonant chart needs Chromium, so page tests with many runs use `NoScrolling` from helpers.tests.
 
 The page uses Stet's look, icons, tabs, tooltips, toasts, list_keys, extra/undo and extra/data_table. It leaves these, which might have fitted:
 
