@@ -53,7 +53,7 @@ test "brackets may be in a tie, side by side or inside others" {
 
 test "a description says which of its marks are optional, and no others" {
   expect names("k(ʷ)ʰ") == ["aspirated labialized voiceless velar plosive (optionally labialized)"]
-  expect names("k((ʷ)ʰ)ː")[0].ends_with("plosive (optionally labialized, optionally aspirated)")
+  expect names("k((ʷ)ʰ)ː")[0].ends_with("plosive (optionally aspirated, optionally labialized)")
   expect names("d͡ʒ(\u{30A})") == ["voiceless postalveolar affricate (optionally voiceless)"]
   expect names("a(\u{301})") == ["open front unrounded vowel, with high tone (optional high tone)"]
   expect names("t(\u{32A})\u{361}ʃ") == ["voiceless postalveolar affricate (optional mark ◌̪)"]
@@ -113,4 +113,9 @@ test "a fix takes away the brackets that it empties in a sound, and no others" {
   expect fixed("t(˭ʰ)") == ["t(ʰ)", "t(˭)"]
   expect fixed("(d((ʼ))\u{361}z)") == ["(d͡z)"]
   expect fixed("bi(:)n") == ["bi(ː)n"] and fixed("(ː)a") == ["()a"]
+}
+
+test "mending a lookalike among optional marks leaves the sound as it was described" {
+  text = "t(\u{31A}~)"
+  expect names(mend_lookalikes(transcribe(text).characters())) == names(text)
 }

@@ -11,7 +11,10 @@ pub fn optional_note(characters: [Character], segments: [Segment]) -> Text {
   optional = characters.filter(character => character.is_optional)
   if optional.is_empty() { return "" }
   shown = shown_marks(segments)
-  " ({optional.map(character => optional_term(character, shown.get(character.at))).join(", ")})"
+  terms = optional.map(character => optional_term(character, shown.get(character.at)))
+
+  // Unicode reorders marks when a lookalike between them is mended, so the terms are sorted.
+  " ({terms.sorted().join(", ")})"
 }
 
 // A mark that's unknown or left out is only pointed to, since the sound isn't what its label says.
