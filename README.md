@@ -2,7 +2,7 @@
 
 A web page that explains a transcription in the International Phonetic Alphabet. It groups the text into sounds, and for each one shows what every mark adds, how the mouth makes it, where it is on the consonant or vowel chart, and which features change from its neighbor. It points out contradictory marks, and ordinary characters that only look right, such as a colon typed for the length sign.
 
-Paste a transcription or choose an example. Move along it by clicking a tile, or with the left and right arrow keys. **Symbols** has the characters that a keyboard lacks, and every fix can be undone. The text is kept after the `#` of the address, so you can share it as a link. There's no server, and nothing is sent anywhere.
+Paste a transcription or choose an example. Move along it by clicking a tile, or with the left and right arrow keys. **Symbols** has the characters that a keyboard lacks, and every fix can be undone. The text is kept after the `#` of the address, so you can share it as a link. There's no server, and nothing is sent anywhere. **Compare** lines your transcription up with a teacher's or a dictionary's.
 
     stet run --watch    # serves it at http://127.0.0.1:8080
     stet test           # runs the tests, some of them in Chromium
@@ -13,8 +13,8 @@ It's written in Stet, whose pages are experimental. It has only been tried in Ch
 
 ## Open questions for the owner
 
-- **Should [ma˧(ˀ)˥] be an optionally glottalized tone?** Today its ˀ is out of place, since it isn't straight after a tone letter and has no sound to go to.
-- **Should a ˀ join a tone number too, as in [ma2ˀ5]?** Today it only joins tone letters, so this one is out of place.
+- **Should a non-syllabic vowel take stress and tone?** The ticket gives them to a vowel, so today the stress of [ˈi̯a] is on i̯, and comparing it with [ˈja] gives two notes.
+- **Should a reference's [d(̥)] match my [t]?** [d̥] does. But an optional mark only counts against a sound that has it too, and t has no ring, so today they differ in voicing.
 
 ## The rules that it keeps
 
@@ -41,7 +41,20 @@ The proofs stop at the values that the views are given, and say nothing of a cal
 - [t͡ʃ̚] is a contradiction, since an affricate's friction is its release. [t̚͡ʃ] is accepted.
 - In [dʰ͡ʒ̊ʼ] the rule on opposite marks wins over the rule on one voicing mark, so the letters stay apart and are flagged as a contradiction. [d̥͡ʒ̤] gets only a note, as [d͡ʃ] does.
 - A raised letter takes no marks of its own. In [aⁿ̥t] both the ⁿ and its ring go to the vowel, and that's flagged.
+- The ˀ of [ma˧(ˀ)˥] is out of place, since it isn't straight after a tone letter and has no sound to go to. So is the ˀ of [ma2ˀ5], since a ˀ doesn't join a tone number.
+- A comparison shows the line-up that costs least, which isn't always what the writer meant. A same or left-out column costs 0, and a missing or extra one 3. A different one costs 1 for each feature that **What changes** would list, and at least 1, plus 2 if only one of its sounds contains a vowel. Between equal totals, the first column where they part decides: a pair comes first, and then a reference sound alone. So in [atta] and [ata] it's the second t that's missing.
+- Each text of a comparison may have 500 sounds. Beyond that the page says that it's too long to compare, and explains yours as usual.
 - A reload within 300 ms of an edit may lose that edit.
+
+## Comparing with a reference
+
+- **Compare** opens the Reference field, which is read by the same rules as yours, and has its own things to check. Symbols types into the field last used. Examples and Clear change only yours. Undo covers both fields, and opening and closing the comparison. While the reference has no sounds, nothing is compared.
+- The address of a comparison is `#ref=…&ipa=…`. One that begins `#ipa=` is all yours, whatever follows, and opens with no comparison.
+- Each column is same, different, missing from yours, extra in yours, or left out. Pressing one says how it differs and chooses your sound. The column also follows the chosen sound, and the arrow keys move along the columns while one has the focus.
+- Two sounds are the same if their descriptions agree, apart from what's called optional, and they have the same contradictory marks, on whichever of their letters. A mark that's only overruled, as in [t̪͡ʃ], makes no difference. Where no feature explains a difference, or a letter is unknown, the page gives both descriptions.
+- An optional mark in the reference counts only against a sound that has that mark too, in any spelling, or built in as in ɚ and [n͡d]. Between two diphthongs it has to be on the same vowel. An optional mark of yours always counts.
+- A reference sound may be left out if it's the only sound in a pair of round brackets, whatever signs are in there with it. It then isn't counted in the summary.
+- A stress mark belongs to the first vowel or syllabic consonant after it in its word, and a tone to the last one before it. Only a space or a line end ends a word. A pair that differs in stress, tone or both gets one note, which changes no cost and no count. Tone numbers are the same whether or not they're raised.
 
 ## Where the brief was silent
 
