@@ -81,6 +81,8 @@ pub fn Sound.kind(self) -> Kind {
   }
 }
 
+pub fn Sound.has_vowel(self) -> Bool { @phones.any(phone => phone.vowel() is not none) }
+
 pub fn phones_of(characters: [Character]) -> List<Phone> {
   blend_all(parts_of(characters)).map(segment => segment.phone)
 }
