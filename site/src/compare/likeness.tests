@@ -1,10 +1,5 @@
 import ../ipa/samples { Sample, spell }
-import ../ipa/transcription { transcribe }
-
-fn only_sound(text: Str) -> Sound {
-  [sound] = transcribe(text).sounds else panic("this needs one sound")
-  sound
-}
+import ./sounds { only_sound }
 
 fn cost(reference: Str, mine: Str) -> Int {
   cost_between(profile_of(only_sound(reference)), profile_of(only_sound(mine)))

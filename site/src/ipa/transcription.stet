@@ -28,6 +28,13 @@ fn sound_of(piece: Piece) -> Sound {
   Sound { piece, segments, phones: segments.map(segment => segment.phone) }
 }
 
+// The sound that it would be without the marks at these positions.
+pub fn Sound.without(self, positions: [Size]) -> Sound {
+  if positions.is_empty() { return self }
+  kept = @piece.characters.filter(character => not positions.has(character.at))
+  sound_of(group(kept).first_where(piece => piece.is_sound()) else panic("its letters are kept"))
+}
+
 pub fn Sound.name(self) -> Text {
   // Each mark that the page doesn't know is named by its code point.
   claim every character in @piece.characters {
