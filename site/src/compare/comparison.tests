@@ -1,0 +1,67 @@
+import ../ipa/transcription { transcribe }
+import ./sounds { columns_of }
+
+// Writes a same column as its sound, a different one as t>d, a missing one as -t, an extra one as
+// +t, and one that's left out as (t).
+fn lined(reference: Str, mine: Str) -> Text {
+  (theirs, ours) = (transcribe(reference).sounds, transcribe(mine).sounds)
+  written = columns_of(reference, mine).map(column => {
+    above = column.slot.reference().map(i => theirs[i].spelling()) else ""
+    below = column.slot.mine().map(j => ours[j].spelling()) else ""
+    match column.verdict {
+      :same => below
+      :different => "{above}>{below}"
+      :missing => "-{above}"
+      :extra => "+{below}"
+      :left_out => "({above})"
+    }
+  })
+
+  written.join(" ")
+}
+
+fn summed(reference: Str, mine: Str) -> Text { summary(columns_of(reference, mine)) }
+
+test lined {
+  "[stɑp]", "[tʰɑpə]"     => "-s t>tʰ ɑ p +ə"
+  "[t͡ʃiːz]", "[ʧi:z]"     => "ʧ i: z"
+  "[t͡ʃiːz]", "[tʃiːz]"    => "+t t͡ʃ>ʃ iː z"
+  "[t͈a]", "[ta]"          => "t͈>t a"
+  "[bi]", "[bĭː]"         => "b i>ĭː"
+  "[Qa]", "[Wa]"          => "Q>W a"
+  "[ˈbʌt(ə)n]", "[ˈbʌtn]" => "b ʌ t (ə) n"
+  "[bin]", "[bi(ː)n]"     => "b i>i(ː) n"
+  "[ɡlɑːsɪz]", "[dæθə]"   => "ɡ>d -l ɑː>æ s>θ ɪ>ə -z"
+  "[atta]", "[ata]"       => "a t -t a"
+  "[pa]", "[ap]"          => "-p a +p"
+  "[mɪɫk]", "[mɪʊk]"      => "m ɪ ɫ>ʊ k"
+  "ˈp a˥ ː|", "/pa/"      => "p a"
+}
+
+test "only a reference sound that's alone in its round brackets may be left out" {
+  expect lined("(a)(p i)(t)", "") == "(a) -p -i (t)"
+  expect lined("((a)p)(ˈi˥ )(u(ː))", "") == "(a) -p (i) (u(ː))"
+  expect lined("[a] i) (u", "") == "-a -i -u"
+  expect lined("p", "p(ə)") == "p +ə" and lined("p(ə)", "pɪ") == "p ə>ɪ"
+}
+
+test summed {
+  "[stɑp]", "[tʰɑpə]"      => "2 of 4 sounds match: 1 different, 1 missing, 1 extra"
+  "[stɑp]", ""             => "0 of 4 sounds match: 0 different, 4 missing, 0 extra"
+  "[t͡ʃiːz]", "[ʧi:z]"      => "3 of 3 sounds match: 0 different, 0 missing, 0 extra"
+  "[t͡ʃiːz]", "[tʃiːz]"     => "2 of 3 sounds match: 1 different, 0 missing, 1 extra"
+  "[\u{E3}]", "[a\u{303}]" => "1 of 1 sounds match: 0 different, 0 missing, 0 extra"
+  "[ˈbʌt(ə)n]", "[ˈbʌtn]"  => "4 of 4 sounds match: 0 different, 0 missing, 0 extra"
+  "[ˈbʌt(ə)n]", "[ˈbʌtən]" => "5 of 5 sounds match: 0 different, 0 missing, 0 extra"
+  "[bi(ː)n]", "[bin]"      => "3 of 3 sounds match: 0 different, 0 missing, 0 extra"
+  "[bi(ː)n]", "[biːn]"     => "3 of 3 sounds match: 0 different, 0 missing, 0 extra"
+  "[bin]", "[bi(ː)n]"      => "2 of 3 sounds match: 1 different, 0 missing, 0 extra"
+}
+
+test "a reference with no sounds isn't compared, and nor is a text of more than 500" {
+  (pa, ba) = ("pa".repeat(250), "ba".repeat(250))
+  expect compare(transcribe("[ˈ˥ ː]"), transcribe("pa")) == :no_reference
+  expect summed(pa, "ˈ{ba}˥") == "250 of 500 sounds match: 250 different, 0 missing, 0 extra"
+  expect compare(transcribe("{pa}p"), transcribe(ba)) == :too_long
+  expect compare(transcribe(pa), transcribe("{ba}b")) == :too_long
+}
