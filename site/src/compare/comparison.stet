@@ -2,7 +2,8 @@
 import ../ipa/transcription { Sound, Transcription }
 import ./likeness { Profile, cost_between, profile_of }
 import ./line_up { Costs, Slot, gap_cost, line_up }
-import ./optional_marks { Marks, marks_of, waived }
+import ./optional_marks { Marks, marks_of, read_against, waived }
+import ./prosody { Note, Prosody, note_between, prosody_of, takes_prosody }
 
 pub const most_sounds = 500
 
@@ -14,7 +15,7 @@ pub table Verdict | label: Str {
   left_out        | "left out"
 }
 
-pub data Column { slot: Slot, verdict: Verdict }
+pub data Column { slot: Slot, verdict: Verdict, note: Note? }
 
 pub type Comparison = no_reference | too_long | lined_up(List<Column>)
 
@@ -22,7 +23,30 @@ pub fn compare(reference: Transcription, mine: Transcription) -> Comparison {
   if reference.sounds.is_empty() { return :no_reference }
   if reference.sounds.size > most_sounds or mine.sounds.size > most_sounds { return :too_long }
   costs = costs_of(reference, mine)
-  :lined_up(line_up(costs).map(slot => Column { slot, verdict: verdict_of(slot, costs) }))
+  slots = line_up(costs)
+  above = reference_prosody(reference, mine, slots)
+  below = prosody_of(mine, mine.sounds.map(takes_prosody))
+  :lined_up(slots.map(slot => Column {
+    slot,
+    verdict: verdict_of(slot, costs),
+    note: if slot is :pair(i, j) { note_between(above[i], below[j]) } else { none },
+  }))
+}
+
+// A consonant that's only optionally syllabic takes no stress or tone if mine isn't syllabic.
+fn reference_prosody(
+  reference: Transcription,
+  mine: Transcription,
+  slots: [Slot],
+) -> List<Prosody> {
+  var takers = reference.sounds.map(takes_prosody)
+  for slot in slots {
+    if slot is :pair(i, j) and takers[i] {
+      takers[i] = takes_prosody(read_against(reference.sounds[i], mine.sounds[j]))
+    }
+  }
+
+  prosody_of(reference, takers)
 }
 
 fn verdict_of(slot: Slot, costs: Costs) -> Verdict {
