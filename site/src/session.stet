@@ -6,16 +6,22 @@ import ./examples { examples }
 import ./ipa/problem { Fix, apply, mend_lookalikes }
 import ./ipa/review { flagged_positions, review }
 import ./ipa/transcription { Sound, transcribe }
+import ./texts { Field, Texts }
 
-pub var text: Text = text_in_address()
+var texts = Texts { mine: text_in_address() }
 var wanted = 0
-var history = undo.History<Text>.new()
+var history = undo.History<Texts>.new()
+var last_used = Field.mine
 
-// A run of typing is one step of the history. Erasing what it has added begins another, so that
-// Undo can bring that back.
-type Typing = idle | erasing | adding
+// A run of typing in one field is one step of the history. Erasing what it has added begins
+// another, so that Undo can bring that back.
+type Typing = idle | erasing(Field) | adding(Field)
 var typing = Typing.idle
 
+pub live text = @texts.mine
+pub live reference_text = @texts.reference else ""
+pub live is_comparing = @texts.reference is not none
+pub live current_field = if @is_comparing { @last_used } else { Field.mine }
 pub live transcription = transcribe(@text)
 pub live problems = review(@transcription)
 pub live flagged = flagged_positions(@problems)
@@ -33,14 +39,23 @@ pub fn select(index: Int) {
   Window.scroll_into_view("sound-{index}")
 }
 
-// The page turns to the sound where the text changed, which for a fresh paste is the first.
-pub fn type_text(typed: Str) {
-  if typed == @text { return }
-  changed_at = unicode.nfd(@text).common_prefix(unicode.nfd(typed)).char_count()
-  kept = size_kept(@text, typed)
-  if @typing == :idle or (@typing == :adding and kept < @text.size) { @history.record(@text) }
-  @typing = if kept < typed.size { :adding } else { :erasing }
-  @text = typed
+pub fn text_in(field: Field) -> Text {
+  if field == :mine { @text } else { @reference_text }
+}
+
+pub fn enter(field: Field) { @last_used = field }
+
+// The page turns to the sound where my text changed, which for a fresh paste is the first.
+pub fn type_text(field: Field, typed: Str) {
+  before = text_in(field)
+  if typed == before { return }
+  kept = size_kept(before, typed)
+  goes_on = @typing == :erasing(field) or (@typing == :adding(field) and kept == before.size)
+  if not goes_on { @history.record(@texts) }
+  @typing = if kept < typed.size { :adding(field) } else { :erasing(field) }
+  @texts = @texts.having(field, typed)
+  if field == :reference { return }
+  changed_at = unicode.nfd(before).common_prefix(unicode.nfd(typed)).char_count()
   @wanted = @transcription.sound_at(changed_at) else @transcription.sounds_before(changed_at)
 }
 
@@ -50,12 +65,17 @@ fn size_kept(before: Str, after: Str) -> Int {
   start + before[start..].common_suffix(after[start..]).size
 }
 
-fn change_text(changed: Str) {
-  if changed == @text { return }
-  @history.record(@text)
+fn change_texts(changed: Texts) {
+  if changed == @texts { return }
+  @history.record(@texts)
   @typing = :idle
-  @text = changed
+  @texts = changed
 }
+
+fn change_text(changed: Str) { change_texts(@texts.having(:mine, changed)) }
+
+pub fn open_comparison() { change_texts(@texts.having(:reference, "")) }
+pub fn close_comparison() { change_texts(Texts { mine: @text }) }
 
 // Begins at the first sound of another transcription.
 pub fn open(other: Str) {
@@ -69,12 +89,12 @@ pub fn fix_lookalikes() { change_text(mend_lookalikes(@transcription.characters(
 
 pub fn go_back() {
   @typing = :idle
-  @history.undo(edit @text)
+  @history.undo(edit @texts)
 }
 
 pub fn go_forward() {
   @typing = :idle
-  @history.redo(edit @text)
+  @history.redo(edit @texts)
 }
 
 // The text is kept after the # of the address, so a reload or a link brings it back, and no host is

@@ -1,5 +1,7 @@
 .editor { display: grid; grid-template-columns: minmax(0, 1fr) auto; gap: 0.6rem; }
-.tools { display: flex; gap: 0.15rem; align-items: center; }
+.tools { display: flex; flex-wrap: wrap; gap: 0.15rem; align-items: center; }
+.reference { display: grid; gap: 0.15rem; }
+.closer { align-self: end; padding-bottom: 0.7rem; }
 
 textarea {
   width: 100%;
@@ -23,4 +25,5 @@ textarea {
 @media (max-width: 44rem) {
   .editor { grid-template-columns: minmax(0, 1fr); gap: 0.4rem; }
   textarea { font-size: 1.35rem; }
+  .closer { padding-bottom: 0; }
 }

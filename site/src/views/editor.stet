@@ -1,28 +1,21 @@
-// The field that a transcription is pasted into.
+// The fields that a transcription and its reference are pasted into.
 import icons { Icon }
 import ../examples { examples }
 import ../session
+import ../texts { Field }
 import ./symbol_picker { SymbolPicker }
 
 pub view Editor() {
   var shows_symbols = false
 
   <section class="editor">
-    <textarea
-      id="transcription"
-      class="ipa"
-      rows="1"
-      aria-label="Transcription"
-      placeholder="Paste a transcription"
-      spellcheck="false"
-      autocapitalize="off"
-      autocomplete="off"
-      value={session.text}
-      on.input={session.type_text(value)}
-    ></textarea>
+    <TextField field={:mine}/>
     <div class="tools">
       <button aria-expanded={@shows_symbols} on.click={@shows_symbols = not @shows_symbols}>
         <Icon name={icons.keyboard}/>"Symbols"
+      </button>
+      <button id="compare" aria-expanded={session.is_comparing} on.click={toggle_comparison()}>
+        <Icon name={icons.git_compare_arrows}/>"Compare"
       </button>
       <button
         class="ghost icon"
@@ -55,9 +48,46 @@ pub view Editor() {
         <Icon name={icons.x}/>
       </button>
     </div>
+    if session.is_comparing {
+      <div class="reference">
+        <label class="eyebrow" for="reference">"Reference"</label>
+        <TextField field={:reference}/>
+      </div>
+      <div class="tools closer">
+        <button class="ghost" on.click={toggle_comparison()}>
+          <Icon name={icons.x}/>"Close comparison"
+        </button>
+      </div>
+    }
     if @shows_symbols { <SymbolPicker/> }
     <Examples/>
   </section>
+}
+
+view TextField(field: Field) {
+  <textarea
+    id={field.id}
+    class="ipa"
+    rows="1"
+    aria-label={field.label}
+    placeholder={field.placeholder}
+    spellcheck="false"
+    autocapitalize="off"
+    autocomplete="off"
+    value={session.text_in(field)}
+    on.focus={session.enter(field)}
+    on.input={session.type_text(field, value)}
+  ></textarea>
+}
+
+fn toggle_comparison() {
+  if session.is_comparing {
+    session.close_comparison()
+    Window.focus("compare")
+  } else {
+    session.open_comparison()
+    Window.focus(Field.reference.id)
+  }
 }
 
 view Examples() {

@@ -65,10 +65,16 @@ view Key(entry: Entry) {
 }
 
 fn insert(symbol: Char) {
-  field = document.element("textarea#transcription")
-  (before, after) = around_selection(session.text, field.selection_start, field.selection_end)
-  session.type_text("{before}{symbol}{after}")
-  Window.place_caret("transcription", "{before}{symbol}")
+  field = session.current_field
+  area = match field {
+    :mine => document.element("textarea#transcription")
+    :reference => document.element("textarea#reference")
+  }
+
+  (before, after) =
+    around_selection(session.text_in(field), area.selection_start, area.selection_end)
+  session.type_text(field, "{before}{symbol}{after}")
+  Window.place_caret(field.id, "{before}{symbol}")
 }
 
 // The browser counts a selection in UTF-16 units.

@@ -1,0 +1,16 @@
+// The two texts that a person can type.
+
+pub table Field | id: Literal | label: Str | placeholder: Str {
+  mine | "transcription" | "Transcription" | "Paste a transcription"
+  reference | "reference" | "Reference" | "Paste a reference to compare with"
+}
+
+// There's only a reference while the comparison is open.
+pub data Texts { mine: Text, reference: Text? = none }
+
+pub fn Texts.having(self, field: Field, text: Str) -> Texts {
+  match field {
+    :mine => Texts { ..self, mine: text }
+    :reference => Texts { ..self, reference: text }
+  }
+}
