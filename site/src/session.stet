@@ -1,6 +1,7 @@
 // What the person has typed, and which of its sounds they're looking at.
 import router
 import unicode
+import url
 import extra/undo
 import ./examples { examples }
 import ./ipa/problem { Fix, apply, mend_lookalikes }
@@ -8,7 +9,7 @@ import ./ipa/review { flagged_positions, review }
 import ./ipa/transcription { Sound, transcribe }
 import ./texts { Field, Texts }
 
-var texts = Texts { mine: text_in_address() }
+var texts = texts_in_address()
 var wanted = 0
 var history = undo.History<Texts>.new()
 var last_used = Field.mine
@@ -78,8 +79,10 @@ pub fn open_comparison() { change_texts(@texts.having(:reference, "")) }
 pub fn close_comparison() { change_texts(Texts { mine: @text }) }
 
 // Begins at the first sound of another transcription.
-pub fn open(other: Str) {
-  change_text(other)
+pub fn open(other: Str) { open_texts(@texts.having(:mine, other)) }
+
+fn open_texts(others: Texts) {
+  change_texts(others)
   @wanted = 0
   Window.scroll("words", 0, 0)
 }
@@ -97,26 +100,45 @@ pub fn go_forward() {
   @history.redo(edit @texts)
 }
 
-// The text is kept after the # of the address, so a reload or a link brings it back, and no host is
-// ever sent it. The prefix tells an emptied field from a first visit.
-fn text_in_address() -> Text {
-  linked = router.fragment().strip_prefix("ipa=") else return examples[0].text
+// The texts are kept after the # of the address, so a reload or a link brings them back, and no
+// host is ever sent them. The prefix tells an emptied field from a first visit.
+fn texts_in_address() -> Texts {
+  fragment = raw_fragment()
 
-  // The field changes line ends in this way, and its caret counts in the changed text.
-  linked.replace("\r\n", "\n").replace("\r", "\n")
+  // All that follows #ipa= is mine, even a &, so a comparison's address begins with the reference.
+  if fragment.starts_with("ref=") {
+    (reference, mine) = (url.find_param(fragment, "ref"), url.find_param(fragment, "ipa"))
+    return Texts {
+      mine: as_in_field(mine else ""),
+      reference: reference.map(it => as_in_field(it)),
+    }
+  }
+
+  linked = router.fragment().strip_prefix("ipa=") else return Texts { mine: examples[0].text }
+  Texts { mine: as_in_field(linked) }
 }
 
+// It isn't decoded yet, so a & in a text can be told from the one between the two.
+fn raw_fragment() -> Text { router.url.cut('#').1 else "" }
+
+// A field changes line ends in this way, and its caret counts in the changed text.
+fn as_in_field(linked: Str) -> Text { linked.replace("\r\n", "\n").replace("\r", "\n") }
+
 task keep_in_address {
-  restart on @text
+  restart on @texts
 
   // Browsers limit how often the address may change, so this waits for a pause in the typing.
   await sleep(300ms)
-  if @text != text_in_address() { router.replace("#ipa={@text}") }
+  if @texts == texts_in_address() { return }
+  match @texts.reference {
+    some(reference) => router.replace("#ref={reference}&ipa={@text}")
+    none => router.replace("#ipa={@text}")
+  }
 }
 
 task follow_address {
-  restart on router.fragment()
+  restart on raw_fragment()
 
-  linked = text_in_address()
-  if linked != @text { open(linked) }
+  linked = texts_in_address()
+  if linked != @texts { open_texts(linked) }
 }

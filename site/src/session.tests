@@ -131,3 +131,41 @@ test "an address shows what a fresh visit does, whether by a link, Back or Forwa
   tab.forward()
   expect tab.value("Transcription") == fresh[1]
 }
+
+test "the address keeps both texts, whatever is in them" {
+  tab = open_tab("/")
+  tab.click("Compare")
+  for (reference, mine) in [
+    ("[bi:t] & #=%", "[bi:d]"),
+    ("a&ipa=b+c %26\n/ə/", "&ref=d+e #%"),
+    ("", "pa"),
+    ("pa", ""),
+  ] {
+    tab.type("Reference", reference)
+    tab.type("Transcription", mine)
+    wait(1s)
+    tab.reload()
+    expect tab.value("Reference") == reference and tab.value("Transcription") == mine
+  }
+
+  tab.click("Close comparison")
+  wait(1s)
+  tab.reload()
+  expect tab.count(css("#reference")) == 0 and tab.value("Transcription") == ""
+}
+
+test "an old link opens with no comparison, even if its text looks like one" {
+  linked = each("[pa]", "a&ref=b", "ref=a&ipa=b+c")
+  tab = open_tab("/#ipa={linked}")
+  expect tab.value("Transcription") == linked and tab.count(css("#reference")) == 0
+}
+
+test "a link opens or closes the comparison in an open tab, and that can be undone" {
+  tab = open_tab("/#ipa=pa")
+  tab.visit("/#ref=b%0D%0Aa&ipa=pa")
+  expect tab.value("Reference") == "b\na" and tab.value("Transcription") == "pa"
+  tab.back()
+  expect tab.count(css("#reference")) == 0
+  tab.click("Undo")
+  expect tab.value("Reference") == "b\na"
+}
