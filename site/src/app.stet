@@ -29,7 +29,8 @@ view Page() {
     </header>
     <Editor/>
     <Strip/>
-    <ProblemList/>
+    <ProblemList field={:mine}/>
+    if session.is_comparing { <ProblemList field={:reference}/> }
     <ChangeBar/>
     if session.sound is some(sound) {
       <div class="panels" id="explanation">

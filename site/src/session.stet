@@ -4,6 +4,7 @@ import unicode
 import url
 import extra/undo
 import ./examples { examples }
+import ./ipa/characters { Character }
 import ./ipa/problem { Fix, apply, mend_lookalikes }
 import ./ipa/review { flagged_positions, review }
 import ./ipa/transcription { Sound, transcribe }
@@ -25,6 +26,8 @@ pub live is_comparing = @texts.reference is not none
 pub live current_field = if @is_comparing { @last_used } else { Field.mine }
 pub live transcription = transcribe(@text)
 pub live problems = review(@transcription)
+pub live reference_reading = transcribe(@reference_text)
+pub live reference_problems = review(@reference_reading)
 pub live flagged = flagged_positions(@problems)
 pub live count = @transcription.sounds.size
 pub live can_undo = @history.can_undo()
@@ -73,9 +76,9 @@ fn change_texts(changed: Texts) {
   @texts = changed
 }
 
-fn change_text(changed: Str) { change_texts(@texts.having(:mine, changed)) }
+fn change_text(field: Field, changed: Str) { change_texts(@texts.having(field, changed)) }
 
-pub fn open_comparison() { change_texts(@texts.having(:reference, "")) }
+pub fn open_comparison() { change_text(:reference, "") }
 pub fn close_comparison() { change_texts(Texts { mine: @text }) }
 
 // Begins at the first sound of another transcription.
@@ -87,8 +90,12 @@ fn open_texts(others: Texts) {
   Window.scroll("words", 0, 0)
 }
 
-pub fn fix(chosen: Fix) { change_text(apply(chosen, @transcription.characters())) }
-pub fn fix_lookalikes() { change_text(mend_lookalikes(@transcription.characters())) }
+pub fn fix(field: Field, chosen: Fix) { change_text(field, apply(chosen, characters_in(field))) }
+pub fn fix_lookalikes(field: Field) { change_text(field, mend_lookalikes(characters_in(field))) }
+
+pub fn characters_in(field: Field) -> List<Character> {
+  if field == :mine { @transcription.characters() } else { @reference_reading.characters() }
+}
 
 pub fn go_back() {
   @typing = :idle

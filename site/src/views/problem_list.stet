@@ -1,41 +1,58 @@
-// What looks wrong in the transcription, with buttons that mend it.
+// What looks wrong in the transcription or its reference, with buttons that mend it.
 import icons { Icon }
 import ../ipa/problem { Fix, Problem, is_sure_lookalike }
 import ../session
+import ../texts { Field }
 
 // More would slow the page, and the rest move up as these are mended.
 const most_shown = 50
 
-pub view ProblemList() {
-  live problems = session.problems
-  live sure_count = session.transcription.characters().count(is_sure_lookalike)
+// What tells the reference's list and its buttons from mine.
+table whose(field: Field) -> Str {
+  :mine      => ""
+  :reference => " in the reference"
+}
+
+pub view ProblemList(field: Field) {
+  live problems = if field == :mine { session.problems } else { session.reference_problems }
+  live has_sounds = if field == :mine {
+    session.count > 0
+  } else {
+    not session.reference_reading.sounds.is_empty()
+  }
+
+  live sure_count = session.characters_in(field).count(is_sure_lookalike)
 
   <section
-    class="problems"
+    class="problems of-{field.name}"
     class.panel={not @problems.is_empty()}
-    aria-label="Checks"
+    aria-label="Checks{whose(field)}"
     tabindex="-1"
   >
     if @problems.is_empty() {
-      if session.count > 0 {
-        <p class="all-clear"><Icon name={icons.check}/>"No lookalikes or contradictory marks."</p>
+      if @has_sounds {
+        <p class="all-clear">
+          <Icon name={icons.check}/>"No lookalikes or contradictory marks{whose(field)}."
+        </p>
       }
     } else {
       <header>
-        <h2 class="eyebrow">"{@problems.size.with_noun("thing", "things")} to check"</h2>
+        <h2 class="eyebrow">
+          "{@problems.size.with_noun("thing", "things")} to check{whose(field)}"
+        </h2>
         if @sure_count > 0 {
           <button
             class="primary small"
             data-tip="This leaves any that the page had to guess at."
-            on.click={session.fix_lookalikes()}
+            on.click={session.fix_lookalikes(field)}
           >
-            "Fix {@sure_count.with_noun("lookalike", "lookalikes")}"
+            "Fix {@sure_count.with_noun("lookalike", "lookalikes")}{whose(field)}"
           </button>
         }
       </header>
       <ul>
         for i, problem in @problems[..min(most_shown, @problems.size)] key i {
-          <Row problem={problem}/>
+          <Row field={field} problem={problem}/>
         }
         if @problems.size > most_shown {
           <li class="muted">
@@ -47,7 +64,7 @@ pub view ProblemList() {
   </section>
 }
 
-view Row(problem: Problem) {
+view Row(field: Field, problem: Problem) {
   <li class="problem">
     <span
       class="badge"
@@ -65,7 +82,7 @@ view Row(problem: Problem) {
       <span class="detail muted">{problem.detail}</span>
     </p>
     <div class="fixes">
-      if session.transcription.sound_at(problem.positions[0]) is some(index) {
+      if field == :mine and session.transcription.sound_at(problem.positions[0]) is some(index) {
         <button
           class="ghost small"
           aria-label="Show {problem.title}"
@@ -75,13 +92,19 @@ view Row(problem: Problem) {
         </button>
       }
       for i, fix in problem.fixes key i {
-        <button class="small fix" on.click={press_fix(fix, event)}>{fix.label}</button>
+        <button
+          class="small fix"
+          aria-label="{fix.label}{whose(field)}"
+          on.click={press_fix(field, fix, event)}
+        >
+          {fix.label}
+        </button>
       }
     </div>
   </li>
 }
 
 // A fix puts the next problem's button under the pointer, where a double click would press it too.
-fn press_fix(fix: Fix, event: PointerEvent) {
-  if event.click_count < 2 { session.fix(fix) }
+fn press_fix(field: Field, fix: Fix, event: PointerEvent) {
+  if event.click_count < 2 { session.fix(field, fix) }
 }

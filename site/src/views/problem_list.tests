@@ -64,3 +64,25 @@ test "a long list begins with the contradictions and lookalikes, and counts what
     == ["b can’t be ejective", "colon", "dental mark on t isn’t in the description"]
   expect tab.is_visible("3 more will appear as these are mended.")
 }
+
+test "the reference's things to check are listed apart, and its fixes change only it" {
+  tab = open_tab("/#ipa=[bi:d]")
+  tab.click("Compare")
+  expect tab.texts(css(".of-reference")) == [""]
+  tab.type("Reference", "[bi:t] & #=%")
+  expect tab.texts(css(".problems h2"))
+    == ["1 thing to check", "5 things to check in the reference"]
+  expect tab.texts(css(".of-mine .title")) == ["colon"]
+    and tab.texts(css(".tile.flagged")) == ["i:"]
+  tab.click(each("Use length sign ː in the reference", "Fix 1 lookalike in the reference"))
+  expect tab.value("Reference") == "[biːt] & #=%" and tab.value("Transcription") == "[bi:d]"
+  tab.click("Undo")
+  expect tab.value("Reference") == "[bi:t] & #=%"
+  tab.click("Use length sign ː")
+  expect tab.value("Reference") == "[bi:t] & #=%" and tab.value("Transcription") == "[biːd]"
+  tab.type("Reference", "[biːt]")
+  expect tab.texts(css(".all-clear")) == [
+    "No lookalikes or contradictory marks.",
+    "No lookalikes or contradictory marks in the reference.",
+  ]
+}
