@@ -5,6 +5,7 @@ import ./ipa/transcription { Sound }
 import ./session
 import ./views/change_bar { ChangeBar }
 import ./views/chart_scrolling { BrowserScrolling, ChartScrolling }
+import ./views/comparison_panel { ComparisonPanel }
 import ./views/consonant_chart { ConsonantChart }
 import ./views/editor { Editor }
 import ./views/lane_table { LaneTable }
@@ -30,7 +31,10 @@ view Page() {
     <Editor/>
     <Strip/>
     <ProblemList field={:mine}/>
-    if session.is_comparing { <ProblemList field={:reference}/> }
+    if session.is_comparing {
+      <ProblemList field={:reference}/>
+      <ComparisonPanel/>
+    }
     <ChangeBar/>
     if session.sound is some(sound) {
       <div class="panels" id="explanation">

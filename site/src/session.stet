@@ -3,6 +3,8 @@ import router
 import unicode
 import url
 import extra/undo
+import ./compare/comparison { Column, compare }
+import ./compare/line_up { Slot }
 import ./examples { examples }
 import ./ipa/characters { Character }
 import ./ipa/problem { Fix, apply, mend_lookalikes }
@@ -14,6 +16,9 @@ var texts = texts_in_address()
 var wanted = 0
 var history = undo.History<Texts>.new()
 var last_used = Field.mine
+
+// A column with no sound of mine stays chosen until one of my sounds is.
+var wanted_slot: Slot? = none
 
 // A run of typing in one field is one step of the history. Erasing what it has added begins
 // another, so that Undo can bring that back.
@@ -29,6 +34,7 @@ pub live problems = review(@transcription)
 pub live reference_reading = transcribe(@reference_text)
 pub live reference_problems = review(@reference_reading)
 pub live flagged = flagged_positions(@problems)
+pub live comparison = compare(@reference_reading, @transcription)
 pub live count = @transcription.sounds.size
 pub live can_undo = @history.can_undo()
 pub live can_redo = @history.can_redo()
@@ -39,8 +45,24 @@ pub live sound: Sound? = @transcription.sounds.get(@position)
 
 // A long transcription scrolls within its strip, so the chosen tile is brought into view.
 pub fn select(index: Int) {
-  @wanted = index
+  turn_to(index)
   Window.scroll_into_view("sound-{index}")
+}
+
+fn turn_to(index: Int) {
+  @wanted = index
+  @wanted_slot = none
+}
+
+pub fn select_column(slot: Slot) {
+  if slot.mine() is some(index) { select(index) } else { @wanted_slot = slot }
+}
+
+// My text may have no sounds, and then the first column is shown.
+pub fn chosen_among(columns: [Column]) -> Size {
+  columns.find_where(column => column.slot == @wanted_slot)
+    else columns.find_where(column => column.slot.mine() == @position)
+    else 0
 }
 
 pub fn text_in(field: Field) -> Text {
@@ -60,7 +82,7 @@ pub fn type_text(field: Field, typed: Str) {
   @texts = @texts.having(field, typed)
   if field == :reference { return }
   changed_at = unicode.nfd(before).common_prefix(unicode.nfd(typed)).char_count()
-  @wanted = @transcription.sound_at(changed_at) else @transcription.sounds_before(changed_at)
+  turn_to(@transcription.sound_at(changed_at) else @transcription.sounds_before(changed_at))
 }
 
 // Counts the bytes that an edit left alone, before it and after it.
@@ -86,7 +108,7 @@ pub fn open(other: Str) { open_texts(@texts.having(:mine, other)) }
 
 fn open_texts(others: Texts) {
   change_texts(others)
-  @wanted = 0
+  turn_to(0)
   Window.scroll("words", 0, 0)
 }
 

@@ -1,0 +1,131 @@
+// The reference's sounds above mine, in columns, and how the chosen column differs.
+import widgets/list_keys
+import ../compare/comparison { Column, most_sounds, summary }
+import ../compare/likeness { differences_between }
+import ../compare/optional_marks { read_against }
+import ../compare/prosody { Prosody, written }
+import ../ipa/transcription { Sound }
+import ../session
+
+pub view ComparisonPanel() {
+  <section class="panel comparison" aria-label="Comparison">
+    match session.comparison {
+      :no_reference => <p class="muted">
+        "The reference has no sounds yet, so there’s nothing to compare."
+      </p>
+      :too_long => <p role="status">
+        "This is too long to compare. Each text may have {most_sounds} sounds."
+      </p>
+      :lined_up(columns) => <LineUp columns={columns}/>
+    }
+  </section>
+}
+
+fn reference_sound(column: Column) -> Sound? {
+  session.reference_reading.sounds.get(try column.slot.reference())
+}
+
+fn my_sound(column: Column) -> Sound? { session.transcription.sounds.get(try column.slot.mine()) }
+
+view LineUp(columns: [Column]) {
+  live chosen = session.chosen_among(columns)
+  live note_count = columns.count(column => column.note is not none)
+
+  // Here the keys go through every column, and not only those that have a sound of mine.
+  fn move(event: KeyEvent) {
+    if event.alt or event.ctrl or event.meta { return }
+    to = list_keys.move_for(event.key, :row) else return
+    event.prevent_default()
+    event.stop_propagation()
+    index = list_keys.item_after(to, @chosen, columns.size, :stop, _ => true) else return
+    session.select_column(columns[index].slot)
+    Window.focus("column-{index}")
+  }
+
+  <header role="status">
+    <h2 class="summary">{summary(columns)}</h2>
+    if @note_count > 0 {
+      <span class="badge note-count">
+        "{@note_count.with_noun("note", "notes")} on stress or tone"
+      </span>
+    }
+  </header>
+  <div class="line-up" role="group" aria-label="The reference above mine" on.keydown={move(event)}>
+    for index, column in columns key index {
+      <ColumnButton
+        index={index}
+        column={column}
+        above={reference_sound(column)?.spelling()}
+        below={my_sound(column)?.spelling()}
+        is_chosen={index == @chosen}
+      />
+    }
+  </div>
+  if columns.get(@chosen) is some(column) { <Detail column={column}/> }
+  <p class="legend">
+    "The reference is above, and mine is below. Press a column to see how it differs."
+  </p>
+}
+
+view ColumnButton(index: Int, column: Column, above: Text?, below: Text?, is_chosen: Bool) {
+  live sounds = "{above else "nothing"} in the reference, {below else "nothing"} in mine"
+  live noted = column.note.map(note => ". Note: {note.text()}") else ""
+
+  <button
+    id="column-{index}"
+    class="plain column {column.verdict.name}"
+    aria-label="Column {index + 1}, {column.verdict.label}: {@sounds}{@noted}"
+    aria-current={if is_chosen { "true" }}
+    tabindex={if is_chosen { 0 } else { -1 }}
+    on.click={session.select_column(column.slot)}
+  >
+    <span class="above ipa">{above else "–"}</span>
+    <span class="below ipa">{below else "–"}</span>
+    <small class="verdict">{column.verdict.label}</small>
+    if column.note is some(note) {
+      <span class="note ipa">"{signs(note.reference)} → {signs(note.mine)}"</span>
+    }
+  </button>
+}
+
+// The signs are shown round a dotted circle, as marks are.
+fn signs(prosody: Prosody) -> Text { "{written(prosody.stress)}◌{written(prosody.tone)}" }
+
+view Detail(column: Column) {
+  <div class="detail" aria-live="polite">
+    match (reference_sound(column), my_sound(column)) {
+      (some(reference), some(mine)) => <PairDetail reference={reference} mine={mine}/>
+      (some(reference), none) if column.verdict == :left_out => <LoneDetail
+        sound={reference}
+        remark="Left out, as the reference allows"
+      />
+      (some(reference), none) => <LoneDetail sound={reference} remark="Missing from mine"/>
+      (none, some(mine)) => <LoneDetail sound={mine} remark="Extra in mine"/>
+      (none, none) => {}
+    }
+    if column.note is some(note) { <p class="note-text"><b>"Note: "</b>"{note.text()}."</p> }
+  </div>
+}
+
+view PairDetail(reference: Sound, mine: Sound) {
+  live differences = differences_between(read_against(reference, mine), mine)
+
+  <h3 class="ipa">"{reference.spelling()} → {mine.spelling()}"</h3>
+  if @differences.is_empty() {
+    <p class="remark">"The same sound."</p>
+  } else {
+    <dl>
+      for difference in @differences {
+        <div>
+          <dt class="eyebrow">{difference.label}</dt>
+          <dd><span class="muted">"{difference.from} → "</span><mark>{difference.to}</mark></dd>
+        </div>
+      }
+    </dl>
+  }
+}
+
+view LoneDetail(sound: Sound, remark: Str) {
+  <h3 class="ipa">{sound.spelling()}</h3>
+  <p class="remark">"{remark}: {sound.name()}."</p>
+}

@@ -1,0 +1,117 @@
+import test_tabs { BrowserTab, css, open_tab }
+import ../helpers { NoScrolling }
+import ./chart_scrolling { ChartScrolling }
+
+with test_tabs, ChartScrolling = NoScrolling {}
+
+fn comparing(reference: Str, mine: Str) -> BrowserTab { open_tab("/#ref={reference}&ipa={mine}") }
+
+fn press_column(tab: BrowserTab, number: Int) { tab.click(css("#column-{number - 1}")) }
+
+test "the columns show both texts, and pressing one says how it differs and chooses my sound" {
+  tab = comparing("[stɑp]", "[tʰɑpə]")
+  expect tab.texts(css(".above")) == ["s", "t", "ɑ", "p", "–"]
+  expect tab.texts(css(".below")) == ["–", "tʰ", "ɑ", "p", "ə"]
+  expect tab.texts(css(".verdict")) == ["missing", "different", "same", "same", "extra"]
+  expect tab.texts(css(".summary")) == ["2 of 4 sounds match: 1 different, 1 missing, 1 extra"]
+  press_column(tab, 5)
+  expect tab.texts(css(".remark")) == ["Extra in mine: mid central unrounded vowel."]
+  tab.click("Column 1, missing: s in the reference, nothing in mine")
+  expect tab.texts(css(".remark")) == ["Missing from mine: voiceless alveolar fricative."]
+  expect tab.texts(css(".tile[aria-current]")) == ["ə"]
+  press_column(tab, 2)
+  expect tab.texts(css(".comparison h3")) == ["t → tʰ"]
+  expect tab.texts(css(".comparison dt")) == ["Onset, release"]
+  expect tab.texts(css(".comparison dd")) == ["plain → aspirated"]
+  expect tab.texts(css(".tile[aria-current]")) == ["tʰ"]
+  tab.click("Clear")
+  expect tab.texts(css(".summary")) == ["0 of 4 sounds match: 0 different, 4 missing, 0 extra"]
+}
+
+test "a column says what its difference is, even where no feature does" {
+  (reference, mine, number, wanted) = each(
+    ("[t͡ʃiːz]", "[tʃiːz]", 2, "affricate → fricative"),
+    ("[t͈a]", "[ta]", 1, "unknown ◌͈ → none"),
+    ("[bi]", "[bĭː]", 2, "none → long and extra-short"),
+    ("[Qa]", "[Wa]", 1, "unknown letter Q → unknown letter W"),
+    ("[bin]", "[bi(ː)n]", 2, "normal → long"),
+    ("[bi(ː)n]", "[byn]", 2, "unrounded → rounded"),
+  )
+  tab = comparing(reference, mine)
+  press_column(tab, number)
+  expect tab.texts(css(".comparison dd")) == [wanted] and tab.count(css(".different")) == 1
+}
+
+test "a lookalike matches what it's read as, and is still flagged" {
+  tab = comparing("[t͡ʃiːz]", "[ʧi:z]")
+  expect tab.texts(css(".verdict")) == ["same", "same", "same"]
+  expect tab.texts(css(".remark")) == ["The same sound."]
+  expect tab.texts(css(".tile.flagged")) == ["i:"]
+}
+
+test "an optional sound's column says that it's left out" {
+  tab = comparing("[ˈbʌt(ə)n]", "[ˈbʌtn]")
+  expect tab.texts(css(".verdict")) == ["same", "same", "same", "left out", "same"]
+  press_column(tab, 4)
+  expect tab.texts(css(".remark"))
+    == ["Left out, as the reference allows: mid central unrounded vowel."]
+}
+
+test "notes on stress and tone are on their columns, and counted beside the summary" {
+  tab = comparing("[ˈɪnsʌlt]", "[ɪnˈsʌlt]")
+  expect tab.texts(css(".summary")) == ["6 of 6 sounds match: 0 different, 0 missing, 0 extra"]
+  expect tab.texts(css(".note-count")) == ["2 notes on stress or tone"]
+  expect tab.texts(css(".note")) == ["ˈ◌ → ◌", "◌ → ˈ◌"]
+  press_column(tab, 4)
+  expect tab.texts(css(".note-text")) == ["Note: primary stress only in mine."]
+  tab.visit("/#ref=[ma˧˥]&ipa=[ma˨˦]")
+  expect tab.texts(css(".summary")) == ["2 of 2 sounds match: 0 different, 0 missing, 0 extra"]
+  expect tab.texts(css(".note-count")) == ["1 note on stress or tone"]
+  expect tab.texts(css("#column-1 .note")) == ["◌˧˥ → ◌˨˦"]
+  tab.visit("/#ref=[ɪkˈstɹiːm]&ipa=/ɪks.ˈtɹiːm/")
+  expect tab.texts(css(".summary")) == ["7 of 7 sounds match: 0 different, 0 missing, 0 extra"]
+  expect tab.count(css(".note-count")) == 0 and tab.count(css(".note")) == 0
+}
+
+test "the arrow keys reach every column, and the chosen column follows my chosen sound" {
+  tab = comparing("asti", "ati")
+  press_column(tab, 1)
+  tab.press("right")
+  expect tab.is_focused(css("#column-1")) and tab.texts(css(".comparison h3")) == ["s"]
+  expect tab.texts(css(".counter")) == ["Sound 1 of 3"]
+  tab.click(css("#sound-0"))
+  expect tab.texts(css(".column[aria-current] .above")) == ["a"]
+  tab.press("right")
+  expect tab.texts(css(".column[aria-current] .above")) == ["t"]
+}
+
+test "nothing is compared while the reference has no sounds" {
+  tab = comparing("[ˈ]", "pa")
+  expect tab.texts(css(".comparison"))
+    == ["The reference has no sounds yet, so there’s nothing to compare."]
+  tab.click("Close comparison")
+  expect tab.count(css(".comparison")) == 0
+}
+
+test "500 sounds are compared and fit a phone, and one more in either text is too long" {
+  set_time_limit(120s)
+  (pa, ba) = ("pa".repeat(250), "ba".repeat(250))
+  tab = comparing(pa, ba)
+  tab.resize(390, 800)
+  expect tab.texts(css(".summary"))
+    == ["250 of 500 sounds match: 250 different, 0 missing, 0 extra"]
+  expect not tab.overflows_horizontally(css("html"))
+  expect not tab.overflows_horizontally(css(".line-up"))
+  press_column(tab, 499)
+  expect tab.texts(css(".counter")) == ["Sound 499 of 500"]
+  for field in ["Reference", "Transcription"] {
+    tab.press_in(field, "ctrl+end")
+    tab.paste(field, "m")
+    expect tab.texts(css(".comparison"))
+      == ["This is too long to compare. Each text may have 500 sounds."]
+    expect tab.count(css("#sound-name")) == 1
+    expect tab.count(css(".tile")) == if field == "Reference" { 500 } else { 501 }
+    tab.click("Undo")
+    expect tab.count(css(".column")) == 500
+  }
+}
