@@ -26,8 +26,11 @@ pub fn profile_of(sound: Sound) -> Profile {
 
 // Marks that clash across a tie bar stay in the description, so they needn't be listed here.
 fn contradictory_marks(sound: Sound) -> List<Mark> {
-  parts = sound.segments.flat_map(segment => segment.parts)
-  unusable = parts.flat_map(part => part.marks().filter(mark => not part.usable_marks().has(mark)))
+  unusable = sound.segments.flat_map(segment => segment.parts).flat_map(part => {
+    usable = part.usable_marks()
+    part.marks().filter(mark => not usable.has(mark))
+  })
+
   Mark.all.filter(mark => unusable.has(mark))
 }
 
