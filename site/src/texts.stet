@@ -1,8 +1,8 @@
 // The two texts that a person can type.
 
-pub table Field | id: Literal | label: Str | placeholder: Str {
-  mine | "transcription" | "Transcription" | "Paste a transcription"
-  reference | "reference" | "Reference" | "Paste a reference to compare with"
+pub table Field | id: Literal     | label: Str      | placeholder: Str {
+  mine          | "transcription" | "Transcription" | "Paste a transcription"
+  reference     | "reference"     | "Reference"     | "Paste a reference to compare with"
 }
 
 // There's only a reference while the comparison is open.

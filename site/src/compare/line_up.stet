@@ -1,5 +1,7 @@
 // Finds the cheapest way to line two texts up, given what each column would cost.
 
+part line_up_proof
+
 // What a missing or an extra sound costs.
 pub const gap_cost = 3
 
@@ -25,22 +27,85 @@ pub fn Slot.mine(self) -> Size? {
   }
 }
 
+// Whether each sound of each text is in exactly one column, in order.
+pub spec fn is_line_up(slots: [Slot], reference_count: Int, mine_count: Int) -> Bool {
+  counts_up(references_in(slots), 0, reference_count) and counts_up(mine_in(slots), 0, mine_count)
+}
+
+pub spec fn references_in(slots: [Slot]) -> [Size] { slots.filter_map(slot => slot.reference()) }
+pub spec fn mine_in(slots: [Slot]) -> [Size] { slots.filter_map(slot => slot.mine()) }
+
+pub spec fn counts_up(indexes: [Size], from: Int, to: Int) -> Bool {
+  indexes.size == to - from and every at, index in indexes { index == from + at }
+}
+
+pub spec fn Costs.of(self, slot: Slot) -> Int {
+  match slot {
+    :pair(i, j) => @pairs.get(i)?.get(j) else 0
+    :reference_only(i) => @alone.get(i) else 0
+    :mine_only(_) => gap_cost
+  }
+}
+
+pub spec fn Costs.total(self, slots: [Slot]) -> Int { slots.sum(slot => @of(slot)) }
+
+// At the first column where two line-ups part, a pair is preferred, and then a reference sound
+// alone.
+pub spec fn is_preferred(slots: [Slot], others: [Slot]) -> Bool {
+  if slots.is_empty() or others.is_empty() { return true }
+  if slots[0] == others[0] {
+    is_preferred(slots[1..], others[1..])
+  } else {
+    rank(slots[0]) < rank(others[0])
+  }
+}
+
+spec fn rank(slot: Slot) -> Int {
+  match slot {
+    :pair(_, _) => 0
+    :reference_only(_) => 1
+    :mine_only(_) => 2
+  }
+}
+
 pub fn line_up(costs: Costs) -> List<Slot> {
+  claim is_line_up(result, costs.alone.size, costs.mine_count)
+  claim every other: List<Slot> {
+    if is_line_up(other, costs.alone.size, costs.mine_count) {
+      costs.total(result) < costs.total(other)
+        or (costs.total(result) == costs.total(other) and is_preferred(result, other))
+    }
+  }
+
   least = least_costs(costs)
   var slots = List<Slot>(), i = 0, j = 0
   while i < costs.alone.size or j < costs.mine_count {
+    invariant 0 <= i <= costs.alone.size and 0 <= j <= costs.mine_count
+    invariant is_line_up(slots, i, j) and are_best(costs, slots, 0, 0)
+
     slot = first_slot(costs, least, i, j)
+    proof one_more_is_best(costs, slots, slot, 0, 0)
     slots.push(slot)
     if slot.reference() is not none { i += 1 }
     if slot.mine() is not none { j += 1 }
   }
 
+  prove every other: List<Slot> {
+    if is_line_up(other, i, j) { beats(costs, slots, other) }
+  } by {
+    if is_line_up(other, i, j) { best_beats_any(costs, slots, other, 0, 0) }
+  }
+
   slots
 }
 
-// Of the columns that begin a cheapest line-up from sounds i and j on, this prefers a pair, and then
-// the reference's sound alone.
+// Of the columns that begin a cheapest line-up from sounds i and j on, this prefers a pair, and
+// then the reference's sound alone.
 fn first_slot(costs: Costs, least: [List<Int>], i: Size, j: Size) -> Slot {
+  proved require is_table(costs, least) and i <= costs.alone.size and j <= costs.mine_count
+  proved require i < costs.alone.size or j < costs.mine_count
+  claim is_best(costs, result, i, j)
+
   if i == costs.alone.size { return :mine_only(j) }
   if j < costs.mine_count and least[i][j] == costs.pairs[i][j] + least[i + 1][j + 1] {
     return :pair(i, j)
@@ -51,17 +116,33 @@ fn first_slot(costs: Costs, least: [List<Int>], i: Size, j: Size) -> Slot {
 
 // Gives the least that the rest can cost, from each sound of the reference and each of mine on.
 fn least_costs(costs: Costs) -> List<List<Int>> {
+  claim is_table(costs, result)
+
   (rows, width) = (costs.alone.size, costs.mine_count)
   var least = List.filled(rows + 1, List<Int>())
   least[rows] = List.filled_by(width + 1, j => gap_cost * (width - j))
-  for i in reverse 0..rows { least[i] = row_above(least[i + 1], costs.pairs[i], costs.alone[i]) }
+  for i in reverse 0..rows {
+    invariant least.size == rows + 1
+    invariant every later in i + 1..=rows { is_row(costs, least[later], later) }
+
+    least[i] = row_above(costs, least[i + 1], i)
+  }
+
   least
 }
 
-fn row_above(below: [Int], pairs: [Int], alone: Int) -> List<Int> {
+fn row_above(costs: Costs, below: [Int], i: Size) -> List<Int> {
+  proved require i < costs.alone.size and is_row(costs, below, i + 1)
+  claim is_row(costs, result, i)
+
+  pairs = costs.pairs[i]
+  alone = costs.alone[i]
   var row = List.filled(below.size, 0)
   row[pairs.size] = alone + below[pairs.size]
   for j in reverse 0..pairs.size {
+    invariant row.size == below.size
+    invariant every later in j + 1..row.size { row[later] == least_from(costs, i, later) }
+
     row[j] = min(pairs[j] + below[j + 1], min(alone + below[j], gap_cost + row[j + 1]))
   }
 
