@@ -1,7 +1,7 @@
 // Compares my transcription with a reference, column by column.
 import ../ipa/transcription { Sound, Transcription }
 import ./likeness { Profile, cost_between, profile_of }
-import ./line_up { Costs, Slot, gap_cost, line_up }
+import ./line_up { Costs, Slot, gap_cost, is_line_up, is_preferred, line_up }
 import ./optional_marks { Marks, marks_of, read_against, waived }
 import ./prosody { Note, Prosody, note_between, prosody_of, takes_prosody }
 
@@ -19,17 +19,49 @@ pub data Column { slot: Slot, verdict: Verdict, note: Note? }
 
 pub type Comparison = no_reference | too_long | lined_up(List<Column>)
 
+spec fn slots_of(columns: [Column]) -> [Slot] { columns.map(column => column.slot) }
+
 pub fn compare(reference: Transcription, mine: Transcription) -> Comparison {
+  spec above = reference.sounds.size
+  spec below = mine.sounds.size
+  claim match result {
+    :no_reference => above == 0
+    :too_long => above > 0 and (above > 500 or below > 500)
+    :lined_up(columns) =>
+      1 <= above <= 500 and below <= 500 and is_line_up(slots_of(columns), above, below)
+  }
+
+  claim if result is :lined_up(columns) and costs_of(reference, mine) returns costs {
+    every column in columns {
+      match (column.slot, column.verdict) {
+        (:pair(_, _), :same) | (:reference_only(_), :left_out) => costs.of(column.slot) == 0
+        (:pair(_, _), :different) | (:reference_only(_), :missing) => costs.of(column.slot) != 0
+        (:mine_only(_), :extra) => true
+        else => false
+      }
+    }
+  }
+
+  // No other line-up costs less, or costs as much and is preferred.
+  claim if result is :lined_up(columns) and costs_of(reference, mine) returns costs {
+    every other: List<Slot> {
+      (own, rival) = (costs.total(slots_of(columns)), costs.total(other))
+      if is_line_up(other, above, below) {
+        own < rival or (own == rival and is_preferred(slots_of(columns), other))
+      }
+    }
+  }
+
   if reference.sounds.is_empty() { return :no_reference }
   if reference.sounds.size > most_sounds or mine.sounds.size > most_sounds { return :too_long }
   costs = costs_of(reference, mine)
   slots = line_up(costs)
-  above = reference_prosody(reference, mine, slots)
-  below = prosody_of(mine, mine.sounds.map(takes_prosody))
+  theirs = reference_prosody(reference, mine, slots)
+  ours = prosody_of(mine, mine.sounds.map(takes_prosody))
   :lined_up(slots.map(slot => Column {
     slot,
     verdict: verdict_of(slot, costs),
-    note: if slot is :pair(i, j) { note_between(above[i], below[j]) } else { none },
+    note: if slot is :pair(i, j) { note_between(theirs[i], ours[j]) } else { none },
   }))
 }
 
@@ -58,6 +90,19 @@ fn verdict_of(slot: Slot, costs: Costs) -> Verdict {
 }
 
 fn costs_of(reference: Transcription, mine: Transcription) -> Costs {
+  claim result.alone.size == reference.sounds.size and result.mine_count == mine.sounds.size
+  claim every i, cost in result.alone {
+    cost == if alone_in_brackets(reference).has(i) { 0 } else { 3 }
+  }
+
+  claim every i, above in reference.sounds {
+    every j, below in mine.sounds {
+      if cost_between(profile_of(read_against(above, below)), profile_of(below)) returns cost {
+        result.pairs[i][j] == cost
+      }
+    }
+  }
+
   (profiles, marks) = (mine.sounds.map(profile_of), mine.sounds.map(marks_of))
   optional = alone_in_brackets(reference)
   Costs {
@@ -69,9 +114,18 @@ fn costs_of(reference: Transcription, mine: Transcription) -> Costs {
 
 // A reference sound is described once for each choice of its optional marks that's needed.
 fn costs_against(sound: Sound, profiles: [Profile], marks: [Marks]) -> List<Int> {
+  claim result.size == profiles.size
+  claim every j, cost in result {
+    cost == cost_between(profile_of(sound.without(waived(marks_of(sound), marks[j]))), profiles[j])
+  }
+
   own = marks_of(sound)
   var readings = Map<List<Size>, Profile>(), costs = List<Int>()
   for j, profile in profiles {
+    invariant every positions, reading in readings {
+      reading == profile_of(sound.without(positions))
+    }
+
     left_off = waived(own, marks[j])
     if not readings.has(left_off) { readings[left_off] = profile_of(sound.without(left_off)) }
     costs.push(cost_between(readings[left_off], profile))
