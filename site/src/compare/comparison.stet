@@ -52,6 +52,11 @@ pub fn compare(reference: Transcription, mine: Transcription) -> Comparison {
     }
   }
 
+  // A text has no difference from itself, and no note.
+  claim if reference == mine and result is :lined_up(columns) {
+    every column in columns { column.verdict == :same and column.note is none }
+  }
+
   if reference.sounds.is_empty() { return :no_reference }
   if reference.sounds.size > most_sounds or mine.sounds.size > most_sounds { return :too_long }
   costs = costs_of(reference, mine)
@@ -71,8 +76,18 @@ fn reference_prosody(
   mine: Transcription,
   slots: [Slot],
 ) -> List<Prosody> {
+  claim if reference == mine
+      and (every at, slot in slots { slot == :pair(at, at) })
+      and prosody_of(mine, mine.sounds.map(takes_prosody)) returns own {
+    result == own
+  }
+
   var takers = reference.sounds.map(takes_prosody)
   for slot in slots {
+    invariant if reference == mine and (every at, it in slots { it == :pair(at, at) }) {
+      takers == mine.sounds.map(takes_prosody)
+    }
+
     if slot is :pair(i, j) and takers[i] {
       takers[i] = takes_prosody(read_against(reference.sounds[i], mine.sounds[j]))
     }
@@ -91,6 +106,7 @@ fn verdict_of(slot: Slot, costs: Costs) -> Verdict {
 
 fn costs_of(reference: Transcription, mine: Transcription) -> Costs {
   claim result.alone.size == reference.sounds.size and result.mine_count == mine.sounds.size
+  claim if reference == mine { result.mirror() }
   claim every i, cost in result.alone {
     cost == if alone_in_brackets(reference).has(i) { 0 } else { 3 }
   }
@@ -114,7 +130,11 @@ fn costs_of(reference: Transcription, mine: Transcription) -> Costs {
 
 // A reference sound is described once for each choice of its optional marks that's needed.
 fn costs_against(sound: Sound, profiles: [Profile], marks: [Marks]) -> List<Int> {
-  claim result.size == profiles.size
+  claim result.size == profiles.size and every cost in result { cost >= 0 }
+  claim every j, cost in result {
+    if marks[j] == marks_of(sound) and profiles[j] == profile_of(sound) { cost == 0 }
+  }
+
   claim every j, cost in result {
     cost == cost_between(profile_of(sound.without(waived(marks_of(sound), marks[j]))), profiles[j])
   }

@@ -80,6 +80,8 @@ pub proof fn profiles_give_the_cost(reference: Sound, mine: Sound) {
 
 // This is 0 just when the two sounds are the same.
 pub fn cost_between(reference: Profile, mine: Profile) -> Int {
+  claim result >= 0 and if reference == mine { result == 0 }
+
   if reference.description == mine.description and reference.contradictory == mine.contradictory {
     return 0
   }

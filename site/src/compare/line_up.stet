@@ -68,7 +68,18 @@ spec fn rank(slot: Slot) -> Int {
   }
 }
 
+// Whether the costs are as they are for a text and itself.
+pub spec fn Costs.mirror(self) -> Bool {
+  @alone.size == @mine_count and every i in 0..@mine_count {
+    @alone[i] >= 0 and @pairs[i][i] == 0 and every cost in @pairs[i] { cost >= 0 }
+  }
+}
+
 pub fn line_up(costs: Costs) -> List<Slot> {
+  claim if costs.mirror() {
+    every at, slot in result { slot == :pair(at, at) }
+  }
+
   claim is_line_up(result, costs.alone.size, costs.mine_count)
   claim every other: List<Slot> {
     if is_line_up(other, costs.alone.size, costs.mine_count) {
@@ -82,9 +93,13 @@ pub fn line_up(costs: Costs) -> List<Slot> {
   while i < costs.alone.size or j < costs.mine_count {
     invariant 0 <= i <= costs.alone.size and 0 <= j <= costs.mine_count
     invariant is_line_up(slots, i, j) and are_best(costs, slots, 0, 0)
+    invariant if costs.mirror() {
+      i == j == slots.size and every at, earlier in slots { earlier == :pair(at, at) }
+    }
 
     slot = first_slot(costs, least, i, j)
     proof one_more_is_best(costs, slots, slot, 0, 0)
+    proof mirror_begins_with_pair(costs, slot, i, j)
     slots.push(slot)
     if slot.reference() is not none { i += 1 }
     if slot.mine() is not none { j += 1 }

@@ -117,3 +117,24 @@ proof fn best_beats_any(costs: Costs, slots: [Slot], other: [Slot], i: Int, j: I
     }
   }
 }
+
+proof fn least_in_mirror(costs: Costs, i: Int, j: Int) {
+  require costs.mirror() and 0 <= i <= costs.mine_count and 0 <= j <= costs.mine_count
+  decreases 2 * costs.mine_count - i - j
+  claim least_from(costs, i, j) >= 0 and if i == j { least_from(costs, i, j) == 0 }
+
+  if i < costs.mine_count { least_in_mirror(costs, i + 1, j) }
+  if j < costs.mine_count { least_in_mirror(costs, i, j + 1) }
+  if i < costs.mine_count and j < costs.mine_count { least_in_mirror(costs, i + 1, j + 1) }
+}
+
+proof fn mirror_begins_with_pair(costs: Costs, slot: Slot, i: Size, j: Size) {
+  require is_best(costs, slot, i, j)
+  claim if costs.mirror() and i == j { slot == :pair(i, j) }
+
+  if costs.mirror() and i == j {
+    least_in_mirror(costs, i, j)
+    least_in_mirror(costs, i + 1, j + 1)
+    prove may_begin(costs, :pair(i, j), i, j) and least_after(costs, :pair(i, j), i, j) == 0
+  }
+}

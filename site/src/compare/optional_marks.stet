@@ -48,14 +48,19 @@ fn typed_on(part: Part, sound: Sound) -> List<(Character, AnyMark)> {
 
 // Gives the positions of the reference's optional marks that mine doesn't have.
 pub fn waived(reference: Marks, mine: Marks) -> List<Size> {
+  claim if reference == mine { result.is_empty() }
+
   // Each vowel of a diphthong has marks of its own, but an affricate's may be on either letter.
   goes_by_letter = not reference.is_one_phone and reference.letter_count == mine.letter_count
   var positions = List<Size>()
   for index, placed in reference.all {
+    invariant if reference == mine { positions.is_empty() }
+
     at = placed.optional_at else continue
 
     // The sign that [iː] has is the one that [iː(ː)] needs anyway.
     needed = times_in(reference.all[..index + 1], placed, goes_by_letter)
+    prove reference.all == reference.all[..index + 1] + reference.all[index + 1..]
     if times_in(mine.all, placed, goes_by_letter) < needed { positions.push(at) }
   }
 
