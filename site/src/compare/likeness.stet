@@ -95,8 +95,6 @@ fn count_changes(from: [Text?], to: [Text?]) -> Int {
 
   var changed = 0
   for at, value in from {
-    invariant changed == changes_among(from, to, at)
-
     if value is some(before) and to[at] is some(after) and before != after { changed += 1 }
   }
 

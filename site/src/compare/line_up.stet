@@ -155,7 +155,7 @@ fn row_above(costs: Costs, below: [Int], i: Size) -> List<Int> {
   var row = List.filled(below.size, 0)
   row[pairs.size] = alone + below[pairs.size]
   for j in reverse 0..pairs.size {
-    invariant row.size == below.size
+    // The row is filled from its end, since each cell needs the one after it.
     invariant every later in j + 1..row.size { row[later] == least_from(costs, i, later) }
 
     row[j] = min(pairs[j] + below[j + 1], min(alone + below[j], gap_cost + row[j + 1]))

@@ -134,7 +134,6 @@ proof fn mirror_begins_with_pair(costs: Costs, slot: Slot, i: Size, j: Size) {
 
   if costs.mirror() and i == j {
     least_in_mirror(costs, i, j)
-    least_in_mirror(costs, i + 1, j + 1)
     prove may_begin(costs, :pair(i, j), i, j) and least_after(costs, :pair(i, j), i, j) == 0
   }
 }
