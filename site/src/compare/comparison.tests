@@ -1,4 +1,5 @@
 import ../ipa/transcription { transcribe }
+import ./likeness { differences_between }
 import ./sounds { columns_of }
 
 // Writes a same column as its sound, a different one as t>d, a missing one as -t, an extra one as
@@ -64,4 +65,28 @@ test "a reference with no sounds isn't compared, and nor is a text of more than 
   expect summed(pa, "ˈ{ba}˥") == "250 of 500 sounds match: 250 different, 0 missing, 0 extra"
   expect compare(transcribe("{pa}p"), transcribe(ba)) == :too_long
   expect compare(transcribe(pa), transcribe("{ba}b")) == :too_long
+}
+
+const symbols = "tdnscaiɚʧQ\u{348}ʰⁿːʼ\u{325}\u{329}\u{327}\u{361}ˈ':˥3(()) ".char_list()
+
+// A mark that's drawn in brackets is optional.
+type Typed = List<(u8, Bool)> where it.size <= 12
+
+fn text_of(typed: [(u8, Bool)]) -> Text {
+  written = typed.map(((pick, is_bracketed)) => {
+    symbol = symbols[Int(pick) % symbols.size]
+    if is_bracketed { "({symbol})" } else { "{symbol}" }
+  })
+
+  "a " + written.join("")
+}
+
+test "pressing a pair has something to say just when it's different" (above: Typed, below: Typed) {
+  (reference, mine) = (transcribe(text_of(above)).sounds, transcribe(text_of(below)).sounds)
+  for column in columns_of(text_of(above), text_of(below)) {
+    :pair(i, j) = column.slot else continue
+    found = differences_between(read_against(reference[i], mine[j]), mine[j])
+    expect found.is_empty() == (column.verdict == :same)
+    expect found.all(difference => difference.from != difference.to)
+  }
 }
