@@ -2,8 +2,8 @@ header { display: flex; flex-wrap: wrap; gap: 0.3rem 0.75rem; align-items: cente
 h2 { margin: 0; font: 600 1rem/1.4 var(--font-sans); }
 p, dd { margin: 0; }
 
-/* A long passage scrolls here, so that what's said of a column stays near it. */
-.line-up { display: flex; flex-wrap: wrap; gap: 0.35rem; align-items: start; max-height: min(24rem, 50vh); margin: 0.6rem -4px; padding: 4px; overflow-y: auto; }
+.line-up { display: flex; flex-wrap: wrap; gap: 0.35rem; align-items: start; margin: 0.6rem -4px 0.3rem; padding: 4px; }
+.line-up.passage { max-height: min(24rem, 50vh); overflow-y: auto; }
 
 .column {
   display: grid;
@@ -17,7 +17,7 @@ p, dd { margin: 0; }
   border-radius: 0.6rem;
   text-align: center;
   overflow-wrap: anywhere;
-  scroll-margin-top: 12rem;
+  scroll-margin-block: 12rem 6rem;
 }
 
 .column:hover { box-shadow: inset 0 0 0 1px var(--foreground); }
@@ -29,8 +29,21 @@ p, dd { margin: 0; }
 .missing, .extra { border-color: var(--flag); border-style: dashed; }
 .left_out { border-style: dotted; color: var(--muted-foreground); }
 :is(.different, .missing, .extra) .verdict { font-weight: 700; color: var(--foreground); }
-.note { margin-block: 0.15rem 0.1rem; padding-inline: 0.25rem; border-radius: 0.35rem; font-size: 1rem; line-height: 1.5; color: var(--card); background: var(--primary); }
+.note { margin-block: 0.15rem 0.1rem; padding-inline: 0.25rem; border-radius: 0.35rem; font-size: 1rem; line-height: 1.5; color: var(--primary-foreground); background: var(--primary); }
 
-.detail { display: flex; flex-wrap: wrap; gap: 0.3rem 1.5rem; align-items: center; min-height: 2.8rem; overflow-wrap: anywhere; }
+/* What's said of a column stays in view, however many rows there are. */
+.detail {
+  position: sticky;
+  bottom: 0;
+  display: flex;
+  flex-wrap: wrap;
+  gap: 0.3rem 1.5rem;
+  align-items: center;
+  min-height: 3.4rem;
+  padding-block: 0.3rem;
+  background: var(--card);
+  overflow-wrap: anywhere;
+}
+
 h3 { min-width: 5rem; margin: 0; font-size: 1.3rem; }
 dl { display: flex; flex-wrap: wrap; gap: 0.4rem 1.6rem; margin: 0; }

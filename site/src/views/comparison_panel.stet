@@ -7,6 +7,10 @@ import ../compare/prosody { Prosody, written }
 import ../ipa/transcription { Sound }
 import ../session
 
+// A phone shows no scroll bar, so a phrase is shown whole. A passage would push the explanation too
+// far down, and scrolls in a box.
+const most_unscrolled = 40
+
 pub view ComparisonPanel() {
   <section class="panel comparison" aria-label="Comparison">
     match session.comparison {
@@ -50,7 +54,13 @@ view LineUp(columns: [Column]) {
       </span>
     }
   </header>
-  <div class="line-up" role="group" aria-label="The reference above mine" on.keydown={move(event)}>
+  <div
+    class="line-up"
+    class.passage={columns.size > most_unscrolled}
+    role="group"
+    aria-label="The reference above mine"
+    on.keydown={move(event)}
+  >
     for index, column in columns key index {
       <ColumnButton
         index={index}
@@ -103,7 +113,7 @@ view Detail(column: Column) {
       (none, some(mine)) => <LoneDetail sound={mine} remark="Extra in mine"/>
       (none, none) => {}
     }
-    if column.note is some(note) { <p class="note-text"><b>"Note: "</b>"{note.text()}."</p> }
+    if column.note is some(note) { <p class="note-text ipa"><b>"Note: "</b>"{note.text()}."</p> }
   </div>
 }
 

@@ -115,3 +115,33 @@ test "500 sounds are compared and fit a phone, and one more in either text is to
     expect tab.count(css(".column")) == 500
   }
 }
+
+test "on a phone, a column can be pressed without moving the page, and nothing sticks out" {
+  tab = comparing("['gɹi:n t͈ʷʲˠˤʰːː͡sʷʲˠˤʰ ma˧ˀ˥˧˥˧˥˧˥˧˥]".repeat(4), "[ɡɹin ta ma]".repeat(4))
+  tab.resize(390, 800)
+
+  // A test's click scrolls its target into view, so the taller of two in a row is pressed first.
+  press_column(tab, 3)
+  top = tab.bounding_box(css(".summary"))
+  press_column(tab, 2)
+  expect tab.texts(css(".counter")) == ["Sound 2 of 32"]
+  expect tab.bounding_box(css(".summary")) == top
+  expect not tab.overflows_horizontally(css("html"))
+  expect not tab.overflows_horizontally(css(".line-up"))
+}
+
+test "no run of clicks and keys breaks a comparison" {
+  set_time_limit(120s)
+  tab = comparing("['bʌt(ə)n bi(:)n˥]", "[bʌˈtʰn̩ gi:]")
+  tab.run_random_steps(60)
+}
+
+test "on a phone, a phrase's columns are all shown, and what's said of one is in view" {
+  tab = comparing("pa".repeat(20), "ba".repeat(20))
+  tab.resize(390, 700)
+  press_column(tab, 1)
+  (detail, rows) = (tab.bounding_box(css(".comparison .detail")), tab.bounding_box(css(".line-up")))
+  last = tab.bounding_box(css("#column-39"))
+  expect last.y + last.height <= rows.y + rows.height
+  expect detail.y + detail.height <= 700.5
+}
