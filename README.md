@@ -32,8 +32,11 @@ It's written in Stet, whose pages are experimental. It has only been tried in Ch
 | One voicing mark never changes the place or the manner of an affricate or a double articulation. | If only one letter of such a pair has voicing marks, the two still blend with the same place and manner, and the blend shows each of those marks that's usable and that neither letter contradicts. The exception is a ring that lets an ejective mark apply, and so contradict a mark on the other letter, as in [dʰ͡ʒ̊ʼ]. Sharing loses no mark and adds none, and moves only a voicing mark. | Which letters make such a pair, that a sound's letters go through that sharing, and a pair that's tied to a third letter. |
 | Every symbol in color on the consonant chart is a sound of the transcription, and pressing it goes to that sound. | A sound is in just the slots that have the voicing, place and manner of one of its consonants. Each slot that a sound is in is found, along with the first sound that's in it, and no other slot is. | That the chosen sound comes before the first, and the symbol's spelling, labels, press and fit. |
 | The changes between neighbors are complete, and agree with their descriptions. | A feature is listed exactly when both sounds have it and its values differ. Each value is made of the terms that the sound's name has for that feature, or is a fixed word such as "plain" if there are none. Nasality, airstream and a consonant's lips follow from its marks, manner and letter. A bar in the lanes has the same value. | The terms themselves, that different things have different terms, and their order in a name. |
+| A comparison has every sound of each text in exactly one column, whole and in order. | So it is for any reference of 1 to 500 sounds and any text of yours of up to 500, and nothing else is compared. A column holds only sounds, so never a stress mark. | That a tone is never a sound, and what a column shows. |
+| No other line-up costs less. | That holds for the costs under Limits, and equal totals go by the rule there. A pair's features are those that **What changes** lists. A pair is called the same just when its descriptions and its contradictory marks agree, once the reference's optional marks that don't count are taken off. Two sounds have a difference to show just when they aren't the same. | Which optional marks count and taking them off, which sounds may be left out, whether a sound contains a vowel, the wording, and the summary. That an unknown mark makes a difference is tested, though it's proved to be in the description. |
+| A text compared with itself has no difference and no note. | Every column is the same and has no note, if the two texts have the same reading, as precomposed and combining spellings do. | Which sound a stress mark or a tone belongs to, and every note between two texts that differ. |
 
-The proofs stop at the values that the views are given, and say nothing of a call that panics. It's also proved that the list of things to check has the worst first, which matters since the page shows 50 at a time, that the consonant chart has a row and a column for each slot that it's asked to show, and that the lanes' stretch includes both neighbors of the chosen sound. The tables of letters and marks, the vowel chart, Undo, the wording, the drawings and everything else that's drawn are only tested. The mouth is a sketch: it shows place, openness, rounding, nasality and voicing, and not finer marks such as palatalization.
+The proofs stop at the values that the views are given, and say nothing of a call that panics. It's also proved that the list of things to check has the worst first, which matters since the page shows 50 at a time, that the consonant chart has a row and a column for each slot that it's asked to show, and that the lanes' stretch includes both neighbors of the chosen sound. The tables of letters and marks, the vowel chart, Undo, the address, the wording, the drawings and everything else that's drawn are only tested. The mouth is a sketch: it shows place, openness, rounding, nasality and voicing, and not finer marks such as palatalization.
 
 ## Limits
 
@@ -43,16 +46,16 @@ The proofs stop at the values that the views are given, and say nothing of a cal
 - A raised letter takes no marks of its own. In [aⁿ̥t] both the ⁿ and its ring go to the vowel, and that's flagged.
 - The ˀ of [ma˧(ˀ)˥] is out of place, since it isn't straight after a tone letter and has no sound to go to. So is the ˀ of [ma2ˀ5], since a ˀ doesn't join a tone number.
 - A comparison shows the line-up that costs least, which isn't always what the writer meant. A same or left-out column costs 0, and a missing or extra one 3. A different one costs 1 for each feature that **What changes** would list, and at least 1, plus 2 if only one of its sounds contains a vowel. Between equal totals, the first column where they part decides: a pair comes first, and then a reference sound alone. So in [atta] and [ata] it's the second t that's missing.
-- Each text of a comparison may have 500 sounds. Beyond that the page says that it's too long to compare, and explains yours as usual.
+- Each text of a comparison may have 500 sounds. Beyond that the page says that it's too long to compare, and explains yours as usual. Comparing two passages of that size adds about 15 ms to a key press, and drawing the columns up to 100 ms more. It can take over a second if every sound of the reference has many optional marks.
 - A reload within 300 ms of an edit may lose that edit.
 
 ## Comparing with a reference
 
 - **Compare** opens the Reference field, which is read by the same rules as yours, and has its own things to check. Symbols types into the field last used. Examples and Clear change only yours. Undo covers both fields, and opening and closing the comparison. While the reference has no sounds, nothing is compared.
 - The address of a comparison is `#ref=…&ipa=…`. One that begins `#ipa=` is all yours, whatever follows, and opens with no comparison.
-- Each column is same, different, missing from yours, extra in yours, or left out. Pressing one says how it differs and chooses your sound. The column also follows the chosen sound, and the arrow keys move along the columns while one has the focus.
+- Each column is same, different, missing from yours, extra in yours, or left out. Pressing one says how it differs and chooses your sound. The column also follows the chosen sound, and the arrow keys move along the columns while one has the focus. More than 40 columns scroll in a box.
 - Two sounds are the same if their descriptions agree, apart from what's called optional, and they have the same contradictory marks, on whichever of their letters. A mark that's only overruled, as in [t̪͡ʃ], makes no difference. Where no feature explains a difference, or a letter is unknown, the page gives both descriptions.
-- An optional mark in the reference counts only against a sound that has that mark too, in any spelling, or built in as in ɚ and [n͡d]. Between two diphthongs it has to be on the same vowel. An optional mark of yours always counts.
+- An optional mark in the reference counts only against a sound that has that mark too, in any spelling, or built in as in ɚ and [n͡d]. If the reference's tied letters don't blend, as in a diphthong, and your sound has as many, it has to be on the same letter. [iː(ː)] matches both [iː] and [iːː]. An optional mark of yours always counts.
 - A reference sound may be left out if it's the only sound in a pair of round brackets, whatever signs are in there with it. It then isn't counted in the summary.
 - A stress mark belongs to the first vowel or syllabic consonant after it in its word, and a tone to the last one before it. Only a space or a line end ends a word. A pair that differs in stress, tone or both gets one note, which changes no cost and no count. Tone numbers are the same whether or not they're raised.
 
@@ -82,11 +85,13 @@ The proofs stop at the values that the views are given, and say nothing of a cal
 ## The code
 
 - site/src/ipa/ has the rules, with no state or views. Start at transcription.stet: text is decomposed, classified (brackets, characters), grouped (grouping), and described (parts, shared_voicing, phone, ties, naming, optional). review.stet finds the problems. reporting.stet and feature_values.stet define what the claims ask of the problems and the changes, and containing.stet and shared_voicing_proof.stet have lemmas. None of those four is built into the page.
+- site/src/compare/ has the comparison's rules. Start at comparison.stet: pairs are priced (optional_marks, likeness), lined up (line_up), and given their notes (prosody). line_up_proof.stet has lemmas, and model.tests a slow model that tries every line-up.
 - site/src/figures/ has the geometry of the charts, the mouth and the lanes.
 - site/src/session.stet has the state, and site/src/views/ draws it. Scrolling the consonant chart needs Chromium, so page tests with many runs use `NoScrolling` from helpers.tests.
 
 The page uses Stet's look, icons, tabs, tooltips, toasts, list_keys, extra/undo and extra/data_table. It leaves these, which might have fitted:
 
-- extra/data_table, for the consonant chart and the lanes. They're diagrams whose rows and columns have a fixed meaning, and can't be sorted.
+- extra/data_table, for the consonant chart, the lanes and the line-up. They're diagrams whose rows and columns have a fixed meaning, and can't be sorted.
+- extra/diff_view, for the comparison. It compares lines and words of text, and can't pair sounds by their features.
 - widgets/combobox, for finding a symbol. People pick symbols by eye and several in a row, so the search filters a grid of keys that stays open.
 - widgets/shortcuts, since there are only the two arrow keys.
