@@ -13,8 +13,8 @@ It's written in Stet, whose pages are experimental. It has only been tried in Ch
 
 ## Open questions for the owner
 
-- **Should a non-syllabic vowel take stress and tone?** The ticket gives them to a vowel, so today the stress of [ˈi̯a] is on i̯, and comparing it with [ˈja] gives two notes.
-- **Should a reference's [d(̥)] match my [t]?** [d̥] does. But an optional mark only counts against a sound that has it too, and t has no ring, so today they differ in voicing.
+- **Should my [d̥ʰ] be narrower than a broad /t/?** [d̥] is the same as /t/, and [tʰ] is narrower. But the ticket sets aside all the marks that the reference doesn't have, the ring too, which leaves [d]. So today they're different.
+- **Should my [n͡d] be narrower than a broad /d/?** [ⁿd] is, and the two are described alike. But only marks are set aside, and n is a letter, so today they're different.
 
 ## The rules that it keeps
 
@@ -45,17 +45,23 @@ The proofs stop at the values that the views are given, and say nothing of a cal
 - In [dʰ͡ʒ̊ʼ] the rule on opposite marks wins over the rule on one voicing mark, so the letters stay apart and are flagged as a contradiction. [d̥͡ʒ̤] gets only a note, as [d͡ʃ] does.
 - A raised letter takes no marks of its own. In [aⁿ̥t] both the ⁿ and its ring go to the vowel, and that's flagged.
 - The ˀ of [ma˧(ˀ)˥] is out of place, since it isn't straight after a tone letter and has no sound to go to. So is the ˀ of [ma2ˀ5], since a ˀ doesn't join a tone number.
-- A comparison shows the line-up that costs least, which isn't always what the writer meant. A same or left-out column costs 0, and a missing or extra one 3. A different one costs 1 for each feature that **What changes** would list, and at least 1, plus 2 if only one of its sounds contains a vowel. Between equal totals, the first column where they part decides: a pair comes first, and then a reference sound alone. So in [atta] and [ata] it's the second t that's missing.
+- A non-syllabic vowel takes stress and tone as any vowel does. So the stress of [ˈi̯a] is on i̯, and comparing it with [ˈja] gives two notes.
+- A reference's [d(̥)] doesn't match your [t], though [d̥] does. An optional mark only counts against a sound that has it too, and t has no ring.
+- A comparison shows the line-up that costs least, which isn't always what the writer meant. A same, narrower or left-out column costs 0, and a missing or extra one 3. A different one costs 1 for each feature that **What changes** would list, and at least 1, plus 2 if only one of its sounds contains a vowel. Between equal totals, the first column where they part decides: a pair comes first, and then a reference sound alone. So in [atta] and [ata] it's the second t that's missing.
 - Each text of a comparison may have 500 sounds. Beyond that the page says that it's too long to compare, and explains yours as usual. Comparing two passages of that size adds about 15 ms to a key press, and drawing the columns up to 100 ms more. It can take over a second if every sound of the reference has many optional marks.
 - A reload within 300 ms of an edit may lose that edit.
 
 ## Comparing with a reference
 
-- **Compare** opens the Reference field, which is read by the same rules as yours, and has its own things to check. Symbols types into the field last used. Examples and Clear change only yours. Undo covers both fields, and opening and closing the comparison. While the reference has no sounds, nothing is compared.
-- The address of a comparison is `#ref=…&ipa=…`. One that begins `#ipa=` is all yours, whatever follows, and opens with no comparison.
-- Each column is same, different, missing from yours, extra in yours, or left out. Pressing one says how it differs and chooses your sound. The column also follows the chosen sound, and the arrow keys move along the columns while one has the focus. More than 40 columns scroll in a box.
+- **Compare** opens the Reference field, which is read by the same rules as yours, and has its own things to check. Symbols types into the field last used. Examples and Clear change only yours. Undo covers both fields, the switch, and opening and closing the comparison. While the reference has no sounds, nothing is compared.
+- The address of a comparison is `#ref=…&ipa=…`, with `&broad=1` after it while the switch is on. One that begins `#ipa=` is all yours, whatever follows, and opens with no comparison.
+- Each column is same, narrower, different, missing from yours, extra in yours, or left out. Pressing one says how it differs and chooses your sound. The column also follows the chosen sound, and the arrow keys move along the columns while one has the focus. More than 40 columns scroll in a box.
+- There's a gap between two columns wherever the second has the first sound of a word of the reference. That includes its first word, if extra sounds of yours come before it.
 - Two sounds are the same if their descriptions agree, apart from what's called optional, and they have the same contradictory marks, on whichever of their letters. A mark that's only overruled, as in [t̪͡ʃ], makes no difference. Where no feature explains a difference, or a letter is unknown, the page gives both descriptions.
-- An optional mark in the reference counts only against a sound that has that mark too, in any spelling, or built in as in ɚ and [n͡d]. If the reference's tied letters don't blend, as in a diphthong, and your sound has as many, it has to be on the same letter. [iː(ː)] matches both [iː] and [iːː]. An optional mark of yours always counts.
+- An optional mark in the reference counts only against a sound that has that mark too, in any spelling, or built in as in ɚ and [n͡d]. If the reference's tied letters don't blend, as in a diphthong, and your sound has as many, it has to be on the same letter. [iː(ː)] matches both [iː] and [iːː]. An optional mark of yours counts as any other of yours does.
+- The switch **Broad reference** is off when a comparison opens. With it on, a pair that would be different is narrower if it would be the same with your extra marks set aside. It then counts as a match, and the number of such columns is beside the summary. Every other pair is priced and explained as with the switch off. Notes on stress and tone go by your sounds as you wrote them.
+- Your extra marks are all those on your sound that the reference's sound doesn't have, even as optional ones. They may be optional, unknown, or built into a letter as in ɫ and ɚ, but ç is a letter of its own. In a diphthong they go vowel by vowel, as optional marks do. A mark that you repeat on a letter is extra once the reference's have run out, so [iːː] is narrower than /iː/.
+- Marks that the page flags as a contradiction are never set aside, whether they clash on a letter as in [ĭː], don't suit it as in [bʼ], or clash across a tie bar as in [tʰ͡sʼ].
 - A reference sound may be left out if it's the only sound in a pair of round brackets, whatever signs are in there with it. It then isn't counted in the summary.
 - A stress mark belongs to the first vowel or syllabic consonant after it in its word, and a tone to the last one before it. Only a space or a line end ends a word. A pair that differs in stress, tone or both gets one note, which changes no cost and no count. Tone numbers are the same whether or not they're raised.
 
