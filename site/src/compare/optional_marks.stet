@@ -4,13 +4,13 @@ import ../ipa/marks { Mark }
 import ../ipa/parts { Part, cedilla }
 import ../ipa/transcription { Sound }
 
-type AnyMark = known(Mark) | unknown(Char)
+pub type AnyMark = known(Mark) | unknown(Char)
 
-// `letter` counts from the start of the sound. Only an optional mark has its position.
-data Placed { mark: AnyMark, letter: Size, optional_at: Size? }
+// `letter` counts from the start of the sound. A mark that's only implied has no position.
+pub data Placed { mark: AnyMark, letter: Size, at: Size? = none, is_optional: Bool = false }
 
 // The optional ones come last.
-pub type Marks { all: List<Placed>, letter_count: Size, is_one_phone: Bool }
+pub type Marks { pub readonly all: List<Placed>, letter_count: Size, is_one_phone: Bool }
 
 pub fn marks_of(sound: Sound) -> Marks {
   parts = sound.segments.flat_map(segment => segment.parts)
@@ -18,18 +18,14 @@ pub fn marks_of(sound: Sound) -> Marks {
   // A blend may imply a mark, as in [n͡d].
   named = sound.phones.flat_map(phone => phone.marks)
   implied = named.filter(mark => parts.all(part => not part.marks().has(mark)))
-  var all = implied.map(mark => Placed { mark: :known(mark), letter: 0, optional_at: none })
+  var all = implied.map(mark => Placed { mark: :known(mark), letter: 0 })
   for (source, mark) in parts.flat_map(part => typed_on(part, sound)) {
     // A voicing mark may have been moved to another part, so this goes by where it was typed.
     letter = parts.find_last_where(part => part.at <= source.at) else 0
-    all.push(Placed {
-      mark,
-      letter,
-      optional_at: if source.is_optional { source.at } else { none },
-    })
+    all.push(Placed { mark, letter, at: source.at, is_optional: source.is_optional })
   }
 
-  all.sort_by(placed => placed.optional_at is not none)
+  all.sort_by(placed => placed.is_optional)
   Marks { all, letter_count: parts.size, is_one_phone: sound.phones.size == 1 }
 }
 
@@ -50,25 +46,30 @@ fn typed_on(part: Part, sound: Sound) -> List<(Character, AnyMark)> {
 pub fn waived(reference: Marks, mine: Marks) -> List<Size> {
   claim if reference == mine { result.is_empty() }
 
-  // Each vowel of a diphthong has marks of its own, but an affricate's may be on either letter.
-  goes_by_letter = not reference.is_one_phone and reference.letter_count == mine.letter_count
+  by_letter = goes_by_letter(reference, mine)
   var positions = List<Size>()
   for index, placed in reference.all {
     invariant if reference == mine { positions.is_empty() }
 
-    at = placed.optional_at else continue
+    if not placed.is_optional { continue }
+    at = placed.at else panic("an optional mark was typed")
 
     // The sign that [iː] has is the one that [iː(ː)] needs anyway.
-    needed = times_in(reference.all[..index + 1], placed, goes_by_letter)
+    needed = times_in(reference.all[..index + 1], placed, by_letter)
     prove reference.all == reference.all[..index + 1] + reference.all[index + 1..]
-    if times_in(mine.all, placed, goes_by_letter) < needed { positions.push(at) }
+    if times_in(mine.all, placed, by_letter) < needed { positions.push(at) }
   }
 
   positions
 }
 
-fn times_in(marks: [Placed], sought: Placed, goes_by_letter: Bool) -> Size {
-  marks.count(it => it.mark == sought.mark and (it.letter == sought.letter or not goes_by_letter))
+// Each vowel of a diphthong has marks of its own, but an affricate's may be on either letter.
+pub fn goes_by_letter(reference: Marks, mine: Marks) -> Bool {
+  not reference.is_one_phone and reference.letter_count == mine.letter_count
+}
+
+pub fn times_in(marks: [Placed], sought: Placed, by_letter: Bool) -> Size {
+  marks.count(it => it.mark == sought.mark and (it.letter == sought.letter or not by_letter))
 }
 
 // The reference's sound, with just those of its optional marks that count against mine.

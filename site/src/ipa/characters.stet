@@ -40,6 +40,12 @@ pub type Character {
   claim if @role == :prefix { mark_before(@meant) is not none }
   claim if @role.is_bracket() { @typed is '(' | ')' }
 
+// What's left once its mark is taken off, which is nothing unless that's built into a letter.
+pub fn Character.unmarked(self) -> Character? {
+  :marked(letter, _) = try compound_of(@meant) else return none
+  Character { ..classify([letter])[0], at: @at }
+}
+
 // Anything that isn't a letter or a known sign is a mark, so that it stays with the sound before
 // it.
 pub fn role_of(symbol: Char) -> Role {

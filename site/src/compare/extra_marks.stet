@@ -1,0 +1,70 @@
+// Finds the marks of mine that are set aside against a broad reference.
+import ../ipa/conflicts { clash }
+import ../ipa/phone { Phone }
+import ../ipa/ties { have_clashing_marks }
+import ../ipa/transcription { Sound }
+import ./optional_marks { Marks, Placed, goes_by_letter, marks_of, times_in }
+
+// A mark that may be set aside. `nth` counts its repeats on its letter, from 1.
+data Spare { placed: Placed, at: Size, nth: Size }
+
+// My sound's marks. They're worked out once, and used against hundreds of the reference's sounds.
+pub type Details { marks: Marks, spare: List<Spare> }
+
+pub fn details_of(sound: Sound) -> Details {
+  (marks, positions) = (marks_of(sound), spare_positions(sound))
+  spare = marks.all.filter_map(placed => {
+    at = try placed.at
+    if not positions.has(at) { return none }
+    so_far = marks.all.filter(other => other.at is some(other_at) and other_at <= at)
+    Spare { placed, at, nth: times_in(so_far, placed, true) }
+  })
+
+  Details { marks, spare }
+}
+
+// Gives the position of each mark that isn't contradictory. The cedilla of ç isn't a mark.
+fn spare_positions(sound: Sound) -> List<Size> {
+  var positions = List<Size>()
+  for index, segment in sound.segments {
+    opposed = opposite_neighbors(sound.phones, index).flat_map(phone => phone.marks)
+    for part in segment.parts {
+      usable = part.usable_marks()
+      coherent = part.markings.filter(
+        it => usable.has(it.mark) and opposed.all(other => clash(it.mark, other) is none)
+      )
+      positions += coherent.map(it => it.source.at) + part.unknown.map(it => it.at)
+    }
+  }
+
+  positions
+}
+
+// The letters that this one contradicts across a tie bar, as in [tʰ͡sʼ].
+fn opposite_neighbors(phones: [Phone], index: Size) -> List<Phone> {
+  var found = List<Phone>()
+  if index > 0 and are_opposed(phones[index - 1], phones[index]) { found.push(phones[index - 1]) }
+  if phones.get(index + 1) is some(next) and are_opposed(phones[index], next) { found.push(next) }
+  found
+}
+
+fn are_opposed(first: Phone, second: Phone) -> Bool {
+  first.consonant() is not none
+    and second.articulation is not none
+    and have_clashing_marks(first, second)
+}
+
+// Gives the positions of my marks that the reference doesn't have, but for contradictory ones.
+pub fn extra_marks(reference: Marks, mine: Details) -> List<Size> {
+  by_letter = goes_by_letter(reference, mine.marks)
+  mine.spare.filter_map(it => if times_in(reference.all, it.placed, by_letter) < it.nth {
+    it.at
+  } else {
+    none
+  })
+}
+
+// My sound, with its extra marks set aside.
+pub fn broadened(reference: Sound, mine: Sound) -> Sound {
+  mine.without(extra_marks(marks_of(reference), details_of(mine)))
+}
