@@ -2,6 +2,7 @@
 import ../ipa/transcription { Sound, Transcription }
 import ./likeness { Profile, cost_between, profile_of }
 import ./line_up { Costs, Slot, gap_cost, is_line_up, is_preferred, line_up }
+import ./narrower { broad_costs }
 import ./optional_marks { Marks, marks_of, read_against, waived }
 import ./prosody { Note, Prosody, note_between, prosody_of, takes_prosody }
 
@@ -9,6 +10,7 @@ pub const most_sounds = 500
 
 pub table Verdict | label: Str {
   same            | "same"
+  narrower        | "narrower"
   different       | "different"
   missing         | "missing"
   extra           | "extra"
@@ -21,7 +23,11 @@ pub type Comparison = no_reference | too_long | lined_up(List<Column>)
 
 spec fn slots_of(columns: [Column]) -> [Slot] { columns.map(column => column.slot) }
 
-pub fn compare(reference: Transcription, mine: Transcription) -> Comparison {
+pub fn compare(
+  reference: Transcription,
+  mine: Transcription,
+  is_broad: Bool = false,
+) -> Comparison {
   spec above = reference.sounds.size
   spec below = mine.sounds.size
   claim match result {
@@ -59,13 +65,15 @@ pub fn compare(reference: Transcription, mine: Transcription) -> Comparison {
 
   if reference.sounds.is_empty() { return :no_reference }
   if reference.sounds.size > most_sounds or mine.sounds.size > most_sounds { return :too_long }
-  costs = costs_of(reference, mine)
+  strict = costs_of(reference, mine)
+  broad = if is_broad { broad_costs(strict, reference.sounds, mine.sounds) } else { none }
+  costs = broad else strict
   slots = line_up(costs)
   theirs = reference_prosody(reference, mine, slots)
   ours = prosody_of(mine, mine.sounds.map(takes_prosody))
   :lined_up(slots.map(slot => Column {
     slot,
-    verdict: verdict_of(slot, costs),
+    verdict: verdict_of(slot, strict, costs),
     note: if slot is :pair(i, j) { note_between(theirs[i], ours[j]) } else { none },
   }))
 }
@@ -96,9 +104,11 @@ fn reference_prosody(
   prosody_of(reference, takers)
 }
 
-fn verdict_of(slot: Slot, costs: Costs) -> Verdict {
+// `strict` has the costs as they are when the reference isn't broad.
+fn verdict_of(slot: Slot, strict: Costs, costs: Costs) -> Verdict {
   match slot {
-    :pair(i, j) => if costs.pairs[i][j] == 0 { :same } else { :different }
+    :pair(i, j) if strict.pairs[i][j] == 0 => :same
+    :pair(i, j) => if costs.pairs[i][j] == 0 { :narrower } else { :different }
     :reference_only(i) => if costs.alone[i] == 0 { :left_out } else { :missing }
     :mine_only(_) => :extra
   }
@@ -172,10 +182,13 @@ fn alone_in_brackets(transcription: Transcription) -> Set<Size> {
 }
 
 pub fn summary(columns: [Column]) -> Text {
-  (same, different) = (tally(columns, :same), tally(columns, :different))
+  matching = tally(columns, :same) + tally(columns, :narrower)
+  different = tally(columns, :different)
   (missing, extra) = (tally(columns, :missing), tally(columns, :extra))
-  counted = same + different + missing
-  "{same} of {counted} sounds match: {different} different, {missing} missing, {extra} extra"
+  counted = matching + different + missing
+  "{matching} of {counted} sounds match: {different} different, {missing} missing, {extra} extra"
 }
 
-fn tally(columns: [Column], verdict: Verdict) -> Size { columns.count(it => it.verdict == verdict) }
+pub fn tally(columns: [Column], verdict: Verdict) -> Size {
+  columns.count(it => it.verdict == verdict)
+}

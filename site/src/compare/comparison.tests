@@ -2,15 +2,19 @@ import ../ipa/transcription { transcribe }
 import ./likeness { differences_between }
 import ./sounds { columns_of }
 
-// Writes a same column as its sound, a different one as t>d, a missing one as -t, an extra one as
-// +t, and one that's left out as (t).
-fn lined(reference: Str, mine: Str) -> Text {
+fn lined(reference: Str, mine: Str) -> Text { written_out(reference, mine, false) }
+fn lined_broadly(reference: Str, mine: Str) -> Text { written_out(reference, mine, true) }
+
+// Writes a same column as its sound, a narrower one as t~tʰ, a different one as t>d, a missing one
+// as -t, an extra one as +t, and one that's left out as (t).
+fn written_out(reference: Str, mine: Str, is_broad: Bool) -> Text {
   (theirs, ours) = (transcribe(reference).sounds, transcribe(mine).sounds)
-  written = columns_of(reference, mine).map(column => {
+  written = columns_of(reference, mine, is_broad).map(column => {
     above = column.slot.reference().map(i => theirs[i].spelling()) else ""
     below = column.slot.mine().map(j => ours[j].spelling()) else ""
     match column.verdict {
       :same => below
+      :narrower => "{above}~{below}"
       :different => "{above}>{below}"
       :missing => "-{above}"
       :extra => "+{below}"
@@ -59,6 +63,52 @@ test summed {
   "[bin]", "[bi(ː)n]"      => "2 of 3 sounds match: 1 different, 0 missing, 0 extra"
 }
 
+test lined_broadly {
+  "/bɔ̃/", "[bɔ]"          => "b ɔ̃>ɔ"
+  "/biːt/", "[biˑt]"      => "b iː>iˑ t"
+  "/biːt/", "[b̥ĩːt̚]"      => "b~b̥ iː~ĩː t~t̚"
+  "/mɪlk/", "[mɪɫk]"      => "m ɪ l~ɫ k"
+  "/t͡ʃiːz/", "[t͡ʃʰiːz̥]"   => "t͡ʃ~t͡ʃʰ iː z~z̥"
+  "/ˈbʌt(ə)n/", "[ˈbʌʔn̩]" => "b ʌ t>ʔ (ə) n~n̩"
+  "[t]", "[d̥]"            => "d̥"
+  "[d]", "[d̥]"            => "d~d̥"
+  "[t(ʰ)]", "[tʷʰ]"       => "t(ʰ)~tʷʰ"
+  "[t(ʰ)]", "[tʷ]"        => "t(ʰ)~tʷ"
+  "[i]", "[i(ː)]"         => "i~i(ː)"
+  "[i]", "[ĭː]"           => "i>ĭː"
+  "[p]", "[kʰ]"           => "p>kʰ"
+  "/tu/", "[stʷʰu]"       => "+s t~tʷʰ u"
+  "ã͡ɪ", "ã͡ɪ̃"              => "ã͡ɪ~ã͡ɪ̃"
+  "ã͡ɪ", "a͡ɪ̃"              => "ã͡ɪ>a͡ɪ̃"
+  "d̥", "tʰ"               => "d̥~tʰ"
+  "t", "d̥ʰ"               => "t>d̥ʰ"
+  "ɫə", "lɚ"              => "ɫ>l ə~ɚ"
+  "dd", "ⁿd n͡d"           => "d~ⁿd d>n͡d"
+  "t͡s", "tʰ͡sʼ"            => "t͡s>tʰ͡sʼ"
+  "bʼ", "bʷʼ"             => "bʼ~bʷʼ"
+  "tQQ", "t͈QːWː"          => "t~t͈ Q~Qː Q>Wː"
+}
+
+expect lined("/tu/", "[stʷʰu]") == "t>s +tʷʰ u"
+
+// Gives the summary and the number of narrower columns.
+fn counted(reference: Str, mine: Str, is_broad: Bool) -> (Text, Size) {
+  columns = columns_of(reference, mine, is_broad)
+  (summary(columns), tally(columns, :narrower))
+}
+
+test "a narrower column counts as a match" {
+  (broad, narrow) = ("/pliz klin ðə tɹeɪn/", "[pl̥iːz̥ kl̥ĩn ð̞ə t̠ɹ̥ẽɪ̃n]")
+  expect counted(broad, narrow, false)
+    == ("5 of 15 sounds match: 10 different, 0 missing, 0 extra", 0)
+  expect counted(broad, narrow, true)
+    == ("15 of 15 sounds match: 0 different, 0 missing, 0 extra", 10)
+  expect counted("/bɔ̃/", "[bɔ]", true)
+    == ("1 of 2 sounds match: 1 different, 0 missing, 0 extra", 0)
+  expect counted("/ˈbʌt(ə)n/", "[ˈbʌʔn̩]", true)
+    == ("3 of 4 sounds match: 1 different, 0 missing, 0 extra", 1)
+}
+
 test "a reference with no sounds isn't compared, and nor is a text of more than 500" {
   (pa, ba) = ("pa".repeat(250), "ba".repeat(250))
   expect compare(transcribe("[ˈ˥ ː]"), transcribe("pa")) == :no_reference
@@ -81,9 +131,12 @@ fn text_of(typed: [(u8, Bool)]) -> Text {
   "a " + written.join("")
 }
 
-test "pressing a pair has something to say just when it's different" (above: Typed, below: Typed) {
+test "pressing a pair has something to say just when it isn't the same" (
+  above: Typed,
+  below: Typed,
+) {
   (reference, mine) = (transcribe(text_of(above)).sounds, transcribe(text_of(below)).sounds)
-  for column in columns_of(text_of(above), text_of(below)) {
+  for column in columns_of(text_of(above), text_of(below), each(false, true)) {
     :pair(i, j) = column.slot else continue
     found = differences_between(read_against(reference[i], mine[j]), mine[j])
     expect found.is_empty() == (column.verdict == :same)

@@ -78,14 +78,15 @@ pub proof fn profiles_give_the_cost(reference: Sound, mine: Sound) {
   }
 }
 
+pub fn is_same(reference: Profile, mine: Profile) -> Bool {
+  reference.description == mine.description and reference.contradictory == mine.contradictory
+}
+
 // This is 0 just when the two sounds are the same.
 pub fn cost_between(reference: Profile, mine: Profile) -> Int {
   claim result >= 0 and if reference == mine { result == 0 }
 
-  if reference.description == mine.description and reference.contradictory == mine.contradictory {
-    return 0
-  }
-
+  if is_same(reference, mine) { return 0 }
   changed = count_changes(reference.values, mine.values)
   max(1, changed) + if reference.has_vowel == mine.has_vowel { 0 } else { 2 }
 }

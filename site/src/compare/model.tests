@@ -1,4 +1,4 @@
-// A slow model of the line-up, from the ticket's words. It tries every line-up there is.
+// A slow model of the line-up, from the tickets' words. It tries every line-up there is.
 import ../ipa/changes { changes_between }
 import ../ipa/review { review }
 import ../ipa/transcription { transcribe }
@@ -6,20 +6,34 @@ import ./comparison { Verdict }
 import ./sounds { columns_of, only_sound }
 
 // The letters are few, so that totals are often equal.
-const bases = ["t", "t", "d", "s", "t͡s", "ɫ", "a", "a", "ʊ", "a͡i", "Q", "W", "k͈", "bʼ", "b"]
+const bases = [
+  "t", "t", "d", "s", "t͡s", "ɫ", "a", "a", "ʊ", "a͡i", "Q", "W", "k͈", "bʼ", "b", "l", "k", "d̥", "tʰ",
+]
+
 const between = ["", "", " ", "ˈ", ".", "˥", " ː "]
+
+// The bases that have a mark which isn't contradictory, without it. No two have the same mark.
+table unmarked(base: Str) -> Str {
+  "ɫ"  => "l"
+  "k͈"  => "k"
+  "d̥"  => "d"
+  "tʰ" => "t"
+  else => base
+}
 
 type Length = short | long | optional
 data Drawn { base: u8, length: Length, is_bracketed: Bool, sign: u8 }
 type Word = List<Drawn> where it.size <= 4
 
-fn spelled(sound: Drawn, is_long: Bool) -> Text {
-  bases[Int(sound.base) % bases.size] + if is_long { "ː" } else { "" }
+fn base_of(sound: Drawn) -> Text { bases[Int(sound.base) % bases.size] }
+
+fn spelled(base: Str, is_long: Bool) -> Text {
+  if is_long { "{base}ː" } else { base }
 }
 
 fn text_of(word: [Drawn]) -> Text {
   written = word.map(sound => {
-    bare = spelled(sound, sound.length == :long)
+    bare = spelled(base_of(sound), sound.length == :long)
       + if sound.length == :optional { "(ː)" } else { "" }
     (if sound.is_bracketed { "({bare})" } else { bare }) + between[Int(sound.sign) % between.size]
   })
@@ -31,25 +45,35 @@ fn contradictions(text: Str) -> List<Text> {
   review(transcribe(text)).filter(it => it.severity == :contradiction).map(it => it.title)
 }
 
-fn pair_cost(reference: Drawn, mine: Drawn) -> Int {
+fn are_alike(above: Str, below: Str) -> Bool {
+  only_sound(above).name() == only_sound(below).name()
+    and contradictions(above) == contradictions(below)
+}
+
+fn paired(reference: Drawn, mine: Drawn, is_broad: Bool) -> (Int, Verdict) {
+  (theirs, ours) = (base_of(reference), base_of(mine))
   is_long = mine.length != :short
-  above =
-    spelled(reference, reference.length == :long or (reference.length == :optional and is_long))
-  below = spelled(mine, is_long)
+  above = spelled(theirs, reference.length == :long or (reference.length == :optional and is_long))
+  below = spelled(ours, is_long)
+  if are_alike(above, below) { return (0, :same) }
+  bare = spelled(
+    if ours == theirs { ours } else { unmarked(ours) },
+    is_long and reference.length != :short,
+  )
+  if is_broad and are_alike(above, bare) { return (0, :narrower) }
   (a, b) = (only_sound(above), only_sound(below))
-  if a.name() == b.name() and contradictions(above) == contradictions(below) { return 0 }
   vowels = [a, b].count(sound => sound.name().contains("vowel"))
-  max(1, changes_between(a, b).size) + if vowels == 1 { 2 } else { 0 }
+  (max(1, changes_between(a, b).size) + if vowels == 1 { 2 } else { 0 }, :different)
 }
 
 // Lists them with their totals, in the order of preference.
-fn every_line_up(reference: [Drawn], mine: [Drawn]) -> List<(Int, List<Verdict>)> {
+fn every_line_up(reference: [Drawn], mine: [Drawn], is_broad: Bool) -> List<(Int, List<Verdict>)> {
   if reference.is_empty() and mine.is_empty() { return [(0, [])] }
   var starts = List<(Int, Verdict, Size, Size)>(), found = List<(Int, List<Verdict>)>()
   if reference.first() is some(above) {
     if mine.first() is some(below) {
-      cost = pair_cost(above, below)
-      starts.push((cost, if cost == 0 { :same } else { :different }, 1, 1))
+      (cost, verdict) = paired(above, below, is_broad)
+      starts.push((cost, verdict, 1, 1))
     }
 
     starts.push(if above.is_bracketed { (0, :left_out, 1, 0) } else { (3, :missing, 1, 0) })
@@ -57,7 +81,7 @@ fn every_line_up(reference: [Drawn], mine: [Drawn]) -> List<(Int, List<Verdict>)
 
   if not mine.is_empty() { starts.push((3, :extra, 0, 1)) }
   for (cost, verdict, i, j) in starts {
-    for (total, rest) in every_line_up(reference[i..], mine[j..]) {
+    for (total, rest) in every_line_up(reference[i..], mine[j..], is_broad) {
       found.push((cost + total, [verdict] + rest))
     }
   }
@@ -67,9 +91,31 @@ fn every_line_up(reference: [Drawn], mine: [Drawn]) -> List<(Int, List<Verdict>)
 
 test "the line-up is the first of the cheapest" (reference: Word, mine: Word) {
   if reference.is_empty() { return }
-  wanted = every_line_up(reference, mine).sorted_by(it => it.0)[0].1
-  columns = columns_of(text_of(reference), text_of(mine))
+  is_broad = each(false, true)
+  wanted = every_line_up(reference, mine, is_broad).sorted_by(it => it.0)[0].1
+  columns = columns_of(text_of(reference), text_of(mine), is_broad)
   expect columns.map(column => column.verdict) == wanted
   expect columns.filter_map(it => it.slot.reference()) == List.filled_by(reference.size, i => i)
   expect columns.filter_map(it => it.slot.mine()) == List.filled_by(mine.size, j => j)
+}
+
+test "each pair has the verdict that the model gives it" {
+  sounds = List
+    .filled_by(bases.size, base => base)
+    .flat_map(base => Length.all.map(length => Drawn {
+      base: u8(base),
+      length,
+      is_bracketed: false,
+      sign: 0,
+    }))
+
+  reference = each(sounds)
+  for mine in sounds {
+    (cost, verdict) = paired(reference, mine, true)
+
+    // A pair that costs more than two gaps isn't made.
+    if cost > 6 { continue }
+    expect columns_of(text_of([reference]), text_of([mine]), true).map(it => it.verdict)
+      == [verdict]
+  }
 }

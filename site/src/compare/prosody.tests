@@ -37,6 +37,14 @@ test "stress or tone isn't compared if its word has no sound for it, or that sou
   expect notes("˥aˈ\na", "aa") == "" and notes("ˈpa˥", "p") == ""
 }
 
+test "a narrower column has its note, and a mark that's set aside still takes stress" {
+  columns = columns_of("/ˈɪnsʌlt/", "[ɪ̃nˈsʌɫt]", true)
+  expect columns.filter(it => it.note is not none).map(it => it.verdict.name)
+    == ["narrower", "same"]
+  syllabic = columns_of("ˈna", "ˈn̩a", true)
+  expect syllabic[0].verdict == :narrower and syllabic.all(column => column.note is not none)
+}
+
 const symbols = "tdnsaiãẽçɚʧQ͈ʰⁿːʼ̥̩̯͡ˈˌ':˥˩ˀ23(()). ".char_list()
 
 // With the "a" before them, these make at most the 500 sounds that can be compared.
@@ -48,7 +56,7 @@ fn text_of(picks: [u8]) -> Text {
 
 test "a text has no difference from itself, and no note, however it's composed" (picks: Picks) {
   text = "a {text_of(picks)}"
-  columns = columns_of(unicode.nfc(text), unicode.nfd(text))
+  columns = columns_of(unicode.nfc(text), unicode.nfd(text), each(false, true))
   expect columns.size == transcribe(text).sounds.size
   expect columns.all(column => column.verdict == :same and column.note is none)
 }

@@ -6,7 +6,8 @@ pub fn only_sound(text: Str) -> Sound {
   sound
 }
 
-pub fn columns_of(reference: Str, mine: Str) -> List<Column> {
-  :lined_up(columns) = compare(transcribe(reference), transcribe(mine)) else panic("not compared")
+pub fn columns_of(reference: Str, mine: Str, is_broad: Bool = false) -> List<Column> {
+  :lined_up(columns) =
+    compare(transcribe(reference), transcribe(mine), is_broad) else panic("not compared")
   columns
 }
