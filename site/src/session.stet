@@ -28,13 +28,14 @@ var typing = Typing.idle
 pub live text = @texts.mine
 pub live reference_text = @texts.reference else ""
 pub live is_comparing = @texts.reference is not none
+pub live is_broad = @texts.is_broad
 pub live current_field = if @is_comparing { @last_used } else { Field.mine }
 pub live transcription = transcribe(@text)
 pub live problems = review(@transcription)
 pub live reference_reading = transcribe(@reference_text)
 pub live reference_problems = review(@reference_reading)
 pub live flagged = flagged_positions(@problems)
-pub live comparison = compare(@reference_reading, @transcription)
+pub live comparison = compare(@reference_reading, @transcription, @is_broad)
 pub live count = @transcription.sounds.size
 pub live can_undo = @history.can_undo()
 pub live can_redo = @history.can_redo()
@@ -102,6 +103,7 @@ fn change_text(field: Field, changed: Str) { change_texts(@texts.having(field, c
 
 pub fn open_comparison() { change_text(:reference, "") }
 pub fn close_comparison() { change_texts(Texts { mine: @text }) }
+pub fn set_broad(is_on: Bool) { change_texts(Texts { ..@texts, is_broad: is_on }) }
 
 // Begins at the first sound of another transcription.
 pub fn open(other: Str) { open_texts(@texts.having(:mine, other)) }
@@ -140,6 +142,7 @@ fn texts_in_address() -> Texts {
     return Texts {
       mine: as_in_field(mine else ""),
       reference: reference.map(it => as_in_field(it)),
+      is_broad: url.find_param(fragment, "broad") == "1",
     }
   }
 
@@ -160,6 +163,7 @@ task keep_in_address {
   await sleep(300ms)
   if @texts == texts_in_address() { return }
   match @texts.reference {
+    some(reference) if @is_broad => router.replace("#ref={reference}&ipa={@text}&broad=1")
     some(reference) => router.replace("#ref={reference}&ipa={@text}")
     none => router.replace("#ipa={@text}")
   }

@@ -5,8 +5,9 @@ pub table Field | id: Literal     | label: Str      | placeholder: Str {
   reference     | "reference"     | "Reference"     | "Paste a reference to compare with"
 }
 
-// There's only a reference while the comparison is open.
-pub data Texts { mine: Text, reference: Text? = none }
+// There's only a reference while the comparison is open. `is_broad` is the switch Broad reference.
+pub data Texts { mine: Text, reference: Text? = none, is_broad: Bool = false }
+  where reference is not none or not is_broad
 
 pub fn Texts.having(self, field: Field, text: Str) -> Texts {
   match field {

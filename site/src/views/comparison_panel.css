@@ -1,6 +1,7 @@
 header { display: flex; flex-wrap: wrap; gap: 0.3rem 0.75rem; align-items: center; }
 h2 { margin: 0; font: 600 1rem/1.4 var(--font-sans); }
 p, dd { margin: 0; }
+.broad { display: flex; flex-wrap: wrap; gap: 0.1rem 0.75rem; align-items: center; margin-bottom: 0.6rem; }
 
 .line-up { display: flex; flex-wrap: wrap; gap: 0.35rem; align-items: start; margin: 0.6rem -4px 0.3rem; padding: 4px; }
 .line-up.passage { max-height: min(24rem, 50vh); overflow-y: auto; }
@@ -25,6 +26,8 @@ p, dd { margin: 0; }
 .above, .below { font-size: 1.5rem; line-height: 1.5; }
 .below { border-top: 1px solid var(--border); }
 .verdict { font-size: 0.72rem; color: var(--muted-foreground); }
+.narrower { padding: calc(0.2rem - 2px) calc(0.3rem - 2px); border: 4px double var(--primary); }
+.narrower .verdict { font-style: italic; color: var(--foreground); }
 .different { border-color: var(--flag); background: var(--changed); }
 .missing, .extra { border-color: var(--flag); border-style: dashed; }
 .left_out { border-style: dotted; color: var(--muted-foreground); }

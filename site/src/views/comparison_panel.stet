@@ -1,6 +1,6 @@
 // The reference's sounds above mine, in columns, and how the chosen column differs.
 import widgets/list_keys
-import ../compare/comparison { Column, most_sounds, summary }
+import ../compare/comparison { Column, most_sounds, summary, tally }
 import ../compare/likeness { differences_between }
 import ../compare/optional_marks { read_against }
 import ../compare/prosody { Prosody, written }
@@ -13,6 +13,7 @@ const most_unscrolled = 40
 
 pub view ComparisonPanel() {
   <section class="panel comparison" aria-label="Comparison">
+    <BroadSwitch/>
     match session.comparison {
       :no_reference => <p class="muted">
         "The reference has no sounds yet, so there’s nothing to compare."
@@ -25,6 +26,22 @@ pub view ComparisonPanel() {
   </section>
 }
 
+view BroadSwitch() {
+  <div class="broad">
+    <label>
+      <input
+        type="checkbox"
+        role="switch"
+        aria-describedby="broad-hint"
+        checked={session.is_broad}
+        on.change={session.set_broad(checked)}
+      />
+      "Broad reference"
+    </label>
+    <small id="broad-hint" class="muted">"Lets my sounds match with extra marks."</small>
+  </div>
+}
+
 fn reference_sound(column: Column) -> Sound? {
   session.reference_reading.sounds.get(try column.slot.reference())
 }
@@ -33,6 +50,7 @@ fn my_sound(column: Column) -> Sound? { session.transcription.sounds.get(try col
 
 view LineUp(columns: [Column]) {
   live chosen = session.chosen_among(columns)
+  live narrower_count = tally(columns, :narrower)
   live note_count = columns.count(column => column.note is not none)
 
   // Here the keys go through every column, and not only those that have a sound of mine.
@@ -48,6 +66,9 @@ view LineUp(columns: [Column]) {
 
   <header role="status">
     <h2 class="summary">{summary(columns)}</h2>
+    if @narrower_count > 0 {
+      <span class="badge narrower-count">"{@narrower_count} narrower"</span>
+    }
     if @note_count > 0 {
       <span class="badge note-count">
         "{@note_count.with_noun("note", "notes")} on stress or tone"

@@ -1,4 +1,4 @@
-import test_tabs { BrowserTab, css, open_tab }
+import test_tabs { BrowserTab, css, open_tab, wait }
 import ../helpers { NoScrolling }
 import ./chart_scrolling { ChartScrolling }
 
@@ -87,7 +87,7 @@ test "the arrow keys reach every column, and the chosen column follows my chosen
 
 test "nothing is compared while the reference has no sounds" {
   tab = comparing("[ˈ]", "pa")
-  expect tab.texts(css(".comparison"))
+  expect tab.texts(css(".comparison > :not(.broad)"))
     == ["The reference has no sounds yet, so there’s nothing to compare."]
   tab.click("Close comparison")
   expect tab.count(css(".comparison")) == 0
@@ -107,7 +107,7 @@ test "500 sounds are compared and fit a phone, and one more in either text is to
   for field in ["Reference", "Transcription"] {
     tab.press_in(field, "ctrl+end")
     tab.paste(field, "m")
-    expect tab.texts(css(".comparison"))
+    expect tab.texts(css(".comparison > :not(.broad)"))
       == ["This is too long to compare. Each text may have 500 sounds."]
     expect tab.count(css("#sound-name")) == 1
     expect tab.count(css(".tile")) == if field == "Reference" { 500 } else { 501 }
@@ -144,4 +144,106 @@ test "on a phone, a phrase's columns are all shown, and what's said of one is in
   last = tab.bounding_box(css("#column-39"))
   expect last.y + last.height <= rows.y + rows.height
   expect detail.y + detail.height <= 700.5
+}
+
+// The summary, and what's beside it.
+fn heading(tab: BrowserTab) -> List<Text> { tab.texts(css(".comparison header > *")) }
+
+test "with a broad reference my extra marks match, and pressing a column still shows them" {
+  tab = comparing("/ˈkæmpɪŋ ˈtaɪm/", "[ˈkʰæ̃mpɪ̃ŋ ˈtʰãɪ̃m]")
+  expect heading(tab) == ["4 of 10 sounds match: 6 different, 0 missing, 0 extra"]
+  tab.click("Broad reference")
+  expect heading(tab) == ["10 of 10 sounds match: 0 different, 0 missing, 0 extra", "6 narrower"]
+  expect tab.texts(css(".narrower .above")) == ["k", "æ", "ɪ", "t", "a", "ɪ"]
+  expect tab.texts(css(".verdict"))[..3] == ["narrower", "narrower", "same"]
+  press_column(tab, 3)
+  tab.click("Column 1, narrower: k in the reference, kʰ in mine")
+  expect tab.texts(css(".comparison dd")) == ["plain → aspirated"]
+  expect tab.texts(css(".tile[aria-current]")) == ["kʰ"]
+}
+
+test "a pair that's still different is explained with all of its marks" {
+  tab = comparing("[p biːt]", "[kʰ biˑt]")
+  tab.click("Broad reference")
+  expect heading(tab) == ["2 of 4 sounds match: 2 different, 0 missing, 0 extra"]
+  expect tab.texts(css(".comparison dd")) == ["bilabial → velar", "plain → aspirated"]
+  press_column(tab, 3)
+  expect tab.texts(css(".comparison dd")) == ["long → half-long"]
+}
+
+test "narrower columns and notes are counted side by side" {
+  tab = comparing("/ˈɪnsʌlt/", "[ɪ̃nˈsʌɫt]")
+  tab.click("Broad reference")
+  expect heading(tab) == [
+    "6 of 6 sounds match: 0 different, 0 missing, 0 extra",
+    "2 narrower",
+    "2 notes on stress or tone",
+  ]
+  expect tab.texts(css("#column-0.narrower .note")) == ["ˈ◌ → ◌"]
+}
+
+fn is_broad_with(tab: BrowserTab, is_on: Bool, matching: Str) -> Bool {
+  tab.is_checked("Broad reference") == is_on and heading(tab)[0].starts_with(matching)
+}
+
+test "the switch is a step of Undo, is kept by the address, and is off in a new comparison" {
+  tab = comparing("pa", "pʰa")
+  expect is_broad_with(tab, false, "1 of 2")
+  tab.click("Broad reference")
+  expect is_broad_with(tab, true, "2 of 2")
+  tab.click("Undo")
+  expect is_broad_with(tab, false, "1 of 2")
+  tab.click("Redo")
+  expect is_broad_with(tab, true, "2 of 2")
+  wait(1s)
+  tab.reload()
+  expect is_broad_with(tab, true, "2 of 2")
+  tab.click("Close comparison")
+  tab.click("Undo")
+  expect is_broad_with(tab, true, "2 of 2")
+  tab.click("Close comparison")
+  tab.click("Compare")
+  expect not tab.is_checked("Broad reference")
+}
+
+test "the switch stays on through edits and examples, and an old link turns it off" {
+  tab = open_tab("/#ref=pa&ipa=pʰ&broad=1")
+  tab.type("Transcription", "pʰa")
+  tab.type("Reference", "pa&broad=0")
+  tab.click("Korean")
+  tab.click("Clear")
+  wait(1s)
+  tab.reload()
+  expect tab.is_checked("Broad reference") and tab.value("Reference") == "pa&broad=0"
+  tab.visit("/#ref=pa&ipa=pʰa")
+  expect is_broad_with(tab, false, "1 of 2")
+  tab.type("Transcription", "pʰa&broad=1")
+  wait(1s)
+  tab.reload()
+  expect not tab.is_checked("Broad reference")
+  tab.visit("/#ipa=pa&broad=1")
+  expect tab.value("Transcription") == "pa&broad=1" and tab.count(css(".comparison")) == 0
+}
+
+fn outside_comparison(tab: BrowserTab) -> List<Text> {
+  [tab.value("Reference"), tab.value("Transcription")] + tab.texts(css("main > :not(.comparison)"))
+}
+
+test "the switch changes neither text, and nothing that's said outside the comparison" {
+  tab = comparing("/tu mɪlk bi/", "[stʷʰu mɪɫk b̥ĭ:]")
+  tab.click(css("#sound-5"))
+  before = outside_comparison(tab)
+  tab.click("Broad reference")
+  expect tab.count(css(".narrower")) == 3 and outside_comparison(tab) == before
+}
+
+test "500 narrower sounds are counted, and fit a phone" {
+  set_time_limit(120s)
+  tab = comparing("pa".repeat(250), "pʰã".repeat(250))
+  tab.resize(390, 800)
+  tab.click("Broad reference")
+  expect heading(tab)
+    == ["500 of 500 sounds match: 0 different, 0 missing, 0 extra", "500 narrower"]
+  expect not tab.overflows_horizontally(css("html"))
+  expect not tab.overflows_horizontally(css(".line-up"))
 }
