@@ -21,6 +21,9 @@ p, dd { margin: 0; }
   scroll-margin-block: 12rem 6rem;
 }
 
+/* Where a word begins a row, its gap shows as an indent. */
+.after-gap { max-width: calc(100% - 1.4rem); margin-inline-start: 1.4rem; }
+
 .column:hover { box-shadow: inset 0 0 0 1px var(--foreground); }
 .column[aria-current] { box-shadow: 0 0 0 2px var(--card), 0 0 0 4px var(--foreground); }
 .above, .below { font-size: 1.5rem; line-height: 1.5; }

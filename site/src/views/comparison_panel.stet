@@ -4,6 +4,7 @@ import ../compare/comparison { Column, most_sounds, summary, tally }
 import ../compare/likeness { differences_between }
 import ../compare/optional_marks { read_against }
 import ../compare/prosody { Prosody, written }
+import ../ipa/tiles { word_starts }
 import ../ipa/transcription { Sound }
 import ../session
 
@@ -50,6 +51,7 @@ fn my_sound(column: Column) -> Sound? { session.transcription.sounds.get(try col
 
 view LineUp(columns: [Column]) {
   live chosen = session.chosen_among(columns)
+  live starts = word_starts(session.reference_reading)
   live narrower_count = tally(columns, :narrower)
   live note_count = columns.count(column => column.note is not none)
 
@@ -88,6 +90,7 @@ view LineUp(columns: [Column]) {
         column={column}
         above={reference_sound(column)?.spelling()}
         below={my_sound(column)?.spelling()}
+        has_gap={index > 0 and column.slot.reference() is some(above) and @starts.has(above)}
         is_chosen={index == @chosen}
       />
     }
@@ -98,13 +101,21 @@ view LineUp(columns: [Column]) {
   </p>
 }
 
-view ColumnButton(index: Int, column: Column, above: Text?, below: Text?, is_chosen: Bool) {
+view ColumnButton(
+  index: Int,
+  column: Column,
+  above: Text?,
+  below: Text?,
+  has_gap: Bool,
+  is_chosen: Bool,
+) {
   live sounds = "{above else "nothing"} in the reference, {below else "nothing"} in mine"
   live noted = column.note.map(note => ". Note: {note.text()}") else ""
 
   <button
     id="column-{index}"
     class="plain column {column.verdict.name}"
+    class.after-gap={has_gap}
     aria-label="Column {index + 1}, {column.verdict.label}: {@sounds}{@noted}"
     aria-current={if is_chosen { "true" }}
     tabindex={if is_chosen { 0 } else { -1 }}

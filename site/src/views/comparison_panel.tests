@@ -247,3 +247,31 @@ test "500 narrower sounds are counted, and fit a phone" {
   expect not tab.overflows_horizontally(css("html"))
   expect not tab.overflows_horizontally(css(".line-up"))
 }
+
+// Gives the number of each column that has a gap before it.
+fn after_gaps(tab: BrowserTab) -> List<Int> {
+  numbers = List.filled_by(tab.count(css(".column")), index => index + 1)
+  numbers.filter(number => tab.count(css("#column-{number - 1}.after-gap")) == 1)
+}
+
+test "there's a gap before the first sound of each word of the reference, and nowhere else" {
+  (reference, mine, wanted) = each(
+    ("pa ti ku", "patiku", "3 5"),
+    ("pati", "pa ti", ""),
+    ("pa ti", "pas ti", "4"),
+    ("pa ti", "pai", "3"),
+    ("pa (ə)t", "pat", "3"),
+    ("/ pa  | ˈti%0Aku /", "patiku", "3 5"),
+    ("pa.ti‿ku|ˈma", "patikuma", ""),
+    ("tu", "stu", "2"),
+  )
+  expect after_gaps(comparing(reference, mine)).map(number => "{number}").join(" ") == wanted
+}
+
+test "the only wide gap is between the words, with the switch on or off" {
+  tab = comparing("/ˈkæmpɪŋ ˈtaɪm/", "[ˈkʰæ̃mpɪ̃ŋ ˈtʰãɪ̃m]")
+  if each(false, true) { tab.click("Broad reference") }
+  boxes = tab.bounding_boxes(css(".column"))
+  gaps = List.filled_by(9, i => boxes[i + 1].x - boxes[i].x - boxes[i].width)
+  expect gaps[5] > 20.0 and gaps.count(gap => 0.0 < gap < 8.0) == 8
+}
