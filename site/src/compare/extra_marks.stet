@@ -11,6 +11,8 @@ data Spare { placed: Placed, at: Size, nth: Size }
 // My sound's marks. They're worked out once, and used against hundreds of the reference's sounds.
 pub type Details { marks: Marks, spare: List<Spare> }
 
+pub fn Details.positions(self) -> List<Size> { @spare.map(it => it.at) }
+
 pub fn details_of(sound: Sound) -> Details {
   (marks, positions) = (marks_of(sound), spare_positions(sound))
   spare = marks.all.filter_map(placed => {
