@@ -2,7 +2,7 @@
 import ../ipa/transcription { Sound, Transcription }
 import ./likeness { Profile, cost_between, profile_of }
 import ./line_up { Costs, Slot, gap_cost, is_line_up, is_preferred, line_up }
-import ./narrower { broad_costs }
+import ./narrower { broad_costs, matches_broadly }
 import ./optional_marks { Marks, marks_of, read_against, waived }
 import ./prosody { Note, Prosody, note_between, prosody_of, takes_prosody }
 
@@ -23,6 +23,12 @@ pub type Comparison = no_reference | too_long | lined_up(List<Column>)
 
 spec fn slots_of(columns: [Column]) -> [Slot] { columns.map(column => column.slot) }
 
+// What each column would cost, with the switch on or off.
+spec fn prices(reference: Transcription, mine: Transcription, is_broad: Bool) -> Costs {
+  strict = costs_of(reference, mine)
+  if is_broad { broad_costs(strict, reference.sounds, mine.sounds) } else { strict }
+}
+
 pub fn compare(
   reference: Transcription,
   mine: Transcription,
@@ -37,11 +43,18 @@ pub fn compare(
       1 <= above <= 500 and below <= 500 and is_line_up(slots_of(columns), above, below)
   }
 
+  // The switch only turns different pairs into narrower ones, and with it off there are none.
   claim if result is :lined_up(columns) and costs_of(reference, mine) returns costs {
     every column in columns {
       match (column.slot, column.verdict) {
         (:pair(_, _), :same) | (:reference_only(_), :left_out) => costs.of(column.slot) == 0
-        (:pair(_, _), :different) | (:reference_only(_), :missing) => costs.of(column.slot) != 0
+        (:pair(i, j), :narrower | :different) => costs.of(column.slot) != 0
+          and (is_broad or column.verdict == :different)
+          and if is_broad
+              and matches_broadly(reference.sounds[i], mine.sounds[j]) returns is_match {
+                (column.verdict == :narrower) == is_match
+              }
+        (:reference_only(_), :missing) => costs.of(column.slot) != 0
         (:mine_only(_), :extra) => true
         else => false
       }
@@ -49,7 +62,7 @@ pub fn compare(
   }
 
   // No other line-up costs less, or costs as much and is preferred.
-  claim if result is :lined_up(columns) and costs_of(reference, mine) returns costs {
+  claim if result is :lined_up(columns) and prices(reference, mine, is_broad) returns costs {
     every other: List<Slot> {
       (own, rival) = (costs.total(slots_of(columns)), costs.total(other))
       if is_line_up(other, above, below) {

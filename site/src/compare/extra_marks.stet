@@ -6,14 +6,27 @@ import ../ipa/transcription { Sound }
 import ./optional_marks { Marks, Placed, goes_by_letter, marks_of, times_in }
 
 // A mark that may be set aside. `nth` counts its repeats on its letter, from 1.
-data Spare { placed: Placed, at: Size, nth: Size }
+data Spare { placed: Placed, at: Size, nth: Size } where nth >= 1
 
 // My sound's marks. They're worked out once, and used against hundreds of the reference's sounds.
 pub type Details { marks: Marks, spare: List<Spare> }
 
 pub fn Details.positions(self) -> List<Size> { @spare.map(it => it.at) }
 
+// Whether there's a mark at the position that's unknown, or that suits its letter and clashes with
+// none of that letter's.
+spec fn has_harmless_mark(sound: Sound, at: Size) -> Bool {
+  any segment in sound.segments {
+    any part in segment.parts {
+      part.unknown.any(it => it.at == at)
+        or part.markings.any(it => it.source.at == at and part.can_use(it.mark))
+    }
+  }
+}
+
 pub fn details_of(sound: Sound) -> Details {
+  claim every at in result.positions() { has_harmless_mark(sound, at) }
+
   (marks, positions) = (marks_of(sound), spare_positions(sound))
   spare = marks.all.filter_map(placed => {
     at = try placed.at
@@ -27,10 +40,16 @@ pub fn details_of(sound: Sound) -> Details {
 
 // Gives the position of each mark that isn't contradictory. The cedilla of ç isn't a mark.
 fn spare_positions(sound: Sound) -> List<Size> {
+  claim every at in result { has_harmless_mark(sound, at) }
+
   var positions = List<Size>()
   for index, segment in sound.segments {
+    invariant every at in positions { has_harmless_mark(sound, at) }
+
     opposed = opposite_neighbors(sound.phones, index).flat_map(phone => phone.marks)
     for part in segment.parts {
+      invariant every at in positions { has_harmless_mark(sound, at) }
+
       usable = part.usable_marks()
       coherent = part.markings.filter(
         it => usable.has(it.mark) and opposed.all(other => clash(it.mark, other) is none)
@@ -58,6 +77,9 @@ fn are_opposed(first: Phone, second: Phone) -> Bool {
 
 // Gives the positions of my marks that the reference doesn't have, but for contradictory ones.
 pub fn extra_marks(reference: Marks, mine: Details) -> List<Size> {
+  claim every at in result { mine.positions().has(at) }
+  claim if reference.all.is_empty() { result == mine.positions() }
+
   by_letter = goes_by_letter(reference, mine.marks)
   mine.spare.filter_map(it => if times_in(reference.all, it.placed, by_letter) < it.nth {
     it.at

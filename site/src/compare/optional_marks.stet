@@ -44,7 +44,7 @@ fn typed_on(part: Part, sound: Sound) -> List<(Character, AnyMark)> {
 
 // Gives the positions of the reference's optional marks that mine doesn't have.
 pub fn waived(reference: Marks, mine: Marks) -> List<Size> {
-  claim if reference == mine { result.is_empty() }
+  claim if reference == mine or reference.all.is_empty() { result.is_empty() }
 
   by_letter = goes_by_letter(reference, mine)
   var positions = List<Size>()

@@ -35,7 +35,9 @@ pub fn word_starts(transcription: Transcription) -> Set<Size> {
   Set.of(words_of(transcription).filter_map(word => word.filter_map(sound_on).first()))
 }
 
-fn sound_on(tile: Tile) -> Size? { if tile is :sound(index) { index } else { none } }
+fn sound_on(tile: Tile) -> Size? {
+  if tile is :sound(index) { index } else { none }
+}
 
 // Names the signs that stand between two sounds, each of them once.
 pub fn signs_between(transcription: Transcription, first: Sound, second: Sound) -> List<Text> {
