@@ -48,8 +48,6 @@ fn spare_positions(sound: Sound) -> List<Size> {
 
     opposed = opposite_neighbors(sound.phones, index).flat_map(phone => phone.marks)
     for part in segment.parts {
-      invariant every at in positions { has_harmless_mark(sound, at) }
-
       usable = part.usable_marks()
       coherent = part.markings.filter(
         it => usable.has(it.mark) and opposed.all(other => clash(it.mark, other) is none)

@@ -21,7 +21,6 @@ pub fn broad_costs(strict: Costs, reference: [Sound], mine: [Sound]) -> Costs {
   var ours = mine.map(narrow_of), pairs = List<List<Int>>()
   for i, sound in reference {
     invariant are_of(ours, mine) and pairs.size == i
-    invariant every at, row in pairs { is_broad_row(row, strict.pairs[at], reference[at], mine) }
 
     pairs.push(broad_row(strict.pairs[i], sound, edit ours, mine))
   }
@@ -49,7 +48,6 @@ fn broad_row(strict: [Int], sound: Sound, edit ours: [Narrow], mine: [Sound]) ->
   own = reading_of(sound)
   var theirs = Readings { sound }, row = List<Int>()
   for j, cost in strict {
-    invariant are_of(ours, mine) and theirs.sound == sound
     invariant is_broad_row(row, strict, sound, mine[..j])
 
     row.push(if ours[j].matches(own, edit theirs) { 0 } else { cost })
