@@ -29,7 +29,7 @@ p, dd { margin: 0; }
 .above, .below { font-size: 1.5rem; line-height: 1.5; }
 .below { border-top: 1px solid var(--border); }
 .verdict { font-size: 0.72rem; color: var(--muted-foreground); }
-.narrower { padding: calc(0.2rem - 2px) calc(0.3rem - 2px); border: 4px double var(--primary); }
+.narrower { padding: calc(0.2rem - 2px) calc(0.3rem - 2px); border: 4px double light-dark(#74a3b1, #4f8fa3); }
 .narrower .verdict { font-style: italic; color: var(--foreground); }
 .different { border-color: var(--flag); background: var(--changed); }
 .missing, .extra { border-color: var(--flag); border-style: dashed; }
