@@ -2,7 +2,7 @@
 
 A web page that explains a transcription in the International Phonetic Alphabet. It groups the text into sounds, and for each one shows what every mark adds, how the mouth makes it, where it is on the consonant or vowel chart, and which features change from its neighbor. It points out contradictory marks, and ordinary characters that only look right, such as a colon typed for the length sign.
 
-Paste a transcription or choose an example. Move along it by clicking a tile, or with the left and right arrow keys. **Symbols** has the characters that a keyboard lacks, and every fix can be undone. The text is kept after the `#` of the address, so you can share it as a link. There's no server, and nothing is sent anywhere. **Compare** lines your transcription up with a teacher's or a dictionary's.
+Paste a transcription or choose an example. Move along it by clicking a tile, or with the left and right arrow keys. **Symbols** has the characters that a keyboard lacks, and every fix can be undone. The text is kept after the `#` of the address, so you can share it as a link. There's no server, and nothing is sent anywhere. **Compare** lines your transcription up with a teacher's or a dictionary's, and its **Broad reference** switch lets your narrow one match.
 
     stet run --watch    # serves it at http://127.0.0.1:8080
     stet test           # runs the tests, some of them in Chromium
@@ -33,7 +33,8 @@ It's written in Stet, whose pages are experimental. It has only been tried in Ch
 | Every symbol in color on the consonant chart is a sound of the transcription, and pressing it goes to that sound. | A sound is in just the slots that have the voicing, place and manner of one of its consonants. Each slot that a sound is in is found, along with the first sound that's in it, and no other slot is. | That the chosen sound comes before the first, and the symbol's spelling, labels, press and fit. |
 | The changes between neighbors are complete, and agree with their descriptions. | A feature is listed exactly when both sounds have it and its values differ. Each value is made of the terms that the sound's name has for that feature, or is a fixed word such as "plain" if there are none. Nasality, airstream and a consonant's lips follow from its marks, manner and letter. A bar in the lanes has the same value. | The terms themselves, that different things have different terms, and their order in a name. |
 | A comparison has every sound of each text in exactly one column, whole and in order. | So it is for any reference of 1 to 500 sounds and any text of yours of up to 500, and nothing else is compared. A column holds only sounds, so never a stress mark. | That a tone is never a sound, and what a column shows. |
-| No other line-up costs less. | That holds for the costs under Limits, and equal totals go by the rule there. A pair's features are those that **What changes** lists. A pair is called the same just when its descriptions and its contradictory marks agree, once the reference's optional marks that don't count are taken off. Two sounds have a difference to show just when they aren't the same. | Which optional marks count and taking them off, which sounds may be left out, whether a sound contains a vowel, the wording, and the summary. That an unknown mark makes a difference is tested, though it's proved to be in the description. |
+| No other line-up costs less. | That holds for the costs under Limits, with the switch on or off, and equal totals go by the rule there. A pair's features are those that **What changes** lists. A pair is called the same just when its descriptions and its contradictory marks agree, once the reference's optional marks that don't count are taken off. Two sounds have a difference to show just when they aren't the same. | Which optional marks count and taking them off, which sounds may be left out, whether a sound contains a vowel, the wording, and the summary. That an unknown mark makes a difference is tested, though it's proved to be in the description. |
+| A broad reference only turns different pairs into narrower ones. | Whether two paired sounds are the same doesn't depend on the switch, and with it off no column is narrower. With it on, a pair that isn't the same is narrower just when it would be the same without the marks that were found to be extra. It then costs 0, and every other column costs what it does with the switch off. A mark is only found to be extra if it's unknown, or suits its letter and clashes with none of that letter's. | Which of those marks are extra, and taking them off. That marks which clash across a tie bar stay, the counts, the gaps between words, and that the switch changes nothing outside the comparison. |
 | A text compared with itself has no difference and no note. | Every column is the same and has no note, if the two texts have the same reading, as precomposed and combining spellings do. | Which sound a stress mark or a tone belongs to, and every note between two texts that differ. |
 
 The proofs stop at the values that the views are given, and say nothing of a call that panics. It's also proved that the list of things to check has the worst first, which matters since the page shows 50 at a time, that the consonant chart has a row and a column for each slot that it's asked to show, and that the lanes' stretch includes both neighbors of the chosen sound. The tables of letters and marks, the vowel chart, Undo, the address, the wording, the drawings and everything else that's drawn are only tested. The mouth is a sketch: it shows place, openness, rounding, nasality and voicing, and not finer marks such as palatalization.
@@ -48,7 +49,7 @@ The proofs stop at the values that the views are given, and say nothing of a cal
 - A non-syllabic vowel takes stress and tone as any vowel does. So the stress of [ˈi̯a] is on i̯, and comparing it with [ˈja] gives two notes.
 - A reference's [d(̥)] doesn't match your [t], though [d̥] does. An optional mark only counts against a sound that has it too, and t has no ring.
 - A comparison shows the line-up that costs least, which isn't always what the writer meant. A same, narrower or left-out column costs 0, and a missing or extra one 3. A different one costs 1 for each feature that **What changes** would list, and at least 1, plus 2 if only one of its sounds contains a vowel. Between equal totals, the first column where they part decides: a pair comes first, and then a reference sound alone. So in [atta] and [ata] it's the second t that's missing.
-- Each text of a comparison may have 500 sounds. Beyond that the page says that it's too long to compare, and explains yours as usual. Comparing two passages of that size adds about 15 ms to a key press, and drawing the columns up to 100 ms more. It can take over a second if every sound of the reference has many optional marks.
+- Each text of a comparison may have 500 sounds. Beyond that the page says that it's too long to compare, and explains yours as usual. Comparing two passages of that size adds about 15 ms to a key press, and drawing the columns up to 100 ms more. It can take over a second if every sound of the reference has many optional marks. **Broad reference** adds about 10 ms against a broad passage, and 30 ms against a narrow one. With it on, a key takes about 3 seconds if each sound of both passages has six marks or more, in ever different sets.
 - A reload within 300 ms of an edit may lose that edit.
 
 ## Comparing with a reference
@@ -91,7 +92,7 @@ The proofs stop at the values that the views are given, and say nothing of a cal
 ## The code
 
 - site/src/ipa/ has the rules, with no state or views. Start at transcription.stet: text is decomposed, classified (brackets, characters), grouped (grouping), and described (parts, shared_voicing, phone, ties, naming, optional). review.stet finds the problems. reporting.stet and feature_values.stet define what the claims ask of the problems and the changes, and containing.stet and shared_voicing_proof.stet have lemmas. None of those four is built into the page.
-- site/src/compare/ has the comparison's rules. Start at comparison.stet: pairs are priced (optional_marks, likeness), lined up (line_up), and given their notes (prosody). line_up_proof.stet has lemmas, and model.tests a slow model that tries every line-up.
+- site/src/compare/ has the comparison's rules. Start at comparison.stet: pairs are priced (optional_marks, likeness, and for a broad reference extra_marks and narrower), lined up (line_up), and given their notes (prosody). line_up_proof.stet has lemmas, and model.tests a slow model that tries every line-up.
 - site/src/figures/ has the geometry of the charts, the mouth and the lanes.
 - site/src/session.stet has the state, and site/src/views/ draws it. Scrolling the consonant chart needs Chromium, so page tests with many runs use `NoScrolling` from helpers.tests.
 
