@@ -18,26 +18,43 @@ It's written in Stet, whose pages are experimental. It has only been tried in Ch
 
 ## The rules that it keeps
 
-| Rule | Proved, for any text | Only tested |
-|-|-|-|
-| Letters joined by a tie bar are one sound. | A sound never ends between a tie bar and the letter after it, even with marks between them. It has at most one more letter than it has tie bars. | Which characters are letters, and the name that tied letters get. |
-| Stress marks and tones never count as sounds. | No sound is ˈ or ˌ, or has one in it. | Reading an apostrophe or a comma as stress, and all about tones. |
-| Round brackets round a sound's marks never change how many sounds there are, or their features. | Every other character is read just as it is without the brackets that were found to hold marks: as the same symbol, in the same role, and with the same suspicion. | Finding those brackets, that the sounds, their features and their checks then come out the same, and which marks are called optional. |
-| Precomposed and combining spellings are described alike. | Two texts with the same Unicode decomposition (NFD) have exactly the same reading. | That ɚ, ɝ, ɫ and ʧ, which Unicode doesn't decompose, are named as their longer spellings are, and have the same effect on their neighbors. |
-| An unknown mark stays visible, and in its sound. | Grouping keeps every character in order, a sound never ends just before a mark (but for a raised one such as ʰ, with a letter straight after it or its brackets), and each of its characters gets a step in the explanation. Each unknown mark of a sound is in its name, and is listed as something to check. That leaves out a cedilla in a sound that has a c, which may be part of ç. | Those cedillas, that every combining character in Unicode counts as a mark, how its code point is written, and that every character is on a tile. |
-| A known mark is never lost in silence. | Each one in a sound is either shown by the description, or named by something to check. A mark that's usable on a letter that stands alone is always shown. | Which letter of a tie a mark is on, what counts as showing a mark that moves the sound, such as a dental place for the dental mark, and what its step says. |
-| Contradictory marks aren't applied. | A mark counts as usable exactly when it suits its letter and none of the letter's other marks clashes with it. Only usable marks are named or move a letter on the chart, though a blend may also be called prenasalized or nasalized for its nasal letter. No letter or blend is described with two marks that clash, as both voiceless and breathy or creaky, or as a voiced ejective. An ejective mark is never usable on an implosive or a glottal letter. | Most of the list of what clashes and what suits a letter, where a mark moves its letter to, and that joining the terms into a name adds only linking words. |
-| Contradictions are flagged. | The list of things to check names every two marks that clash on a letter, and every mark that doesn't suit its letter. It has a contradiction for a sound in which a consonant's marks clash with those of the known letter that's tied after it, and for ˈ and ˌ side by side. Between two letters, that leaves out a mark that only moves its letter on the chart, such as a ring. Checking a sound finds no contradiction but those. | The wording, the fixes, which tie bar is pointed out, and the flag on the tile. |
-| Lookalikes are caught. | Each character in the table of lookalikes is suspected, apart from `,` `!` `~` `\|` and `3`, which have uses of their own. Each suspect is in the list of things to check, and nothing else is called a lookalike there. A character is only read as another if it's suspected, and a colon is always read as ː. The swap behind **Fix lookalikes** changes only those marked as sure. | The table itself, when those five are suspected, which are marked as sure, the guesses, and the fixes. |
-| One voicing mark never changes the place or the manner of an affricate or a double articulation. | If only one letter of such a pair has voicing marks, the two still blend with the same place and manner, and the blend shows each of those marks that's usable and that neither letter contradicts. The exception is a ring that lets an ejective mark apply, and so contradict a mark on the other letter, as in [dʰ͡ʒ̊ʼ]. Sharing loses no mark and adds none, and moves only a voicing mark. | Which letters make such a pair, that a sound's letters go through that sharing, and a pair that's tied to a third letter. |
-| Every symbol in color on the consonant chart is a sound of the transcription, and pressing it goes to that sound. | A sound is in just the slots that have the voicing, place and manner of one of its consonants. Each slot that a sound is in is found, along with the first sound that's in it, and no other slot is. | That the chosen sound comes before the first, and the symbol's spelling, labels, press and fit. |
-| The changes between neighbors are complete, and agree with their descriptions. | A feature is listed exactly when both sounds have it and its values differ. Each value is made of the terms that the sound's name has for that feature, or is a fixed word such as "plain" if there are none. Nasality, airstream and a consonant's lips follow from its marks, manner and letter. A bar in the lanes has the same value. | The terms themselves, that different things have different terms, and their order in a name. |
-| A comparison has every sound of each text in exactly one column, whole and in order. | So it is for any reference of 1 to 500 sounds and any text of yours of up to 500, and nothing else is compared. A column holds only sounds, so never a stress mark. | That a tone is never a sound, and what a column shows. |
-| No other line-up costs less. | That holds for the costs under Limits, with the switch on or off, and equal totals go by the rule there. A pair's features are those that **What changes** lists. A pair is called the same just when its descriptions and its contradictory marks agree, once the reference's optional marks that don't count are taken off. Two sounds have a difference to show just when they aren't the same. | Which optional marks count and taking them off, which sounds may be left out, whether a sound contains a vowel, the wording, and the summary. That an unknown mark makes a difference is tested, though it's proved to be in the description. |
-| A broad reference only turns different pairs into narrower ones. | Whether two paired sounds are the same doesn't depend on the switch, and with it off no column is narrower. With it on, a pair that isn't the same is narrower just when it would be the same without the marks that were found to be extra. It then costs 0, and every other column costs what it does with the switch off. A mark is only found to be extra if it's unknown, or suits its letter and clashes with none of that letter's. | Which of those marks are extra, and taking them off. That marks which clash across a tie bar stay, the counts, the gaps between words, and that the switch changes nothing outside the comparison. |
-| A text compared with itself has no difference and no note. | Every column is the same and has no note, if the two texts have the same reading, as precomposed and combining spellings do. | Which sound a stress mark or a tone belongs to, and every note between two texts that differ. |
+The proofs hold for any text, but all of them leave out these things, which are only tested:
 
-The proofs stop at the values that the views are given, and say nothing of a call that panics. It's also proved that the list of things to check has the worst first, which matters since the page shows 50 at a time, that the consonant chart has a row and a column for each slot that it's asked to show, and that the lanes' stretch includes both neighbors of the chosen sound. The tables of letters and marks, the vowel chart, Undo, the address, the wording, the drawings and everything else that's drawn are only tested. The mouth is a sketch: it shows place, openness, rounding, nasality and voicing, and not finer marks such as palatalization.
+- **The phonetics itself.** That's which characters are letters, marks or lookalikes, what each one means, and most of which marks contradict each other or don't suit a letter.
+- **What you see and press.** The proofs cover what the page works out, and not the tiles, charts, tables, wording, fixes, Undo or the address. They don't rule out a crash either.
+
+Below, a *blend* is tied letters that are described as one consonant, such as [t͡ʃ]. To *flag* something is to put it in the list of things to check.
+
+### Reading a transcription
+
+| Rule | Proved | Only tested |
+|-|-|-|
+| Letters joined by a tie bar are one sound. | A sound never ends between a tie bar and the letter after it, even with marks between them. Each letter after a sound's first needs a tie bar. | The name that tied letters get. |
+| Stress marks and tones never count as sounds. | No sound is ˈ or ˌ, or has one in it. | Reading an apostrophe or a comma as stress, and all about tones. |
+| Round brackets around marks, as in [bi(ː)n], change no sound's features, nor the number of sounds. | Once such brackets are found, every other character is read just as it would be without them. | Finding them, that the sounds and their flags then come out the same, and which marks are called optional. |
+| Precomposed and combining spellings are described alike. | Two spellings that Unicode counts as the same, such as ẽ in one character or in two, are read exactly alike. | That ɚ, ɝ, ɫ and ʧ, which Unicode doesn't take apart, are described as their longer spellings are. |
+| An unknown mark stays visible, and in its sound. | Every character is kept, in order. A mark stays with the sound before it, unless it's a raised one that goes to the next letter, as in [aʰt]. Each character of a sound gets a step in the explanation. Each unknown mark is in the sound's name, and is flagged. | A cedilla in a sound that has a c, since it may be part of ç. |
+| A known mark is never lost in silence. | Each one in a sound is shown by the description, or else flagged. On a letter that isn't in a blend, it's shown unless it's contradictory. | What counts as showing it, such as a dental place for the dental mark, and which of two tied letters it's on. |
+| Contradictory marks on one letter aren't applied. | A mark is applied only if it suits its letter, and none of that letter's other marks contradicts it. No letter or blend is described with two marks that contradict each other, as both voiceless and breathy or creaky, or as a voiced ejective. An ejective mark is never applied to an implosive or a glottal letter. | Where a mark moves its letter to on the chart, and that the finished name says nothing more. |
+| Contradictions are flagged. | These are flagged as contradictions: two marks that contradict each other on a letter, a mark that doesn't suit its letter, and ˈ next to ˌ. So is a consonant whose marks contradict those of the IPA letter that's tied after it, as in [tʰ͡sʼ]. That last rule leaves out marks that only move a letter on the chart, so [d̬͡ʒ̊] gets just notes. A sound with none of these is never said to have a contradiction. | Which tie bar is pointed out. |
+| Lookalikes are caught. | Every lookalike that the page knows is flagged, apart from `,` `!` `~` `\|` and `3`, which have uses of their own. Nothing is read as another character without being flagged, and a colon is always read as ː. **Fix lookalikes** swaps only those that the page is sure of. | When those five are flagged, which lookalikes the page is sure of, and its guesses at the rest. |
+| One voicing mark never changes the place or the manner of an affricate or a double articulation. | If only one of its two letters has voicing marks, they still blend with the same place and manner. The blend shows each of those marks that isn't contradictory. The exception is a ring that lets an ejective mark apply, where that contradicts a mark on the other letter, as in [dʰ͡ʒ̊ʼ]. | Which letters make such a pair, that the page puts each sound through this rule, and a pair that's tied to a third letter. |
+| Every symbol in color on the consonant chart is a sound of the transcription, and pressing it goes to that sound. | A spot on the chart is picked out just when a consonant of the transcription has its voicing, place and manner. The first sound in that spot is found, and the chart has a row and a column for it. | That the chosen sound is shown in place of the first. |
+| The changes between neighbors are complete, and agree with their descriptions. | A feature is listed just when both sounds have it and differ in it. Its values are the words of their names, or a fixed word such as "plain". Nasality, airstream and a consonant's lips follow from the sound's letter, manner and marks. **Along the word** has the same values, and includes both neighbors of the chosen sound. | That different things are given different words. |
+| The worst things to check come first. | The list is in that order, which matters since the page shows 50 at a time. | |
+
+### Comparing two transcriptions
+
+| Rule | Proved | Only tested |
+|-|-|-|
+| Every sound of each text is in exactly one column, whole and in order. | This holds for a reference of 1 to 500 sounds and a text of yours of up to 500. Other sizes aren't compared. A column never holds a stress mark. | |
+| No other line-up costs less. | This holds for the costs and the rule on equal totals under Limits, with **Broad reference** on or off. | Which sounds may be left out, whether a sound contains a vowel, and the summary's counts. |
+| Two sounds are the same if they're described alike. | A pair is called the same just when its descriptions and its contradictory marks agree, leaving aside the reference's optional marks that don't count. Any other pair has a difference to show. Different sounds can have one description, so [s̪] is called the same as [θ]. | Which optional marks count, and taking the others off. That an unknown mark makes a difference. |
+| **Broad reference** lets a pair match if it would be the same without your extra marks. | With the switch off, no column is narrower. With it on, a pair that isn't the same is narrower just when it would be the same without the marks that were found to be extra. It then costs 0, and no other cost changes. A mark that's contradictory on its letter is never found to be extra. | Finding the extra marks, and taking them off. That marks which contradict each other across a tie bar stay, and that the switch changes nothing outside the comparison. |
+| Two sounds that are the same with the switch off are the same with it on. | This holds whenever the two are in one column. But the switch can change which sounds are paired. In /ata/ and [at̚ta], your plain t is the same with it off, and extra with it on. | |
+| A text compared with itself has no difference and no note. | Every column is the same and has no note, even if one spelling is precomposed and the other combining. | Which sound a stress mark or a tone belongs to, and every note between two texts that differ. |
+
+The mouth is a sketch: it shows place, openness, rounding, nasality and voicing, and not finer marks such as palatalization.
 
 ## Limits
 
