@@ -86,3 +86,46 @@ test "the reference's things to check are listed apart, and its fixes change onl
     "No lookalikes or contradictory marks in the reference.",
   ]
 }
+
+test "a ~, a comma or a ! inside a word is a guess, which only its own button mends" {
+  tab = open_tab("/")
+  for (text, button, mended) in [
+    ("[ˈkɑfi~ˈkɔfi]", "Use nasalized mark ◌̃", "[ˈkɑfĩˈkɔfi]"),
+    ("[bo~.ʒuʁ]", "Use nasalized mark ◌̃", "[bõ.ʒuʁ]"),
+    ("[ma˥,ma˧˥]", "Use secondary stress ˌ", "[ma˥ˌma˧˥]"),
+    ("ma1,ma2", "Use secondary stress ˌ", "ma1ˌma2"),
+    ("[á!má]", "Use IPA letter ǃ", "[áǃmá]"),
+  ] {
+    tab.type("Transcription", text)
+    expect tab.texts(css(".problem .badge")) == ["Lookalike"]
+    expect tab.texts(css(".problems header button")).is_empty()
+    expect tab.has_text(css(".problem .detail"), "The page’s guess is")
+    tab.click(button)
+    expect tab.value("Transcription") == mended
+  }
+
+  tab.type("Transcription", "[ˈɡɹi:n~ˈɡɹɪn]")
+  expect tab.texts(css(".problem .title")) == ["colon", "keyboard tilde"]
+  tab.click(css(".problems header button", text: "Fix 1 lookalike"))
+  expect tab.value("Transcription") == "[ˈɡɹiːn~ˈɡɹɪn]"
+  expect tab.texts(css(".problem .title")) == ["keyboard tilde"]
+}
+
+test "a ~, a comma or a ! at the edge of a word is mended with the rest, as is a tied !" {
+  tab = open_tab("/")
+  for (text, mended) in [
+    ("[bo~ ʒuʁ]", "[bõ ʒuʁ]"),
+    ("[,ɪntəˈnæʃnəl]", "[ˌɪntəˈnæʃnəl]"),
+    ("[!a]", "[ǃa]"),
+    ("[ŋ͡!a]", "[ŋ͡ǃa]"),
+  ] {
+    tab.type("Transcription", text)
+    tab.click("Fix 1 lookalike")
+    expect tab.value("Transcription") == mended
+  }
+
+  for text in ["[ˈkɑfi ~ ˈkɔfi]", "[ma˥, ma˧˥]"] {
+    tab.type("Transcription", text)
+    expect tab.count(css(".all-clear")) == 1
+  }
+}
