@@ -121,6 +121,13 @@ fn classify_bare(symbols: [Char]) -> List<Character> {
     }
   }
 
+  // Inside a word these may part two pronunciations or the items of a list, or be a downstep.
+  claim every at, character in result {
+    if character.suspicion is some(suspicion) and suspicion.is_sure and is_inside_word(result, at) {
+      character.typed is not '~' | ',' and (character.typed != '!' or has_mark_or_tie(result, at))
+    }
+  }
+
   var characters = List<Character>(), previous: Char? = none, marks = List<Mark>()
   for at, typed in symbols {
     invariant if ends_in_tie(characters) { previous is some(tie) and is_tie(tie) }
@@ -140,6 +147,28 @@ fn classify_bare(symbols: [Char]) -> List<Character> {
   }
 
   characters
+}
+
+// Whether there's a sound before this position and another after it, with no space between them.
+spec fn is_inside_word(characters: [Character], at: Size) -> Bool {
+  any first in 0..at {
+    any last in at + 1..characters.size {
+      characters[first].role == :letter
+        and characters[last].role == :letter
+        and every between in first..=last { not characters[between].typed.is_space() }
+    }
+  }
+}
+
+// Whether the letter at this position has anything else in its sound. In [a!ⁿda] the ⁿ is the d's.
+fn has_mark_or_tie(characters: [Character], at: Size) -> Bool {
+  if characters.get(at + 1)?.role is some(:mark | :tie) { return true }
+  previous = characters[..at].find_last_where(it => it.role is not :mark | :tie) else return false
+  match characters[previous].role {
+    :prefix => true
+    :letter => characters[previous..at].any(it => it.role == :tie)
+    else => false
+  }
 }
 
 fn classify_one(at: Size, typed: Char, around: Neighbors, last: Character?) -> Character {
