@@ -37,7 +37,7 @@ Below, a *blend* is tied letters that are described as one consonant, such as [t
 | A known mark is never lost in silence. | Each one in a sound is shown by the description, or else flagged. On a letter that isn't in a blend, it's shown unless it's contradictory. | What counts as showing it, such as a dental place for the dental mark, and which of two tied letters it's on. |
 | Contradictory marks on one letter aren't applied. | A mark is applied only if it suits its letter, and none of that letter's other marks contradicts it. No letter or blend is described with two marks that contradict each other, as both voiceless and breathy or creaky, or as a voiced ejective. An ejective mark is never applied to an implosive or a glottal letter. | Where a mark moves its letter to on the chart, and that the finished name says nothing more. |
 | Contradictions are flagged. | These are flagged as contradictions: two marks that contradict each other on a letter, a mark that doesn't suit its letter, and ˈ next to ˌ. So is a consonant whose marks contradict those of the IPA letter that's tied after it, as in [tʰ͡sʼ]. That last rule leaves out marks that only move a letter on the chart, so [d̬͡ʒ̊] gets just notes. A sound with none of these is never said to have a contradiction. | Which tie bar is pointed out. |
-| Lookalikes are caught. | Every lookalike that the page knows is flagged, apart from `,` `!` `~` `\|` and `3`, which have uses of their own. Nothing is read as another character without being flagged, and a colon is always read as ː. **Fix lookalikes** swaps only those that the page is sure of. | When those five are flagged, which lookalikes the page is sure of, and its guesses at the rest. |
+| Lookalikes are caught. | Every lookalike that the page knows is flagged, apart from `,` `!` `~` `\|` and `3`, which have uses of their own. Nothing is read as another character without being flagged, and a colon is always read as ː. **Fix lookalikes** swaps only those that the page is sure of. Inside a word it's never sure of a `~` or `,`, nor of a `!` unless that's found to have a mark or a tie bar. | When those five are flagged, finding the mark or tie bar of a `!`, which other lookalikes the page is sure of, and its guesses at the rest. |
 | One voicing mark never changes the place or the manner of an affricate or a double articulation. | If only one of its two letters has voicing marks, they still blend with the same place and manner. The blend shows each of those marks that isn't contradictory. The exception is a ring that lets an ejective mark apply, where that contradicts a mark on the other letter, as in [dʰ͡ʒ̊ʼ]. | Which letters make such a pair, that the page puts each sound through this rule, and a pair that's tied to a third letter. |
 | Every symbol in color on the consonant chart is a sound of the transcription, and pressing it goes to that sound. | A spot on the chart is picked out just when a consonant of the transcription has its voicing, place and manner. The first sound in that spot is found, and the chart has a row and a column for it. | That the chosen sound is shown in place of the first. |
 | The changes between neighbors are complete, and agree with their descriptions. | A feature is listed just when both sounds have it and differ in it. Its values are the words of their names, or a fixed word such as "plain". Nasality, airstream and a consonant's lips follow from the sound's letter, manner and marks. **Along the word** has the same values, and includes both neighbors of the chosen sound. | That different things are given different words. |
@@ -91,6 +91,8 @@ The mouth is a sketch: it shows place, openness, rounding, nasality and voicing,
 - When two marks on a letter contradict each other, neither is applied. Both stay in view, with a button to remove either. Each such pair has a line of its own. If they're on two tied letters, each letter keeps its mark, and the tie is flagged.
 - When tied letters blend into one consonant, one of them may decide its place or its voicing. A mark that this overrules gets a note, and isn't in the description. So [t̪͡ʃ] is a voiceless postalveolar affricate with a note on its dental mark, and [n̥͡d] has one on its ring. A breathy, creaky or ejective mark is overruled along with its letter's voicing, as in [n̤͡t]. A mark that the blend bears out, as in [t̠͡ʃ], gets no note.
 - A lookalike is described as what it resembles, and flagged. If it could be two things, as in `k'a`, the page says what it guessed, and leaves it out of **Fix lookalikes**. That includes an apostrophe after any sound that could be an ejective, or with no sound after it.
+- A flagged `~`, `,` or `!` is only a guess when there's a sound somewhere before it and somewhere after it in its word, as in `[ˈkɑfi~ˈkɔfi]`, `[ma˥,ma˧˥]` and `[á!má]`. Only a space or a line end ends a word. The exception is a `!` with a mark or a tie bar in its own sound, as in `[ŋ͡!a]` and `[aᵑ!a]`, but not `[a!ⁿda]`. A guess is still read as what it resembles, and flagged, with its own button.
+- At the edge of a word those three are mended with the rest. But a `~` or `,` may be a guess there too if it's just before a raised letter, `3`, `!` or `|`, which may or may not begin a sound.
 - A `3`, `!` or `|` that has a mark or a tie bar is taken for a lookalike, unless it's a 3 after another digit.
 - A raised ʰ or ⁿ belongs to the next letter at the start of a word or syllable, and before a consonant when it can't be the last sound's release, as in [aʰt] and [aⁿd].
 - Round brackets that hold nothing but marks, known or not, make those marks optional. They go to the sound that they'd go to without the brackets, whose tile keeps the brackets and whose name ends as in "(optionally long)". A mark that's unknown or left out of the description is only pointed to, as in "(optional mark ʳ)". Marks with no sound to go to are out of place.

@@ -113,18 +113,26 @@ fn classify_bare(symbols: [Char]) -> List<Character> {
   claim result.map(character => character.typed) == symbols
   claim every character in result { not character.role.is_bracket() }
 
+  // Inside a word these may part two pronunciations or the items of a list, or be a downstep.
+  claim every at, character in result {
+    if character.suspicion is some(suspicion) and suspicion.is_sure and is_inside_word(result, at) {
+      character.typed is not '~' | ',' and (character.typed != '!' or has_mark_or_tie(result, at))
+    }
+  }
+
+  characters = classify_by_neighbors(symbols)
+  List.filled_by(characters.size, at => judged_in_word(characters, at))
+}
+
+fn classify_by_neighbors(symbols: [Char]) -> List<Character> {
+  claim result.map(character => character.typed) == symbols
+  claim every character in result { not character.role.is_bracket() }
+
   // A raised mark is only taken from the sound before it to be given to a letter, and never from
   // between a tie bar and its second letter.
   claim every at, character in result {
     if character.role == :prefix {
       result.get(at + 1)?.role == Role.letter and not ends_in_tie(result[..at])
-    }
-  }
-
-  // Inside a word these may part two pronunciations or the items of a list, or be a downstep.
-  claim every at, character in result {
-    if character.suspicion is some(suspicion) and suspicion.is_sure and is_inside_word(result, at) {
-      character.typed is not '~' | ',' and (character.typed != '!' or has_mark_or_tie(result, at))
     }
   }
 
@@ -147,6 +155,22 @@ fn classify_bare(symbols: [Char]) -> List<Character> {
   }
 
   characters
+}
+
+// Makes a guess of a ~, a comma or a bare ! that's inside a word. It's still read in the same way.
+fn judged_in_word(characters: [Character], at: Size) -> Character {
+  character = characters[at]
+  suspicion = character.suspicion else return character
+  is_guess = (character.typed is '~' | ','
+      or (character.typed == '!' and not has_mark_or_tie(characters, at)))
+    and characters[..at].last_where(is_letter_or_space)?.role == Role.letter
+    and characters[at + 1..].first_where(is_letter_or_space)?.role == Role.letter
+  if not is_guess { return character }
+  Character { ..character, suspicion: Suspicion { ..suspicion, is_sure: false } }
+}
+
+fn is_letter_or_space(character: Character) -> Bool {
+  character.role == :letter or character.typed.is_space()
 }
 
 // Whether there's a sound before this position and another after it, with no space between them.

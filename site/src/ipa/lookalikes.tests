@@ -32,7 +32,7 @@ const offers = """
   U+002C comma: ˌ, guess
   U+003F question mark: ʔ, sure
   U+0242 small glottal stop: ʔ, sure
-  U+0021 exclamation mark: ǃ, sure
+  U+0021 exclamation mark: ǃ, guess
   U+007C vertical bar: ǀ, guess
   U+2021 double dagger: ǂ, sure
   U+2299 circled dot: ʘ, sure

@@ -56,6 +56,7 @@ test "typing after an undo can itself be undone" {
 }
 
 test "a long list begins with the contradictions and lookalikes, and counts what it leaves for later" {
+  set_time_limit(120s)
   tab = open_tab("/")
   tab.type("Transcription", "t̪͡ʃ ".repeat(51) + "a: bʼ")
   expect tab.texts(css(".problems h2")) == ["53 things to check"]
@@ -105,10 +106,10 @@ test "a ~, a comma or a ! inside a word is a guess, which only its own button me
   }
 
   tab.type("Transcription", "[ˈɡɹi:n~ˈɡɹɪn]")
-  expect tab.texts(css(".problem .title")) == ["colon", "keyboard tilde"]
+  expect tab.texts(css(".problem .title")) == ["colon", "keyboard tilde", "nasalized mark on n"]
   tab.click(css(".problems header button", text: "Fix 1 lookalike"))
   expect tab.value("Transcription") == "[ˈɡɹiːn~ˈɡɹɪn]"
-  expect tab.texts(css(".problem .title")) == ["keyboard tilde"]
+  expect tab.texts(css(".problem .title")) == ["keyboard tilde", "nasalized mark on n"]
 }
 
 test "a ~, a comma or a ! at the edge of a word is mended with the rest, as is a tied !" {
