@@ -91,6 +91,24 @@ test lined_broadly {
 
 expect lined("/tu/", "[stʷʰu]") == "t>s +tʷʰ u"
 
+fn verdicts(reference: Str, mine: Str) -> List<Verdict> {
+  columns_of(reference, mine, true).map(column => column.verdict)
+}
+
+test "an unknown mark of mine isn't a mere detail" {
+  for mine in ["t͈", "t͈ʰ", "t(\u{348})", "\u{1E6D}", "t\u{323}"] {
+    expect verdicts("t", mine) == [:different]
+  }
+
+  expect verdicts("s", each("\u{15F}", "s\u{327}")) == [:different]
+  expect verdicts("a", each("\u{105}", "a\u{328}")) == [:different]
+}
+
+test "where the reference has my unknown mark, my other marks are set aside" {
+  expect verdicts("t͈", "t͈ʰ") == [:narrower] and verdicts("t͈", "t͈") == [:same]
+  expect verdicts("t(\u{348})", each("t͈ʰ", "tʰ")) == [:narrower]
+}
+
 // Gives the summary and the number of narrower columns.
 fn counted(reference: Str, mine: Str, is_broad: Bool) -> (Text, Size) {
   columns = columns_of(reference, mine, is_broad)

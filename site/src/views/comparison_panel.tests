@@ -275,3 +275,11 @@ test "the only wide gap is between the words, with the switch on or off" {
   gaps = List.filled_by(9, i => boxes[i + 1].x - boxes[i].x - boxes[i].width)
   expect gaps[5] > 20.0 and gaps.count(gap => 0.0 < gap < 8.0) == 8
 }
+
+test "an unknown mark of mine is a difference, even against a broad reference" {
+  tab = comparing("/tal/", "[t͈ãl]")
+  tab.click("Broad reference")
+  expect heading(tab) == ["2 of 3 sounds match: 1 different, 0 missing, 0 extra", "1 narrower"]
+  press_column(tab, 1)
+  expect tab.texts(css(".comparison dd")) == ["none → unknown ◌͈"]
+}
