@@ -13,13 +13,12 @@ pub type Details { marks: Marks, spare: List<Spare> }
 
 pub fn Details.positions(self) -> List<Size> { @spare.map(it => it.at) }
 
-// Whether there's a mark at the position that's unknown, or that suits its letter and clashes with
-// none of that letter's.
+// Whether there's a known mark at the position that suits its letter, and clashes with none of that
+// letter's.
 spec fn has_harmless_mark(sound: Sound, at: Size) -> Bool {
   any segment in sound.segments {
     any part in segment.parts {
-      part.unknown.any(it => it.at == at)
-        or part.markings.any(it => it.source.at == at and part.can_use(it.mark))
+      part.markings.any(it => it.source.at == at and part.can_use(it.mark))
     }
   }
 }

@@ -12,10 +12,10 @@ const bases = [
 
 const between = ["", "", " ", "ˈ", ".", "˥", " ː "]
 
-// The bases that have a mark which isn't contradictory, without it. No two have the same mark.
+// The bases that have a known mark which isn't contradictory, without it. No two have the same
+// mark.
 table unmarked(base: Str) -> Str {
   "ɫ"  => "l"
-  "k͈"  => "k"
   "d̥"  => "d"
   "tʰ" => "t"
   else => base

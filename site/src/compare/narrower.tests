@@ -1,7 +1,7 @@
 import ../ipa/review { review }
 import ../ipa/samples { Sample, SampleLetter, spell }
 import ../ipa/transcription { transcribe }
-import ./sounds { columns_of }
+import ./sounds { columns_of, only_sound }
 
 test "a sound matches its own bare letters just when the page finds no contradiction in it" (
   sample: Sample,
@@ -10,4 +10,34 @@ test "a sound matches its own bare letters just when the page finds no contradic
   is_flagged = review(transcribe(spell(sample))).any(it => it.severity == :contradiction)
   expect columns_of(letters, spell(sample), true).all(it => it.verdict is :same | :narrower)
     == not is_flagged
+}
+
+// Marks that the page doesn't know: below, attached, above, raised and invisible.
+const unknown_marks = ["\u{348}", "\u{323}", "\u{327}", "\u{328}", "\u{307}", "ʳ", "\u{200B}"]
+
+fn unknown_marks_in(text: Str) -> List<Char> {
+  only_sound(text).phones.flat_map(phone => phone.unknown)
+}
+
+// The reference has my letters, and some of my marks, so that the two often come near to matching.
+test "a sound of mine never matches one that lacks any of its unknown marks" (
+  sample: Sample,
+  kept: u8,
+) {
+  plainer = spell(sample.map(letter => SampleLetter {
+    ..letter,
+    marks: letter.marks[..min(Int(kept) % 4, letter.marks.size)],
+  }))
+
+  mark = each(unknown_marks)
+  endings: List<Text> = ["", mark, "({mark})", "{mark}{mark}", "{mark}ʲ", "\u{349}"]
+  for reference in endings.map(ending => plainer + ending) {
+    for mine in endings.map(ending => spell(sample) + ending) {
+      (theirs, ours) = (unknown_marks_in(reference), unknown_marks_in(mine))
+      if ours.all(own => theirs.count(it => it == own) >= ours.count(it => it == own)) { continue }
+      for is_broad in [false, true] {
+        expect columns_of(reference, mine, is_broad).all(it => it.verdict is not :same | :narrower)
+      }
+    }
+  }
 }
