@@ -11,11 +11,6 @@ Paste a transcription or choose an example. Move along it by clicking a tile, or
 
 It's written in Stet, whose pages are experimental. It has only been tried in Chromium, and it uses whichever IPA font the device has.
 
-## Open questions for the owner
-
-- **Should my [d̥ʰ] be narrower than a broad /t/?** [d̥] is the same as /t/, and [tʰ] is narrower. But the ticket sets aside all the marks that the reference doesn't have, the ring too, which leaves [d]. So today they're different.
-- **Should my [n͡d] be narrower than a broad /d/?** [ⁿd] is, and the two are described alike. But only marks are set aside, and n is a letter, so today they're different.
-
 ## The rules that it keeps
 
 The proofs hold for any text, but all of them leave out these things, which are only tested:
@@ -50,7 +45,7 @@ Below, a *blend* is tied letters that are described as one consonant, such as [t
 | Every sound of each text is in exactly one column, whole and in order. | This holds for a reference of 1 to 500 sounds and a text of yours of up to 500. Other sizes aren't compared. A column never holds a stress mark. | |
 | No other line-up costs less. | This holds for the costs and the rule on equal totals under Limits, with **Broad reference** on or off. | Which sounds may be left out, whether a sound contains a vowel, and the summary's counts. |
 | Two sounds are the same if they're described alike. | A pair is called the same just when its descriptions and its contradictory marks agree, leaving aside the reference's optional marks that don't count. Any other pair has a difference to show. Different sounds can have one description, so [s̪] is called the same as [θ]. | Which optional marks count, and taking the others off. That an unknown mark makes a difference. |
-| **Broad reference** lets a pair match if it would be the same without your extra marks. | With the switch off, no column is narrower. With it on, a pair that isn't the same is narrower just when it would be the same without the marks that were found to be extra. It then costs 0, and no other cost changes. A mark that's contradictory on its letter is never found to be extra. | Finding the extra marks, and taking them off. That marks which contradict each other across a tie bar stay, and that the switch changes nothing outside the comparison. |
+| **Broad reference** lets a pair match if it would be the same without your extra marks. | With the switch off, no column is narrower. With it on, a pair that isn't the same is narrower just when it would be the same without the marks that were found to be extra. It then costs 0, and no other cost changes. Only a known mark that isn't contradictory on its letter is ever found to be extra. | Finding the extra marks, and taking them off. That a sound of yours with an unknown mark never matches one without it, with the switch on or off. That marks which contradict each other across a tie bar stay, and that the switch changes nothing outside the comparison. |
 | Two sounds that are the same with the switch off are the same with it on. | This holds whenever the two are in one column. But the switch can change which sounds are paired. In /ata/ and [at̚ta], your plain t is the same with it off, and extra with it on. | |
 | A text compared with itself has no difference and no note. | Every column is the same and has no note, even if one spelling is precomposed and the other combining. | Which sound a stress mark or a tone belongs to, and every note between two texts that differ. |
 
@@ -59,12 +54,17 @@ The mouth is a sketch: it shows place, openness, rounding, nasality and voicing,
 ## Limits
 
 - [ɡ͡ǃʼ] is a voiced click, with a note that its ejective mark isn't in the description. Nothing is described as both voiced and ejective.
+- [ᵑǃ] is called voiceless, and so is different from [ŋ͡ǃ], which is voiced.
+- A digit typed for a letter may be read as a tone, and then isn't flagged, as in /beɪ3/ and [a7a].
 - [t͡ʃ̚] is a contradiction, since an affricate's friction is its release. [t̚͡ʃ] is accepted.
 - In [dʰ͡ʒ̊ʼ] the rule on opposite marks wins over the rule on one voicing mark, so the letters stay apart and are flagged as a contradiction. [d̥͡ʒ̤] gets only a note, as [d͡ʃ] does.
 - A raised letter takes no marks of its own. In [aⁿ̥t] both the ⁿ and its ring go to the vowel, and that's flagged.
 - The ˀ of [ma˧(ˀ)˥] is out of place, since it isn't straight after a tone letter and has no sound to go to. So is the ˀ of [ma2ˀ5], since a ˀ doesn't join a tone number.
 - A non-syllabic vowel takes stress and tone as any vowel does. So the stress of [ˈi̯a] is on i̯, and comparing it with [ˈja] gives two notes.
 - A reference's [d(̥)] doesn't match your [t], though [d̥] does. An optional mark only counts against a sound that has it too, and t has no ring.
+- Your [d̥ʰ] is different from a broad /t/, though [d̥] is the same and [tʰ] is narrower. The ring is set aside along with the ʰ, which leaves [d].
+- Your [n͡d] is different from a broad /d/, though [ⁿd] is narrower and is described alike. Only marks are set aside, and n is a letter.
+- A tone mark on a vowel isn't checked against tone letters. So [mà] and [má] are both narrower than a broad /ma˥/, with the same note.
 - A comparison shows the line-up that costs least, which isn't always what the writer meant. A same, narrower or left-out column costs 0, and a missing or extra one 3. A different one costs 1 for each feature that **What changes** would list, and at least 1, plus 2 if only one of its sounds contains a vowel. Between equal totals, the first column where they part decides: a pair comes first, and then a reference sound alone. So in [atta] and [ata] it's the second t that's missing.
 - Each text of a comparison may have 500 sounds. Beyond that the page says that it's too long to compare, and explains yours as usual. Comparing two passages of that size adds about 15 ms to a key press, and drawing the columns up to 100 ms more. It can take over a second if every sound of the reference has many optional marks. **Broad reference** adds about 10 ms against a broad passage, and 30 ms against a narrow one. With it on, a key takes about 3 seconds if each sound of yours has a dozen marks, and each of the reference its own choice of about six.
 - A reload within 300 ms of an edit may lose that edit.
@@ -78,7 +78,8 @@ The mouth is a sketch: it shows place, openness, rounding, nasality and voicing,
 - Two sounds are the same if their descriptions agree, apart from what's called optional, and they have the same contradictory marks, on whichever of their letters. A mark that's only overruled, as in [t̪͡ʃ], makes no difference. Where no feature explains a difference, or a letter is unknown, the page gives both descriptions.
 - An optional mark in the reference counts only against a sound that has that mark too, in any spelling, or built in as in ɚ and [n͡d]. If the reference's tied letters don't blend, as in a diphthong, and your sound has as many, it has to be on the same letter. [iː(ː)] matches both [iː] and [iːː]. An optional mark of yours counts as any other of yours does.
 - The switch **Broad reference** is off when a comparison opens. With it on, a pair that would be different is narrower if it would be the same with your extra marks set aside. It then counts as a match, and the number of such columns is beside the summary. Every other pair is priced and explained as with the switch off. Notes on stress and tone go by your sounds as you wrote them.
-- Your extra marks are all those on your sound that the reference's sound doesn't have, even as optional ones. They may be optional, unknown, or built into a letter as in ɫ and ɚ, but ç is a letter of its own. In a diphthong they go vowel by vowel, as optional marks do. A mark that you repeat on a letter is extra once the reference's have run out, so [iːː] is narrower than /iː/.
+- Your extra marks are all the known ones on your sound that the reference's sound doesn't have, even as optional ones. They may be optional, or built into a letter as in ɫ and ɚ, but ç is a letter of its own. In a diphthong they go vowel by vowel, as optional marks do. A mark that you repeat on a letter is extra once the reference's have run out, so [iːː] is narrower than /iː/.
+- An unknown mark of yours is never set aside, optional or not, since the page can't tell that it's a mere detail. So [t͈] is different from /t/, and [t͈ʰ] is narrower than /t͈/.
 - Marks that the page flags as a contradiction are never set aside, whether they clash on a letter as in [ĭː], don't suit it as in [bʼ], or clash across a tie bar as in [tʰ͡sʼ].
 - A reference sound may be left out if it's the only sound in a pair of round brackets, whatever signs are in there with it. It then isn't counted in the summary.
 - A stress mark belongs to the first vowel or syllabic consonant after it in its word, and a tone to the last one before it. Only a space or a line end ends a word. A pair that differs in stress, tone or both gets one note, which changes no cost and no count. Tone numbers are the same whether or not they're raised.

@@ -86,7 +86,7 @@ test lined_broadly {
   "dd", "ⁿd n͡d"           => "d~ⁿd d>n͡d"
   "t͡s", "tʰ͡sʼ"            => "t͡s>tʰ͡sʼ"
   "bʼ", "bʷʼ"             => "bʼ~bʷʼ"
-  "tQQ", "t͈QːWː"          => "t~t͈ Q~Qː Q>Wː"
+  "tQQ", "t͈QːWː"          => "t>t͈ Q~Qː Q>Wː"
 }
 
 expect lined("/tu/", "[stʷʰu]") == "t>s +tʷʰ u"

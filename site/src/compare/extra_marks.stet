@@ -37,7 +37,8 @@ pub fn details_of(sound: Sound) -> Details {
   Details { marks, spare }
 }
 
-// Gives the position of each mark that isn't contradictory. The cedilla of ç isn't a mark.
+// Gives the position of each known mark that isn't contradictory. An unknown one may be more than a
+// detail, as in Korean [t͈].
 fn spare_positions(sound: Sound) -> List<Size> {
   claim every at in result { has_harmless_mark(sound, at) }
 
@@ -51,7 +52,7 @@ fn spare_positions(sound: Sound) -> List<Size> {
       coherent = part.markings.filter(
         it => usable.has(it.mark) and opposed.all(other => clash(it.mark, other) is none)
       )
-      positions += coherent.map(it => it.source.at) + part.unknown.map(it => it.at)
+      positions += coherent.map(it => it.source.at)
     }
   }
 
@@ -72,7 +73,7 @@ fn are_opposed(first: Phone, second: Phone) -> Bool {
     and have_clashing_marks(first, second)
 }
 
-// Gives the positions of my marks that the reference doesn't have, but for contradictory ones.
+// Gives the positions of my spare marks that the reference doesn't have.
 pub fn extra_marks(reference: Marks, mine: Details) -> List<Size> {
   claim every at in result { mine.positions().has(at) }
   claim if reference.all.is_empty() { result == mine.positions() }

@@ -8,10 +8,10 @@ fn kept(reference: Str, mine: Str) -> Text {
   unicode.nfc(broadened(only_sound(reference), only_sound(mine)).spelling())
 }
 
-test "the marks that the reference doesn't have are set aside, of whatever kind" {
+test "the marks that the reference doesn't have are set aside, unless they're unknown" {
   expect kept("t", "t̠ʷʰ") == "t" and kept("tʰ", "tʷʰ") == "tʰ" and kept("p", "kʰ") == "k"
   expect kept("t(ʰ)", "tʷʰ") == "tʰ" and kept("i", "i(ː)") == "i()" and kept("i", "i:") == "i"
-  expect kept("t", "t͈") == "t" and kept("t͈", "t͈ʰ") == "t͈" and kept("a", "á") == "a"
+  expect kept("t", "t͈") == "t͈" and kept("t͈", "t͈ʰ") == "t͈" and kept("a", "á") == "a"
   expect kept("d", "ⁿd") == "d" and kept("tʰ", "ʰtʰ") == "tʰ" and kept("t", "d̥ʰ") == "d"
 }
 
@@ -19,7 +19,8 @@ test "a mark that's built into a letter is set aside too, but a letter never is"
   expect kept("l", "ɫ") == "l" and kept("ə", "ɚː") == "ə" and kept("ɜː", "ɝː") == "ɜː"
   expect kept("l", "ł") == "l" and kept("t͡s", "ᵵ͡ᵴ") == "t͡s"
   expect kept("ɚ", "ə˞ː") == "ə˞" and kept("l̴", "ɫ̩") == "ɫ" and kept("n͡d", "ⁿdʷ") == "ⁿd"
-  expect kept("c", "çʰ") == "ç" and kept("ç", "ç\u{327}") == "ç" and kept("d", "n͡dʷ") == "n͡d"
+  expect kept("c", "çʰ") == "ç" and kept("ç", "ç\u{327}") == "ç\u{327}"
+  expect kept("d", "n͡dʷ") == "n͡d"
 }
 
 test "a diphthong's marks go vowel by vowel, and an affricate's may be on either letter" {

@@ -3,13 +3,13 @@ import ../ipa/samples { Sample, SampleLetter, spell }
 import ../ipa/transcription { transcribe }
 import ./sounds { columns_of, only_sound }
 
-test "a sound matches its own bare letters just when the page finds no contradiction in it" (
+test "a sound matches its own bare letters just when it has no contradiction and no unknown mark" (
   sample: Sample,
 ) {
   letters = spell(sample.map(letter => SampleLetter { ..letter, marks: [] }))
   is_flagged = review(transcribe(spell(sample))).any(it => it.severity == :contradiction)
   expect columns_of(letters, spell(sample), true).all(it => it.verdict is :same | :narrower)
-    == not is_flagged
+    == (not is_flagged and unknown_marks_in(spell(sample)).is_empty())
 }
 
 // Marks that the page doesn't know: below, attached, above, raised and invisible.
