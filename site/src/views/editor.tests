@@ -68,3 +68,48 @@ test "Symbols types at the caret of the field last used" {
   tab.click("Insert voiced bilabial nasal")
   expect tab.value("Transcription") == "ŋm" and tab.count(css("#reference")) == 0
 }
+
+test "Ctrl+Z and Ctrl+Shift+Z go through the steps of Undo, an example among them" {
+  tab = open_tab("/#ipa=pata")
+  tab.press_in("Transcription", "ctrl+a")
+  tab.press("backspace")
+  tab.click("Czech")
+  tab.press("ctrl+z")
+  expect tab.value("Transcription") == ""
+  tab.click("Czech")
+  tab.press_in("Transcription", "end")
+  tab.press("k")
+  for earlier in ["[ˈdvor̝aːk]", "", "pata", "pata"] {
+    tab.press("ctrl+z")
+    expect tab.value("Transcription") == earlier
+  }
+
+  for later in ["", "[ˈdvor̝aːk]", "[ˈdvor̝aːk]k", "[ˈdvor̝aːk]k"] {
+    tab.press("ctrl+shift+z")
+    expect tab.value("Transcription") == later
+  }
+}
+
+test "undoing and redoing by key brings back what was typed round a key of Symbols" {
+  tab = open_tab("/#ipa=")
+  tab.click("Symbols")
+  tab.type("Transcription", "si")
+  tab.click("Insert voiced velar nasal")
+  tab.click("Transcription")
+  tab.press("k")
+  for _ in 0..3 { tab.press("ctrl+z") }
+  expect tab.value("Transcription") == ""
+  for _ in 0..3 { tab.press("ctrl+shift+z") }
+  expect tab.value("Transcription") == "siŋk"
+}
+
+test "Ctrl+Z takes back the switch, and then what was typed in the reference" {
+  tab = open_tab("/#ref=pata&ipa=pa")
+  tab.press_in("Reference", "end")
+  tab.press("k")
+  tab.click("Broad reference")
+  tab.press("ctrl+z")
+  expect not tab.is_checked("Broad reference") and both(tab) == ("patak", "pa")
+  tab.press("ctrl+z")
+  expect both(tab) == ("pata", "pa")
+}
