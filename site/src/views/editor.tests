@@ -113,3 +113,112 @@ test "Ctrl+Z takes back the switch, and then what was typed in the reference" {
   tab.press("ctrl+z")
   expect both(tab) == ("pata", "pa")
 }
+
+// One of each kind of thing that can have the focus, but for the search boxes.
+fn places() -> List<Text> {
+  [
+    "Transcription", "Reference", "Czech", "Broad reference", "Insert voiced velar nasal",
+    css("[role=tab][aria-selected=true]"), css("#sound-0"), css("#column-0"), "Explain sound 1",
+  ]
+}
+
+test "each key takes one step of Undo or Redo, wherever the focus is" {
+  set_time_limit(120s)
+  (undo, redo) = each(("ctrl+z", "ctrl+shift+z"), ("ctrl+z", "ctrl+y"), ("meta+z", "meta+shift+z"))
+  tab = open_tab("/#ref=p&ipa=p")
+  tab.visit("/#ref=p&ipa=pa")
+  tab.click("Symbols")
+  tab.type("Reference", "pi")
+  for place in places() {
+    for (key, reference, mine) in [
+      (undo, "p", "pa"),
+      (undo, "p", "p"),
+      (redo, "p", "pa"),
+      (redo, "pi", "pa"),
+    ] {
+      tab.press_in(place, key)
+      expect (place, both(tab)) == (place, (reference, mine))
+    }
+  }
+}
+
+test "the keys go on working once what had the focus is disabled or gone" {
+  tab = open_in_chromium("/#ipa=pa")
+  tab.click("Compare")
+  tab.press("ctrl+z")
+  expect tab.count(css("#reference")) == 0
+  tab.press("ctrl+y")
+  tab.click("Undo")
+  expect tab.is_disabled("Undo")
+  tab.press("ctrl+y")
+  expect both(tab) == ("", "pa")
+}
+
+// Only a real browser has a history of its own, and asking for layout moves a test to one.
+fn open_in_chromium(address: Str) -> BrowserTab {
+  tab = open_tab(address)
+  _ = tab.bounding_box("Transcription")
+  tab
+}
+
+test "in a search box the keys undo its own typing, and never reach a field" {
+  box = each("Search the sounds", "Find a symbol")
+  tab = open_in_chromium("/#ipa=pata")
+  tab.press_in("Transcription", "ctrl+a")
+  tab.press("backspace")
+  tab.click("Czech")
+  tab.press_in("Transcription", "end")
+  tab.press("k")
+  tab.click("Symbols")
+  tab.press_in(box, "a")
+  for (key, sought) in [
+    ("ctrl+z", ""), ("ctrl+shift+z", "a"), ("ctrl+z", ""), ("ctrl+z", ""), ("ctrl+z", ""),
+  ] {
+    tab.press(key)
+    expect tab.value(box) == sought and tab.value("Transcription") == "[ˈdvor̝aːk]k"
+  }
+}
+
+type Step = letter(Field) | erase(Field) | symbol | example | switch | undo(Field) | redo(Field)
+type Steps = List<Step> where it.size <= 8
+
+fn take_step(step: Step, tab: BrowserTab, by_key: Bool) {
+  match step {
+    :letter(field) => {
+      tab.press_in(field.label, "end")
+      tab.press("k")
+    }
+    :erase(field) => {
+      tab.press_in(field.label, "ctrl+a")
+      tab.press("backspace")
+    }
+    :symbol => {
+      tab.press_in("Transcription", "end")
+      tab.click("Insert voiced velar nasal")
+    }
+    :example => tab.click("Korean")
+    :switch => tab.click("Broad reference")
+    :undo(field) if by_key => tab.press_in(field.label, "ctrl+z")
+    :redo(field) if by_key => tab.press_in(field.label, "ctrl+shift+z")
+    :undo(_) => if tab.is_enabled("Undo") { tab.click("Undo") }
+    :redo(_) => if tab.is_enabled("Redo") { tab.click("Redo") }
+  }
+}
+
+test "after any edits, the keys give what the buttons give, which the fields have held before" (
+  steps: Steps,
+) {
+  set_time_limit(120s)
+  (keyed, clicked) = (open_tab("/#ref=pa&ipa=ti"), open_tab("/#ref=pa&ipa=ti"))
+  keyed.click("Symbols")
+  clicked.click("Symbols")
+  var held = List.filled(1, both(keyed))
+  for step in steps + [Step.undo(:mine)] {
+    take_step(step, keyed, true)
+    take_step(step, clicked, false)
+    expect both(keyed) == both(clicked)
+    expect keyed.is_checked("Broad reference") == clicked.is_checked("Broad reference")
+    if step is :undo(_) | :redo(_) { expect held.has(both(keyed)) }
+    held.push(both(keyed))
+  }
+}
