@@ -105,6 +105,7 @@ The mouth is a sketch: it shows place, openness, rounding, nasality and voicing,
 - The vowel chart does the same for each letter that the transcription uses, so [ɛ̃] is in color where ɛ would be. A diphthong is whole at both of its ends.
 - The consonant chart's columns widen to fit those symbols. Where two in a cell don't fit side by side, the voiced one goes below, and if that's not enough the chart scrolls sideways. Whenever the choice or the text changes, it scrolls as far as it takes to show the chosen sound, in the nearer of its places, and the page stays put.
 - A link, Back or Forward shows what a fresh visit to that address would, and can be undone. A link's CR and CRLF line ends become LF, as they do in the field.
+- Everywhere but in the two search boxes, Ctrl+Z and ⌘Z do just what **Undo** does, and Ctrl+Shift+Z, Ctrl+Y and ⌘⇧Z just what **Redo** does. With nothing to undo or redo they change nothing. The browser's own history never changes a field, so a field only gets back a text that it has held. In a search box the keys undo only that box's typing, and may do nothing if you've typed in a field since.
 - A run of typing is one step of Undo, until it erases or pastes over something that it added.
 - Tab stops at the signs before the first sound and after the last, to show their names. The others are named beside the changes.
 - A fix leaves the whole text in composed form (NFC), which reads the same. It takes away any brackets that it empties in a sound.
@@ -121,4 +122,4 @@ The page uses Stet's look, icons, tabs, tooltips, toasts, list_keys, extra/undo 
 - extra/data_table, for the consonant chart, the lanes and the line-up. They're diagrams whose rows and columns have a fixed meaning, and can't be sorted.
 - extra/diff_view, for the comparison. It compares lines and words of text, and can't pair sounds by their features.
 - widgets/combobox, for finding a symbol. People pick symbols by eye and several in a row, so the search filters a grid of keys that stays open.
-- widgets/shortcuts, since there are only the two arrow keys.
+- widgets/shortcuts, since it leaves Ctrl+Z to a text field, and the only other keys are the two arrows.

@@ -7,7 +7,7 @@ import ./views/change_bar { ChangeBar }
 import ./views/chart_scrolling { BrowserScrolling, ChartScrolling }
 import ./views/comparison_panel { ComparisonPanel }
 import ./views/consonant_chart { ConsonantChart }
-import ./views/editor { Editor }
+import ./views/editor { Editor, undo_by_key }
 import ./views/lane_table { LaneTable }
 import ./views/mouth { Mouth }
 import ./views/problem_list { ProblemList }
@@ -21,7 +21,14 @@ with ChartScrolling = BrowserScrolling {}
 const config = site.Config { base: "./" }
 
 view Page() {
-  <main on.keydown={move_by_key(event)}>
+  <main
+    on.keydown={
+      move_by_key(event)
+
+      // The two fields listen for themselves, which leaves the search boxes their own undo.
+      if not event.in_text_field { undo_by_key(event) }
+    }
+  >
     <header class="masthead">
       <h1>"Sound by Sound"</h1>
       <p>

@@ -122,13 +122,11 @@ pub fn characters_in(field: Field) -> List<Character> {
 }
 
 pub fn go_back() {
-  @typing = :idle
-  @history.undo(edit @texts)
+  if @history.undo(edit @texts) { @typing = :idle }
 }
 
 pub fn go_forward() {
-  @typing = :idle
-  @history.redo(edit @texts)
+  if @history.redo(edit @texts) { @typing = :idle }
 }
 
 // The texts are kept after the # of the address, so a reload or a link brings them back, and no

@@ -65,6 +65,17 @@ pub view Editor() {
 }
 
 view TextField(field: Field) {
+  var has_focus = false
+
+  // The browser's own history lacks the page's changes, and would garble the text. It's asked for
+  // by the browser's menus, and by Ctrl+Z in a search box that has nothing left to undo.
+  fn replace_browser_undo(event: TextEvent) {
+    if event.input_type is not "historyUndo" | "historyRedo" { return }
+    event.prevent_default()
+    if not @has_focus { return }
+    if event.input_type == "historyUndo" { session.go_back() } else { session.go_forward() }
+  }
+
   <textarea
     id={field.id}
     class="ipa"
@@ -75,10 +86,37 @@ view TextField(field: Field) {
     autocapitalize="off"
     autocomplete="off"
     value={session.text_in(field)}
-    on.focus={session.enter(field)}
+    on.focus={
+      @has_focus = true
+      session.enter(field)
+    }
+    on.blur={@has_focus = false}
+    on.keydown={undo_by_key(event)}
+    on.beforeinput={replace_browser_undo(event)}
     on.input={session.type_text(field, value)}
   ></textarea>
 }
+
+pub fn undo_by_key(event: KeyEvent) {
+  // Ctrl with Alt is AltGr, which types a letter.
+  if event.alt or not (event.ctrl or event.meta) { return }
+  match letter_of(event) {
+    "Z" if event.shift => session.go_forward()
+    "Z" => session.go_back()
+    "Y" if event.ctrl and not event.shift => session.go_forward()
+    else => return
+  }
+
+  event.prevent_default()
+}
+
+// On a keyboard for another alphabet, a shortcut goes by where its key is.
+fn letter_of(event: KeyEvent) -> Text {
+  if event.key.is_ascii() { event.key.upper_ascii() } else { event.code.replace("Key", "") }
+}
+
+expect letter_of(KeyEvent { key: "z", code: "KeyY" }) == "Z"
+expect letter_of(KeyEvent { key: "я", code: "KeyZ" }) == "Z"
 
 fn toggle_comparison() {
   if session.is_comparing {

@@ -1,3 +1,4 @@
+import random
 import test_tabs { BrowserTab, css, open_tab }
 import ../helpers { NoScrolling }
 import ./chart_scrolling { ChartScrolling }
@@ -114,6 +115,12 @@ test "Ctrl+Z takes back the switch, and then what was typed in the reference" {
   expect both(tab) == ("pata", "pa")
 }
 
+test "with nothing to redo, the key doesn't even end a run of typing" {
+  tab = open_tab("/#ipa=")
+  for key in ["p", "ctrl+y", "a", "ctrl+z"] { tab.press_in("Transcription", key) }
+  expect tab.value("Transcription") == ""
+}
+
 // One of each kind of thing that can have the focus, but for the search boxes.
 fn places() -> List<Text> {
   [
@@ -179,46 +186,45 @@ test "in a search box the keys undo its own typing, and never reach a field" {
   }
 }
 
-type Step = letter(Field) | erase(Field) | symbol | example | switch | undo(Field) | redo(Field)
-type Steps = List<Step> where it.size <= 8
+type Step = letter | erase | symbol | example | switch | undo | redo
 
-fn take_step(step: Step, tab: BrowserTab, by_key: Bool) {
+fn take_step(step: Step, field: Field, tab: BrowserTab, by_key: Bool) {
   match step {
-    :letter(field) => {
+    :letter => {
       tab.press_in(field.label, "end")
       tab.press("k")
     }
-    :erase(field) => {
+    :erase => {
       tab.press_in(field.label, "ctrl+a")
       tab.press("backspace")
     }
     :symbol => {
       tab.press_in("Transcription", "end")
-      tab.click("Insert voiced velar nasal")
+      for button in ["Symbols", "Insert voiced velar nasal", "Symbols"] { tab.click(button) }
     }
     :example => tab.click("Korean")
     :switch => tab.click("Broad reference")
-    :undo(field) if by_key => tab.press_in(field.label, "ctrl+z")
-    :redo(field) if by_key => tab.press_in(field.label, "ctrl+shift+z")
-    :undo(_) => if tab.is_enabled("Undo") { tab.click("Undo") }
-    :redo(_) => if tab.is_enabled("Redo") { tab.click("Redo") }
+    :undo if by_key => tab.press_in(field.label, "ctrl+z")
+    :redo if by_key => tab.press_in(field.label, "ctrl+shift+z")
+    :undo => if tab.is_enabled("Undo") { tab.click("Undo") }
+    :redo => if tab.is_enabled("Redo") { tab.click("Redo") }
   }
 }
 
-test "after any edits, the keys give what the buttons give, which the fields have held before" (
-  steps: Steps,
-) {
+test "after drawn edits, the keys give what the buttons give, which the fields have held before" {
   set_time_limit(120s)
-  (keyed, clicked) = (open_tab("/#ref=pa&ipa=ti"), open_tab("/#ref=pa&ipa=ti"))
-  keyed.click("Symbols")
-  clicked.click("Symbols")
+
+  // Opening Chromium is slow, so there are a few long sessions and not many short ones.
+  var rng = random.new(each(1, 2, 3, 4))
+  (keyed, clicked) = (open_in_chromium("/#ref=pa&ipa=ti"), open_tab("/#ref=pa&ipa=ti"))
   var held = List.filled(1, both(keyed))
-  for step in steps + [Step.undo(:mine)] {
-    take_step(step, keyed, true)
-    take_step(step, clicked, false)
+  for _ in 0..50 {
+    (step, field) = (Step.all[rng.below(Step.all.size)], Field.all[rng.below(Field.all.size)])
+    take_step(step, field, keyed, true)
+    take_step(step, field, clicked, false)
     expect both(keyed) == both(clicked)
     expect keyed.is_checked("Broad reference") == clicked.is_checked("Broad reference")
-    if step is :undo(_) | :redo(_) { expect held.has(both(keyed)) }
+    if step is :undo | :redo { expect held.has(both(keyed)) }
     held.push(both(keyed))
   }
 }

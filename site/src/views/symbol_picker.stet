@@ -20,7 +20,7 @@ pub view SymbolPicker() {
     id="symbols"
     role="group"
     aria-label="Symbols"
-    on.keydown={event.stop_propagation()}
+    on.keydown={if event.key is "ArrowLeft" | "ArrowRight" { event.stop_propagation() }}
   >
     <div class="finder">
       <tabs.Tabs
