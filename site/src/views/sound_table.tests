@@ -1,5 +1,8 @@
 import test_tabs { BrowserTab, css, open_tab, wait }
+import unicode
 import ../helpers { NoScrolling, paste_over }
+import ../ipa/letters { letters }
+import ../ipa/marks { Mark }
 import ./chart_scrolling { ChartScrolling }
 
 with test_tabs, ChartScrolling = NoScrolling {}
@@ -41,4 +44,54 @@ test "a search goes by the starts of words, and ignores no mark" {
     == ["1", "1", "1", "1 3"]
   tab.visit("/#ipa=[e ɛ a]")
   expect rows_for(tab, "mid") == "1 2" and rows_for(tab, "close-mid") == "1"
+}
+
+// The ticket's rule, for a row as the page shows it, whose sound is a letter with at most one mark.
+fn should_list(cells: [Text], word: Str) -> Bool {
+  (sound, sought) = (unicode.nfd(cells[1]), unicode.nfd(word))
+  is_other_letter = sought == "c" and sound.contains("\u{327}")
+  (described, start) = (unicode.lower(" " + cells[2..].join(" ")), unicode.lower(word))
+  (sound.contains(sought) and not is_other_letter)
+    or described.contains(" {start}")
+    or described.contains("-{start}")
+}
+
+type Drawn = List<(u8, Mark?)> where 1 <= it.size <= 8
+type Picks = List<(u8, u8?)> where 1 <= it.size <= 4
+
+fn spell(pick: u8, mark: Mark?) -> Text {
+  "{letters[Int(pick) % letters.size].symbol}{mark?.spellings.first_chars(1) else ""}"
+}
+
+test "a row is listed just when it has each word of the search" (sounds: Drawn, picks: Picks) {
+  tab = open_tab("/#ipa={sounds.map(((pick, mark)) => spell(pick, mark)).join(" ")}")
+  cells = tab.texts(css(".all-sounds tbody td"))
+
+  // The words are taken from the table, whole and in part, so that they often match or nearly do.
+  var words = List<Text>()
+  for word in cells.join(" ").words() {
+    symbols = unicode.nfd(word).char_list().map(it => "{it}")
+    words += [
+      "{word}",
+      word.first_chars(3).upper_ascii(),
+      symbols[0],
+      symbols[symbols.size / 2..].join(""),
+    ]
+  }
+
+  for (first, second) in picks {
+    sought = [first, second else first].map(pick => words[Int(pick) % words.size])
+    wanted = cells.chunks(6).filter(row => sought.all(word => should_list(row, word)))
+    expect rows_for(tab, sought.join(" ")) == wanted.map(row => row[0]).join(" ")
+  }
+}
+
+test "no IPA letter finds another" {
+  set_time_limit(120s)
+  symbols = letters.map(letter => "{letter.symbol}")
+  tab = open_tab("/#ipa={symbols.join(" ")}")
+  for at, symbol in symbols {
+    // The others begin words of the descriptions too.
+    if not symbol.is_ascii() { expect rows_for(tab, symbol) == "{at + 1}" }
+  }
 }
