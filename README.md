@@ -16,7 +16,7 @@ It's written in Stet, whose pages are experimental. It has only been tried in Ch
 The proofs hold for any text, but all of them leave out these things, which are only tested:
 
 - **The phonetics itself.** That's which characters are letters, marks or lookalikes, what each one means, and most of which marks contradict each other or don't suit a letter.
-- **What you see and press.** The proofs cover what the page works out, and not the tiles, charts, tables, wording, fixes, Undo or the address. They don't rule out a crash either.
+- **What you see and press.** The proofs cover what the page works out, and not the tiles, charts, tables, wording, fixes, searches, Undo or the address. They don't rule out a crash either.
 
 Below, a *blend* is tied letters that are described as one consonant, such as [t͡ʃ]. To *flag* something is to put it in the list of things to check.
 
@@ -104,6 +104,8 @@ The mouth is a sketch: it shows place, openness, rounding, nasality and voicing,
 - A slot in color on the consonant chart shows a sound of the transcription, spelled as on its tile, with its description as the tip and the spoken label. Of several sounds in one slot it shows the chosen one, or else the first, which pressing it goes to. A sound made in two places, such as [w], is in both columns.
 - The vowel chart does the same for each letter that the transcription uses, so [ɛ̃] is in color where ɛ would be. A diphthong is whole at both of its ends.
 - The consonant chart's columns widen to fit those symbols. Where two in a cell don't fit side by side, the voiced one goes below, and if that's not enough the chart scrolls sideways. Whenever the choice or the text changes, it scrolls as far as it takes to show the chosen sound, in the nearer of its places, and the page stays put.
+- Searching **Every sound** lists a row just when each word that you type is in its sound, precomposed or combining, or begins a word of its description, voicing, place or manner. In those four, capitals don't matter, and a word also begins after a hyphen or an opening bracket. **Copy the list** copies the rows that are listed, from every page.
+- In that search no IPA letter stands for another, so c doesn't find ç, nor ə ɚ. No mark is ignored, so aː doesn't find ãː. But ã finds ã̰, since a mark above a letter and one below it may be typed in either order.
 - A link, Back or Forward shows what a fresh visit to that address would, and can be undone. A link's CR and CRLF line ends become LF, as they do in the field.
 - Everywhere but in the two search boxes, Ctrl+Z and ⌘Z do just what **Undo** does, and Ctrl+Shift+Z, Ctrl+Y and ⌘⇧Z just what **Redo** does. With nothing to undo or redo they change nothing. The browser's own history never changes a field, so a field only gets back a text that it has held. In a search box the keys undo only that box's typing, and may do nothing if you've typed in a field since.
 - A run of typing is one step of Undo, until it erases or pastes over something that it added.
@@ -120,6 +122,7 @@ The mouth is a sketch: it shows place, openness, rounding, nasality and voicing,
 The page uses Stet's look, icons, tabs, tooltips, toasts, list_keys, extra/undo and extra/data_table. It leaves these, which might have fitted:
 
 - extra/data_table, for the consonant chart, the lanes and the line-up. They're diagrams whose rows and columns have a fixed meaning, and can't be sorted.
+- extra/data_table's search box, for **Every sound**. It takes one IPA letter for another and ignores marks, so the table is filtered by ipa/sound_search.stet.
 - extra/diff_view, for the comparison. It compares lines and words of text, and can't pair sounds by their features.
 - widgets/combobox, for finding a symbol. People pick symbols by eye and several in a row, so the search filters a grid of keys that stays open.
 - widgets/shortcuts, since it leaves Ctrl+Z to a text field, and the only other keys are the two arrows.

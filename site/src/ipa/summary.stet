@@ -3,7 +3,17 @@ import fields
 import ./changes { value_of }
 import ./transcription { Sound }
 
-pub data Line { number: Int, sound: Text, name: Text, voicing: Text, place: Text, manner: Text }
+pub data Line {
+  number: Int,
+  sound: Text,
+  // The sound's characters, including any invisible one, which `sound` shows as a box.
+  decomposed: Text,
+  name: Text,
+  voicing: Text,
+  place: Text,
+  manner: Text,
+}
+
 pub Line is fields.Fields
 
 pub fn summarize(sounds: [Sound]) -> List<Line> {
@@ -14,6 +24,7 @@ fn line_for(sound: Sound, number: Int) -> Line {
   Line {
     number,
     sound: sound.spelling(),
+    decomposed: sound.piece.characters.map(it => "{it.typed}").join(""),
     name: sound.name(),
     voicing: value_of(sound, :voicing) else "unknown",
     place: value_of(sound, :place) else "unknown",

@@ -2,8 +2,12 @@
 import icons { Icon }
 import extra/data_table
 import widgets/toasts
+import ../ipa/sound_search { search }
 import ../ipa/summary { Line, as_text, summarize }
 import ../session
+
+// The table's own search folds letters together and drops their marks, so ours is a filter.
+const search_filter = "words"
 
 action copy_lines(lines: List<Line>) {
   skip if running
@@ -16,21 +20,40 @@ action copy_lines(lines: List<Line>) {
 }
 
 pub view SoundTable() {
+  var query = data_table.Query {}
+  live sought = @query.filter_value(search_filter)
   live lines = summarize(session.transcription.sounds)
+  live found = search(@lines, @sought)
   live columns = [
-    data_table.column("number", "No.", width: 70, numeric: true, searchable: false),
+    data_table.column("number", "No.", width: 70, numeric: true),
     data_table.column("sound", "Sound"),
     data_table.column("name", "Description"),
     data_table.column("voicing", "Voicing"),
     data_table.column("place", "Place"),
     data_table.column("manner", "Manner"),
   ]
-  live table = data_table.table(@lines, line => "{line.number}", @columns)
+  live table = data_table.table(
+    @found,
+    line => "{line.number}",
+    @columns,
+    @query,
+    own_filters: [search_filter],
+    on.query: @query = value,
+  )
 
   <section class="panel all-sounds">
     <header>
       <h2 class="eyebrow">"Every sound"</h2>
-      <data_table.Search table={@table} label="Search the sounds"/>
+      // The table's Clear filters gives the focus to this id.
+      <input
+        id="table-search-{@table.id}"
+        type="search"
+        aria-label="Search the sounds"
+        placeholder="Search the sounds"
+        autocapitalize="off"
+        value={@sought}
+        on.input={@query = @query.with_filter_value(search_filter, value)}
+      />
       <button disabled={@table.total == 0} on.click={copy_lines(@table.matching_rows())}>
         <Icon name={icons.clipboard_copy}/>"Copy the list"
       </button>

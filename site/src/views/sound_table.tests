@@ -25,7 +25,6 @@ test "the table has a row for each sound, and copies those that are found" {
 // Gives the numbers of the rows that the search lists.
 fn rows_for(tab: BrowserTab, query: Str) -> Text {
   tab.type("Search the sounds", query)
-  wait(1s)
   tab.texts(css(".all-sounds tbody tr:has(.link) td:first-child")).join(" ")
 }
 
@@ -94,4 +93,25 @@ test "no IPA letter finds another" {
     // The others begin words of the descriptions too.
     if not symbol.is_ascii() { expect rows_for(tab, symbol) == "{at + 1}" }
   }
+}
+
+test "the box keeps whatever is typed, and Clear filters empties it" {
+  tab = open_tab("/#ipa=pa")
+  for typed in [" a,b:c  50%2C ", " ", "zz"] {
+    _ = rows_for(tab, typed)
+    expect tab.value("Search the sounds") == typed
+  }
+
+  expect tab.is_visible("No results") and tab.is_disabled("Copy the list")
+  tab.click("Clear filters")
+  expect tab.is_focused("Search the sounds")
+  expect tab.value("Search the sounds") == "" and tab.texts(css(".all-sounds .link")) == ["p", "a"]
+}
+
+test "a search starts at the first page, and Copy the list has every page of it" {
+  tab = open_tab("/#ipa={"ʃə".repeat(30)}")
+  tab.click("Next page")
+  expect rows_for(tab, "ʃ").starts_with("1 3 5 ")
+  tab.click("Copy the list")
+  expect tab.is_visible("Copied 30 descriptions.")
 }
