@@ -1,4 +1,4 @@
-import test_tabs { css, open_tab }
+import test_tabs { BoundingBox, BrowserTab, css, open_tab }
 import ../helpers { NoScrolling, paste_over }
 import ../ipa/transcription { transcribe }
 import ./chart_scrolling { ChartScrolling }
@@ -99,5 +99,24 @@ test "long spellings stay in their discs, and clear of each other" {
   for i, text in texts {
     expect text.width <= discs[i].width
     expect not texts[..i].any(other => other.overlaps(text))
+  }
+}
+
+// Whether the discs in these boxes at most touch.
+fn are_apart(a: BoundingBox, b: BoundingBox) -> Bool {
+  across = a.x + a.width / 2.0 - b.x - b.width / 2.0
+  down = a.y + a.height / 2.0 - b.y - b.height / 2.0
+  (across * across + down * down).sqrt() >= (a.width + b.width) / 2.0 - 0.01
+}
+
+test "a marked vowel leaves its partner to be read and pressed" {
+  set_time_limit(120s)
+  tab = open_tab("/")
+  tab.resize(each(390, 1280), 800)
+  for text in ["[ë ø]", "[ɛ̈ œ]", "[ö ɤ]", "[ɔ̈ ʌ]", "[u̟ ɯ]", "[ï y]", "[ɪ̈ ʏ]", "[e̠ ø]"] {
+    tab.visit("/#ipa={text}")
+    expect are_apart(tab.bounding_box(css(".marker circle")), tab.bounding_box(css(".used circle")))
+    tab.click(css(".used"))
+    expect tab.texts(css(".counter")) == ["Sound 2 of 2"]
   }
 }
