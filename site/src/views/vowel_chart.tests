@@ -120,3 +120,36 @@ test "a marked vowel leaves its partner to be read and pressed" {
     expect tab.texts(css(".counter")) == ["Sound 2 of 2"]
   }
 }
+
+fn every_vowel(ending: Str) -> Text {
+  letters.filter(it => it.articulation is :vowel(_)).map(it => "{it.symbol}{ending}").join(" ")
+}
+
+test "whichever vowel is chosen, and whatever moves it, it covers no other" {
+  set_time_limit(120s)
+  moves = each("\u{31D}", "\u{31E}", "\u{31F}", "\u{320}", "\u{308}", "\u{33D}", "\u{31E}\u{308}")
+  tab = open_tab("/#ipa={every_vowel(moves + each("", "ː"))}")
+  for tile in tab.texts(css(".tile")) {
+    chosen = tab.bounding_box(css(".marker circle"))
+    others = tab.bounding_boxes(css(".used circle"))
+    expect (tile, others.count(other => are_apart(chosen, other))) == (tile, 27)
+    tab.press("right")
+  }
+}
+
+test "a vowel can be pressed where a line of the chosen sound crosses it" {
+  set_time_limit(120s)
+  tab = open_tab("/")
+  for text in ["a͡i ɛ e", "ɒ͡u o ɔ", "ï̠ y", "ë͡ö ø ɘ ɵ ɤ"] {
+    tab.visit("/#ipa={text}")
+    tiles = tab.texts(css(".tile"))
+
+    // This moves the test to Chromium, where a press goes to whatever is on top.
+    _ = tab.bounding_boxes(css(".used"))
+    for index in 1..tiles.size {
+      tab.click(css("#sound-0"))
+      tab.click(css(".used", text: tiles[index]))
+      expect tab.texts(css(".counter")) == ["Sound {index + 1} of {tiles.size}"]
+    }
+  }
+}
