@@ -103,6 +103,7 @@ The mouth is a sketch: it shows place, openness, rounding, nasality and voicing,
 - A name lists a letter's unknown marks in the order of their code points.
 - A slot in color on the consonant chart shows a sound of the transcription, spelled as on its tile, with its description as the tip and the spoken label. Of several sounds in one slot it shows the chosen one, or else the first, which pressing it goes to. A sound made in two places, such as [w], is in both columns.
 - The vowel chart does the same for each letter that the transcription uses, so [ɛ̃] is in color where ɛ would be. A diphthong is whole at both of its ends.
+- The chosen vowel is drawn where its marks move it, at the end of a dashed line. If it would there cover another letter, in color or not, or another end of its diphthong, it stays on its own letter and an arrow beside it shows the way. Lines go under the vowels in color, so each can be read and pressed.
 - The consonant chart's columns widen to fit those symbols. Where two in a cell don't fit side by side, the voiced one goes below, and if that's not enough the chart scrolls sideways. Whenever the choice or the text changes, it scrolls as far as it takes to show the chosen sound, in the nearer of its places, and the page stays put.
 - Searching **Every sound** lists a row just when each word that you type is in its sound, precomposed or combining, or begins a word of its description, voicing, place or manner. In those four, capitals don't matter, and a word also begins after a hyphen or an opening bracket. **Copy the list** copies the rows that are listed, from every page.
 - In that search no IPA letter stands for another, so c doesn't find ç, nor ə ɚ. No mark is ignored, so aː doesn't find ãː. But ã finds ã̰, since a mark above a letter and one below it may be typed in either order.

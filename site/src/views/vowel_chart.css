@@ -16,3 +16,4 @@ text { dominant-baseline: central; }
 .later text { fill: var(--kind); }
 .glide { stroke: var(--kind); stroke-width: 3; }
 .shift { stroke: var(--kind); stroke-width: 2; stroke-dasharray: 3 3; }
+.arrow { fill: none; stroke: var(--kind); stroke-width: 2.5; stroke-linecap: round; stroke-linejoin: round; }

@@ -1,5 +1,6 @@
 // The vowel chart, with the chosen sound in its place.
 import unicode
+import ../figures/vowel_markers { Disc, place_markers }
 import ../figures/vowel_space { Point, letter_point, plain_spot }
 import ../ipa/articulation { Backness, Height, Vowel }
 import ../ipa/letters { letters }
@@ -11,26 +12,46 @@ const rows = [Height.close, Height.close_mid, Height.open_mid, Height.open]
 const columns = [Backness.front, Backness.central, Backness.back]
 
 pub view VowelChart(sound: Sound) {
-  live stops = sound.phones.filter_map(phone => letter_point(try phone.vowel(), phone.marks))
+  live shown = letters_shown(session.transcription.sounds, sound)
+  live markers = place_markers(
+    sound.phones,
+    radius_for(sound.spelling(), 18.0),
+    @shown.map(letter => letter.disc),
+  )
 
   <section class="panel chart vowel">
     <h2 class="eyebrow">"On the vowel chart"</h2>
     <svg viewBox="0 0 540 362" role="img" aria-label="Vowel chart, showing the {sound.name()}">
       <Frame/>
-      for letter in letters key letter.symbol {
-        if letter.articulation is :vowel(vowel) {
-          <Letter symbol={letter.symbol} vowel={vowel} chosen={sound}/>
+      for letter in @shown {
+        if letter.user is none { <PlainLetter letter={letter}/> }
+      }
+      // The lines go under the vowels in color. A dashed one leads from a letter to where its marks
+      // have moved it.
+      for i, marker in @markers key i {
+        at = marker.disc.center
+        if i > 0 {
+          <Line class="glide" from={@markers[i - 1].disc.center} to={at}/>
+        }
+        if at != marker.home { <Line class="shift" from={marker.home} to={at}/> }
+        if marker.arrow is some(arrow) {
+          <polyline class="arrow" points={arrow.points().map(it => "{it.x},{it.y}").join(" ")}/>
         }
       }
-      for i in 1..@stops.size {
-        <Line class="glide" from={@stops[i - 1]} to={@stops[i]}/>
+      for letter in @shown {
+        if letter.user is some(index) { <UsedLetter letter={letter} index={index}/> }
       }
-      for i, phone in sound.phones key i {
-        <Marker sound={sound} phone={phone} is_first={i == 0}/>
+      for i, marker in @markers key i {
+        <g class="marker ipa" class.later={i > 0} data-tip={sound.name()}>
+          <Symbol text={sound.spelling()} disc={marker.disc}/>
+        </g>
       }
     </svg>
     <p class="legend">
       "The chart maps the tongue’s highest point, with the lips to the left. In each pair, the rounded vowel is on the right. Those in color are in your transcription."
+      if @markers.any(marker => marker.arrow is not none) {
+        " An arrow shows which way the marks move the vowel beside it."
+      }
     </p>
   </section>
 }
@@ -54,57 +75,71 @@ view Frame() {
 
 view Line(from: Point, to: Point, ...line) {<line x1={from.x} y1={from.y} x2={to.x} y2={to.y} .../>}
 
+// `user` is the index of the sound that's shown in the letter's place.
+data Shown { key symbol: Char, vowel: Vowel, user: Size?, text: Text, disc: Disc }
+
 // A letter that the transcription uses gives way to the first sound that has it. If the chosen
 // sound has it, that one's marker stands for it.
-view Letter(symbol: Char, vowel: Vowel, chosen: Sound) {
-  live point = letter_point(vowel, [])
-  live first_use = session.transcription.sounds.find_where(sound => has_letter(sound, symbol))
+fn letters_shown(sounds: [Sound], chosen: Sound) -> List<Shown> {
+  letters.filter_map(letter => {
+    :vowel(vowel) = letter.articulation else return none
+    symbol = letter.symbol
+    user = if has_letter(chosen, symbol) {
+      none
+    } else {
+      sounds.find_where(it => has_letter(it, symbol))
+    }
 
-  if @first_use is some(index) and not has_letter(chosen, symbol) {
-    sound = session.transcription.sounds[index]
-
-    // Clicking it is only a shortcut for the mouse. The keyboard goes by the tiles.
-    <g
-      class="letter ipa used"
-      role="presentation"
-      data-tip={sound.name()}
-      on.click={session.select(index)}
-    >
-      <Disc text={sound.spelling()} at={@point} radius={14}/>
-    </g>
-  } else {
-    <g
-      class="letter ipa"
-      data-tip="{vowel.height.label} {vowel.backness.label} {vowel.rounding.name}"
-    >
-      <Disc text="{symbol}" at={@point} radius={14}/>
-    </g>
-  }
+    text = user.map(index => sounds[index].spelling()) else "{symbol}"
+    disc = Disc { center: letter_point(vowel, []), radius: radius_for(text, 14.0) }
+    Shown { symbol, vowel, user, text, disc }
+  })
 }
 
 fn has_letter(sound: Sound, symbol: Char) -> Bool {
   sound.phones.any(phone => phone.letter == symbol)
 }
 
-// A dashed line leads from where the letter is to where its marks have moved it.
-view Marker(sound: Sound, phone: Phone, is_first: Bool) {
-  vowel = phone.vowel() else return
-  home = letter_point(vowel, [])
-  point = letter_point(vowel, phone.marks)
+view PlainLetter(letter: Shown) {
+  vowel = letter.vowel
 
-  if home != point { <Line class="shift" from={home} to={point}/> }
-  <g class="marker ipa" class.later={not is_first} data-tip={sound.name()}>
-    <Disc text={sound.spelling()} at={point} radius={18}/>
+  <g
+    class="letter ipa"
+    data-tip="{vowel.height.label} {vowel.backness.label} {vowel.rounding.name}"
+  >
+    <Symbol text={letter.text} disc={letter.disc}/>
+  </g>
+}
+
+view UsedLetter(letter: Shown, index: Size) {
+  sound = session.transcription.sounds[index]
+
+  // Clicking it is only a shortcut for the mouse. The keyboard goes by the tiles.
+  <g
+    class="letter ipa used"
+    role="presentation"
+    data-tip={sound.name()}
+    on.click={session.select(index)}
+  >
+    <Symbol text={letter.text} disc={letter.disc}/>
   </g>
 }
 
 // The nearest letters are 40 apart, so a disc grows no wider, and a long spelling is squeezed to
 // fit.
-view Disc(text: Str, at: Point, radius: Int) {
-  width = text.char_list().count(symbol => unicode.mark_category(symbol) is none)
+fn radius_for(text: Str, usual: F64) -> F64 {
+  if width_of(text) > 1 { 20.0 } else { usual }
+}
 
-  <circle cx={at.x} cy={at.y} r={if width > 1 { 20 } else { radius }}/>
-  <text x={at.x} y={at.y} textLength={if width > 2 { 34 }} lengthAdjust="spacingAndGlyphs">
+fn width_of(text: Str) -> Size {
+  text.char_list().count(symbol => unicode.mark_category(symbol) is none)
+}
+
+view Symbol(text: Str, disc: Disc) {
+  at = disc.center
+
+  <circle cx={at.x} cy={at.y} r={disc.radius}/>
+  <text x={at.x} y={at.y} textLength={if width_of(text) > 2 { 34 }} lengthAdjust="spacingAndGlyphs">
     {text}
   </text>
 }

@@ -10,7 +10,7 @@ test "a vowel is beside its dot, and its marks move it" {
   tab = open_tab("/")
   plain = [("i", 89, 70), ("u", 471, 70), ("a", 254, 310), ("ɒ", 471, 310), ("ə", 321, 190)]
   moved = [
-    ("u̞", 471, 98), ("u̝", 471, 42), ("u̟", 431, 70), ("i̠", 129, 70), ("ü", 414, 70), ("u̽", 419, 110),
+    ("u̞", 471, 98), ("u̝", 471, 42), ("i̟", 49, 70), ("u̠", 511, 70), ("ÿ", 188, 70), ("ɒ̽", 437, 270),
   ]
   for i, (text, x, y) in plain[..] + moved[..] {
     paste_over(tab, text)
@@ -18,6 +18,21 @@ test "a vowel is beside its dot, and its marks move it" {
       ["cx", "cy"].map(name => tab.attribute(css(".marker circle"), name)?.to_float()?.round())
     expect drawn == [some(F64(x)), some(F64(y))]
     expect tab.count(css(".shift")) == if i < plain.size { 0 } else { 1 }
+  }
+}
+
+test "a vowel that would cover another letter stays on its own, and an arrow shows the way" {
+  tab = open_tab("/")
+  for (text, x, across, down) in [
+    ("u̟", 471, -24, 0), ("i̠", 89, 24, 0), ("ü", 471, -24, 0), ("u̽", 471, -19, 15),
+  ] {
+    paste_over(tab, text)
+    expect ["cx", "cy"].map(name => tab.attribute(css(".marker circle"), name) else "")
+      == ["{x}", "70"]
+    points = (tab.attribute(css(".arrow"), "points") else "").replace(",", " ")
+    ends = points.words().list().filter_map(number => number.to_float())
+    expect ((ends[2] - ends[0]).round(), (ends[3] - ends[1]).round()) == (F64(across), F64(down))
+    expect tab.count(css(".shift")) == 0 and tab.has_text(css(".chart .legend"), "An arrow shows")
   }
 }
 
