@@ -67,6 +67,7 @@ The mouth is a sketch: it shows place, openness, rounding, nasality and voicing,
 - A tone mark on a vowel isn't checked against tone letters. So [mà] and [má] are both narrower than a broad /ma˥/, with the same note.
 - A comparison shows the line-up that costs least, which isn't always what the writer meant. A same, narrower or left-out column costs 0, and a missing or extra one 3. A different one costs 1 for each feature that **What changes** would list, and at least 1, plus 2 if only one of its sounds contains a vowel. Between equal totals, the first column where they part decides: a pair comes first, and then a reference sound alone. So in [atta] and [ata] it's the second t that's missing.
 - Each text of a comparison may have 500 sounds. Beyond that the page says that it's too long to compare, and explains yours as usual. Comparing two passages of that size adds about 15 ms to a key press, and drawing the columns up to 100 ms more. It can take over a second if every sound of the reference has many optional marks. **Broad reference** adds about 10 ms against a broad passage, and 30 ms against a narrow one. With it on, a key takes about 3 seconds if each sound of yours has a dozen marks, and each of the reference its own choice of about six.
+- Undo in the browser's own menus does what **Undo** does, when the browser offers it. Their Redo does nothing in a field, so use the button or the keys.
 - A reload within 300 ms of an edit may lose that edit.
 
 ## Comparing with a reference
