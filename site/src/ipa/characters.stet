@@ -112,6 +112,7 @@ fn bracket_of(nearest: Role?, at: Size, typed: Char) -> Character {
 fn classify_bare(symbols: [Char]) -> List<Character> {
   claim result.map(character => character.typed) == symbols
   claim every character in result { not character.role.is_bracket() }
+  claim prefixes_lead_letters(result)
 
   // Inside a word these may part two pronunciations or the items of a list, or be a downstep.
   claim every at, character in result {
@@ -124,17 +125,20 @@ fn classify_bare(symbols: [Char]) -> List<Character> {
   List.filled_by(characters.size, at => judged_in_word(characters, at))
 }
 
+// A raised mark is only taken from the sound before it to be given to a letter, and never from
+// between a tie bar and its second letter.
+spec fn prefixes_lead_letters(characters: [Character]) -> Bool {
+  every at, character in characters {
+    if character.role == :prefix {
+      characters.get(at + 1)?.role == Role.letter and not ends_in_tie(characters[..at])
+    }
+  }
+}
+
 fn classify_by_neighbors(symbols: [Char]) -> List<Character> {
   claim result.map(character => character.typed) == symbols
   claim every character in result { not character.role.is_bracket() }
-
-  // A raised mark is only taken from the sound before it to be given to a letter, and never from
-  // between a tie bar and its second letter.
-  claim every at, character in result {
-    if character.role == :prefix {
-      result.get(at + 1)?.role == Role.letter and not ends_in_tie(result[..at])
-    }
-  }
+  claim prefixes_lead_letters(result)
 
   var characters = List<Character>(), previous: Char? = none, marks = List<Mark>()
   for at, typed in symbols {
@@ -159,6 +163,9 @@ fn classify_by_neighbors(symbols: [Char]) -> List<Character> {
 
 // Makes a guess of a ~, a comma or a bare ! that's inside a word. It's still read in the same way.
 fn judged_in_word(characters: [Character], at: Size) -> Character {
+  require at < characters.size
+  claim result.typed == characters[at].typed and result.role == characters[at].role
+
   character = characters[at]
   suspicion = character.suspicion else return character
   is_guess = (character.typed is '~' | ','
