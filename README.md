@@ -69,6 +69,11 @@ The mouth is a sketch: it shows place, openness, rounding, nasality and voicing,
 - Each text of a comparison may have 500 sounds. Beyond that the page says that it's too long to compare, and explains yours as usual. Comparing two passages of that size adds about 15 ms to a key press, and drawing the columns up to 100 ms more. It can take over a second if every sound of the reference has many optional marks. **Broad reference** adds about 10 ms against a broad passage, and 30 ms against a narrow one. With it on, a key takes about 3 seconds if each sound of yours has a dozen marks, and each of the reference its own choice of about six.
 - Undo in the browser's own menus does what **Undo** does, when the browser offers it. Their Redo does nothing in a field, so use the button or the keys.
 - A reload within 300 ms of an edit may lose that edit.
+- After a press in **Symbols**, typing goes nowhere until you go back to the field. Its search goes by descriptions, so "glottal stop" finds nothing.
+- [t͡ʃ] doesn't match /tʃ/, nor [lˠ] /ɫ/, even with **Broad reference** on.
+- A tone before its word, a downstep and intonation aren't compared. /ˈvlk/ and [ˈvl̩k] get a note on stress.
+- [fiᵊl], [ɹ̈] and [t̚͡ʃʰ] are called contradictions, and the " of /"kæt/ isn't flagged.
+- A long line-up's box doesn't scroll to the chosen column.
 
 ## Comparing with a reference
 
