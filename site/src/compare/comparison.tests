@@ -1,3 +1,4 @@
+import ../ipa/review { review }
 import ../ipa/transcription { transcribe }
 import ./likeness { differences_between }
 import ./sounds { columns_of }
@@ -85,6 +86,8 @@ test lined_broadly {
   "ɫə", "lɚ"              => "ɫ>l ə~ɚ"
   "dd", "ⁿd n͡d"           => "d~ⁿd d>n͡d"
   "t͡s", "tʰ͡sʼ"            => "t͡s>tʰ͡sʼ"
+  "/tʃ/", "[t͡ʃ]"          => "-t ʃ>t͡ʃ"
+  "/ɫ/", "[lˠ]"           => "ɫ>lˠ"
   "bʼ", "bʷʼ"             => "bʼ~bʷʼ"
   "tQQ", "t͈QːWː"          => "t>t͈ Q~Qː Q>Wː"
 }
@@ -107,6 +110,18 @@ test "an unknown mark of mine isn't a mere detail" {
 test "where the reference has my unknown mark, my other marks are set aside" {
   expect verdicts("t͈", "t͈ʰ") == [:narrower] and verdicts("t͈", "t͈") == [:same]
   expect verdicts("t(\u{348})", each("t͈ʰ", "tʰ")) == [:narrower]
+}
+
+test "marks that clash across a tie bar are kept just where they're flagged as a contradiction" {
+  for (reference, mine, flags, verdict) in [
+    ("/t͡a/", "[t̚͡aʰ]", "contradiction", Verdict.different),
+    ("/a͡t/", "[aʰ͡t̚]", "note", :narrower),
+    ("/a͡i/", "[ă͡iː]", "", :narrower),
+    ("/t͡Q/", "[t̚͡Qʰ]", "unknown", :narrower),
+  ] {
+    expect review(transcribe(mine)).map(problem => problem.severity.name).join(" ") == flags
+    expect verdicts(reference, mine) == [verdict]
+  }
 }
 
 // Gives the summary and the number of narrower columns.

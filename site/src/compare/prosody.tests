@@ -23,6 +23,10 @@ test notes {
   "ma³⁵", "ma35"                => ""
   "ma³⁵", "ma51"                => "a: tone ³⁵ in the reference, tone 51 in mine"
   "mami˥", "ma˥mi"              => "a: tone ˥ only in mine / i: tone ˥ only in the reference"
+  "˥ma", "˩ma"                  => ""
+  "máꜜmá", "mámá"               => ""
+  "↗jɛs", "↘jɛs"                => ""
+  "/ˈvlk/", "[ˈvl̩k]"            => "l̩: primary stress only in mine"
   "ˈpa", "po"                   => "o: primary stress only in the reference"
 }
 

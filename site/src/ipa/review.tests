@@ -256,4 +256,11 @@ test "the limits that README.md lists are read as it says" {
   expect found("dʰ͡ʒ̊ʼ") == ["contradiction: unusual tie in dʰ͡ʒ̊ʼ"]
   expect found("d̥͡ʒ̤") == ["note: unusual tie in d̥͡ʒ̤"]
   expect found("aⁿ̥t") == ["contradiction: a can’t be nasally released"]
+  expect found("[fiᵊl]") == ["contradiction: i can’t be schwa-released"]
+  expect found("[ɹ̈]") == ["contradiction: ɹ can’t be centralized"]
+  expect found("[t̚͡ʃʰ]") == ["contradiction: unusual tie in t̚͡ʃʰ"]
+  expect transcribe("[ᵑǃ]").sounds.map(sound => sound.name())
+    == ["prenasalized voiceless postalveolar click"]
+  expect transcribe("/beɪ3/").sounds.size == 3 and transcribe("[a7a]").sounds.size == 2
+  for text in ["[ᵑǃ]", "/beɪ3/", "[a7a]", "/\"kæt/"] { expect found(text).is_empty() }
 }

@@ -182,6 +182,28 @@ test "narrower columns and notes are counted side by side" {
   expect tab.texts(css("#column-0.narrower .note")) == ["ˈ◌ → ◌"]
 }
 
+test "each of three like sounds of the reference takes the optional marks that its partner has" {
+  tab = comparing("[k(ʷ)(ʰ)a k(ʷ)(ʰ)a k(ʷ)(ʰ)a]", "[kʷa kʰʲa ɡʰa]")
+  expect heading(tab) == ["4 of 6 sounds match: 2 different, 0 missing, 0 extra"]
+  press_column(tab, 5)
+  expect tab.texts(css(".comparison dd")) == ["voiceless → voiced"]
+  tab.click("Broad reference")
+  expect heading(tab) == ["5 of 6 sounds match: 1 different, 0 missing, 0 extra", "1 narrower"]
+  expect tab.texts(css("#column-2 .verdict")) == ["narrower"]
+  press_column(tab, 3)
+  expect tab.texts(css(".comparison dd")) == ["none → palatalized"]
+}
+
+test "a tone mark of mine is set aside, and isn't checked against the reference's tone letter" {
+  tab = comparing("/ma˥/", each("[mà]", "[má]"))
+  tab.click("Broad reference")
+  expect heading(tab) == [
+    "2 of 2 sounds match: 0 different, 0 missing, 0 extra",
+    "1 narrower",
+    "1 note on stress or tone",
+  ]
+}
+
 fn is_broad_with(tab: BrowserTab, is_on: Bool, matching: Str) -> Bool {
   tab.is_checked("Broad reference") == is_on and heading(tab)[0].starts_with(matching)
 }

@@ -70,6 +70,16 @@ test "Symbols types at the caret of the field last used" {
   expect tab.value("Transcription") == "ŋm" and tab.count(css("#reference")) == 0
 }
 
+test "a symbol replaces what's selected in the reference, until that's undone" {
+  tab = open_tab("/#ref=pata&ipa=pa")
+  tab.click("Symbols")
+  tab.press_in("Reference", "ctrl+a")
+  tab.click("Insert voiced velar nasal")
+  expect both(tab) == ("ŋ", "pa")
+  tab.click("Undo")
+  expect both(tab) == ("pata", "pa")
+}
+
 test "Ctrl+Z and Ctrl+Shift+Z go through the steps of Undo, an example among them" {
   tab = open_tab("/#ipa=pata")
   tab.press_in("Transcription", "ctrl+a")

@@ -130,3 +130,27 @@ test "a ~, a comma or a ! at the edge of a word is mended with the rest, as is a
     expect tab.count(css(".all-clear")) == 1
   }
 }
+
+test "an optional ~ is a guess inside a word, and a ! with a raised letter isn't" {
+  tab = open_tab("/#ipa=[bo(~)ʒuʁ]")
+  expect tab.texts(css(".problem .title")) == ["keyboard tilde"]
+  expect tab.count(css(".problems header button")) == 0
+  tab.click(css("#sound-1"))
+  expect tab.texts(css("#sound-name"))
+    == ["nasalized close-mid back rounded vowel (optionally nasalized)"]
+  tab.type("Transcription", "[bo(~) ʒuʁ]")
+  expect tab.texts(css(".problems header button")) == ["Fix 1 lookalike"]
+  tab.type("Transcription", "[aᵑ!a]")
+  tab.click("Fix 1 lookalike")
+  expect tab.value("Transcription") == "[aᵑǃa]"
+}
+
+test "only my list can show a sound, and the reference's lookalikes are mended by themselves" {
+  tab = open_tab("/#ref=[ˈkɑ:fi~ˈkɔ:fi]&ipa=[ˈkɑ:fi]")
+  expect tab.count(css(".of-mine button", text: "Show")) == 1
+  expect tab.count(css(".of-reference button", text: "Show")) == 0
+  tab.click("Fix 2 lookalikes in the reference")
+  expect tab.value("Reference") == "[ˈkɑːfi~ˈkɔːfi]" and tab.value("Transcription") == "[ˈkɑ:fi]"
+  tab.press("ctrl+z")
+  expect tab.value("Reference") == "[ˈkɑ:fi~ˈkɔ:fi]" and tab.value("Transcription") == "[ˈkɑ:fi]"
+}

@@ -115,3 +115,22 @@ test "a search starts at the first page, and Copy the list has every page of it"
   tab.click("Copy the list")
   expect tab.is_visible("Copied 30 descriptions.")
 }
+
+test "Copy the list has the rows in the order that they're sorted in" {
+  tab = open_tab("/#ipa=[ʃɪp ðə θɪŋ]")
+  expect rows_for(tab, "fric") == "1 4 6"
+  tab.click(css(".all-sounds th button", text: "Place"))
+  tab.click("Copy the list")
+  expect tab.copied()
+    == "4\tð\tvoiced dental fricative\n"
+      + "6\tθ\tvoiceless dental fricative\n"
+      + "1\tʃ\tvoiceless postalveolar fricative\n"
+}
+
+test "a hyphen parts two words of a search in Symbols, but not in Every sound" {
+  tab = open_tab("/#ipa=[e ø ɛ]")
+  expect rows_for(tab, "mid-close rounded") == "" and rows_for(tab, "close-mid rounded") == "2"
+  tab.click("Symbols")
+  tab.type("Find a symbol", "mid-close rounded")
+  expect tab.texts(css(".keys button")) == ["ø", "ɵ", "o"]
+}
