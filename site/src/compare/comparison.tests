@@ -1,7 +1,7 @@
 import ../ipa/review { review }
 import ../ipa/transcription { transcribe }
+import ./columns { columns_of }
 import ./likeness { differences_between }
-import ./sounds { columns_of }
 
 fn lined(reference: Str, mine: Str) -> Text { written_out(reference, mine, false) }
 fn lined_broadly(reference: Str, mine: Str) -> Text { written_out(reference, mine, true) }

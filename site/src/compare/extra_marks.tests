@@ -1,8 +1,6 @@
 import unicode
-import ../ipa/review { review }
+import ../ipa/helpers { has_contradiction_in, only_sound }
 import ../ipa/samples { Sample, spell }
-import ../ipa/transcription { transcribe }
-import ./sounds { only_sound }
 
 fn kept(reference: Str, mine: Str) -> Text {
   unicode.nfc(broadened(only_sound(reference), only_sound(mine)).spelling())
@@ -40,12 +38,10 @@ test "contradictory marks stay, and the others beside them don't" {
   expect kept("a͡i", "aː͡ĭ") == "a͡i" and kept("d͡ʒ", "d̬͡ʒ̊") == "d͡ʒ"
 }
 
-fn is_flagged(text: Str) -> Bool {
-  review(transcribe(text)).any(problem => problem.severity == :contradiction)
-}
-
 test "setting marks aside never hides a contradiction" (reference: Sample, mine: Sample) {
-  if is_flagged(spell(mine)) { expect is_flagged(kept(spell(reference), spell(mine))) }
+  if has_contradiction_in(spell(mine)) {
+    expect has_contradiction_in(kept(spell(reference), spell(mine)))
+  }
 }
 
 test "a sound has no extra marks against itself" (sample: Sample) {

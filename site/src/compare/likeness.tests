@@ -1,5 +1,5 @@
+import ../ipa/helpers { only_sound }
 import ../ipa/samples { Sample, spell }
-import ./sounds { only_sound }
 
 fn cost(reference: Str, mine: Str) -> Int {
   cost_between(profile_of(only_sound(reference)), profile_of(only_sound(mine)))

@@ -1,9 +1,10 @@
-// A slow model of the line-up, from the tickets' words. It tries every line-up there is.
+// A slow model of the line-up, from the rules in README.md. It tries every line-up there is.
 import ../ipa/changes { changes_between }
+import ../ipa/helpers { only_sound }
 import ../ipa/review { review }
 import ../ipa/transcription { transcribe }
+import ./columns { columns_of }
 import ./comparison { Verdict }
-import ./sounds { columns_of, only_sound }
 
 // The letters are few, so that totals are often equal.
 const bases = [

@@ -1,13 +1,12 @@
-import ../ipa/review { review }
+import ../ipa/helpers { has_contradiction_in, only_sound }
 import ../ipa/samples { Sample, SampleLetter, spell }
-import ../ipa/transcription { transcribe }
-import ./sounds { columns_of, only_sound }
+import ./columns { columns_of }
 
 test "a sound matches its own bare letters just when it has no contradiction and no unknown mark" (
   sample: Sample,
 ) {
   letters = spell(sample.map(letter => SampleLetter { ..letter, marks: [] }))
-  is_flagged = review(transcribe(spell(sample))).any(it => it.severity == :contradiction)
+  is_flagged = has_contradiction_in(spell(sample))
   expect columns_of(letters, spell(sample), true).all(it => it.verdict is :same | :narrower)
     == (not is_flagged and unknown_marks_in(spell(sample)).is_empty())
 }

@@ -1,15 +1,15 @@
+import ../ipa/helpers { only_sound }
 import ../ipa/marks { Mark }
 import ../ipa/samples { Sample, spell }
 import ./likeness { differences_between }
-import ./sounds { only_sound }
 
-fn told(reference: Str, mine: Str) -> Text {
+fn mismatches(reference: Str, mine: Str) -> Text {
   ours = only_sound(mine)
   found = differences_between(read_against(only_sound(reference), ours), ours)
   found.map(it => "{it.from} > {it.to}").join("; ")
 }
 
-test told {
+test mismatches {
   "i(ː)", "i"                         => ""
   "i(ː)", "iː"                        => ""
   "i(:)", "i(ː)"                      => ""
@@ -43,7 +43,7 @@ test told {
 }
 
 // Writes a sound's letters and their marks, with some of the marks in brackets or left out.
-fn written(text: Str, picks: [Bool], write: fn(Char) -> Text) -> Text {
+fn with_marks_rewritten(text: Str, picks: [Bool], write: fn(Char) -> Text) -> Text {
   var output = ""
   for at, symbol in text.char_list() {
     is_mark = at > 0 and symbol != '\u{361}' and not output.ends_with("\u{361}")
@@ -58,9 +58,9 @@ test "a sound matches with all of the reference's optional marks, or with none" 
   picks: List<Bool>,
 ) {
   text = spell(sample)
-  reference = written(text, picks, mark => "({mark})")
-  expect told(reference, reference) == "" and told(reference, text) == ""
-  expect told(reference, written(text, picks, _ => "")) == ""
+  reference = with_marks_rewritten(text, picks, mark => "({mark})")
+  expect mismatches(reference, reference) == "" and mismatches(reference, text) == ""
+  expect mismatches(reference, with_marks_rewritten(text, picks, _ => "")) == ""
 }
 
 test "of two optional marks, either may be taken without the other" {
@@ -69,7 +69,8 @@ test "of two optional marks, either may be taken without the other" {
   for first in spellings {
     for second in spellings {
       reference = "{letter}({first})({second})".replace("()", "")
-      expect told(reference, "{letter}{first}") == "" and told(reference, "{letter}{second}") == ""
+      expect mismatches(reference, "{letter}{first}") == ""
+        and mismatches(reference, "{letter}{second}") == ""
     }
   }
 }

@@ -1,7 +1,7 @@
 import unicode
 import ../ipa/transcription { transcribe }
+import ./columns { columns_of }
 import ./comparison { summary }
-import ./sounds { columns_of }
 
 fn notes(reference: Str, mine: Str) -> Text {
   sounds = transcribe(mine).sounds

@@ -1,12 +1,13 @@
 import ./changes { changes_between }
+import ./helpers { fixed, names_in, problems_in }
 import ./marks { Mark }
-import ./problem { apply, mend_lookalikes }
+import ./problem { mend_lookalikes }
 import ./review { review }
 import ./steps { steps_of }
 import ./tiles { words_of }
 import ./transcription { transcribe }
 
-// Writes the tiles with a space between them.
+// Writes the tiles of the first word, signs among them, with a space between them.
 fn tiles(text: Str) -> Text {
   transcription = transcribe(text)
   spellings = words_of(transcription)[0].map(tile => match tile {
@@ -17,16 +18,11 @@ fn tiles(text: Str) -> Text {
   spellings.join(" ")
 }
 
-fn names(text: Str) -> List<Text> { transcribe(text).sounds.map(sound => sound.name()) }
-
-fn found(text: Str) -> List<Text> {
-  review(transcribe(text)).map(problem => "{problem.severity.name}: {problem.title}")
-}
-
 test "a length sign in brackets is its vowel's, and is optional" {
-  expect tiles("[bi(ː)n]") == "[ b i(ː) n ]" and found("[bi(ː)n]").is_empty()
-  expect names("[bi(ː)n]")[1] == "long close front unrounded vowel (optionally long)"
-  expect names("[bi(:)n]") == names("[bi(ː)n]") and found("[bi(:)n]") == ["lookalike: colon"]
+  expect tiles("[bi(ː)n]") == "[ b i(ː) n ]" and problems_in("[bi(ː)n]").is_empty()
+  expect names_in("[bi(ː)n]")[1] == "long close front unrounded vowel (optionally long)"
+  expect names_in("[bi(:)n]") == names_in("[bi(ː)n]")
+    and problems_in("[bi(:)n]") == ["lookalike: colon"]
   (optional, long) = (transcribe("[bi(ː)n]").sounds, transcribe("[biːn]").sounds)
   for at in 1..3 {
     expect changes_between(optional[at - 1], optional[at])
@@ -36,12 +32,12 @@ test "a length sign in brackets is its vowel's, and is optional" {
 
 test "a raised letter takes its brackets to whichever sound it belongs to" {
   expect tiles("[t(ʰ)ɒp]") == "[ t(ʰ) ɒ p ]" and tiles("[a(ʰ)t]") == "[ a (ʰ)t ]"
-  expect names("[t(ʰ)ɒp]")[0] == "aspirated voiceless alveolar plosive (optionally aspirated)"
-  expect names("[a(ʰ)t]") == [
+  expect names_in("[t(ʰ)ɒp]")[0] == "aspirated voiceless alveolar plosive (optionally aspirated)"
+  expect names_in("[a(ʰ)t]") == [
     "open front unrounded vowel",
     "preaspirated voiceless alveolar plosive (optionally preaspirated)",
   ]
-  expect tiles("ˈ(ⁿ)da") == "ˈ (ⁿ)d a" and found("ˈ(ⁿ)da").is_empty()
+  expect tiles("ˈ(ⁿ)da") == "ˈ (ⁿ)d a" and problems_in("ˈ(ⁿ)da").is_empty()
   expect tiles("a(ːʰ)t") == "a(ː ʰ)t"
 }
 
@@ -52,11 +48,13 @@ test "brackets may be in a tie, side by side or inside others" {
 }
 
 test "a description says which of its marks are optional, and no others" {
-  expect names("k(ʷ)ʰ") == ["aspirated labialized voiceless velar plosive (optionally labialized)"]
-  expect names("k((ʷ)ʰ)ː")[0].ends_with("plosive (optionally aspirated, optionally labialized)")
-  expect names("d͡ʒ(\u{30A})") == ["voiceless postalveolar affricate (optionally voiceless)"]
-  expect names("a(\u{301})") == ["open front unrounded vowel, with high tone (optional high tone)"]
-  expect names("t(\u{32A})\u{361}ʃ") == ["voiceless postalveolar affricate (optional mark ◌̪)"]
+  expect names_in("k(ʷ)ʰ")
+    == ["aspirated labialized voiceless velar plosive (optionally labialized)"]
+  expect names_in("k((ʷ)ʰ)ː")[0].ends_with("plosive (optionally aspirated, optionally labialized)")
+  expect names_in("d͡ʒ(\u{30A})") == ["voiceless postalveolar affricate (optionally voiceless)"]
+  expect names_in("a(\u{301})")
+    == ["open front unrounded vowel, with high tone (optional high tone)"]
+  expect names_in("t(\u{32A})\u{361}ʃ") == ["voiceless postalveolar affricate (optional mark ◌̪)"]
 }
 
 test "any mark is named as optional, by its sound and by its last step" {
@@ -71,19 +69,19 @@ test "any mark is named as optional, by its sound and by its last step" {
 
 test "an optional mark is checked as any other is" {
   for text in ["[\u{12D}(ː)]", "[i\u{306}(ː)]"] {
-    expect found(text) == ["contradiction: i is marked both extra-short and long"]
-    expect names(text) == ["close front unrounded vowel (optional mark ː)"]
+    expect problems_in(text) == ["contradiction: i is marked both extra-short and long"]
+    expect names_in(text) == ["close front unrounded vowel (optional mark ː)"]
   }
 
-  expect tiles("/fɑː(ʳ)/") == "/ f ɑː(ʳ) /" and found("/fɑː(ʳ)/") == ["unknown: mark ʳ on ɑ"]
+  expect tiles("/fɑː(ʳ)/") == "/ f ɑː(ʳ) /" and problems_in("/fɑː(ʳ)/") == ["unknown: mark ʳ on ɑ"]
   expect review(transcribe("/fɑː(ʳ)/"))[0].detail.contains("U+02B3")
-  expect names("/fɑː(ʳ)/")[1]
+  expect names_in("/fɑː(ʳ)/")[1]
     == "long open back unrounded vowel, with unknown mark U+02B3 (optional mark ʳ)"
 }
 
 test "brackets that are empty or unclosed, or hold more than marks, are signs" {
-  expect tiles("[ˈbʌt(ə)n]") == "[ ˈ b ʌ t ( ə ) n ]" and names("[ˈbʌt(ə)n]").size == 5
-  expect names("[(ˌ)ʌn]").size == 2 and found("[(ˌ)ʌn]").is_empty()
+  expect tiles("[ˈbʌt(ə)n]") == "[ ˈ b ʌ t ( ə ) n ]" and names_in("[ˈbʌt(ə)n]").size == 5
+  expect names_in("[(ˌ)ʌn]").size == 2 and problems_in("[(ˌ)ʌn]").is_empty()
   for rest in "()ː;(ː;ː);(ː());(ːt);(\u{361})i;(⁀)i;(ː˥);(ː5);(ːˈ)t;(ː );[ː]".split(';') {
     for character in transcribe("a{rest}").characters() {
       expect not character.is_optional and not character.role.is_bracket()
@@ -98,14 +96,9 @@ test "an apostrophe in brackets is optional only where it's read as a mark" {
 }
 
 test "marks with no sound to go to are out of place" {
-  expect tiles("[(ː)a]") == "[ ( ː ) a ]" and found("[(ː)a]") == ["misplaced: ː has no letter"]
-  expect found("a (ː)") == found("a˥(ː)") == ["misplaced: ː has no letter"]
-}
-
-// What each fix of the first problem makes of the text.
-fn fixed(text: Str) -> List<Text> {
-  transcription = transcribe(text)
-  review(transcription)[0].fixes.map(fix => apply(fix, transcription.characters()))
+  expect tiles("[(ː)a]") == "[ ( ː ) a ]"
+    and problems_in("[(ː)a]") == ["misplaced: ː has no letter"]
+  expect problems_in("a (ː)") == problems_in("a˥(ː)") == ["misplaced: ː has no letter"]
 }
 
 test "a fix takes away the brackets that it empties in a sound, and no others" {
@@ -117,5 +110,5 @@ test "a fix takes away the brackets that it empties in a sound, and no others" {
 
 test "mending a lookalike among optional marks leaves the sound as it was described" {
   text = "t(\u{31A}~)"
-  expect names(mend_lookalikes(transcribe(text).characters())) == names(text)
+  expect names_in(mend_lookalikes(transcribe(text).characters())) == names_in(text)
 }

@@ -55,9 +55,9 @@ pub fn search(query: Str) -> List<Entry> {
   })
 }
 
-fn found(query: Str) -> Text { search(query).map(entry => "{entry.symbol}").join("") }
+fn symbols_found(query: Str) -> Text { search(query).map(entry => "{entry.symbol}").join("") }
 
-expect found("Voiced velar fric") == "ɣ"
-expect found("close-mid rounded") == "øɵo"
-expect found("tie") == "\u{361}"
+expect symbols_found("Voiced velar fric") == "ɣ"
+expect symbols_found("close-mid rounded") == "øɵo"
+expect symbols_found("tie") == "\u{361}"
 expect Set.of(catalog.map(entry => entry.symbol)).size == catalog.size

@@ -6,7 +6,7 @@ import ./samples { Sample, spell }
 import ./transcription { Transcription, transcribe }
 
 // A problem's title is left out, since it may spell its sound.
-fn reading(transcription: Transcription) -> List<Text> {
+fn features_and_checks(transcription: Transcription) -> List<Text> {
   transcription.sounds.map(sound => name_of(sound.phones))
     + transcription.sounds.flat_map(sound => Feature.all.map(it => value_of(sound, it) else ""))
     + review(transcription)
@@ -25,7 +25,7 @@ fn expect_brackets_change_nothing(text: Str) {
       marks = typed[from..last + 1].join("")
       bracketed = "{typed[..from].join("")}({marks}){typed[last + 1..].join("")}"
       read = transcribe(bracketed)
-      expect (bracketed, reading(read)) == (bracketed, reading(plain))
+      expect (bracketed, features_and_checks(read)) == (bracketed, features_and_checks(plain))
       expect read.sound_at(from) == plain.sound_at(from)
       expect read.sound_at(last + 2) == plain.sound_at(last)
     }

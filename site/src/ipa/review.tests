@@ -1,5 +1,6 @@
 import unicode
 import ./changes { changes_between }
+import ./helpers { fixed, has_contradiction_in, names_in, problems_in }
 import ./letters { letters }
 import ./lookalikes { lookalike_of }
 import ./marks { Mark }
@@ -8,60 +9,51 @@ import ./samples { Sample, spell }
 import ./steps { steps_of }
 import ./transcription { transcribe }
 
-fn found(text: Str) -> List<Text> {
-  review(transcribe(text)).map(problem => "{problem.severity.name}: {problem.title}")
-}
-
-// What each fix of the first problem makes of the text.
-fn fixed(text: Str) -> List<Text> {
-  transcription = transcribe(text)
-  review(transcription)[0].fixes.map(fix => apply(fix, transcription.characters()))
-}
-
 test "a sound transcription has nothing to point out" {
-  expect found("[ˈt͡ʃʰæ̃m.pi.ən] /ˌa͡ɪ̯ˈ(d)iːə˞/ ᵑɡ͡bá ç ɫ̩ ŋ͡ǃ t̪ʼ ma˨˩˦ | ‖ aːː").is_empty()
+  expect problems_in("[ˈt͡ʃʰæ̃m.pi.ən] /ˌa͡ɪ̯ˈ(d)iːə˞/ ᵑɡ͡bá ç ɫ̩ ŋ͡ǃ t̪ʼ ma˨˩˦ | ‖ aːː").is_empty()
 }
 
 test "contradictions are found, with a fix for each side" {
-  expect found("s̥̬") == ["contradiction: s is marked both voiceless and voiced"]
+  expect problems_in("s̥̬") == ["contradiction: s is marked both voiceless and voiced"]
   expect fixed("s̥̬a") == ["s̬a", "s̥a"]
-  expect found("ă:") == ["contradiction: a is marked both extra-short and long", "lookalike: colon"]
-  expect found("bʼ") == ["contradiction: b can’t be ejective"]
-  expect found("t̟͡s̠") == ["contradiction: unusual tie in t̟͡s̠"]
+  expect problems_in("ă:")
+    == ["contradiction: a is marked both extra-short and long", "lookalike: colon"]
+  expect problems_in("bʼ") == ["contradiction: b can’t be ejective"]
+  expect problems_in("t̟͡s̠") == ["contradiction: unusual tie in t̟͡s̠"]
   expect fixed("ˈˌa") == ["ˌa", "ˈa"]
 }
 
 test "an ejective that couldn't be made is a contradiction" {
-  expect found("t̰ʼ") == ["contradiction: t is marked both creaky-voiced and ejective"]
-  expect found("t̰͡sʼ") == ["contradiction: s is marked both creaky-voiced and ejective"]
-  expect found("ɓ̥ʼ") == ["contradiction: ɓ can’t be ejective"]
-  expect found("hʼ ʔʼ")
+  expect problems_in("t̰ʼ") == ["contradiction: t is marked both creaky-voiced and ejective"]
+  expect problems_in("t̰͡sʼ") == ["contradiction: s is marked both creaky-voiced and ejective"]
+  expect problems_in("ɓ̥ʼ") == ["contradiction: ɓ can’t be ejective"]
+  expect problems_in("hʼ ʔʼ")
     == ["contradiction: h can’t be ejective", "contradiction: ʔ can’t be ejective"]
-  expect found("kʼ sʼ t͡ɬʼ b̥ʼ k͡ǃʼ").is_empty()
+  expect problems_in("kʼ sʼ t͡ɬʼ b̥ʼ k͡ǃʼ").is_empty()
 }
 
 test "one contradiction doesn't hide another" {
-  expect found("tˡʼ̚") == [
+  expect problems_in("tˡʼ̚") == [
     "contradiction: t is marked both laterally released and unreleased",
     "contradiction: t is marked both ejective and unreleased",
   ]
-  expect found("bʰʼ") == [
+  expect problems_in("bʰʼ") == [
     "contradiction: b is marked both aspirated and ejective",
     "contradiction: b can’t be ejective",
   ]
-  expect found("a͡t̟͡s̠") == ["contradiction: unusual tie in a͡t̟͡s̠"]
-  expect found("t̟͡s̠͡")
+  expect problems_in("a͡t̟͡s̠") == ["contradiction: unusual tie in a͡t̟͡s̠"]
+  expect problems_in("t̟͡s̠͡")
     == ["contradiction: unusual tie in t̟͡s̠͡", "misplaced: tie bar with no second letter"]
   expect fixed("t̟͡s̠͡") == ["t̟s̠͡"]
 }
 
 test "the same sure lookalike is listed once, and mended everywhere" {
-  expect found("a:bi:") == ["lookalike: colon"]
+  expect problems_in("a:bi:") == ["lookalike: colon"]
   expect fixed("ẽ:bi:") == ["ẽːbiː"]
 }
 
 test "each doubtful lookalike is mended by itself" {
-  expect found("k'at'a").size == 2
+  expect problems_in("k'at'a").size == 2
   expect fixed("k'at'a") == ["kʼat'a", "kˈat'a"]
   expect mend_lookalikes(transcribe("'k'a:k͈").characters()) == "ˈk'aːk͈"
 }
@@ -73,22 +65,22 @@ test "mending the sure lookalikes leaves one that could mean something else" {
 }
 
 test "a digit or a punctuation mark that's used as a letter is caught" {
-  expect found("f3˞") == ["lookalike: digit three"]
+  expect problems_in("f3˞") == ["lookalike: digit three"]
   expect fixed("bɹɪd͡3") == ["bɹɪd͡ɜ", "bɹɪd͡ʒ"]
-  expect found("!ʼa") == ["lookalike: exclamation mark"]
+  expect problems_in("!ʼa") == ["lookalike: exclamation mark"]
   expect fixed("|ʰa") == ["ǀʰa"]
-  expect found("|ǝ") == ["lookalike: vertical bar", "lookalike: turned e"]
+  expect problems_in("|ǝ") == ["lookalike: vertical bar", "lookalike: turned e"]
 }
 
 test "marks in the wrong place are found" {
-  expect found("ts͡") == ["misplaced: tie bar with no second letter"]
-  expect found("ts͡a") == ["note: unusual tie in s͡a"]
-  expect found("a ː") == ["misplaced: ː has no letter"]
-  expect found("[aˈ] b") == ["misplaced: stress with no syllable"]
+  expect problems_in("ts͡") == ["misplaced: tie bar with no second letter"]
+  expect problems_in("ts͡a") == ["note: unusual tie in s͡a"]
+  expect problems_in("a ː") == ["misplaced: ː has no letter"]
+  expect problems_in("[aˈ] b") == ["misplaced: stress with no syllable"]
 }
 
 test "needless marks and old spellings get a note" {
-  expect found("ñ s̥ tʰʰ") == [
+  expect problems_in("ñ s̥ tʰʰ") == [
     "note: nasalized mark on n",
     "note: voiceless mark on s",
     "note: t is marked aspirated twice",
@@ -97,7 +89,7 @@ test "needless marks and old spellings get a note" {
 }
 
 test "a mark that isn't known is reported, and no fix would remove it" {
-  expect found("k͈") == ["unknown: mark ◌͈ on k"]
+  expect problems_in("k͈") == ["unknown: mark ◌͈ on k"]
   expect fixed("k͈").is_empty()
   expect fixed("Ta") == ["ta"]
   expect fixed("t\u{200B}a") == ["ta"]
@@ -134,9 +126,7 @@ test "mending a lookalike between two unknown marks leaves the sound as it was d
 
 // Whether an ejective mark after the sound would apply, and contradict nothing.
 fn makes_ejective(sound: Str) -> Bool {
-  transcription = transcribe("{sound}ʼ")
-  transcription.sounds[0].name().contains("ejective")
-    and not review(transcription).any(problem => problem.severity == :contradiction)
+  names_in("{sound}ʼ")[0].contains("ejective") and not has_contradiction_in("{sound}ʼ")
 }
 
 fn expect_ejective_is_offered(sound: Str) {
@@ -250,17 +240,16 @@ test "each lookalike has a line of its own, whose fix is the symbol that it's re
 }
 
 test "the limits that README.md lists are read as it says" {
-  expect found("ɡ͡ǃʼ") == ["note: ejective mark on ǃ isn’t in the description"]
+  expect problems_in("ɡ͡ǃʼ") == ["note: ejective mark on ǃ isn’t in the description"]
   expect transcribe("ɡ͡ǃʼ").sounds[0].name() == "voiced postalveolar click"
-  expect found("t͡ʃ̚ t̚͡ʃ") == ["contradiction: ʃ can’t be unreleased"]
-  expect found("dʰ͡ʒ̊ʼ") == ["contradiction: unusual tie in dʰ͡ʒ̊ʼ"]
-  expect found("d̥͡ʒ̤") == ["note: unusual tie in d̥͡ʒ̤"]
-  expect found("aⁿ̥t") == ["contradiction: a can’t be nasally released"]
-  expect found("[fiᵊl]") == ["contradiction: i can’t be schwa-released"]
-  expect found("[ɹ̈]") == ["contradiction: ɹ can’t be centralized"]
-  expect found("[t̚͡ʃʰ]") == ["contradiction: unusual tie in t̚͡ʃʰ"]
-  expect transcribe("[ᵑǃ]").sounds.map(sound => sound.name())
-    == ["prenasalized voiceless postalveolar click"]
+  expect problems_in("t͡ʃ̚ t̚͡ʃ") == ["contradiction: ʃ can’t be unreleased"]
+  expect problems_in("dʰ͡ʒ̊ʼ") == ["contradiction: unusual tie in dʰ͡ʒ̊ʼ"]
+  expect problems_in("d̥͡ʒ̤") == ["note: unusual tie in d̥͡ʒ̤"]
+  expect problems_in("aⁿ̥t") == ["contradiction: a can’t be nasally released"]
+  expect problems_in("[fiᵊl]") == ["contradiction: i can’t be schwa-released"]
+  expect problems_in("[ɹ̈]") == ["contradiction: ɹ can’t be centralized"]
+  expect problems_in("[t̚͡ʃʰ]") == ["contradiction: unusual tie in t̚͡ʃʰ"]
+  expect names_in("[ᵑǃ]") == ["prenasalized voiceless postalveolar click"]
   expect transcribe("/beɪ3/").sounds.size == 3 and transcribe("[a7a]").sounds.size == 2
-  for text in ["[ᵑǃ]", "/beɪ3/", "[a7a]", "/\"kæt/"] { expect found(text).is_empty() }
+  for text in ["[ᵑǃ]", "/beɪ3/", "[a7a]", "/\"kæt/"] { expect problems_in(text).is_empty() }
 }

@@ -1,12 +1,11 @@
 import ./summary { summarize }
 import ./transcription { transcribe }
 
-// Gives the numbers of the sounds that are found.
-fn found(text: Str, query: Str) -> Text {
+fn numbers_found(text: Str, query: Str) -> Text {
   search(summarize(transcribe(text).sounds), query).map(line => "{line.number}").join(" ")
 }
 
-test found {
+test numbers_found {
   "p a", " "                        => "1 2"
   "p b", "PLOS\u{A0}voiced"         => "2"
   "c ç c\u{327}\u{301}", "c"        => "1"
@@ -43,7 +42,8 @@ test "a letter with marks is found just when it's in some spelling of the sound"
   for first in marks {
     for second in marks {
       word = "ɛ{first}{second}"
-      expect (word, found(sound, word) == "1") == (word, spellings.any(it => it.contains(word)))
+      expect (word, numbers_found(sound, word) == "1")
+        == (word, spellings.any(it => it.contains(word)))
     }
   }
 }

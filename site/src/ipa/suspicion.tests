@@ -4,7 +4,7 @@ import ./letters { letters }
 import ./marks { Mark }
 
 // Writes the text as it's read, with a star after each guess that the page isn't sure of.
-fn reading(text: Str) -> Text {
+fn as_read(text: Str) -> Text {
   classify(text.char_list())
     .map(character => {
       is_guess = character.suspicion is some(suspicion) and not suspicion.is_sure
@@ -13,28 +13,28 @@ fn reading(text: Str) -> Text {
     .join("")
 }
 
-expect reading("'gεtǝ:") == "ˈɡɛtəː"
-expect reading("\u{441}\u{430}\u{440}") == "cap"
-expect reading("bIt") == "bɪ*t"
+expect as_read("'gεtǝ:") == "ˈɡɛtəː"
+expect as_read("\u{441}\u{430}\u{440}") == "cap"
+expect as_read("bIt") == "bɪ*t"
 
 test "an apostrophe is read as an ejective only after a voiceless plosive, fricative or click" {
-  expect reading("ə'baʊt") == "əˈbaʊt"
-  expect reading("k'a") == "kʼ*a"
-  expect reading("t̪’") == "t̪ʼ*"
-  expect reading("ɪk'sɛpt") == "ɪkˈ*sɛpt"
-  expect reading("ɪn'ʌf") == "ɪnˈʌf"
-  expect reading("k͡ǃ'a d̥͡ʒ'a") == "k͡ǃʼ*a d̥͡ʒʼ*a"
-  expect reading("l̥'a kʰ'a t̥ad'a 'ⁿda") == "l̥ˈ*a kʰˈa t̥adˈa ˈⁿda"
+  expect as_read("ə'baʊt") == "əˈbaʊt"
+  expect as_read("k'a") == "kʼ*a"
+  expect as_read("t̪’") == "t̪ʼ*"
+  expect as_read("ɪk'sɛpt") == "ɪkˈ*sɛpt"
+  expect as_read("ɪn'ʌf") == "ɪnˈʌf"
+  expect as_read("k͡ǃ'a d̥͡ʒ'a") == "k͡ǃʼ*a d̥͡ʒʼ*a"
+  expect as_read("l̥'a kʰ'a t̥ad'a 'ⁿda") == "l̥ˈ*a kʰˈa t̥adˈa ˈⁿda"
 }
 
 test "punctuation and tone numbers are left alone where they make sense" {
-  expect reading(",a, b!") == "ˌa, b!"
-  expect reading("!a?a a?") == "ǃaʔa aʔ*"
-  expect reading("‘a·b∅") == "ˈ*aˑ*bø*"
-  expect reading("a | a |a") == "a | a |*a"
-  expect reading("a~ a ~ e") == "a\u{303} a ~ e"
-  expect reading("ma3~ma3·ma") == "ma3~ma3ˑ*ma"
-  expect reading("b3:d ma3 ma35 ma13la") == "bɜ*ːd ma3 ma35 ma13la"
+  expect as_read(",a, b!") == "ˌa, b!"
+  expect as_read("!a?a a?") == "ǃaʔa aʔ*"
+  expect as_read("‘a·b∅") == "ˈ*aˑ*bø*"
+  expect as_read("a | a |a") == "a | a |*a"
+  expect as_read("a~ a ~ e") == "a\u{303} a ~ e"
+  expect as_read("ma3~ma3·ma") == "ma3~ma3ˑ*ma"
+  expect as_read("b3:d ma3 ma35 ma13la") == "bɜ*ːd ma3 ma35 ma13la"
 }
 
 test "no letter or mark of the IPA is taken for a lookalike" {

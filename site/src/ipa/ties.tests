@@ -1,4 +1,5 @@
 import ./changes { value_of }
+import ./helpers { fixed, only_sound, problems_in }
 import ./letters { letters }
 import ./problem { apply }
 import ./review { review }
@@ -6,25 +7,19 @@ import ./samples { Sample, spell }
 import ./steps { steps_of }
 import ./transcription { Sound, transcribe }
 
-fn only_sound(text: Str) -> Sound {
-  [sound] = transcribe(text).sounds else panic("this needs one sound")
-  sound
-}
-
-// The sound's name, and then whatever there is to check.
-fn reading(text: Str) -> List<Text> {
-  problems = review(transcribe(text)).map(problem => "{problem.severity.name}: {problem.title}")
-  [only_sound(text).name()] + problems
-}
+fn name_and_problems(text: Str) -> List<Text> { [only_sound(text).name()] + problems_in(text) }
 
 test "one voicing mark counts for a whole affricate or double articulation" {
-  for text in ["d͡ʒ̊", "d̥͡ʒ", "d̥͡ʒ̊"] { expect reading(text) == ["voiceless postalveolar affricate"] }
-  expect reading("ʤ̊") == ["voiceless postalveolar affricate", "note: old ligature ʤ"]
-  expect reading("t͡s̬") == ["voiced alveolar affricate"]
-  expect reading("ɡ͡b̥") == ["voiceless labial-velar plosive"]
-  expect reading("t̤͡ɬ") == ["breathy-voiced alveolar lateral affricate"]
-  expect reading("k͡p̰") == ["creaky-voiced labial-velar plosive"]
-  expect reading("n͡d͡ʒ̊") == ["prenasalized voiceless postalveolar affricate"]
+  for text in ["d͡ʒ̊", "d̥͡ʒ", "d̥͡ʒ̊"] {
+    expect name_and_problems(text) == ["voiceless postalveolar affricate"]
+  }
+
+  expect name_and_problems("ʤ̊") == ["voiceless postalveolar affricate", "note: old ligature ʤ"]
+  expect name_and_problems("t͡s̬") == ["voiced alveolar affricate"]
+  expect name_and_problems("ɡ͡b̥") == ["voiceless labial-velar plosive"]
+  expect name_and_problems("t̤͡ɬ") == ["breathy-voiced alveolar lateral affricate"]
+  expect name_and_problems("k͡p̰") == ["creaky-voiced labial-velar plosive"]
+  expect name_and_problems("n͡d͡ʒ̊") == ["prenasalized voiceless postalveolar affricate"]
 }
 
 test "the steps have the ring changing the voicing alone" {
@@ -40,28 +35,29 @@ test "the steps have the ring changing the voicing alone" {
 
 test "letters that differ in voicing by themselves, or by marks on both, stay apart" {
   apart = "voiced alveolar plosive, tied to voiceless postalveolar fricative"
-  expect reading("d͡ʃ") == [apart, "note: unusual tie in d͡ʃ"]
-  expect reading("t̬͡ʒ̊") == [apart, "note: unusual tie in t̬͡ʒ̊"]
-  expect reading("d̤͡ʒ̰")[1..] == ["contradiction: unusual tie in d̤͡ʒ̰"]
-  expect reading("t̬͡ʒ̬̊")[0] == "voiced postalveolar affricate"
-  expect reading("d̥͡ʒ̬̊")[0] == "voiceless alveolar plosive, tied to voiced postalveolar fricative"
+  expect name_and_problems("d͡ʃ") == [apart, "note: unusual tie in d͡ʃ"]
+  expect name_and_problems("t̬͡ʒ̊") == [apart, "note: unusual tie in t̬͡ʒ̊"]
+  expect name_and_problems("d̤͡ʒ̰")[1..] == ["contradiction: unusual tie in d̤͡ʒ̰"]
+  expect name_and_problems("t̬͡ʒ̬̊")[0] == "voiced postalveolar affricate"
+  expect name_and_problems("d̥͡ʒ̬̊")[0]
+    == "voiceless alveolar plosive, tied to voiced postalveolar fricative"
 }
 
 test "a mark stays on its own letter in any other tie" {
-  expect reading("d̥͡ʃ") == ["voiceless postalveolar affricate"]
-  expect reading("ɡ͡z̥")[0] == "voiced velar plosive, tied to voiceless alveolar fricative"
-  expect reading("n̥͡d") == [
+  expect name_and_problems("d̥͡ʃ") == ["voiceless postalveolar affricate"]
+  expect name_and_problems("ɡ͡z̥")[0] == "voiced velar plosive, tied to voiceless alveolar fricative"
+  expect name_and_problems("n̥͡d") == [
     "prenasalized voiced alveolar plosive",
     "note: voiceless mark on n isn’t in the description",
   ]
-  expect reading("a͡i̥")
+  expect name_and_problems("a͡i̥")
     == ["diphthong from open front unrounded vowel to voiceless close front unrounded vowel"]
 }
 
 test "contradictory marks on one letter count for neither letter" {
-  expect reading("d͡ʒ̬̊")
+  expect name_and_problems("d͡ʒ̬̊")
     == ["voiced postalveolar affricate", "contradiction: ʒ is marked both voiced and voiceless"]
-  expect reading("tʼ͡s̬̊")[0] == "voiceless alveolar ejective affricate"
+  expect name_and_problems("tʼ͡s̬̊")[0] == "voiceless alveolar ejective affricate"
 }
 
 const voicing_marks = [Mark.voiceless, Mark.voiced, Mark.breathy, Mark.creaky]
@@ -128,31 +124,29 @@ test "a voicing mark keeps the place and the manner beside any other mark, on ei
 }
 
 test "an ejective mark is judged by the voicing of the whole sound" {
-  expect reading("d̥͡ʒʼ") == ["voiceless postalveolar ejective affricate"]
+  expect name_and_problems("d̥͡ʒʼ") == ["voiceless postalveolar ejective affricate"]
   for text in ["t͡s̬ʼ", "t̬͡sʼ", "tʼ͡s̬"] {
-    expect reading(text)[0] == "voiceless alveolar affricate"
+    expect name_and_problems(text)[0] == "voiceless alveolar affricate"
     expect review(transcribe(text)).map(problem => (problem.severity.name, problem.fixes.size))
       == [("contradiction", 2)]
   }
 
   // The ring lets the ejective mark apply, and then the two letters have opposite marks.
-  expect reading("dʰ͡ʒ̊ʼ")[1..] == ["contradiction: unusual tie in dʰ͡ʒ̊ʼ"]
+  expect name_and_problems("dʰ͡ʒ̊ʼ")[1..] == ["contradiction: unusual tie in dʰ͡ʒ̊ʼ"]
 }
 
 test "a voicing mark that moves to the other letter can still be removed from its own" {
-  transcription = transcribe("t̬͡sʼ")
-  expect review(transcription)[0].fixes.map(fix => apply(fix, transcription.characters()))
-    == ["t͡sʼ", "t̬͡s"]
+  expect fixed("t̬͡sʼ") == ["t͡sʼ", "t̬͡s"]
 }
 
 test "a blend doesn't take a mark that its voicing rules out" {
-  expect reading("n̤͡t")[0] == "prenasalized voiceless alveolar plosive"
-  expect reading("n̤͡d̥")[0] == "prenasalized voiceless alveolar plosive"
-  expect reading("k͡ǃ̰")[0] == "voiceless postalveolar click"
-  expect reading("n̥ʼ͡d")[0] == "prenasalized voiced alveolar plosive"
-  expect reading("ɡ͡ǃʼ")[0] == "voiced postalveolar click"
-  expect reading("n̤͡d") == ["prenasalized breathy-voiced alveolar plosive"]
-  expect reading("k͡ǃʼ") == ["voiceless postalveolar ejective click"]
+  expect name_and_problems("n̤͡t")[0] == "prenasalized voiceless alveolar plosive"
+  expect name_and_problems("n̤͡d̥")[0] == "prenasalized voiceless alveolar plosive"
+  expect name_and_problems("k͡ǃ̰")[0] == "voiceless postalveolar click"
+  expect name_and_problems("n̥ʼ͡d")[0] == "prenasalized voiced alveolar plosive"
+  expect name_and_problems("ɡ͡ǃʼ")[0] == "voiced postalveolar click"
+  expect name_and_problems("n̤͡d") == ["prenasalized breathy-voiced alveolar plosive"]
+  expect name_and_problems("k͡ǃʼ") == ["voiceless postalveolar ejective click"]
 }
 
 // The marks that have a note for not being in the description, each with its letter.
@@ -163,7 +157,7 @@ fn overruled(text: Str) -> List<Text> {
 }
 
 test "a mark that a blend overrules gets a note" {
-  expect reading("t̪͡ʃ")
+  expect name_and_problems("t̪͡ʃ")
     == ["voiceless postalveolar affricate", "note: dental mark on t isn’t in the description"]
   expect overruled("t̟͡ʃ") == ["advanced mark on t"]
   expect overruled("t̠͡θ") == ["retracted mark on t"]
@@ -177,18 +171,16 @@ test "a mark that a blend overrules gets a note" {
 
 test "a mark that a blend shows gets no note" {
   for text in ["t̠͡ʃ", "t̟͡θ", "t̪͡s", "p̪͡f", "n̪͡d̪", "n̥͡t", "n̠͡d͡ʒ", "t͡ɹ̝̊", "t̪͡p", "ŋ̊͡ǃ", "t͡sːː"] {
-    expect reading(text)[1..].is_empty()
+    expect name_and_problems(text)[1..].is_empty()
   }
 }
 
 test "an overruled mark's step says so, and its fix removes just that mark" {
-  transcription = transcribe("t̪͡ʃt̪")
-  expect transcription.sounds.map(sound => steps_of(sound)[1].detail) == [
+  expect transcribe("t̪͡ʃt̪").sounds.map(sound => steps_of(sound)[1].detail) == [
     "Another letter of the tie decides this, so it isn’t in the description.",
     "The contact moves to the upper teeth.",
   ]
-  expect review(transcription)[0].fixes.map(fix => apply(fix, transcription.characters()))
-    == ["t͡ʃt̪"]
+  expect fixed("t̪͡ʃt̪") == ["t͡ʃt̪"]
 }
 
 // Each of these may be in a name by its own label, or by one of the words that it leads to.
@@ -256,10 +248,10 @@ test "a tie is unusual just where its letters don't go together, and its fix par
 ) {
   text = spell(sample)
   joins = odd_joins(only_sound(text))
-  expect reading(text).any(line => line.contains("unusual tie")) == not joins.is_empty()
+  expect name_and_problems(text).any(line => line.contains("unusual tie")) == not joins.is_empty()
   if not text.contains("ʧ") { expect untied(text).size == min(1, joins.size) }
-  for fixed in untied(text) {
-    [first, _] = transcribe(fixed).sounds else panic("the fix has to leave two sounds")
+  for parted in untied(text) {
+    [first, _] = transcribe(parted).sounds else panic("the fix has to leave two sounds")
     expect joins.has(first.segments.sum(segment => segment.parts.size))
   }
 }

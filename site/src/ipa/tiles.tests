@@ -24,14 +24,14 @@ test "every character but a space is on a tile, in its own word and in order" (p
 data ToneLetter { pick: u8, is_glottalized: Bool }
 type Tone = List<ToneLetter> where 1 <= it.size <= 4
 
-fn spell(letter: ToneLetter) -> Text {
+fn tone_letter_text(letter: ToneLetter) -> Text {
   "{"˥˦˧˨˩".char_list()[Int(letter.pick) % 5]}{if letter.is_glottalized { "ˀ" } else { "" }}"
 }
 
 fn labels(text: Str) -> List<Text> { transcribe(text).pieces.filter_map(sign_label) }
 
 test "a ˀ after any letters of a tone leaves it whole, and only adds to its name" (tone: Tone) {
-  typed = tone.map(spell).join("")
+  typed = tone.map(tone_letter_text).join("")
   plain = labels(typed.replace("ˀ", ""))[0]
   name = if typed.contains("ˀ") { "glottalized {plain}" } else { plain }
   for after in ["", "]", " ta", ".ta", "ˈta", "ⁿda", "(t)a", "!"] {

@@ -1,12 +1,11 @@
 import ./glyphs { code_point }
+import ./helpers { names_in, only_sound }
 import ./letters { letters }
 import ./marks { Mark, mark_after }
 import ./parts { compound_of }
 import ./samples { Sample, spell }
 
-fn described(text: Str) -> Text {
-  transcribe(text).sounds.map(sound => sound.name()).join("; ")
-}
+fn described(text: Str) -> Text { names_in(text).join("; ") }
 
 expect described("ˈˌ. []") == ""
 expect described("ˈwi") == "voiced labial-velar approximant; close front unrounded vowel"
@@ -95,13 +94,14 @@ test "whatever is round it, a letter that Unicode doesn't decompose reads as its
   }
 }
 
-fn tiles(text: Str) -> Text {
+fn sound_spellings(text: Str) -> Text {
   unicode.nfd(transcribe(text).sounds.map(sound => sound.spelling()).join(" "))
 }
 
 test "whatever follows it, ç is grouped as another fricative is" {
   for after in continuations() {
-    expect tiles("ç{after}").replace("\u{327}", "").replace("c", "x") == tiles("x{after}")
+    expect sound_spellings("ç{after}").replace("\u{327}", "").replace("c", "x")
+      == sound_spellings("x{after}")
   }
 }
 
@@ -166,7 +166,7 @@ test "an unknown mark is named once for each time that it's typed, on any letter
   sample: Sample,
 ) {
   text = spell(sample)
-  [sound] = transcribe(text).sounds else panic("this needs one sound")
+  sound = only_sound(text)
   for (mark, code) in [('\u{348}', "U+0348"), ('\u{327}', "U+0327")] {
     expect sound.name().split_text("unknown mark {code}").list().size - 1
       == text.char_list().count(it => it == mark)

@@ -45,7 +45,8 @@ test "a search goes by the starts of words, and ignores no mark" {
   expect rows_for(tab, "mid") == "1 2" and rows_for(tab, "close-mid") == "1"
 }
 
-// The ticket's rule, for a row as the page shows it, whose sound is a letter with at most one mark.
+// A row is listed if the word is in its sound, or begins a word of its other cells. This takes the
+// row as the page shows it, and only suits a sound that's a letter with at most one mark.
 fn should_list(cells: [Text], word: Str) -> Bool {
   (sound, sought) = (unicode.nfd(cells[1]), unicode.nfd(word))
   is_other_letter = sought == "c" and sound.contains("\u{327}")
@@ -58,12 +59,12 @@ fn should_list(cells: [Text], word: Str) -> Bool {
 type Drawn = List<(u8, Mark?)> where 1 <= it.size <= 8
 type Picks = List<(u8, u8?)> where 1 <= it.size <= 4
 
-fn spell(pick: u8, mark: Mark?) -> Text {
+fn marked_letter(pick: u8, mark: Mark?) -> Text {
   "{letters[Int(pick) % letters.size].symbol}{mark?.spellings.first_chars(1) else ""}"
 }
 
 test "a row is listed just when it has each word of the search" (sounds: Drawn, picks: Picks) {
-  tab = open_tab("/#ipa={sounds.map(((pick, mark)) => spell(pick, mark)).join(" ")}")
+  tab = open_tab("/#ipa={sounds.map(((pick, mark)) => marked_letter(pick, mark)).join(" ")}")
   cells = tab.texts(css(".all-sounds tbody td"))
 
   // The words are taken from the table, whole and in part, so that they often match or nearly do.

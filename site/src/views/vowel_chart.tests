@@ -68,7 +68,7 @@ const diacritics = ["", "\u{303}", "\u{325}", "\u{31E}", "ː", ":", "\u{301}", "
 
 type Picks = List<(u8, u8)> where it.size <= 6
 
-fn spell(pick: (u8, u8)) -> Text {
+fn marked_spelling(pick: (u8, u8)) -> Text {
   "{spellings[Int(pick.0) % spellings.size]}{diacritics[Int(pick.1) % diacritics.size]}"
 }
 
@@ -80,7 +80,7 @@ test "every vowel in color is a sound as its tile has it, and goes to that very 
   picks: Picks,
   choice: u8,
 ) {
-  text = "{picks.map(spell).join(" ")} u"
+  text = "{picks.map(marked_spelling).join(" ")} u"
   sounds = transcribe(text).sounds
   chosen = Int(choice) % sounds.size
   if sounds[chosen].kind() != :vowel { return }

@@ -1,10 +1,6 @@
-import ../ipa/transcription { Sound, transcribe }
+// The helper that the tests of the comparison share.
+import ../ipa/transcription { transcribe }
 import ./comparison { Column, compare }
-
-pub fn only_sound(text: Str) -> Sound {
-  [sound] = transcribe(text).sounds else panic("this needs one sound")
-  sound
-}
 
 pub fn columns_of(reference: Str, mine: Str, is_broad: Bool = false) -> List<Column> {
   :lined_up(columns) =
