@@ -1,5 +1,6 @@
 import test_tabs { css, open_tab, role, wait }
 import ./helpers { NoScrolling, paste_over }
+import ./picking { text_from }
 
 with test_tabs
 
@@ -71,7 +72,7 @@ type Picks = List<u8> where it.size <= 6
 test "Tab stops at just the signs that aren't named between two sounds" (picks: Picks)
     with ChartScrolling = NoScrolling {} {
   symbols = "taˈˌ˥˩.↗‖ ".char_list()
-  text = picks.map(pick => "{symbols[Int(pick) % symbols.size]}").join("")
+  text = text_from(symbols, picks)
   tab = open_tab("/#ipa={text}")
   runs = text.replace("t", "a").replace(" ", "").split('a').list()
   outside = if runs.size == 1 { "{runs[0]}" } else { runs[0] + runs[runs.size - 1] }

@@ -1,5 +1,6 @@
 import test_tabs { BrowserTab, css, open_tab, wait }
 import ./helpers { NoScrolling }
+import ./picking { one_of }
 import ./views/chart_scrolling { ChartScrolling }
 
 with test_tabs, ChartScrolling = NoScrolling {}
@@ -71,7 +72,7 @@ const pieces = ["pa", "ŋ", "ti", "ʃə"]
 fn make(change: Edit, tab: BrowserTab) {
   if change is :paste_over(_) | :delete_all { tab.press_in("Transcription", "ctrl+a") }
   match change {
-    :insert(pick) | :paste_over(pick) => tab.paste("Transcription", pieces[Int(pick) % pieces.size])
+    :insert(pick) | :paste_over(pick) => tab.paste("Transcription", one_of(pieces, pick))
     :backspace | :delete_all => tab.press_in("Transcription", "backspace")
     :clear => if tab.is_enabled("Clear") { tab.click("Clear") }
   }

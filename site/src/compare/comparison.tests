@@ -1,5 +1,6 @@
 import ../ipa/review { review }
 import ../ipa/transcription { transcribe }
+import ../picking { one_of }
 import ./columns { columns_of }
 import ./likeness { differences_between }
 
@@ -157,7 +158,7 @@ type Typed = List<(u8, Bool)> where it.size <= 12
 
 fn text_of(typed: [(u8, Bool)]) -> Text {
   written = typed.map(((pick, is_bracketed)) => {
-    symbol = symbols[Int(pick) % symbols.size]
+    symbol = one_of(symbols, pick)
     if is_bracketed { "({symbol})" } else { "{symbol}" }
   })
 

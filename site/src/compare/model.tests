@@ -3,6 +3,7 @@ import ../ipa/changes { changes_between }
 import ../ipa/helpers { only_sound }
 import ../ipa/review { review }
 import ../ipa/transcription { transcribe }
+import ../picking { one_of }
 import ./columns { columns_of }
 import ./comparison { Verdict }
 
@@ -26,7 +27,7 @@ type Length = short | long | optional
 data Drawn { base: u8, length: Length, is_bracketed: Bool, sign: u8 }
 type Word = List<Drawn> where it.size <= 4
 
-fn base_of(sound: Drawn) -> Text { bases[Int(sound.base) % bases.size] }
+fn base_of(sound: Drawn) -> Text { one_of(bases, sound.base) }
 
 fn spelled(base: Str, is_long: Bool) -> Text {
   if is_long { "{base}ː" } else { base }
@@ -36,7 +37,7 @@ fn text_of(word: [Drawn]) -> Text {
   written = word.map(sound => {
     bare = spelled(base_of(sound), sound.length == :long)
       + if sound.length == :optional { "(ː)" } else { "" }
-    (if sound.is_bracketed { "({bare})" } else { bare }) + between[Int(sound.sign) % between.size]
+    (if sound.is_bracketed { "({bare})" } else { bare }) + one_of(between, sound.sign)
   })
 
   written.join("")

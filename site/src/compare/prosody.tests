@@ -1,5 +1,6 @@
 import unicode
 import ../ipa/transcription { transcribe }
+import ../picking { one_of, text_from }
 import ./columns { columns_of }
 import ./comparison { summary }
 
@@ -54,12 +55,8 @@ const symbols = "tdnsaiãẽçɚʧQ͈ʰⁿːʼ̥̩̯͡ˈˌ':˥˩ˀ23(()). ".char
 // With the "a" before them, these make at most the 500 sounds that can be compared.
 type Picks = List<u8> where it.size <= 499
 
-fn text_of(picks: [u8]) -> Text {
-  picks.map(pick => "{symbols[Int(pick) % symbols.size]}").join("")
-}
-
 test "a text has no difference from itself, and no note, however it's composed" (picks: Picks) {
-  text = "a {text_of(picks)}"
+  text = "a {text_from(symbols, picks)}"
   columns = columns_of(unicode.nfc(text), unicode.nfd(text), each(false, true))
   expect columns.size == transcribe(text).sounds.size
   expect columns.all(column => column.verdict == :same and column.note is none)
@@ -70,7 +67,7 @@ type Signed = List<(u8, u8)> where it.size <= 8
 
 fn signed(word: [(u8, u8)], signs: [Str]) -> Text {
   sounds = ["p", "a", "n̩", "(ə)", "tʰ", "i"]
-  word.map(((sound, sign)) => sounds[Int(sound) % 6] + signs[Int(sign) % signs.size]).join("")
+  word.map(((sound, sign)) => one_of(sounds, sound) + one_of(signs, sign)).join("")
 }
 
 test "stress and tone change no column and no count" (reference: Signed, mine: Signed) {

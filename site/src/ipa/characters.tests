@@ -1,3 +1,4 @@
+import ../picking { text_from }
 import ./changes { value_of }
 import ./features { Feature }
 import ./naming { name_of }
@@ -45,7 +46,7 @@ const fragments = "tkdacɚʧ3!|?,'~:· ˈ˥ʰⁿˀːʳ\u{361}\u{325}\u{327}()".c
 type Picks = List<u8> where it.size <= 10
 
 test "brackets round any marks of a word leave its sounds and its checks alone" (picks: Picks) {
-  expect_brackets_change_nothing(picks.map(pick => fragments[Int(pick) % fragments.size]).join(""))
+  expect_brackets_change_nothing(text_from(fragments, picks))
 }
 
 test "brackets don't change how a mark and its neighbors are read" {

@@ -1,4 +1,5 @@
 import unicode
+import ../picking { text_from }
 import ./glyphs { code_point }
 import ./problem { mend_lookalikes }
 import ./review { review }
@@ -170,5 +171,5 @@ test "Fix lookalikes leaves a ~, a comma or a bare ! just inside a word, whateve
 test "Fix lookalikes leaves a ~, a comma or a bare ! just inside a word of any text" (
   picks: List<u8>,
 ) {
-  expect_guesses_are_left(picks.map(pick => fragments[Int(pick) % fragments.size]).join(""))
+  expect_guesses_are_left(text_from(fragments, picks))
 }

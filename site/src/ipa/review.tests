@@ -1,4 +1,5 @@
 import unicode
+import ../picking { one_of, text_from }
 import ./changes { changes_between }
 import ./helpers { fixed, has_contradiction_in, names_in, problems_in }
 import ./letters { letters }
@@ -98,12 +99,8 @@ test "a mark that isn't known is reported, and no fix would remove it" {
 const awkward =
   "tskbagɚʧQc3 ˈˌ.:'’,?!|()~°⁀˥ʰⁿʼː*\u{361}\u{325}\u{32C}\u{327}\u{31A}\u{348}\u{200B}".char_list()
 
-fn awkward_text(picks: [u8]) -> Text {
-  picks.map(pick => "{awkward[Int(pick) % awkward.size]}").join("")
-}
-
 test "mending the sure lookalikes doesn't change any description" (picks: List<u8>) {
-  before = transcribe(awkward_text(picks))
+  before = transcribe(text_from(awkward, picks))
   after = transcribe(mend_lookalikes(before.characters()))
   expect after.sounds.map(sound => sound.name()) == before.sounds.map(sound => sound.name())
 }
@@ -152,7 +149,7 @@ test "an apostrophe isn't surely stress after any sound that could be an ejectiv
 }
 
 test "nothing is surely a stress mark unless a sound follows it" (picks: List<u8>) {
-  pieces = transcribe(awkward_text(picks)).pieces
+  pieces = transcribe(text_from(awkward, picks)).pieces
   for at, piece in pieces {
     character = piece.characters[0]
     if character.role == :stress and is_sure_lookalike(character) {
@@ -162,7 +159,7 @@ test "nothing is surely a stress mark unless a sound follows it" (picks: List<u8
 }
 
 test "every lookalike is reported" (picks: List<u8>) {
-  transcription = transcribe(awkward_text(picks))
+  transcription = transcribe(text_from(awkward, picks))
   reported =
     review(transcription).filter(it => it.severity == :lookalike).flat_map(it => it.positions)
   suspects = transcription.characters().filter(it => it.suspicion is not none)
@@ -170,11 +167,10 @@ test "every lookalike is reported" (picks: List<u8>) {
 }
 
 test "any fix that's offered changes the text" (picks: List<u8>, choice: u16) {
-  transcription = transcribe(awkward_text(picks))
+  transcription = transcribe(text_from(awkward, picks))
   fixes = review(transcription).flat_map(problem => problem.fixes)
   if fixes.is_empty() { return }
-  expect transcribe(apply(fixes[Int(choice) % fixes.size], transcription.characters()))
-    != transcription
+  expect transcribe(apply(one_of(fixes, choice), transcription.characters())) != transcription
 }
 
 test "a contradiction's fixes each take out one of its marks, and nothing else" (sample: Sample) {

@@ -1,4 +1,5 @@
 import unicode
+import ../picking { one_of, text_from }
 import ./marks { Mark }
 import ./review { review }
 import ./transcription { transcribe }
@@ -13,7 +14,7 @@ fn text_on(tile: Tile, sounds: [Sound]) -> Text {
 }
 
 test "every character but a space is on a tile, in its own word and in order" (picks: List<u8>) {
-  text = picks.map(pick => "{mixed[Int(pick) % mixed.size]}").join("")
+  text = text_from(mixed, picks)
   transcription = transcribe(text)
   drawn = words_of(transcription)
     .map(word => word.map(tile => unicode.nfd(text_on(tile, transcription.sounds))).join(""))
@@ -25,7 +26,7 @@ data ToneLetter { pick: u8, is_glottalized: Bool }
 type Tone = List<ToneLetter> where 1 <= it.size <= 4
 
 fn tone_letter_text(letter: ToneLetter) -> Text {
-  "{"˥˦˧˨˩".char_list()[Int(letter.pick) % 5]}{if letter.is_glottalized { "ˀ" } else { "" }}"
+  "{one_of("˥˦˧˨˩".char_list(), letter.pick)}{if letter.is_glottalized { "ˀ" } else { "" }}"
 }
 
 fn labels(text: Str) -> List<Text> { transcribe(text).pieces.filter_map(sign_label) }

@@ -1,3 +1,4 @@
+import ../picking { one_of }
 import ./glyphs { code_point }
 import ./helpers { names_in, only_sound }
 import ./letters { letters }
@@ -109,7 +110,7 @@ test "any letter with any marks reads the same composed and decomposed" (
   pick: u8,
   marks: List<Mark>,
 ) {
-  letter = letters[Int(pick) % letters.size].symbol
+  letter = one_of(letters, pick).symbol
   text = "{letter}" + marks.map(mark => mark.spellings.first_chars(1)).join("")
   expect transcribe(unicode.nfc(text)) == transcribe(unicode.nfd(text))
   expect transcribe(text).sounds.size == 1

@@ -3,6 +3,7 @@ import test_tabs { BrowserTab, css, open_tab }
 import ../helpers { NoScrolling, paste_over }
 import ../ipa/articulation { Manner, Place }
 import ../ipa/transcription { transcribe }
+import ../picking { index_in, one_of }
 
 with test_tabs
 
@@ -107,15 +108,10 @@ test "every symbol in color is a sound as its tile has it, and goes to that very
   picks: Picks,
   choice: u8,
 ) with ChartScrolling = NoScrolling {} {
-  words = picks.map(
-    ((
-      letter,
-      mark,
-    )) => "{spellings[Int(letter) % spellings.size]}{diacritics[Int(mark) % diacritics.size]}"
-  )
+  words = picks.map(((letter, mark)) => one_of(spellings, letter) + one_of(diacritics, mark))
   text = "{words.join(" ")} n"
   sounds = transcribe(text).sounds
-  chosen = Int(choice) % sounds.size
+  chosen = index_in(sounds, choice)
   if sounds[chosen].kind() != :consonant { return }
 
   tab = open_tab("/#ipa={text}")

@@ -3,6 +3,7 @@ import unicode
 import ../helpers { NoScrolling, paste_over }
 import ../ipa/letters { letters }
 import ../ipa/marks { Mark }
+import ../picking { one_of }
 import ./chart_scrolling { ChartScrolling }
 
 with test_tabs, ChartScrolling = NoScrolling {}
@@ -60,7 +61,7 @@ type Drawn = List<(u8, Mark?)> where 1 <= it.size <= 8
 type Picks = List<(u8, u8?)> where 1 <= it.size <= 4
 
 fn marked_letter(pick: u8, mark: Mark?) -> Text {
-  "{letters[Int(pick) % letters.size].symbol}{mark?.spellings.first_chars(1) else ""}"
+  "{one_of(letters, pick).symbol}{mark?.spellings.first_chars(1) else ""}"
 }
 
 test "a row is listed just when it has each word of the search" (sounds: Drawn, picks: Picks) {
@@ -80,7 +81,7 @@ test "a row is listed just when it has each word of the search" (sounds: Drawn, 
   }
 
   for (first, second) in picks {
-    sought = [first, second else first].map(pick => words[Int(pick) % words.size])
+    sought = [first, second else first].map(pick => one_of(words, pick))
     wanted = cells.chunks(6).filter(row => sought.all(word => should_list(row, word)))
     expect rows_for(tab, sought.join(" ")) == wanted.map(row => row[0]).join(" ")
   }

@@ -1,6 +1,7 @@
 import test_tabs { BoundingBox, BrowserTab, css, open_tab }
 import ../helpers { NoScrolling, paste_over }
 import ../ipa/transcription { transcribe }
+import ../picking { index_in, one_of }
 import ./chart_scrolling { ChartScrolling }
 
 with test_tabs, ChartScrolling = NoScrolling {}
@@ -69,7 +70,7 @@ const diacritics = ["", "\u{303}", "\u{325}", "\u{31E}", "ː", ":", "\u{301}", "
 type Picks = List<(u8, u8)> where it.size <= 6
 
 fn marked_spelling(pick: (u8, u8)) -> Text {
-  "{spellings[Int(pick.0) % spellings.size]}{diacritics[Int(pick.1) % diacritics.size]}"
+  "{one_of(spellings, pick.0)}{one_of(diacritics, pick.1)}"
 }
 
 fn vowel_letters(sound: Sound) -> List<Char> {
@@ -82,7 +83,7 @@ test "every vowel in color is a sound as its tile has it, and goes to that very 
 ) {
   text = "{picks.map(marked_spelling).join(" ")} u"
   sounds = transcribe(text).sounds
-  chosen = Int(choice) % sounds.size
+  chosen = index_in(sounds, choice)
   if sounds[chosen].kind() != :vowel { return }
 
   tab = open_tab("/#ipa={text}")
