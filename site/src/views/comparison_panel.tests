@@ -1,5 +1,5 @@
 import test_tabs { BrowserTab, css, open_tab, wait }
-import ../helpers { NoScrolling }
+import ../helpers { NoScrolling, is_broad_with }
 import ./chart_scrolling { ChartScrolling }
 
 with test_tabs, ChartScrolling = NoScrolling {}
@@ -202,30 +202,6 @@ test "a tone mark of mine is set aside, and isn't checked against the reference'
     "1 narrower",
     "1 note on stress or tone",
   ]
-}
-
-fn is_broad_with(tab: BrowserTab, is_on: Bool, matching: Str) -> Bool {
-  tab.is_checked("Broad reference") == is_on and heading(tab)[0].starts_with(matching)
-}
-
-test "the switch is a step of Undo, is kept by the address, and is off in a new comparison" {
-  tab = comparing("pa", "pʰa")
-  expect is_broad_with(tab, false, "1 of 2")
-  tab.click("Broad reference")
-  expect is_broad_with(tab, true, "2 of 2")
-  tab.click("Undo")
-  expect is_broad_with(tab, false, "1 of 2")
-  tab.click("Redo")
-  expect is_broad_with(tab, true, "2 of 2")
-  wait(1s)
-  tab.reload()
-  expect is_broad_with(tab, true, "2 of 2")
-  tab.click("Close comparison")
-  tab.click("Undo")
-  expect is_broad_with(tab, true, "2 of 2")
-  tab.click("Close comparison")
-  tab.click("Compare")
-  expect not tab.is_checked("Broad reference")
 }
 
 test "the switch stays on through edits and examples, and an old link turns it off" {

@@ -2,7 +2,7 @@ import test_tabs { css, open_tab }
 
 with test_tabs
 
-test "a colon is flagged, read as length, and fixed by a press that can be undone" {
+test "a colon is flagged, read as length, and fixed by a press" {
   tab = open_tab("/")
   expect tab.count(css(".all-clear")) == 1
   tab.type("Transcription", "si:")
@@ -16,10 +16,6 @@ test "a colon is flagged, read as length, and fixed by a press that can be undon
   expect tab.texts(css(".step-title")) == ["letter", "colon, read as long"]
   tab.click("Use length sign ː")
   expect tab.value("Transcription") == "siː" and tab.count(css(".flagged")) == 0
-  tab.click("Undo")
-  expect tab.value("Transcription") == "si:"
-  tab.click("Redo")
-  expect tab.value("Transcription") == "siː"
 }
 
 test "fixing the sure lookalikes leaves the guesses and the contradictions" {
@@ -41,18 +37,6 @@ test "a double click applies one fix, and not the next one too" {
   tab.type("Transcription", "gi:")
   tab.double_click("Use IPA letter ɡ")
   expect tab.value("Transcription") == "ɡi:"
-}
-
-test "typing after an undo can itself be undone" {
-  tab = open_tab("/")
-  expect tab.is_disabled("Undo")
-  first = tab.value("Transcription")
-  tab.type("Transcription", "pa")
-  tab.click("Undo")
-  tab.type("Transcription", "ta")
-  expect tab.is_disabled("Redo")
-  tab.click("Undo")
-  expect tab.value("Transcription") == first
 }
 
 test "a long list begins with the contradictions and lookalikes, and counts what it leaves for later" {

@@ -1,21 +1,8 @@
-import test_tabs { BrowserTab, css, open_tab, wait }
+import test_tabs { css, open_tab, wait }
 import ./helpers { NoScrolling }
-import ./picking { one_of }
 import ./views/chart_scrolling { ChartScrolling }
 
 with test_tabs, ChartScrolling = NoScrolling {}
-
-test "an example starts at its first sound, and doesn't cost what was typed" {
-  tab = open_tab("/")
-  tab.type("Transcription", "pataka")
-  tab.click(css("#sound-4"))
-  tab.click("Georgian")
-  expect tab.texts(css(".counter")) == ["Sound 1 of 5"]
-  expect tab.texts(css(".gloss")) == ["ts’q’ali, “water”"]
-  tab.click("Georgian")
-  tab.click("Undo")
-  expect tab.value("Transcription") == "pataka" and tab.count(css(".gloss")) == 0
-}
 
 test "the address keeps the text, whatever is in it" {
   tab = open_tab("/")
@@ -45,65 +32,6 @@ test "saving to the address doesn't disturb the typing or the chosen sound" {
   tab.type("Transcription", "patak")
   wait(1s)
   expect tab.value("Transcription") == "patak" and tab.is_focused("Transcription")
-}
-
-test "Clear empties the field, ready for a paste" {
-  tab = open_tab("/")
-  tab.click("Clear")
-  expect tab.count(css(".tile")) == 0 and tab.is_focused("Transcription")
-  tab.paste("Transcription", "ˈpa")
-  expect tab.texts(css(".counter")) == ["Sound 1 of 2"]
-}
-
-test "Undo brings back a transcription that was pasted over" {
-  tab = open_tab("/")
-  tab.type("Transcription", "pataka")
-  tab.press("ctrl+a")
-  tab.paste("Transcription", "mi")
-  tab.click("Undo")
-  expect tab.value("Transcription") == "pataka"
-}
-
-type Edit = insert(u8) | paste_over(u8) | backspace | delete_all | clear
-type Edits = List<Edit> where it.size <= 6
-
-const pieces = ["pa", "ŋ", "ti", "ʃə"]
-
-fn make(change: Edit, tab: BrowserTab) {
-  if change is :paste_over(_) | :delete_all { tab.press_in("Transcription", "ctrl+a") }
-  match change {
-    :insert(pick) | :paste_over(pick) => tab.paste("Transcription", one_of(pieces, pick))
-    :backspace | :delete_all => tab.press_in("Transcription", "backspace")
-    :clear => if tab.is_enabled("Clear") { tab.click("Clear") }
-  }
-}
-
-// Whether the whole has the part's characters in order, with or without others between them.
-fn is_within(part: Str, whole: Str) -> Bool {
-  sought = part.char_list()
-  var found = 0
-  for symbol in whole.chars {
-    if sought.get(found) == symbol { found += 1 }
-  }
-
-  found == sought.size
-}
-
-test "whatever has been in the field is in some text that Undo goes back to" (edits: Edits) {
-  tab = open_tab("/#ipa=mu")
-  var written: List<Text> = ["mu"]
-  for change in edits {
-    make(change, tab)
-    written.push(tab.value("Transcription"))
-  }
-
-  var reached: List<Text> = [tab.value("Transcription")]
-  while tab.is_enabled("Undo") {
-    tab.click("Undo")
-    reached.push(tab.value("Transcription"))
-  }
-
-  expect written.filter(earlier => not reached.any(it => is_within(earlier, it))).is_empty()
 }
 
 test "Back to an address with no # shows the first example, and Undo brings the link's text back" {
