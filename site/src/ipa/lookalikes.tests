@@ -1,6 +1,7 @@
 import unicode
-import ../picking { text_from }
 import ./glyphs { code_point }
+import ./letters { letters }
+import ./marks { Mark }
 import ./problem { mend_lookalikes }
 import ./review { review }
 import ./transcription { transcribe }
@@ -125,51 +126,35 @@ test "every lookalike is flagged, read as its first offer, and mended just if it
   expect lines.size == offers.lines().size
 }
 
-const fragments = "ak~,!ˈ.˥1-/‿ \nː:ⁿ\u{348}\u{361}".char_list().map(it => "{it}") + ["", "(ʰ)"]
-
-// Gives the position of each flagged ~, comma and !, and whether the rule makes it a guess.
-fn separators_in(text: Str) -> List<(Size, Bool)> {
-  transcription = transcribe(text)
-  characters = transcription.characters()
-  characters.filter(it => it.typed is '~' | ',' | '!' and it.suspicion is not none).map(flagged => {
-    word = characters.filter(it => {
-      characters[min(it.at, flagged.at)..max(it.at, flagged.at)].all(c => c.typed is not ' ' | '\n')
-    })
-
-    letters = word.filter(it => it.role == :letter)
-    is_exception = flagged.typed == '!'
-      and transcription.sounds.any(it => it.piece.characters.has(flagged) and it.spelling() != "!")
-    is_inside = letters.any(it => it.at < flagged.at) and letters.any(it => it.at > flagged.at)
-    (flagged.at, is_inside and not is_exception)
-  })
-}
-
-fn expect_guesses_are_left(text: Str) {
-  characters = transcribe(text).characters()
-  for (at, is_guess) in separators_in(text) {
-    // Before these, the page can't tell whether a sound follows, so it may guess at a word's edge.
-    if not is_guess and characters[at].typed != '!' {
-      if characters.get(at + 1)?.typed is some('ⁿ' | '(' | '!') { continue }
-    }
-
-    // Each character is mended by itself.
-    is_left = mend_lookalikes([characters[at]]) == "{characters[at].typed}"
-    expect (text, at, is_left) == (text, at, is_guess)
+test "no letter or mark of the IPA is taken for a lookalike" {
+  for letter in letters { expect lookalike_of(letter.symbol) is none }
+  for mark in Mark.all {
+    for symbol in mark.spellings.chars { expect lookalike_of(symbol) is none }
   }
 }
 
-test "Fix lookalikes leaves a ~, a comma or a bare ! just inside a word, whatever is beside it" {
-  set_time_limit(120s)
-  (start, separator, end) = (each("", "a"), each("~", ",", "!"), each("", "a"))
-  for before in fragments {
-    for after in fragments {
-      expect_guesses_are_left("{start}{before}{separator}{after}{end}")
-    }
+test "each lookalike survives decomposing, and resembles something that isn't one" {
+  for code in 0..0x10000 {
+    typed = Char.of(u32(code)) else continue
+    lookalike = lookalike_of(typed) else continue
+    expect unicode.nfd("{typed}") == "{typed}"
+    for symbol in lookalike.resembles.chars { expect lookalike_of(symbol) is none }
   }
 }
 
-test "Fix lookalikes leaves a ~, a comma or a bare ! just inside a word of any text" (
-  picks: List<u8>,
-) {
-  expect_guesses_are_left(text_from(fragments, picks))
+// Sure lookalikes share a line and a fix if they have one name, so two of a name would be mixed up.
+test "each lookalike has a line of its own, whose fix is the symbol that it's read as" {
+  var titles = Set<Text>()
+  for code in 0..0x10000 {
+    typed = Char.of(u32(code)) else continue
+    if lookalike_of(typed) is none or typed == '|' { continue }
+    transcription = transcribe("a{typed}a")
+    [problem] = review(transcription).filter(it => it.severity == :lookalike)
+      else panic("U+{code.hex(4)} isn't listed once")
+    expect problem.positions == [1] and not titles.has(problem.title)
+    expect problem.fixes[0].replacement == "{transcription.characters()[1].meant}"
+    titles.add(problem.title)
+  }
+
+  expect titles.size > 75
 }

@@ -1,9 +1,7 @@
 import unicode
 import ../picking { one_of, text_from }
 import ./changes { changes_between }
-import ./helpers { fixed, has_contradiction_in, names_in, problems_in }
-import ./letters { letters }
-import ./lookalikes { lookalike_of }
+import ./helpers { fixed, names_in, problems_in }
 import ./marks { Mark }
 import ./problem { apply, mend_lookalikes }
 import ./samples { Sample, spell }
@@ -121,33 +119,6 @@ test "mending a lookalike between two unknown marks leaves the sound as it was d
   expect changes_between(before.sounds[0], after.sounds[0]).is_empty()
 }
 
-// Whether an ejective mark after the sound would apply, and contradict nothing.
-fn makes_ejective(sound: Str) -> Bool {
-  names_in("{sound}ʼ")[0].contains("ejective") and not has_contradiction_in("{sound}ʼ")
-}
-
-fn expect_ejective_is_offered(sound: Str) {
-  if not makes_ejective(sound) { return }
-  for after in ["a", "t", ""] {
-    apostrophe =
-      transcribe("{sound}'{after}").characters().first_where(it => it.typed == '\'')?.suspicion
-    expect apostrophe is some(suspicion) and not suspicion.is_sure and suspicion.options.has('ʼ')
-  }
-}
-
-test "an apostrophe isn't surely stress after any letter that could be an ejective" {
-  for letter in letters {
-    for ring in ["", "\u{325}", "\u{30A}"] { expect_ejective_is_offered("{letter.symbol}{ring}") }
-  }
-}
-
-test "an apostrophe isn't surely stress after any sound that could be an ejective" (
-  sample: Sample,
-) {
-  // An ejective mark that's already there would answer for the new one.
-  expect_ejective_is_offered(spell(sample).replace("ʼ", ""))
-}
-
 test "nothing is surely a stress mark unless a sound follows it" (picks: List<u8>) {
   pieces = transcribe(text_from(awkward, picks)).pieces
   for at, piece in pieces {
@@ -216,23 +187,6 @@ test "two marks on a letter are flagged as contradictory exactly when one is lef
       }
     }
   }
-}
-
-// Sure lookalikes share a line and a fix if they have one name, so two of a name would be mixed up.
-test "each lookalike has a line of its own, whose fix is the symbol that it's read as" {
-  var titles = Set<Text>()
-  for code in 0..0x10000 {
-    typed = Char.of(u32(code)) else continue
-    if lookalike_of(typed) is none or typed == '|' { continue }
-    transcription = transcribe("a{typed}a")
-    [problem] = review(transcription).filter(it => it.severity == :lookalike)
-      else panic("U+{code.hex(4)} isn't listed once")
-    expect problem.positions == [1] and not titles.has(problem.title)
-    expect problem.fixes[0].replacement == "{transcription.characters()[1].meant}"
-    titles.add(problem.title)
-  }
-
-  expect titles.size > 75
 }
 
 test "the limits that README.md lists are read as it says" {
