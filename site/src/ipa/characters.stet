@@ -6,7 +6,7 @@ import ./lookalikes { lookalike_of }
 import ./marks { Mark, is_tie, mark_after, mark_before }
 import ./parts { cedilla, compound_of }
 import ./signs { is_tone, is_tone_letter, sign_of }
-import ./suspicion { Neighbors, Suspicion, suspect }
+import ./suspicion { Neighbors, Suspicion, is_bare, is_guess, suspect }
 
 // A prefix is a mark that belongs to the letter after it. A bracket round optional marks goes with
 // the nearest of them, and any other bracket is a sign.
@@ -114,15 +114,15 @@ fn classify_bare(symbols: [Char]) -> List<Character> {
   claim every character in result { not character.role.is_bracket() }
   claim prefixes_lead_letters(result)
 
-  // Inside a word these may part two pronunciations or the items of a list, or be a downstep.
+  // Inside a word, Fix lookalikes never mends a ~, a comma or a bare !.
   claim every at, character in result {
     if character.suspicion is some(suspicion) and suspicion.is_sure and is_inside_word(result, at) {
-      character.typed is not '~' | ',' and (character.typed != '!' or has_mark_or_tie(result, at))
+      character.typed is not '~' | ',' and (character.typed != '!' or not is_bare(result, at))
     }
   }
 
   characters = classify_by_neighbors(symbols)
-  List.filled_by(characters.size, at => judged_in_word(characters, at))
+  List.filled_by(characters.size, at => judged(characters, at))
 }
 
 // A raised mark is only taken from the sound before it to be given to a letter, and never from
@@ -161,23 +161,15 @@ fn classify_by_neighbors(symbols: [Char]) -> List<Character> {
   characters
 }
 
-// Makes a guess of a ~, a comma or a bare ! that's inside a word. It's still read in the same way.
-fn judged_in_word(characters: [Character], at: Size) -> Character {
+// The character at this position, with any suspicion of it found to be sure or a guess.
+fn judged(characters: [Character], at: Size) -> Character {
   require at < characters.size
   claim result.typed == characters[at].typed and result.role == characters[at].role
 
   character = characters[at]
   suspicion = character.suspicion else return character
-  is_guess = (character.typed is '~' | ','
-      or (character.typed == '!' and not has_mark_or_tie(characters, at)))
-    and characters[..at].last_where(is_letter_or_space)?.role == Role.letter
-    and characters[at + 1..].first_where(is_letter_or_space)?.role == Role.letter
-  if not is_guess { return character }
-  Character { ..character, suspicion: Suspicion { ..suspicion, is_sure: false } }
-}
-
-fn is_letter_or_space(character: Character) -> Bool {
-  character.role == :letter or character.typed.is_space()
+  is_sure = not is_guess(suspicion, characters, at)
+  Character { ..character, suspicion: Suspicion { ..suspicion, is_sure } }
 }
 
 // Whether there's a sound before this position and another after it, with no space between them.
@@ -188,17 +180,6 @@ spec fn is_inside_word(characters: [Character], at: Size) -> Bool {
         and characters[last].role == :letter
         and every between in first..=last { not characters[between].typed.is_space() }
     }
-  }
-}
-
-// Whether the letter at this position has anything else in its sound. In [a!ⁿda] the ⁿ is the d's.
-fn has_mark_or_tie(characters: [Character], at: Size) -> Bool {
-  if characters.get(at + 1)?.role is some(:mark | :tie) { return true }
-  previous = characters[..at].find_last_where(it => it.role is not :mark | :tie) else return false
-  match characters[previous].role {
-    :prefix => true
-    :letter => characters[previous..at].any(it => it.role == :tie)
-    else => false
   }
 }
 
