@@ -1,5 +1,5 @@
 // Finds the round brackets that make marks optional, as in [bi(ː)n].
-import ./characters { Character, classify_through_brackets, role_of }
+import ./characters { Character, read_around_brackets, role_of }
 import ./lookalikes { lookalike_of }
 
 // A character of the text, and whether it's a bracket of a pair that holds nothing but marks.
@@ -14,8 +14,8 @@ pub fn find_brackets(symbols: [Char]) -> List<Scanned> {
 
   // An apostrophe or a tilde is only a mark in some places, so the text is read without those pairs
   // to find out. A guess can turn on whether the next pair stays, so guesses are settled last.
-  first = classify_through_brackets(possible)
-  second = classify_through_brackets(scan(symbols, at => may_be_mark(first[at])))
+  first = read_around_brackets(possible)
+  second = read_around_brackets(scan(symbols, at => may_be_mark(first[at])))
   scan(symbols, at => is_mark_or_its_bracket(second[at]))
 }
 

@@ -1,4 +1,8 @@
-// Decides what part each character of a transcription plays.
+// Decides what part each character of a transcription plays. `classify` takes these steps in turn:
+// 1. `find_brackets` finds the brackets that make marks optional, and they're taken out.
+// 2. `assign_roles` reads each of the other characters by its neighbors.
+// 3. `settle_guesses` says which lookalikes are sure, now that the words are known.
+// 4. `read_around_brackets` puts the brackets back.
 import ./brackets { Scanned, find_brackets }
 import ./grouping { ends_in_tie }
 import ./letters { articulation_of, is_letter, is_vowel }
@@ -60,33 +64,33 @@ pub fn classify(symbols: [Char]) -> List<Character> {
   claim result.map(character => character.typed) == symbols
   claim every at, character in result { character.at == at }
 
-  classify_through_brackets(find_brackets(symbols))
+  read_around_brackets(find_brackets(symbols))
 }
 
 // Reads the text as if the brackets that hold marks weren't there, and then puts them back.
-pub fn classify_through_brackets(text: [Scanned]) -> List<Character> {
+pub fn read_around_brackets(text: [Scanned]) -> List<Character> {
   claim result.map(character => character.typed) == text.map(it => it.typed)
   claim every at, character in result { character.at == at }
-  claim if classify_bare(without_brackets(text)) returns plain {
+  claim if read_unbracketed(without_brackets(text)) returns plain {
     result.filter(it => not it.role.is_bracket()).map(reading) == plain.map(reading)
   }
 
-  bare = classify_bare(without_brackets(text))
+  unbracketed = read_unbracketed(without_brackets(text))
   var characters = List<Character>(), next = 0, depth = 0
   for at, scanned in text {
     invariant next == text[..at].filter(it => not it.holds_marks).size
     invariant characters.map(character => character.typed) == text[..at].map(it => it.typed)
     invariant characters.filter(it => not it.role.is_bracket()).map(reading)
-      == bare[..next].map(reading)
+      == unbracketed[..next].map(reading)
 
     if not scanned.holds_marks {
-      characters.push(Character { ..bare[next], at, is_optional: depth > 0 })
+      characters.push(Character { ..unbracketed[next], at, is_optional: depth > 0 })
       next += 1
     } else if scanned.typed == '(' {
-      characters.push(bracket_of(bare.get(next)?.role, at, '('))
+      characters.push(bracket_of(unbracketed.get(next)?.role, at, '('))
       depth += 1
     } else {
-      characters.push(bracket_of(bare.get(next - 1)?.role, at, ')'))
+      characters.push(bracket_of(unbracketed.get(next - 1)?.role, at, ')'))
       depth -= 1
     }
   }
@@ -109,7 +113,7 @@ fn bracket_of(nearest: Role?, at: Size, typed: Char) -> Character {
   Character { at, typed, meant: typed, suspicion: none, role }
 }
 
-fn classify_bare(symbols: [Char]) -> List<Character> {
+fn read_unbracketed(symbols: [Char]) -> List<Character> {
   claim result.map(character => character.typed) == symbols
   claim every character in result { not character.role.is_bracket() }
   claim prefixes_lead_letters(result)
@@ -121,8 +125,7 @@ fn classify_bare(symbols: [Char]) -> List<Character> {
     }
   }
 
-  characters = classify_by_neighbors(symbols)
-  List.filled_by(characters.size, at => judged(characters, at))
+  settle_guesses(assign_roles(symbols))
 }
 
 // A raised mark is only taken from the sound before it to be given to a letter, and never from
@@ -133,43 +136,6 @@ spec fn prefixes_lead_letters(characters: [Character]) -> Bool {
       characters.get(at + 1)?.role == Role.letter and not ends_in_tie(characters[..at])
     }
   }
-}
-
-fn classify_by_neighbors(symbols: [Char]) -> List<Character> {
-  claim result.map(character => character.typed) == symbols
-  claim every character in result { not character.role.is_bracket() }
-  claim prefixes_lead_letters(result)
-
-  var characters = List<Character>(), previous: Char? = none, marks = List<Mark>()
-  for at, typed in symbols {
-    invariant if ends_in_tie(characters) { previous is some(tie) and is_tie(tie) }
-    invariant if characters.last() is some(last) and glottalizes_tone(last) {
-      at >= 2 and characters[at - 2].role == :tone
-    }
-
-    around = Neighbors { previous, marks, later: symbols[at + 1..] }
-    character = classify_one(at, typed, around, characters.last())
-    if characters.last() is some(raised) and is_prefix(raised, previous, character) {
-      characters[at - 1] = Character { ..raised, role: :prefix }
-    }
-
-    track_marks(edit marks, character, previous)
-    previous = latest_symbol(character, previous)
-    characters.push(character)
-  }
-
-  characters
-}
-
-// The character at this position, with any suspicion of it found to be sure or a guess.
-fn judged(characters: [Character], at: Size) -> Character {
-  require at < characters.size
-  claim result.typed == characters[at].typed and result.role == characters[at].role
-
-  character = characters[at]
-  suspicion = character.suspicion else return character
-  is_sure = not is_guess(suspicion, characters, at)
-  Character { ..character, suspicion: Suspicion { ..suspicion, is_sure } }
 }
 
 // Whether there's a sound before this position and another after it, with no space between them.
@@ -183,7 +149,34 @@ spec fn is_inside_word(characters: [Character], at: Size) -> Bool {
   }
 }
 
-fn classify_one(at: Size, typed: Char, around: Neighbors, last: Character?) -> Character {
+// Reads each character by its neighbors. Every lookalike is still taken for a guess.
+fn assign_roles(symbols: [Char]) -> List<Character> {
+  claim result.map(character => character.typed) == symbols
+  claim every character in result { not character.role.is_bracket() }
+  claim prefixes_lead_letters(result)
+
+  var characters = List<Character>(), previous: Char? = none, marks = List<Mark>()
+  for at, typed in symbols {
+    invariant if ends_in_tie(characters) { previous is some(tie) and is_tie(tie) }
+    invariant if characters.last() is some(last) and glottalizes_tone(last) {
+      at >= 2 and characters[at - 2].role == :tone
+    }
+
+    around = Neighbors { previous, marks, later: symbols[at + 1..] }
+    character = character_among(at, typed, around, characters.last())
+    if characters.last() is some(raised) and is_prefix(raised, previous, character) {
+      characters[at - 1] = Character { ..raised, role: :prefix }
+    }
+
+    track_marks(edit marks, character, previous)
+    previous = latest_symbol(character, previous)
+    characters.push(character)
+  }
+
+  characters
+}
+
+fn character_among(at: Size, typed: Char, around: Neighbors, last: Character?) -> Character {
   suspicion = suspect(typed, around)
   meant = suspicion?.meant else typed
   follows_tone_letter = last is some(it) and it.role == :tone and is_tone_letter(it.typed)
@@ -239,4 +232,19 @@ fn could_release(symbol: Char, letter: Char) -> Bool {
     'ʰ' => not is_vowel(letter)
     else => articulation_of(letter) is some(:consonant(it)) and it.manner == :plosive
   }
+}
+
+fn settle_guesses(characters: [Character]) -> List<Character> {
+  List.filled_by(characters.size, at => settled(characters, at))
+}
+
+// The character at this position, with any suspicion of it found to be sure or a guess.
+fn settled(characters: [Character], at: Size) -> Character {
+  require at < characters.size
+  claim result.typed == characters[at].typed and result.role == characters[at].role
+
+  character = characters[at]
+  suspicion = character.suspicion else return character
+  is_sure = not is_guess(suspicion, characters, at)
+  Character { ..character, suspicion: Suspicion { ..suspicion, is_sure } }
 }
