@@ -37,9 +37,9 @@ view Page() {
     </header>
     <Editor/>
     <Strip/>
-    <ProblemList field={:mine}/>
+    <ProblemList source={session.mine}/>
     if session.is_comparing {
-      <ProblemList field={:reference}/>
+      <ProblemList source={session.reference}/>
       <ComparisonPanel/>
     }
     <ChangeBar/>

@@ -9,7 +9,9 @@ pub fn paste_over(tab: BrowserTab, text: Str) {
 }
 
 // Gives the reference, and then my text.
-pub fn both(tab: BrowserTab) -> (Text, Text) { (tab.value("Reference"), tab.value("Transcription")) }
+pub fn both(tab: BrowserTab) -> (Text, Text) {
+  (tab.value("Reference"), tab.value("Transcription"))
+}
 
 // Whether the switch is on or off as given, and the comparison's summary begins with this count.
 pub fn is_broad_with(tab: BrowserTab, is_on: Bool, matching: Str) -> Bool {

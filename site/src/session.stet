@@ -3,13 +3,13 @@ import router
 import unicode
 import url
 import extra/undo
+import ./analysis { analysis }
 import ./compare/comparison { Column, compare }
 import ./compare/line_up { Slot }
 import ./examples { examples }
-import ./ipa/characters { Character }
 import ./ipa/problem { Fix, apply, mend_lookalikes }
-import ./ipa/review { flagged_positions, review }
-import ./ipa/transcription { Sound, transcribe }
+import ./ipa/review { flagged_positions }
+import ./ipa/transcription { Sound }
 import ./texts { Field, Texts }
 
 var texts = texts_in_address()
@@ -25,24 +25,20 @@ var wanted_slot: Slot? = none
 type Typing = idle | erasing(Field) | adding(Field)
 var typing = Typing.idle
 
-pub live text = @texts.mine
-pub live reference_text = @texts.reference else ""
+pub live mine = analysis(:mine, text_in(:mine))
+pub live reference = analysis(:reference, text_in(:reference))
 pub live is_comparing = @texts.reference is not none
 pub live is_broad = @texts.is_broad
 pub live current_field = if @is_comparing { @last_used } else { Field.mine }
-pub live transcription = transcribe(@text)
-pub live problems = review(@transcription)
-pub live reference_reading = transcribe(@reference_text)
-pub live reference_problems = review(@reference_reading)
-pub live flagged = flagged_positions(@problems)
-pub live comparison = compare(@reference_reading, @transcription, @is_broad)
-pub live count = @transcription.sounds.size
+pub live flagged = flagged_positions(@mine.problems)
+pub live comparison = compare(@reference.transcription, @mine.transcription, @is_broad)
+pub live count = @mine.transcription.sounds.size
 pub live can_undo = @history.can_undo()
 pub live can_redo = @history.can_redo()
 
 // The text may have become shorter since a sound was chosen.
 pub live position = max(0, min(@wanted, @count - 1))
-pub live sound: Sound? = @transcription.sounds.get(@position)
+pub live sound: Sound? = @mine.transcription.sounds.get(@position)
 
 // A long transcription scrolls within its strip, so the chosen tile is brought into view.
 pub fn select(index: Int) {
@@ -66,9 +62,7 @@ pub fn chosen_among(columns: [Column]) -> Size {
     else 0
 }
 
-pub fn text_in(field: Field) -> Text {
-  if field == :mine { @text } else { @reference_text }
-}
+pub fn text_in(field: Field) -> Text { @texts.text_in(field) }
 
 pub fn enter(field: Field) { @last_used = field }
 
@@ -83,7 +77,8 @@ pub fn type_text(field: Field, typed: Str) {
   @texts = @texts.having(field, typed)
   if field == :reference { return }
   changed_at = unicode.nfd(before).common_prefix(unicode.nfd(typed)).char_count()
-  turn_to(@transcription.sound_at(changed_at) else @transcription.sounds_before(changed_at))
+  transcription = @mine.transcription
+  turn_to(transcription.sound_at(changed_at) else transcription.sounds_before(changed_at))
 }
 
 // Counts the bytes that an edit left alone, before it and after it.
@@ -102,7 +97,7 @@ fn change_texts(changed: Texts) {
 fn change_text(field: Field, changed: Str) { change_texts(@texts.having(field, changed)) }
 
 pub fn open_comparison() { change_text(:reference, "") }
-pub fn close_comparison() { change_texts(Texts { mine: @text }) }
+pub fn close_comparison() { change_texts(Texts { mine: @texts.mine }) }
 pub fn set_broad(is_on: Bool) { change_texts(Texts { ..@texts, is_broad: is_on }) }
 
 // Begins at the first sound of another transcription.
@@ -114,11 +109,12 @@ fn open_texts(others: Texts) {
   Window.scroll("words", 0, 0)
 }
 
-pub fn fix(field: Field, chosen: Fix) { change_text(field, apply(chosen, characters_in(field))) }
-pub fn fix_lookalikes(field: Field) { change_text(field, mend_lookalikes(characters_in(field))) }
+pub fn fix(source: analysis, chosen: Fix) {
+  change_text(source.field, apply(chosen, source.transcription.characters()))
+}
 
-pub fn characters_in(field: Field) -> List<Character> {
-  if field == :mine { @transcription.characters() } else { @reference_reading.characters() }
+pub fn fix_lookalikes(source: analysis) {
+  change_text(source.field, mend_lookalikes(source.transcription.characters()))
 }
 
 pub fn go_back() {
@@ -136,10 +132,9 @@ fn texts_in_address() -> Texts {
 
   // All that follows #ipa= is mine, even a &, so a comparison's address begins with the reference.
   if fragment.starts_with("ref=") {
-    (reference, mine) = (url.find_param(fragment, "ref"), url.find_param(fragment, "ipa"))
     return Texts {
-      mine: as_in_field(mine else ""),
-      reference: reference.map(it => as_in_field(it)),
+      mine: as_in_field(url.find_param(fragment, "ipa") else ""),
+      reference: url.find_param(fragment, "ref").map(it => as_in_field(it)),
       is_broad: url.find_param(fragment, "broad") == "1",
     }
   }
@@ -161,9 +156,9 @@ task keep_in_address {
   await sleep(300ms)
   if @texts == texts_in_address() { return }
   match @texts.reference {
-    some(reference) if @is_broad => router.replace("#ref={reference}&ipa={@text}&broad=1")
-    some(reference) => router.replace("#ref={reference}&ipa={@text}")
-    none => router.replace("#ipa={@text}")
+    some(other) if @is_broad => router.replace("#ref={other}&ipa={@texts.mine}&broad=1")
+    some(other) => router.replace("#ref={other}&ipa={@texts.mine}")
+    none => router.replace("#ipa={@texts.mine}")
   }
 }
 

@@ -9,6 +9,13 @@ pub table Field | id: Literal     | label: Str      | placeholder: Str {
 pub data Texts { mine: Text, reference: Text? = none, is_broad: Bool = false }
   where reference is not none or not is_broad
 
+pub fn Texts.text_in(self, field: Field) -> Text {
+  match field {
+    :mine => @mine
+    :reference => @reference else ""
+  }
+}
+
 pub fn Texts.having(self, field: Field, text: Str) -> Texts {
   match field {
     :mine => Texts { ..self, mine: text }

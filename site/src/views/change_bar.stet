@@ -7,13 +7,13 @@ import ../session
 pub view ChangeBar() {
   live later = max(session.position, 1)
 
-  first = session.transcription.sounds.get(@later - 1) else return
-  second = session.transcription.sounds.get(@later) else return
+  first = session.mine.transcription.sounds.get(@later - 1) else return
+  second = session.mine.transcription.sounds.get(@later) else return
 
   <Comparison
     first={first}
     second={second}
-    signs={signs_between(session.transcription, first, second)}
+    signs={signs_between(session.mine.transcription, first, second)}
   />
 }
 

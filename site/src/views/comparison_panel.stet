@@ -44,14 +44,16 @@ view BroadSwitch() {
 }
 
 fn reference_sound(column: Column) -> Sound? {
-  session.reference_reading.sounds.get(try column.slot.reference())
+  session.reference.transcription.sounds.get(try column.slot.reference())
 }
 
-fn my_sound(column: Column) -> Sound? { session.transcription.sounds.get(try column.slot.mine()) }
+fn my_sound(column: Column) -> Sound? {
+  session.mine.transcription.sounds.get(try column.slot.mine())
+}
 
 view LineUp(columns: [Column]) {
   live chosen = session.chosen_among(columns)
-  live starts = word_starts(session.reference_reading)
+  live starts = word_starts(session.reference.transcription)
   live narrower_count = tally(columns, :narrower)
   live note_count = columns.count(column => column.note is not none)
 

@@ -6,12 +6,12 @@ import ../session
 import ./chart_scrolling { ChartScrolling }
 
 pub view ConsonantChart(sound: Sound) {
-  live used = slots_used(session.transcription.sounds)
+  live used = slots_used(session.mine.transcription.sounds)
   live grid = grid_for(@used.keys())
   live chosen = slots_of(sound)
 
   task follow_choice {
-    restart on session.position, session.text
+    restart on session.position, session.mine.text
 
     await next_draw()
     ChartScrolling.show_chosen()
@@ -77,7 +77,7 @@ view SlotView(slot: Slot, shown: Int?) {
 }
 
 view SoundSymbol(index: Int) {
-  sound = session.transcription.sounds.get(index) else return
+  sound = session.mine.transcription.sounds.get(index) else return
   name = sound.name()
 
   if index == session.position {

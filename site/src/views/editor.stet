@@ -39,10 +39,10 @@ pub view Editor() {
         class="ghost icon"
         aria-label="Clear"
         data-tip="Clear"
-        disabled={session.text.is_empty()}
+        disabled={session.mine.text.is_empty()}
         on.click={
           session.open("")
-          Window.focus("transcription")
+          Window.focus(Field.mine.id)
         }
       >
         <Icon name={icons.x}/>
@@ -50,7 +50,7 @@ pub view Editor() {
     </div>
     if session.is_comparing {
       <div class="reference">
-        <label class="eyebrow" for="reference">"Reference"</label>
+        <label class="eyebrow" for={Field.reference.id}>{Field.reference.label}</label>
         <TextField field={:reference}/>
       </div>
       <div class="tools closer">
@@ -134,13 +134,13 @@ view Examples() {
     for example in examples {
       <button
         class="plain"
-        aria-pressed={session.text == example.text}
+        aria-pressed={session.mine.text == example.text}
         on.click={session.open(example.text)}
       >
         {example.label}
       </button>
     }
-    if examples.first_where(example => example.text == session.text) is some(shown) {
+    if examples.first_where(example => example.text == session.mine.text) is some(shown) {
       <span class="gloss">{shown.gloss}</span>
     }
   </div>

@@ -5,7 +5,7 @@ import ../session
 pub view LaneTable() {
   if session.count < 2 { return }
 
-  sounds = session.transcription.sounds
+  sounds = session.mine.transcription.sounds
   stretch = stretch_around(session.position, session.count)
 
   <section class="panel lanes {sounds[session.position].kind().name}">

@@ -1,5 +1,6 @@
 // What looks wrong in the transcription or its reference, with buttons that mend it.
 import icons { Icon }
+import ../analysis { analysis }
 import ../ipa/problem { Fix, Problem, is_sure_lookalike }
 import ../session
 import ../texts { Field }
@@ -13,15 +14,11 @@ table whose(field: Field) -> Str {
   :reference => " in the reference"
 }
 
-pub view ProblemList(field: Field) {
-  live problems = if field == :mine { session.problems } else { session.reference_problems }
-  live has_sounds = if field == :mine {
-    session.count > 0
-  } else {
-    not session.reference_reading.sounds.is_empty()
-  }
+pub view ProblemList(source: analysis) {
+  live problems = source.problems
+  live sure_count = source.transcription.characters().count(is_sure_lookalike)
 
-  live sure_count = session.characters_in(field).count(is_sure_lookalike)
+  field = source.field
 
   <section
     class="problems of-{field.name}"
@@ -30,7 +27,7 @@ pub view ProblemList(field: Field) {
     tabindex="-1"
   >
     if @problems.is_empty() {
-      if @has_sounds {
+      if not source.transcription.sounds.is_empty() {
         <p class="all-clear">
           <Icon name={icons.check}/>"No lookalikes or contradictory marks{whose(field)}."
         </p>
@@ -44,7 +41,7 @@ pub view ProblemList(field: Field) {
           <button
             class="primary small"
             data-tip="This leaves any that the page had to guess at."
-            on.click={session.fix_lookalikes(field)}
+            on.click={session.fix_lookalikes(source)}
           >
             "Fix {@sure_count.with_noun("lookalike", "lookalikes")}{whose(field)}"
           </button>
@@ -52,7 +49,7 @@ pub view ProblemList(field: Field) {
       </header>
       <ul>
         for i, problem in @problems[..min(most_shown, @problems.size)] key i {
-          <Row field={field} problem={problem}/>
+          <Row source={source} problem={problem}/>
         }
         if @problems.size > most_shown {
           <li class="muted">
@@ -64,7 +61,9 @@ pub view ProblemList(field: Field) {
   </section>
 }
 
-view Row(field: Field, problem: Problem) {
+view Row(source: analysis, problem: Problem) {
+  field = source.field
+
   <li class="problem">
     <span
       class="badge"
@@ -82,7 +81,7 @@ view Row(field: Field, problem: Problem) {
       <span class="detail muted">{problem.detail}</span>
     </p>
     <div class="fixes">
-      if field == :mine and session.transcription.sound_at(problem.positions[0]) is some(index) {
+      if field == :mine and source.transcription.sound_at(problem.positions[0]) is some(index) {
         <button
           class="ghost small"
           aria-label="Show {problem.title}"
@@ -95,7 +94,7 @@ view Row(field: Field, problem: Problem) {
         <button
           class="small fix"
           aria-label="{fix.label}{whose(field)}"
-          on.click={press_fix(field, fix, event)}
+          on.click={press_fix(source, fix, event)}
         >
           {fix.label}
         </button>
@@ -105,6 +104,6 @@ view Row(field: Field, problem: Problem) {
 }
 
 // A fix puts the next problem's button under the pointer, where a double click would press it too.
-fn press_fix(field: Field, fix: Fix, event: PointerEvent) {
-  if event.click_count < 2 { session.fix(field, fix) }
+fn press_fix(source: analysis, fix: Fix, event: PointerEvent) {
+  if event.click_count < 2 { session.fix(source, fix) }
 }

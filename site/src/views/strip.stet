@@ -5,7 +5,7 @@ import ../ipa/tiles { Tile, words_of }
 import ../session
 
 pub view Strip() {
-  live words = words_of(session.transcription)
+  live words = words_of(session.mine.transcription)
 
   <section class="strip" aria-label="Sounds">
     <div class="words" id="words">
@@ -38,13 +38,13 @@ view Piece(tile: Tile) {
 
 // A sign there is named beside the changes. Any other is only named by its tip, so Tab stops at it.
 fn is_between_sounds(at: Size) -> Bool {
-  0 < session.transcription.sounds_before(at) < session.count
+  0 < session.mine.transcription.sounds_before(at) < session.count
 }
 
 view SoundTile(index: Int) {
   live is_current = index == session.position
 
-  sound = session.transcription.sounds.get(index) else return
+  sound = session.mine.transcription.sounds.get(index) else return
 
   <button
     id="sound-{index}"

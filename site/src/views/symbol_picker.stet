@@ -66,11 +66,8 @@ view Key(entry: Entry) {
 
 fn insert(symbol: Char) {
   field = session.current_field
-  area = match field {
-    :mine => document.element("textarea#transcription")
-    :reference => document.element("textarea#reference")
-  }
-
+  area =
+    document.element("#{field.id}").as<HTMLTextAreaElement>() else panic("a field is a textarea")
   (before, after) =
     around_selection(session.text_in(field), area.selection_start, area.selection_end)
   session.type_text(field, "{before}{symbol}{after}")
