@@ -1,18 +1,16 @@
 // What the person has typed, and which of its sounds they're looking at.
-import router
 import unicode
-import url
 import extra/undo
+import ./address
 import ./analysis { analysis }
 import ./compare/comparison { Column, compare }
 import ./compare/line_up { Slot }
-import ./examples { examples }
 import ./ipa/problem { Fix, apply, mend_lookalikes }
 import ./ipa/review { flagged_positions }
 import ./ipa/transcription { Sound }
 import ./texts { Field, Texts }
 
-var texts = texts_in_address()
+var texts = address.linked_texts()
 var wanted = 0
 var history = undo.History<Texts>.new()
 var last_used = Field.mine
@@ -125,46 +123,15 @@ pub fn go_forward() {
   if @history.redo(edit @texts) { @typing = :idle }
 }
 
-// The texts are kept after the # of the address, so a reload or a link brings them back, and no
-// host is ever sent them. The prefix tells an emptied field from a first visit.
-fn texts_in_address() -> Texts {
-  fragment = raw_fragment()
-
-  // All that follows #ipa= is mine, even a &, so a comparison's address begins with the reference.
-  if fragment.starts_with("ref=") {
-    return Texts {
-      mine: as_in_field(url.find_param(fragment, "ipa") else ""),
-      reference: url.find_param(fragment, "ref").map(it => as_in_field(it)),
-      is_broad: url.find_param(fragment, "broad") == "1",
-    }
-  }
-
-  linked = router.fragment().strip_prefix("ipa=") else return Texts { mine: examples[0].text }
-  Texts { mine: as_in_field(linked) }
-}
-
-// It isn't decoded yet, so a & in a text can be told from the one between the two.
-fn raw_fragment() -> Text { router.url.cut('#').1 else "" }
-
-// A field changes line ends in this way, and its caret counts in the changed text.
-fn as_in_field(linked: Str) -> Text { linked.replace("\r\n", "\n").replace("\r", "\n") }
-
 task keep_in_address {
   restart on @texts
 
-  // Browsers limit how often the address may change, so this waits for a pause in the typing.
-  await sleep(300ms)
-  if @texts == texts_in_address() { return }
-  match @texts.reference {
-    some(other) if @is_broad => router.replace("#ref={other}&ipa={@texts.mine}&broad=1")
-    some(other) => router.replace("#ref={other}&ipa={@texts.mine}")
-    none => router.replace("#ipa={@texts.mine}")
-  }
+  await address.save_after_pause(@texts)
 }
 
 task follow_address {
-  restart on raw_fragment()
+  restart on address.raw_fragment()
 
-  linked = texts_in_address()
+  linked = address.linked_texts()
   if linked != @texts { open_texts(linked) }
 }
