@@ -3,8 +3,9 @@ import ../ipa/transcription { Sound, Transcription }
 import ./likeness { Profile, cost_between, profile_of }
 import ./line_up { Costs, Slot, gap_cost, is_line_up, is_preferred, line_up }
 import ./narrower { broad_costs, matches_broadly }
-import ./optional_marks { Marks, marks_of, read_against, waived }
+import ./optional_marks { read_against, waived }
 import ./prosody { Note, Prosody, note_between, prosody_of, takes_prosody }
+import ./sound_marks { SoundMarks, marks_of }
 
 pub const most_sounds = 500
 
@@ -152,7 +153,7 @@ fn costs_of(reference: Transcription, mine: Transcription) -> Costs {
 }
 
 // A reference sound is described once for each choice of its optional marks that's needed.
-fn costs_against(sound: Sound, profiles: [Profile], marks: [Marks]) -> List<Int> {
+fn costs_against(sound: Sound, profiles: [Profile], marks: [SoundMarks]) -> List<Int> {
   claim result.size == profiles.size and every cost in result { cost >= 0 }
   claim every j, cost in result {
     if marks[j] == marks_of(sound) and profiles[j] == profile_of(sound) { cost == 0 }

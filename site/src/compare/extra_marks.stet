@@ -3,15 +3,16 @@ import ../ipa/conflicts { clash }
 import ../ipa/phone { Phone }
 import ../ipa/ties { have_clashing_marks }
 import ../ipa/transcription { Sound }
-import ./optional_marks { Marks, Placed, goes_by_letter, marks_of, times_in }
+import ./sound_marks { PlacedMark, SoundMarks, goes_by_letter, marks_of, times_in }
 
 // A mark that may be set aside. `nth` counts its repeats on its letter, from 1.
-data Spare { placed: Placed, at: Size, nth: Size } where nth >= 1
+data RemovableMark { placed: PlacedMark, at: Size, nth: Size } where nth >= 1
 
-// My sound's marks. They're worked out once, and used against hundreds of the reference's sounds.
-pub type Details { marks: Marks, spare: List<Spare> }
+// My sound's marks, and those of them that may be set aside. They're worked out once, and used
+// against hundreds of the reference's sounds.
+pub type MyMarks { all: SoundMarks, removable: List<RemovableMark> }
 
-pub fn Details.positions(self) -> List<Size> { @spare.map(it => it.at) }
+pub fn MyMarks.removable_positions(self) -> List<Size> { @removable.map(it => it.at) }
 
 // Whether there's a known mark at the position that suits its letter, and clashes with none of that
 // letter's.
@@ -23,23 +24,23 @@ spec fn has_harmless_mark(sound: Sound, at: Size) -> Bool {
   }
 }
 
-pub fn details_of(sound: Sound) -> Details {
-  claim every at in result.positions() { has_harmless_mark(sound, at) }
+pub fn my_marks_of(sound: Sound) -> MyMarks {
+  claim every at in result.removable_positions() { has_harmless_mark(sound, at) }
 
-  (marks, positions) = (marks_of(sound), spare_positions(sound))
-  spare = marks.all.filter_map(placed => {
+  (marks, positions) = (marks_of(sound), harmless_positions(sound))
+  removable = marks.all.filter_map(placed => {
     at = try placed.at
     if not positions.has(at) { return none }
     so_far = marks.all.filter(other => other.at is some(other_at) and other_at <= at)
-    Spare { placed, at, nth: times_in(so_far, placed, true) }
+    RemovableMark { placed, at, nth: times_in(so_far, placed, true) }
   })
 
-  Details { marks, spare }
+  MyMarks { all: marks, removable }
 }
 
 // Gives the position of each known mark that isn't contradictory. An unknown one may be more than a
 // detail, as in Korean [t͈].
-fn spare_positions(sound: Sound) -> List<Size> {
+fn harmless_positions(sound: Sound) -> List<Size> {
   claim every at in result { has_harmless_mark(sound, at) }
 
   var positions = List<Size>()
@@ -73,13 +74,13 @@ fn are_opposed(first: Phone, second: Phone) -> Bool {
     and have_clashing_marks(first, second)
 }
 
-// Gives the positions of my spare marks that the reference doesn't have.
-pub fn extra_marks(reference: Marks, mine: Details) -> List<Size> {
-  claim every at in result { mine.positions().has(at) }
-  claim if reference.all.is_empty() { result == mine.positions() }
+// Gives the positions of my removable marks that the reference doesn't have.
+pub fn extra_marks(reference: SoundMarks, mine: MyMarks) -> List<Size> {
+  claim every at in result { mine.removable_positions().has(at) }
+  claim if reference.all.is_empty() { result == mine.removable_positions() }
 
-  by_letter = goes_by_letter(reference, mine.marks)
-  mine.spare.filter_map(it => if times_in(reference.all, it.placed, by_letter) < it.nth {
+  by_letter = goes_by_letter(reference, mine.all)
+  mine.removable.filter_map(it => if times_in(reference.all, it.placed, by_letter) < it.nth {
     it.at
   } else {
     none
@@ -88,5 +89,5 @@ pub fn extra_marks(reference: Marks, mine: Details) -> List<Size> {
 
 // My sound, with its extra marks set aside.
 pub fn broadened(reference: Sound, mine: Sound) -> Sound {
-  mine.without(extra_marks(marks_of(reference), details_of(mine)))
+  mine.without(extra_marks(marks_of(reference), my_marks_of(mine)))
 }

@@ -1,9 +1,10 @@
 // Finds the pairs that would be the same with my extra marks set aside.
 import ../ipa/transcription { Sound }
-import ./extra_marks { Details, broadened, details_of, extra_marks }
+import ./extra_marks { MyMarks, broadened, extra_marks, my_marks_of }
 import ./likeness { Profile, is_same, profile_of }
 import ./line_up { Costs }
-import ./optional_marks { Marks, marks_of, read_against, waived }
+import ./optional_marks { read_against, waived }
+import ./sound_marks { SoundMarks, marks_of }
 
 // Whether the two would be the same with my extra marks set aside. This is the plain rule,
 // which the rest of the file is proved to follow.
@@ -57,13 +58,13 @@ fn broad_row(strict: [Int], sound: Sound, edit ours: [Narrow], mine: [Sound]) ->
 }
 
 // A sound of mine. `bare` is what's left with every mark set aside that can be.
-type Narrow { readings: Readings, details: Details, bare: Profile }
-  claim @details == details_of(@readings.sound)
-  claim @bare == profile_of(@readings.sound.without(@details.positions()))
+type Narrow { readings: Readings, details: MyMarks, bare: Profile }
+  claim @details == my_marks_of(@readings.sound)
+  claim @bare == profile_of(@readings.sound.without(@details.removable_positions()))
 
 fn narrow_of(sound: Sound) -> Narrow {
-  details = details_of(sound)
-  bare = profile_of(sound.without(details.positions()))
+  details = my_marks_of(sound)
+  bare = profile_of(sound.without(details.removable_positions()))
   Narrow { readings: Readings { sound }, details, bare }
 }
 
@@ -83,7 +84,7 @@ fn Narrow.matches(edit self, reference: Reading, edit theirs: Readings) -> Bool 
   is_same(theirs.known[left_off].profile, plainer.profile)
 }
 
-data Reading { profile: Profile, marks: Marks }
+data Reading { profile: Profile, marks: SoundMarks }
 
 fn reading_of(sound: Sound) -> Reading {
   Reading { profile: profile_of(sound), marks: marks_of(sound) }
