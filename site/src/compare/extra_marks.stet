@@ -1,7 +1,7 @@
 // Finds the marks of mine that are set aside against a broad reference.
 import ../ipa/conflicts { clash }
 import ../ipa/phone { Phone }
-import ../ipa/ties { have_clashing_marks }
+import ../ipa/ties { is_contradictory_tie }
 import ../ipa/transcription { Sound }
 import ./sound_marks { PlacedMark, SoundMarks, goes_by_letter, marks_of, times_in }
 
@@ -63,15 +63,15 @@ fn harmless_positions(sound: Sound) -> List<Size> {
 // The letters that this one contradicts across a tie bar, as in [tʰ͡sʼ].
 fn opposite_neighbors(phones: [Phone], index: Size) -> List<Phone> {
   var found = List<Phone>()
-  if index > 0 and are_opposed(phones[index - 1], phones[index]) { found.push(phones[index - 1]) }
-  if phones.get(index + 1) is some(next) and are_opposed(phones[index], next) { found.push(next) }
-  found
-}
+  if index > 0 and is_contradictory_tie(phones[index - 1], phones[index]) {
+    found.push(phones[index - 1])
+  }
 
-fn are_opposed(first: Phone, second: Phone) -> Bool {
-  first.consonant() is not none
-    and second.articulation is not none
-    and have_clashing_marks(first, second)
+  if phones.get(index + 1) is some(next) and is_contradictory_tie(phones[index], next) {
+    found.push(next)
+  }
+
+  found
 }
 
 // Gives the positions of my removable marks that the reference doesn't have.

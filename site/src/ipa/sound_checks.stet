@@ -13,7 +13,7 @@ import ./reporting {
   joining_keeps_reports, reports, reports_clash, reports_contradictions, reports_part,
   reports_segment,
 }
-import ./ties { Segment, have_clashing_marks }
+import ./ties { Segment, have_clashing_marks, is_contradictory_tie }
 import ./transcription { Sound }
 
 pub fn check_sound(sound: Sound) -> List<Problem> {
@@ -279,9 +279,7 @@ fn worst_tie(sound: Sound) -> (Severity, Str, Size)? {
   phones = sound.phones
   for at in 1..phones.size {
     (first, second) = (phones[at - 1], phones[at])
-    if first.consonant() is not none
-        and have_clashing_marks(first, second)
-        and tie_oddity(first, second) is some(detail) {
+    if is_contradictory_tie(first, second) and tie_oddity(first, second) is some(detail) {
       return (:contradiction, detail, at)
     }
   }

@@ -169,6 +169,14 @@ pub fn have_clashing_marks(first: Phone, second: Phone) -> Bool {
   first.marks.any(a => second.marks.any(b => clash(a, b) is not none))
 }
 
+// Whether two tied phones contradict each other, as in [tʰ͡sʼ]. A vowel may differ from what follows
+// it, and nothing is known of a letter that isn't in the IPA.
+pub fn is_contradictory_tie(first: Phone, second: Phone) -> Bool {
+  first.consonant() is not none
+    and second.articulation is not none
+    and have_clashing_marks(first, second)
+}
+
 // In [t͡ʃ] the t is only a rough guide to the place, so the fricative decides. But [s] has no
 // letter for each place, so in [t̪͡s] the plosive does.
 fn affricate(stop: Consonant, release: Consonant) -> Blend? {
