@@ -6,6 +6,7 @@ import ./narrower { broad_costs, matches_broadly }
 import ./optional_marks { read_against, waived }
 import ./prosody { Note, Prosody, note_between, prosody_of, takes_prosody }
 import ./sound_marks { SoundMarks, marks_of }
+import ./variants { Variants }
 
 pub const most_sounds = 500
 
@@ -152,7 +153,7 @@ fn costs_of(reference: Transcription, mine: Transcription) -> Costs {
   }
 }
 
-// A reference sound is described once for each choice of its optional marks that's needed.
+// What it costs to pair a sound of the reference with each of mine, given their profiles and marks.
 fn costs_against(sound: Sound, profiles: [Profile], marks: [SoundMarks]) -> List<Int> {
   claim result.size == profiles.size and every cost in result { cost >= 0 }
   claim every j, cost in result {
@@ -163,16 +164,12 @@ fn costs_against(sound: Sound, profiles: [Profile], marks: [SoundMarks]) -> List
     cost == cost_between(profile_of(sound.without(waived(marks_of(sound), marks[j]))), profiles[j])
   }
 
-  own = marks_of(sound)
-  var readings = Map<List<Size>, Profile>(), costs = List<Int>()
+  var variants = Variants(sound), costs = List<Int>()
   for j, profile in profiles {
-    invariant every positions, reading in readings {
-      reading == profile_of(sound.without(positions))
-    }
+    invariant variants.sound == sound
 
-    left_off = waived(own, marks[j])
-    if not readings.has(left_off) { readings[left_off] = profile_of(sound.without(left_off)) }
-    costs.push(cost_between(readings[left_off], profile))
+    left_off = waived(variants.whole.marks, marks[j])
+    costs.push(cost_between(variants.without(left_off).profile, profile))
   }
 
   costs

@@ -4,7 +4,7 @@ import ./extra_marks { MyMarks, broadened, extra_marks, my_marks_of }
 import ./likeness { Profile, is_same, profile_of }
 import ./line_up { Costs }
 import ./optional_marks { read_against, waived }
-import ./sound_marks { SoundMarks, marks_of }
+import ./variants { Variants }
 
 // Whether the two would be the same with my extra marks set aside. This is the plain rule,
 // which the rest of the file is proved to follow.
@@ -19,11 +19,17 @@ pub fn broad_costs(strict: Costs, reference: [Sound], mine: [Sound]) -> Costs {
   claim result.alone == strict.alone and result.mine_count == mine.size
   claim every i, above in reference { is_broad_row(result.pairs[i], strict.pairs[i], above, mine) }
 
-  var ours = mine.map(narrow_of), pairs = List<List<Int>>()
-  for i, sound in reference {
-    invariant are_of(ours, mine) and pairs.size == i
+  var prepared = List<PreparedSound>(), pairs = List<List<Int>>()
+  for j, sound in mine {
+    invariant are_made_from(prepared, mine[..j])
 
-    pairs.push(broad_row(strict.pairs[i], sound, edit ours, mine))
+    prepared.push(prepare(sound))
+  }
+
+  for i, sound in reference {
+    invariant are_made_from(prepared, mine) and pairs.size == i
+
+    pairs.push(broad_row(strict.pairs[i], sound, edit prepared, mine))
   }
 
   Costs { pairs, alone: strict.alone, mine_count: mine.size }
@@ -38,67 +44,49 @@ spec fn is_broad_row(row: [Int], strict: [Int], reference: Sound, mine: [Sound])
   }
 }
 
-spec fn are_of(ours: [Narrow], mine: [Sound]) -> Bool {
-  ours.size == mine.size and every j, it in ours { it.readings.sound == mine[j] }
+spec fn are_made_from(prepared: [PreparedSound], mine: [Sound]) -> Bool {
+  prepared.size == mine.size and every j, it in prepared { it.variants.sound == mine[j] }
 }
 
-fn broad_row(strict: [Int], sound: Sound, edit ours: [Narrow], mine: [Sound]) -> List<Int> {
-  proved require are_of(ours, mine) and strict.size == mine.size
-  claim are_of(ours, mine) and is_broad_row(result, strict, sound, mine)
+fn broad_row(
+  strict: [Int],
+  reference: Sound,
+  edit prepared: [PreparedSound],
+  mine: [Sound],
+) -> List<Int> {
+  proved require are_made_from(prepared, mine) and strict.size == mine.size
+  claim are_made_from(prepared, mine) and is_broad_row(result, strict, reference, mine)
 
-  own = reading_of(sound)
-  var theirs = Readings { sound }, row = List<Int>()
+  var variants = Variants(reference), row = List<Int>()
   for j, cost in strict {
-    invariant is_broad_row(row, strict, sound, mine[..j])
+    invariant is_broad_row(row, strict, reference, mine[..j])
 
-    row.push(if ours[j].matches(own, edit theirs) { 0 } else { cost })
+    row.push(if prepared[j].matches(edit variants) { 0 } else { cost })
   }
 
   row
 }
 
-// A sound of mine. `bare` is what's left with every mark set aside that can be.
-type Narrow { readings: Readings, details: MyMarks, bare: Profile }
-  claim @details == my_marks_of(@readings.sound)
-  claim @bare == profile_of(@readings.sound.without(@details.removable_positions()))
+// A sound of mine, ready to be tried against each of the reference's. `bare` is what's left with
+// every mark set aside that can be.
+type PreparedSound { variants: Variants, marks: MyMarks, bare: Profile }
+  claim @marks == my_marks_of(@variants.sound)
+  claim @bare == profile_of(@variants.sound.without(@marks.removable_positions()))
 
-fn narrow_of(sound: Sound) -> Narrow {
-  details = my_marks_of(sound)
-  bare = profile_of(sound.without(details.removable_positions()))
-  Narrow { readings: Readings { sound }, details, bare }
+fn prepare(mine: Sound) -> PreparedSound {
+  marks = my_marks_of(mine)
+  var variants = Variants(mine)
+  bare = variants.without(marks.removable_positions()).profile
+  PreparedSound { variants, marks, bare }
 }
 
-fn Narrow.matches(edit self, reference: Reading, edit theirs: Readings) -> Bool {
-  proved require reference.profile == profile_of(theirs.sound)
-  proved require reference.marks == marks_of(theirs.sound)
-  claim theirs.sound == old theirs.sound and @readings.sound == old @readings.sound
-  claim if matches_broadly(theirs.sound, @readings.sound) returns wanted { result == wanted }
+fn PreparedSound.matches(edit self, edit reference: Variants) -> Bool {
+  claim reference.sound == old reference.sound and @variants.sound == old @variants.sound
+  claim if matches_broadly(reference.sound, @variants.sound) returns wanted { result == wanted }
 
   // Most sounds of a broad reference have no marks, and then all of mine are extra.
-  if reference.marks.all.is_empty() { return is_same(reference.profile, @bare) }
-  extra = extra_marks(reference.marks, @details)
-  @readings.add(extra)
-  plainer = @readings.known[extra]
-  left_off = waived(reference.marks, plainer.marks)
-  theirs.add(left_off)
-  is_same(theirs.known[left_off].profile, plainer.profile)
-}
-
-data Reading { profile: Profile, marks: SoundMarks }
-
-fn reading_of(sound: Sound) -> Reading {
-  Reading { profile: profile_of(sound), marks: marks_of(sound) }
-}
-
-// A sound is described once for each choice of marks that has to be left off it.
-type Readings { sound: Sound, known: Map<List<Size>, Reading> = Map() }
-  claim every positions, reading in @known {
-    reading.profile == profile_of(@sound.without(positions))
-  }
-  claim every positions, reading in @known { reading.marks == marks_of(@sound.without(positions)) }
-
-fn Readings.add(edit self, positions: List<Size>) {
-  claim @sound == old @sound and @known.has(positions)
-
-  if not @known.has(positions) { @known[positions] = reading_of(@sound.without(positions)) }
+  if reference.whole.marks.all.is_empty() { return is_same(reference.whole.profile, @bare) }
+  plainer = @variants.without(extra_marks(reference.whole.marks, @marks))
+  left_off = waived(reference.whole.marks, plainer.marks)
+  is_same(reference.without(left_off).profile, plainer.profile)
 }

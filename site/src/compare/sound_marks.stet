@@ -16,8 +16,8 @@ pub fn marks_of(sound: Sound) -> SoundMarks {
   parts = sound.segments.flat_map(segment => segment.parts)
 
   // A blend may imply a mark, as in [n͡d].
-  named = sound.phones.flat_map(phone => phone.marks)
-  implied = named.filter(mark => parts.all(part => not part.marks().has(mark)))
+  written = parts.flat_map(part => part.marks())
+  implied = sound.phones.flat_map(phone => phone.marks).filter(mark => not written.has(mark))
   var all = implied.map(mark => PlacedMark { mark: :known(mark), letter: 0 })
   for (source, mark) in parts.flat_map(part => typed_on(part, sound)) {
     // A voicing mark may have been moved to another part, so this goes by where it was typed.
