@@ -36,13 +36,14 @@ pub fn compare(
   mine: Transcription,
   is_broad: Bool = false,
 ) -> Comparison {
-  spec above = reference.sounds.size
-  spec below = mine.sounds.size
+  spec reference_count = reference.sounds.size
+  spec mine_count = mine.sounds.size
   claim match result {
-    :no_reference => above == 0
-    :too_long => above > 0 and (above > 500 or below > 500)
-    :lined_up(columns) =>
-      1 <= above <= 500 and below <= 500 and is_line_up(slots_of(columns), above, below)
+    :no_reference => reference_count == 0
+    :too_long => reference_count > 0 and (reference_count > 500 or mine_count > 500)
+    :lined_up(columns) => 1 <= reference_count <= 500
+      and mine_count <= 500
+      and is_line_up(slots_of(columns), reference_count, mine_count)
   }
 
   // The switch only turns different pairs into narrower ones, and with it off there are none.
@@ -67,7 +68,7 @@ pub fn compare(
   claim if result is :lined_up(columns) and prices(reference, mine, is_broad) returns costs {
     every other: List<Slot> {
       (own, rival) = (costs.total(slots_of(columns)), costs.total(other))
-      if is_line_up(other, above, below) {
+      if is_line_up(other, reference_count, mine_count) {
         own < rival or (own == rival and is_preferred(slots_of(columns), other))
       }
     }
@@ -84,12 +85,12 @@ pub fn compare(
   broad = if is_broad { broad_costs(strict, reference.sounds, mine.sounds) } else { none }
   costs = broad else strict
   slots = line_up(costs)
-  theirs = reference_prosody(reference, mine, slots)
-  ours = prosody_of(mine, mine.sounds.map(takes_prosody))
+  in_reference = reference_prosody(reference, mine, slots)
+  in_mine = prosody_of(mine, mine.sounds.map(takes_prosody))
   :lined_up(slots.map(slot => Column {
     slot,
     verdict: verdict_of(slot, strict, costs),
-    note: if slot is :pair(i, j) { note_between(theirs[i], ours[j]) } else { none },
+    note: if slot is :pair(i, j) { note_between(in_reference[i], in_mine[j]) } else { none },
   }))
 }
 
@@ -136,9 +137,12 @@ fn costs_of(reference: Transcription, mine: Transcription) -> Costs {
     cost == if alone_in_brackets(reference).has(i) { 0 } else { 3 }
   }
 
-  claim every i, above in reference.sounds {
-    every j, below in mine.sounds {
-      if cost_between(profile_of(read_against(above, below)), profile_of(below)) returns cost {
+  claim every i, sound in reference.sounds {
+    every j, my_sound in mine.sounds {
+      if cost_between(
+        profile_of(read_against(sound, my_sound)),
+        profile_of(my_sound),
+      ) returns cost {
         result.pairs[i][j] == cost
       }
     }

@@ -10,17 +10,17 @@ fn lined_broadly(reference: Str, mine: Str) -> Text { written_out(reference, min
 // Writes a same column as its sound, a narrower one as t~tʰ, a different one as t>d, a missing one
 // as -t, an extra one as +t, and one that's left out as (t).
 fn written_out(reference: Str, mine: Str, is_broad: Bool) -> Text {
-  (theirs, ours) = (transcribe(reference).sounds, transcribe(mine).sounds)
+  (reference_sounds, my_sounds) = (transcribe(reference).sounds, transcribe(mine).sounds)
   written = columns_of(reference, mine, is_broad).map(column => {
-    above = column.slot.reference().map(i => theirs[i].spelling()) else ""
-    below = column.slot.mine().map(j => ours[j].spelling()) else ""
+    in_reference = column.slot.reference().map(i => reference_sounds[i].spelling()) else ""
+    in_mine = column.slot.mine().map(j => my_sounds[j].spelling()) else ""
     match column.verdict {
-      :same => below
-      :narrower => "{above}~{below}"
-      :different => "{above}>{below}"
-      :missing => "-{above}"
-      :extra => "+{below}"
-      :left_out => "({above})"
+      :same => in_mine
+      :narrower => "{in_reference}~{in_mine}"
+      :different => "{in_reference}>{in_mine}"
+      :missing => "-{in_reference}"
+      :extra => "+{in_mine}"
+      :left_out => "({in_reference})"
     }
   })
 
@@ -166,11 +166,12 @@ fn text_of(typed: [(u8, Bool)]) -> Text {
 }
 
 test "pressing a pair has something to say just when it isn't the same" (
-  above: Typed,
-  below: Typed,
+  typed_reference: Typed,
+  typed_mine: Typed,
 ) {
-  (reference, mine) = (transcribe(text_of(above)).sounds, transcribe(text_of(below)).sounds)
-  for column in columns_of(text_of(above), text_of(below), each(false, true)) {
+  (reference, mine) =
+    (transcribe(text_of(typed_reference)).sounds, transcribe(text_of(typed_mine)).sounds)
+  for column in columns_of(text_of(typed_reference), text_of(typed_mine), each(false, true)) {
     :pair(i, j) = column.slot else continue
     found = differences_between(read_against(reference[i], mine[j]), mine[j])
     expect found.is_empty() == (column.verdict == :same)

@@ -66,15 +66,17 @@ pub spec fn pair_cost(reference: Sound, mine: Sound) -> Int {
 }
 
 pub proof fn profiles_give_the_cost(reference: Sound, mine: Sound) {
-  claim if profile_of(reference) returns theirs
-      and profile_of(mine) returns ours
-      and cost_between(theirs, ours) returns cost
+  claim if profile_of(reference) returns reference_profile
+      and profile_of(mine) returns my_profile
+      and cost_between(reference_profile, my_profile) returns cost
       and changes_between(reference, mine) returns _ {
     cost == pair_cost(reference, mine)
   }
 
-  if profile_of(reference) returns theirs and profile_of(mine) returns ours {
-    values_give_the_changes(reference, mine, theirs.values, ours.values, Feature.all.size)
+  if profile_of(reference) returns reference_profile and profile_of(mine) returns my_profile {
+    values_give_the_changes(
+      reference, mine, reference_profile.values, my_profile.values, Feature.all.size,
+    )
   }
 }
 
@@ -138,18 +140,19 @@ pub fn differences_between(reference: Sound, mine: Sound) -> List<Difference> {
   // Something is said of any two sounds that aren't the same, and nothing of two that are.
   claim result.is_empty() == are_same(reference, mine)
 
-  (theirs, ours) = (profile_of(reference), profile_of(mine))
-  if cost_between(theirs, ours) == 0 { return [] }
+  (reference_profile, my_profile) = (profile_of(reference), profile_of(mine))
+  if cost_between(reference_profile, my_profile) == 0 { return [] }
   var found = changes_between(reference, mine)
     .map(change => Difference { label: change.feature.label, from: change.from, to: change.to })
 
   has_unknown_letter = (reference.phones + mine.phones).any(phone => phone.articulation is none)
-  if theirs.description != ours.description and (found.is_empty() or has_unknown_letter) {
-    found.push(Difference { label: "Description", from: theirs.description, to: ours.description })
+  (reference_name, my_name) = (reference_profile.description, my_profile.description)
+  if reference_name != my_name and (found.is_empty() or has_unknown_letter) {
+    found.push(Difference { label: "Description", from: reference_name, to: my_name })
   }
 
-  if theirs.contradictory != ours.contradictory {
-    (from, to) = (listed(theirs.contradictory), listed(ours.contradictory))
+  if reference_profile.contradictory != my_profile.contradictory {
+    (from, to) = (listed(reference_profile.contradictory), listed(my_profile.contradictory))
     found.push(Difference { label: "Contradictory marks", from, to })
   }
 

@@ -140,25 +140,25 @@ fn least_costs(costs: Costs) -> List<List<Int>> {
     invariant least.size == rows + 1
     invariant every later in i + 1..=rows { is_row(costs, least[later], later) }
 
-    least[i] = row_above(costs, least[i + 1], i)
+    least[i] = row_before(costs, least[i + 1], i)
   }
 
   least
 }
 
-fn row_above(costs: Costs, below: [Int], i: Size) -> List<Int> {
-  proved require i < costs.alone.size and is_row(costs, below, i + 1)
+fn row_before(costs: Costs, next_row: [Int], i: Size) -> List<Int> {
+  proved require i < costs.alone.size and is_row(costs, next_row, i + 1)
   claim is_row(costs, result, i)
 
   pairs = costs.pairs[i]
   alone = costs.alone[i]
-  var row = List.filled(below.size, 0)
-  row[pairs.size] = alone + below[pairs.size]
+  var row = List.filled(next_row.size, 0)
+  row[pairs.size] = alone + next_row[pairs.size]
   for j in reverse 0..pairs.size {
     // The row is filled from its end, since each cell needs the one after it.
     invariant every later in j + 1..row.size { row[later] == least_from(costs, i, later) }
 
-    row[j] = min(pairs[j] + below[j + 1], min(alone + below[j], gap_cost + row[j + 1]))
+    row[j] = min(pairs[j] + next_row[j + 1], min(alone + next_row[j], gap_cost + row[j + 1]))
   }
 
   row

@@ -30,9 +30,9 @@ spec fn next_mine(slot: Slot, j: Int) -> Int {
 
 spec fn may_begin(costs: Costs, slot: Slot, i: Int, j: Int) -> Bool {
   match slot {
-    :pair(above, below) => above == i < costs.alone.size and below == j < costs.mine_count
-    :reference_only(above) => above == i < costs.alone.size
-    :mine_only(below) => below == j < costs.mine_count
+    :pair(reference, mine) => reference == i < costs.alone.size and mine == j < costs.mine_count
+    :reference_only(reference) => reference == i < costs.alone.size
+    :mine_only(mine) => mine == j < costs.mine_count
   }
 }
 

@@ -47,23 +47,26 @@ fn contradictions(text: Str) -> List<Text> {
   review(transcribe(text)).filter(it => it.severity == :contradiction).map(it => it.title)
 }
 
-fn are_alike(above: Str, below: Str) -> Bool {
-  only_sound(above).name() == only_sound(below).name()
-    and contradictions(above) == contradictions(below)
+fn are_alike(reference: Str, mine: Str) -> Bool {
+  only_sound(reference).name() == only_sound(mine).name()
+    and contradictions(reference) == contradictions(mine)
 }
 
 fn paired(reference: Drawn, mine: Drawn, is_broad: Bool) -> (Int, Verdict) {
-  (theirs, ours) = (base_of(reference), base_of(mine))
+  (reference_base, my_base) = (base_of(reference), base_of(mine))
   is_long = mine.length != :short
-  above = spelled(theirs, reference.length == :long or (reference.length == :optional and is_long))
-  below = spelled(ours, is_long)
-  if are_alike(above, below) { return (0, :same) }
+  reference_text = spelled(
+    reference_base,
+    reference.length == :long or (reference.length == :optional and is_long),
+  )
+  my_text = spelled(my_base, is_long)
+  if are_alike(reference_text, my_text) { return (0, :same) }
   bare = spelled(
-    if ours == theirs { ours } else { unmarked(ours) },
+    if my_base == reference_base { my_base } else { unmarked(my_base) },
     is_long and reference.length != :short,
   )
-  if is_broad and are_alike(above, bare) { return (0, :narrower) }
-  (a, b) = (only_sound(above), only_sound(below))
+  if is_broad and are_alike(reference_text, bare) { return (0, :narrower) }
+  (a, b) = (only_sound(reference_text), only_sound(my_text))
   vowels = [a, b].count(sound => sound.name().contains("vowel"))
   (max(1, changes_between(a, b).size) + if vowels == 1 { 2 } else { 0 }, :different)
 }
@@ -72,13 +75,15 @@ fn paired(reference: Drawn, mine: Drawn, is_broad: Bool) -> (Int, Verdict) {
 fn every_line_up(reference: [Drawn], mine: [Drawn], is_broad: Bool) -> List<(Int, List<Verdict>)> {
   if reference.is_empty() and mine.is_empty() { return [(0, [])] }
   var starts = List<(Int, Verdict, Size, Size)>(), found = List<(Int, List<Verdict>)>()
-  if reference.first() is some(above) {
-    if mine.first() is some(below) {
-      (cost, verdict) = paired(above, below, is_broad)
+  if reference.first() is some(reference_sound) {
+    if mine.first() is some(my_sound) {
+      (cost, verdict) = paired(reference_sound, my_sound, is_broad)
       starts.push((cost, verdict, 1, 1))
     }
 
-    starts.push(if above.is_bracketed { (0, :left_out, 1, 0) } else { (3, :missing, 1, 0) })
+    starts.push(
+      if reference_sound.is_bracketed { (0, :left_out, 1, 0) } else { (3, :missing, 1, 0) }
+    )
   }
 
   if not mine.is_empty() { starts.push((3, :extra, 0, 1)) }

@@ -17,7 +17,7 @@ pub fn matches_broadly(reference: Sound, mine: Sound) -> Bool {
 pub fn broad_costs(strict: Costs, reference: [Sound], mine: [Sound]) -> Costs {
   require strict.alone.size == reference.size and strict.mine_count == mine.size
   claim result.alone == strict.alone and result.mine_count == mine.size
-  claim every i, above in reference { is_broad_row(result.pairs[i], strict.pairs[i], above, mine) }
+  claim every i, sound in reference { is_broad_row(result.pairs[i], strict.pairs[i], sound, mine) }
 
   var prepared = List<PreparedSound>(), pairs = List<List<Int>>()
   for j, sound in mine {

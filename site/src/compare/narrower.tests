@@ -32,8 +32,11 @@ test "a sound of mine never matches one that lacks any of its unknown marks" (
   endings: List<Text> = ["", mark, "({mark})", "{mark}{mark}", "{mark}ʲ", "\u{349}"]
   for reference in endings.map(ending => plainer + ending) {
     for mine in endings.map(ending => spell(sample) + ending) {
-      (theirs, ours) = (unknown_marks_in(reference), unknown_marks_in(mine))
-      if ours.all(own => theirs.count(it => it == own) >= ours.count(it => it == own)) { continue }
+      (in_reference, in_mine) = (unknown_marks_in(reference), unknown_marks_in(mine))
+      if in_mine.all(own => in_reference.count(it => it == own) >= in_mine.count(it => it == own)) {
+        continue
+      }
+
       for is_broad in [false, true] {
         expect columns_of(reference, mine, is_broad).all(it => it.verdict is not :same | :narrower)
       }

@@ -4,8 +4,8 @@ import ../ipa/samples { Sample, spell }
 import ./likeness { differences_between }
 
 fn mismatches(reference: Str, mine: Str) -> Text {
-  ours = only_sound(mine)
-  found = differences_between(read_against(only_sound(reference), ours), ours)
+  my_sound = only_sound(mine)
+  found = differences_between(read_against(only_sound(reference), my_sound), my_sound)
   found.map(it => "{it.from} > {it.to}").join("; ")
 }
 

@@ -90,9 +90,9 @@ view LineUp(columns: [Column]) {
       <ColumnButton
         index={index}
         column={column}
-        above={reference_sound(column)?.spelling()}
-        below={my_sound(column)?.spelling()}
-        has_gap={index > 0 and column.slot.reference() is some(above) and @starts.has(above)}
+        reference={reference_sound(column)?.spelling()}
+        mine={my_sound(column)?.spelling()}
+        has_gap={index > 0 and column.slot.reference() is some(at) and @starts.has(at)}
         is_chosen={index == @chosen}
       />
     }
@@ -106,12 +106,12 @@ view LineUp(columns: [Column]) {
 view ColumnButton(
   index: Int,
   column: Column,
-  above: Text?,
-  below: Text?,
+  reference: Text?,
+  mine: Text?,
   has_gap: Bool,
   is_chosen: Bool,
 ) {
-  live sounds = "{above else "nothing"} in the reference, {below else "nothing"} in mine"
+  live sounds = "{reference else "nothing"} in the reference, {mine else "nothing"} in mine"
   live noted = column.note.map(note => ". Note: {note.text()}") else ""
 
   <button
@@ -123,8 +123,8 @@ view ColumnButton(
     tabindex={if is_chosen { 0 } else { -1 }}
     on.click={session.select_column(column.slot)}
   >
-    <span class="above ipa">{above else "–"}</span>
-    <span class="below ipa">{below else "–"}</span>
+    <span class="above ipa">{reference else "–"}</span>
+    <span class="below ipa">{mine else "–"}</span>
     <small class="verdict">{column.verdict.label}</small>
     if column.note is some(note) {
       <span class="note ipa">"{signs(note.reference)} → {signs(note.mine)}"</span>
