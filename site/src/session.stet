@@ -4,7 +4,7 @@ import extra/undo
 import ./address
 import ./analysis { analysis }
 import ./compare/comparison { Column, compare }
-import ./compare/line_up { Slot }
+import ./compare/line_up { Pairing }
 import ./ipa/problem { Fix, apply, mend_lookalikes }
 import ./ipa/review { flagged_positions }
 import ./ipa/transcription { Sound }
@@ -16,7 +16,7 @@ var history = undo.History<Texts>.new()
 var last_used = Field.mine
 
 // A column with no sound of mine stays chosen until one of my sounds is.
-var wanted_slot: Slot? = none
+var wanted_pairing: Pairing? = none
 
 // A run of typing in one field is one step of the history. Erasing what it has added begins
 // another, so that Undo can bring that back.
@@ -46,17 +46,17 @@ pub fn select(index: Int) {
 
 fn turn_to(index: Int) {
   @wanted = index
-  @wanted_slot = none
+  @wanted_pairing = none
 }
 
-pub fn select_column(slot: Slot) {
-  if slot.mine() is some(index) { select(index) } else { @wanted_slot = slot }
+pub fn select_column(pairing: Pairing) {
+  if pairing.mine() is some(index) { select(index) } else { @wanted_pairing = pairing }
 }
 
 // My text may have no sounds, and then the first column is shown.
 pub fn chosen_among(columns: [Column]) -> Size {
-  columns.find_where(column => column.slot == @wanted_slot)
-    else columns.find_where(column => column.slot.mine() == @position)
+  columns.find_where(column => column.pairing == @wanted_pairing)
+    else columns.find_where(column => column.pairing.mine() == @position)
     else 0
 }
 

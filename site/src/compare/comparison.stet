@@ -1,7 +1,7 @@
 // Compares my transcription with a reference, column by column.
 import ../ipa/transcription { Sound, Transcription }
 import ./likeness { Profile, cost_between, profile_of }
-import ./line_up { Costs, Slot, gap_cost, is_line_up, is_preferred, line_up }
+import ./line_up { Costs, Pairing, gap_cost, is_line_up, is_preferred, line_up }
 import ./narrower { broad_costs, matches_broadly }
 import ./optional_marks { read_against, waived }
 import ./prosody { Note, Prosody, note_between, prosody_of, takes_prosody }
@@ -19,11 +19,11 @@ pub table Verdict | label: Str {
   left_out        | "left out"
 }
 
-pub data Column { slot: Slot, verdict: Verdict, note: Note? }
+pub data Column { pairing: Pairing, verdict: Verdict, note: Note? }
 
 pub type Comparison = no_reference | too_long | lined_up(List<Column>)
 
-spec fn slots_of(columns: [Column]) -> [Slot] { columns.map(column => column.slot) }
+spec fn pairings_of(columns: [Column]) -> [Pairing] { columns.map(column => column.pairing) }
 
 // What each column would cost, with the switch on or off.
 spec fn prices(reference: Transcription, mine: Transcription, is_broad: Bool) -> Costs {
@@ -43,21 +43,21 @@ pub fn compare(
     :too_long => reference_count > 0 and (reference_count > 500 or mine_count > 500)
     :lined_up(columns) => 1 <= reference_count <= 500
       and mine_count <= 500
-      and is_line_up(slots_of(columns), reference_count, mine_count)
+      and is_line_up(pairings_of(columns), reference_count, mine_count)
   }
 
   // The switch only turns different pairs into narrower ones, and with it off there are none.
   claim if result is :lined_up(columns) and costs_of(reference, mine) returns costs {
     every column in columns {
-      match (column.slot, column.verdict) {
-        (:pair(_, _), :same) | (:reference_only(_), :left_out) => costs.of(column.slot) == 0
-        (:pair(i, j), :narrower | :different) => costs.of(column.slot) != 0
+      match (column.pairing, column.verdict) {
+        (:pair(_, _), :same) | (:reference_only(_), :left_out) => costs.of(column.pairing) == 0
+        (:pair(i, j), :narrower | :different) => costs.of(column.pairing) != 0
           and (is_broad or column.verdict == :different)
           and if is_broad
               and matches_broadly(reference.sounds[i], mine.sounds[j]) returns is_match {
                 (column.verdict == :narrower) == is_match
               }
-        (:reference_only(_), :missing) => costs.of(column.slot) != 0
+        (:reference_only(_), :missing) => costs.of(column.pairing) != 0
         (:mine_only(_), :extra) => true
         else => false
       }
@@ -66,10 +66,10 @@ pub fn compare(
 
   // No other line-up costs less, or costs as much and is preferred.
   claim if result is :lined_up(columns) and prices(reference, mine, is_broad) returns costs {
-    every other: List<Slot> {
-      (own, rival) = (costs.total(slots_of(columns)), costs.total(other))
+    every other: List<Pairing> {
+      (own, rival) = (costs.total(pairings_of(columns)), costs.total(other))
       if is_line_up(other, reference_count, mine_count) {
-        own < rival or (own == rival and is_preferred(slots_of(columns), other))
+        own < rival or (own == rival and is_preferred(pairings_of(columns), other))
       }
     }
   }
@@ -84,13 +84,13 @@ pub fn compare(
   strict = costs_of(reference, mine)
   broad = if is_broad { broad_costs(strict, reference.sounds, mine.sounds) } else { none }
   costs = broad else strict
-  slots = line_up(costs)
-  in_reference = reference_prosody(reference, mine, slots)
+  pairings = line_up(costs)
+  in_reference = reference_prosody(reference, mine, pairings)
   in_mine = prosody_of(mine, mine.sounds.map(takes_prosody))
-  :lined_up(slots.map(slot => Column {
-    slot,
-    verdict: verdict_of(slot, strict, costs),
-    note: if slot is :pair(i, j) { note_between(in_reference[i], in_mine[j]) } else { none },
+  :lined_up(pairings.map(pairing => Column {
+    pairing,
+    verdict: verdict_of(pairing, strict, costs),
+    note: if pairing is :pair(i, j) { note_between(in_reference[i], in_mine[j]) } else { none },
   }))
 }
 
@@ -98,21 +98,21 @@ pub fn compare(
 fn reference_prosody(
   reference: Transcription,
   mine: Transcription,
-  slots: [Slot],
+  pairings: [Pairing],
 ) -> List<Prosody> {
   claim if reference == mine
-      and (every at, slot in slots { slot == :pair(at, at) })
+      and (every at, pairing in pairings { pairing == :pair(at, at) })
       and prosody_of(mine, mine.sounds.map(takes_prosody)) returns own {
     result == own
   }
 
   var takers = reference.sounds.map(takes_prosody)
-  for slot in slots {
-    invariant if reference == mine and (every at, it in slots { it == :pair(at, at) }) {
+  for pairing in pairings {
+    invariant if reference == mine and (every at, it in pairings { it == :pair(at, at) }) {
       takers == mine.sounds.map(takes_prosody)
     }
 
-    if slot is :pair(i, j) and takers[i] {
+    if pairing is :pair(i, j) and takers[i] {
       takers[i] = takes_prosody(read_against(reference.sounds[i], mine.sounds[j]))
     }
   }
@@ -121,8 +121,8 @@ fn reference_prosody(
 }
 
 // `strict` has the costs as they are when the reference isn't broad.
-fn verdict_of(slot: Slot, strict: Costs, costs: Costs) -> Verdict {
-  match slot {
+fn verdict_of(pairing: Pairing, strict: Costs, costs: Costs) -> Verdict {
+  match pairing {
     :pair(i, j) if strict.pairs[i][j] == 0 => :same
     :pair(i, j) => if costs.pairs[i][j] == 0 { :narrower } else { :different }
     :reference_only(i) => if costs.alone[i] == 0 { :left_out } else { :missing }

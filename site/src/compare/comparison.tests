@@ -12,8 +12,8 @@ fn lined_broadly(reference: Str, mine: Str) -> Text { written_out(reference, min
 fn written_out(reference: Str, mine: Str, is_broad: Bool) -> Text {
   (reference_sounds, my_sounds) = (transcribe(reference).sounds, transcribe(mine).sounds)
   written = columns_of(reference, mine, is_broad).map(column => {
-    in_reference = column.slot.reference().map(i => reference_sounds[i].spelling()) else ""
-    in_mine = column.slot.mine().map(j => my_sounds[j].spelling()) else ""
+    in_reference = column.pairing.reference().map(i => reference_sounds[i].spelling()) else ""
+    in_mine = column.pairing.mine().map(j => my_sounds[j].spelling()) else ""
     match column.verdict {
       :same => in_mine
       :narrower => "{in_reference}~{in_mine}"
@@ -172,7 +172,7 @@ test "pressing a pair has something to say just when it isn't the same" (
   (reference, mine) =
     (transcribe(text_of(typed_reference)).sounds, transcribe(text_of(typed_mine)).sounds)
   for column in columns_of(text_of(typed_reference), text_of(typed_mine), each(false, true)) {
-    :pair(i, j) = column.slot else continue
+    :pair(i, j) = column.pairing else continue
     found = differences_between(read_against(reference[i], mine[j]), mine[j])
     expect found.is_empty() == (column.verdict == :same)
     expect found.all(difference => difference.from != difference.to)

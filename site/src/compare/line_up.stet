@@ -11,16 +11,16 @@ pub data Costs { pairs: List<List<Int>>, alone: List<Int>, mine_count: Size }
   where pairs.size == alone.size and pairs.all(row => row.size == mine_count)
 
 // The sounds of a column, by their indexes.
-pub type Slot = pair(reference: Size, mine: Size) | reference_only(Size) | mine_only(Size)
+pub type Pairing = pair(reference: Size, mine: Size) | reference_only(Size) | mine_only(Size)
 
-pub fn Slot.reference(self) -> Size? {
+pub fn Pairing.reference(self) -> Size? {
   match self {
     :pair(index, _) | :reference_only(index) => index
     :mine_only(_) => none
   }
 }
 
-pub fn Slot.mine(self) -> Size? {
+pub fn Pairing.mine(self) -> Size? {
   match self {
     :pair(_, index) | :mine_only(index) => index
     :reference_only(_) => none
@@ -28,40 +28,46 @@ pub fn Slot.mine(self) -> Size? {
 }
 
 // Whether each sound of each text is in exactly one column, in order.
-pub spec fn is_line_up(slots: [Slot], reference_count: Int, mine_count: Int) -> Bool {
-  counts_up(references_in(slots), 0, reference_count) and counts_up(mine_in(slots), 0, mine_count)
+pub spec fn is_line_up(pairings: [Pairing], reference_count: Int, mine_count: Int) -> Bool {
+  counts_up(references_in(pairings), 0, reference_count)
+    and counts_up(mine_in(pairings), 0, mine_count)
 }
 
-pub spec fn references_in(slots: [Slot]) -> [Size] { slots.filter_map(slot => slot.reference()) }
-pub spec fn mine_in(slots: [Slot]) -> [Size] { slots.filter_map(slot => slot.mine()) }
+pub spec fn references_in(pairings: [Pairing]) -> [Size] {
+  pairings.filter_map(pairing => pairing.reference())
+}
+
+pub spec fn mine_in(pairings: [Pairing]) -> [Size] {
+  pairings.filter_map(pairing => pairing.mine())
+}
 
 pub spec fn counts_up(indexes: [Size], from: Int, to: Int) -> Bool {
   indexes.size == to - from and every at, index in indexes { index == from + at }
 }
 
-pub spec fn Costs.of(self, slot: Slot) -> Int {
-  match slot {
+pub spec fn Costs.of(self, pairing: Pairing) -> Int {
+  match pairing {
     :pair(i, j) => @pairs.get(i)?.get(j) else 0
     :reference_only(i) => @alone.get(i) else 0
     :mine_only(_) => gap_cost
   }
 }
 
-pub spec fn Costs.total(self, slots: [Slot]) -> Int { slots.sum(slot => @of(slot)) }
+pub spec fn Costs.total(self, pairings: [Pairing]) -> Int { pairings.sum(pairing => @of(pairing)) }
 
 // At the first column where two line-ups part, a pair is preferred, and then a reference sound
 // alone.
-pub spec fn is_preferred(slots: [Slot], others: [Slot]) -> Bool {
-  if slots.is_empty() or others.is_empty() { return true }
-  if slots[0] == others[0] {
-    is_preferred(slots[1..], others[1..])
+pub spec fn is_preferred(pairings: [Pairing], others: [Pairing]) -> Bool {
+  if pairings.is_empty() or others.is_empty() { return true }
+  if pairings[0] == others[0] {
+    is_preferred(pairings[1..], others[1..])
   } else {
-    rank(slots[0]) < rank(others[0])
+    rank(pairings[0]) < rank(others[0])
   }
 }
 
-spec fn rank(slot: Slot) -> Int {
-  match slot {
+spec fn rank(pairing: Pairing) -> Int {
+  match pairing {
     :pair(_, _) => 0
     :reference_only(_) => 1
     :mine_only(_) => 2
@@ -75,13 +81,13 @@ pub spec fn Costs.mirror(self) -> Bool {
   }
 }
 
-pub fn line_up(costs: Costs) -> List<Slot> {
+pub fn line_up(costs: Costs) -> List<Pairing> {
   claim if costs.mirror() {
-    every at, slot in result { slot == :pair(at, at) }
+    every at, pairing in result { pairing == :pair(at, at) }
   }
 
   claim is_line_up(result, costs.alone.size, costs.mine_count)
-  claim every other: List<Slot> {
+  claim every other: List<Pairing> {
     if is_line_up(other, costs.alone.size, costs.mine_count) {
       costs.total(result) < costs.total(other)
         or (costs.total(result) == costs.total(other) and is_preferred(result, other))
@@ -89,34 +95,34 @@ pub fn line_up(costs: Costs) -> List<Slot> {
   }
 
   least = least_costs(costs)
-  var slots = List<Slot>(), i = 0, j = 0
+  var pairings = List<Pairing>(), i = 0, j = 0
   while i < costs.alone.size or j < costs.mine_count {
     invariant 0 <= i <= costs.alone.size and 0 <= j <= costs.mine_count
-    invariant is_line_up(slots, i, j) and are_best(costs, slots, 0, 0)
+    invariant is_line_up(pairings, i, j) and are_best(costs, pairings, 0, 0)
     invariant if costs.mirror() {
-      i == j == slots.size and every at, earlier in slots { earlier == :pair(at, at) }
+      i == j == pairings.size and every at, earlier in pairings { earlier == :pair(at, at) }
     }
 
-    slot = first_slot(costs, least, i, j)
-    proof one_more_is_best(costs, slots, slot, 0, 0)
-    proof mirror_begins_with_pair(costs, slot, i, j)
-    slots.push(slot)
-    if slot.reference() is not none { i += 1 }
-    if slot.mine() is not none { j += 1 }
+    pairing = first_pairing(costs, least, i, j)
+    proof one_more_is_best(costs, pairings, pairing, 0, 0)
+    proof mirror_begins_with_pair(costs, pairing, i, j)
+    pairings.push(pairing)
+    if pairing.reference() is not none { i += 1 }
+    if pairing.mine() is not none { j += 1 }
   }
 
-  prove every other: List<Slot> {
-    if is_line_up(other, i, j) { beats(costs, slots, other) }
+  prove every other: List<Pairing> {
+    if is_line_up(other, i, j) { beats(costs, pairings, other) }
   } by {
-    if is_line_up(other, i, j) { best_beats_any(costs, slots, other, 0, 0) }
+    if is_line_up(other, i, j) { best_beats_any(costs, pairings, other, 0, 0) }
   }
 
-  slots
+  pairings
 }
 
 // Of the columns that begin a cheapest line-up from sounds i and j on, this prefers a pair, and
 // then the reference's sound alone.
-fn first_slot(costs: Costs, least: [List<Int>], i: Size, j: Size) -> Slot {
+fn first_pairing(costs: Costs, least: [List<Int>], i: Size, j: Size) -> Pairing {
   proved require is_table(costs, least) and i <= costs.alone.size and j <= costs.mine_count
   proved require i < costs.alone.size or j < costs.mine_count
   claim is_best(costs, result, i, j)

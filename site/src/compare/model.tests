@@ -102,8 +102,8 @@ test "the line-up is the first of the cheapest" (reference: Word, mine: Word) {
   wanted = every_line_up(reference, mine, is_broad).sorted_by(it => it.0)[0].1
   columns = columns_of(text_of(reference), text_of(mine), is_broad)
   expect columns.map(column => column.verdict) == wanted
-  expect columns.filter_map(it => it.slot.reference()) == List.filled_by(reference.size, i => i)
-  expect columns.filter_map(it => it.slot.mine()) == List.filled_by(mine.size, j => j)
+  expect columns.filter_map(it => it.pairing.reference()) == List.filled_by(reference.size, i => i)
+  expect columns.filter_map(it => it.pairing.mine()) == List.filled_by(mine.size, j => j)
 }
 
 test "each pair has the verdict that the model gives it" {

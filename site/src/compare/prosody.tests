@@ -6,8 +6,9 @@ import ./comparison { summary }
 
 fn notes(reference: Str, mine: Str) -> Text {
   sounds = transcribe(mine).sounds
-  found = columns_of(reference, mine)
-    .filter_map(column => "{sounds[try column.slot.mine()].spelling()}: {(try column.note).text()}")
+  found = columns_of(reference, mine).filter_map(
+    column => "{sounds[try column.pairing.mine()].spelling()}: {(try column.note).text()}"
+  )
 
   found.join(" / ")
 }
@@ -74,6 +75,6 @@ test "stress and tone change no column and no count" (reference: Signed, mine: S
   signs = ["", "ˈ", "ˌ", "˧˥", "²¹", " ", "."]
   marked = columns_of("a{signed(reference, signs)}", signed(mine, signs))
   plain = columns_of("a{signed(reference, [""])}", signed(mine, [""]))
-  expect marked.map(it => (it.slot, it.verdict)) == plain.map(it => (it.slot, it.verdict))
+  expect marked.map(it => (it.pairing, it.verdict)) == plain.map(it => (it.pairing, it.verdict))
   expect summary(marked) == summary(plain)
 }

@@ -44,11 +44,11 @@ view BroadSwitch() {
 }
 
 fn reference_sound(column: Column) -> Sound? {
-  session.reference.transcription.sounds.get(try column.slot.reference())
+  session.reference.transcription.sounds.get(try column.pairing.reference())
 }
 
 fn my_sound(column: Column) -> Sound? {
-  session.mine.transcription.sounds.get(try column.slot.mine())
+  session.mine.transcription.sounds.get(try column.pairing.mine())
 }
 
 view LineUp(columns: [Column]) {
@@ -64,7 +64,7 @@ view LineUp(columns: [Column]) {
     event.prevent_default()
     event.stop_propagation()
     index = list_keys.item_after(to, @chosen, columns.size, :stop, _ => true) else return
-    session.select_column(columns[index].slot)
+    session.select_column(columns[index].pairing)
     Window.focus("column-{index}")
   }
 
@@ -92,7 +92,7 @@ view LineUp(columns: [Column]) {
         column={column}
         reference={reference_sound(column)?.spelling()}
         mine={my_sound(column)?.spelling()}
-        has_gap={index > 0 and column.slot.reference() is some(at) and @starts.has(at)}
+        has_gap={index > 0 and column.pairing.reference() is some(at) and @starts.has(at)}
         is_chosen={index == @chosen}
       />
     }
@@ -121,7 +121,7 @@ view ColumnButton(
     aria-label="Column {index + 1}, {column.verdict.label}: {@sounds}{@noted}"
     aria-current={if is_chosen { "true" }}
     tabindex={if is_chosen { 0 } else { -1 }}
-    on.click={session.select_column(column.slot)}
+    on.click={session.select_column(column.pairing)}
   >
     <span class="above ipa">{reference else "–"}</span>
     <span class="below ipa">{mine else "–"}</span>
