@@ -16,7 +16,7 @@ const between = ["", "", " ", "ˈ", ".", "˥", " ː "]
 
 // The bases that have a known mark which isn't contradictory, without it. No two have the same
 // mark.
-table unmarked(base: Str) -> Str {
+table plain_base(base: Str) -> Str {
   "ɫ"  => "l"
   "d̥"  => "d"
   "tʰ" => "t"
@@ -62,7 +62,7 @@ fn paired(reference: Drawn, mine: Drawn, is_broad: Bool) -> (Int, Verdict) {
   my_text = spelled(my_base, is_long)
   if are_alike(reference_text, my_text) { return (0, :same) }
   bare = spelled(
-    if my_base == reference_base { my_base } else { unmarked(my_base) },
+    if my_base == reference_base { my_base } else { plain_base(my_base) },
     is_long and reference.length != :short,
   )
   if is_broad and are_alike(reference_text, bare) { return (0, :narrower) }

@@ -51,11 +51,11 @@ fn lowered(symbol: Char) -> Char {
 pub fn Note.text(self) -> Text {
   var clauses = List<Text>()
   if @reference.stress != @mine.stress {
-    clauses.push(contrast(stress_name(@reference), stress_name(@mine)))
+    clauses.push(contrast(stress_phrase(@reference), stress_phrase(@mine)))
   }
 
   if not is_same_tone(@reference, @mine) {
-    clauses.push(contrast(tone_name(@reference), tone_name(@mine)))
+    clauses.push(contrast(tone_phrase(@reference), tone_phrase(@mine)))
   }
 
   clauses.join("; ")
@@ -67,11 +67,11 @@ fn contrast(reference: Str, mine: Str) -> Text {
   "{reference} in the reference, {mine} in mine"
 }
 
-fn stress_name(prosody: Prosody) -> Text {
+fn stress_phrase(prosody: Prosody) -> Text {
   prosody.stress.filter_map(sign_of).map(sign => "{sign.label}").join(" and ")
 }
 
-fn tone_name(prosody: Prosody) -> Text {
+fn tone_phrase(prosody: Prosody) -> Text {
   if prosody.tone.is_empty() { "" } else { "tone {written(prosody.tone)}" }
 }
 

@@ -38,7 +38,9 @@ fn consonant_pose(consonant: Consonant, at_rest: Pose) -> Pose {
     // Each place pulls the tongue from rest, so that two places can both have their way.
     target = blend(outline(contact(place)), at_rest.tongue, openness(consonant.manner))
     for i, rest in at_rest.tongue {
-      if distance(target[i], rest) > distance(pose.tongue[i], rest) { pose.tongue[i] = target[i] }
+      if taxicab_distance(target[i], rest) > taxicab_distance(pose.tongue[i], rest) {
+        pose.tongue[i] = target[i]
+      }
     }
 
     if lip_contact(place) is some(lip) {
@@ -133,7 +135,7 @@ table narrowing(place: Place) -> Point {
 
 fn point(x: Int, y: Int) -> Point { Point { x: F64(x), y: F64(y) } }
 fn outline(shape: Shape) -> List<Point> { shape.map(((x, y)) => point(x, y)) }
-fn distance(a: Point, b: Point) -> F64 { (a.x - b.x).abs() + (a.y - b.y).abs() }
+fn taxicab_distance(a: Point, b: Point) -> F64 { (a.x - b.x).abs() + (a.y - b.y).abs() }
 
 fn between(a: Point, b: Point, share: F64) -> Point {
   Point { x: a.x + (b.x - a.x) * share, y: a.y + (b.y - a.y) * share }

@@ -45,7 +45,7 @@ pub type Character {
   claim if @role.is_bracket() { @typed is '(' | ')' }
 
 // What's left once its mark is taken off, which is nothing unless that's built into a letter.
-pub fn Character.unmarked(self) -> Character? {
+pub fn Character.without_mark(self) -> Character? {
   :marked(letter, _) = try compound_of(@meant) else return none
   Character { ..classify([letter])[0], at: @at }
 }

@@ -1,6 +1,6 @@
 // Puts a sound into words.
 import ./articulation { Consonant }
-import ./containing { join_keeps, joining_keeps }
+import ./containing { concatenation_contains, joined_list_contains }
 import ./features { Feature }
 import ./glyphs { code_point }
 import ./marks { Mark }
@@ -49,13 +49,13 @@ fn phone_name(phone: Phone) -> Text {
 
   (terms, extras) = (terms_of(phone), extras_of(phone))
   name = terms.join(" ")
-  prove every term in terms { name.contains(term) } by { join_keeps(terms, " ", term) }
+  prove every term in terms { name.contains(term) } by { joined_list_contains(terms, " ", term) }
   if extras.is_empty() { return name }
   ending = extras.join(" and ")
   prove every term in terms + extras { (name + ", with " + ending).contains(term) } by {
-    join_keeps(extras, " and ", term)
-    joining_keeps(name, ", with ", term)
-    joining_keeps(name + ", with ", ending, term)
+    joined_list_contains(extras, " and ", term)
+    concatenation_contains(name, ", with ", term)
+    concatenation_contains(name + ", with ", ending, term)
   }
 
   name + ", with " + ending

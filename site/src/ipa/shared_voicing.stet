@@ -67,7 +67,7 @@ pub proof fn one_letter_voices_the_pair(first: Part, second: Part) {
   require first.shared.is_empty() and second.shared.is_empty() and is_pair(first, second)
   require has_voicing_mark(first) != has_voicing_mark(second)
   claim if shared_in_pair(first, second) returns pair
-      and blend(unmarked(first), unmarked(second)) returns plain
+      and blend(phone_without_voicing(first), phone_without_voicing(second)) returns plain
       and blend(phone_of(pair.0), phone_of(pair.1)) returns marked {
     is_split_by_ejective(pair.0, pair.1)
       or (marked is some(whole)
@@ -123,7 +123,7 @@ spec fn only_shares_from(part: Part, neighbor: Part) -> Bool {
 }
 
 fn is_pair(first: Part, second: Part) -> Bool {
-  make_affricate_or_double(unmarked(first), unmarked(second))
+  make_affricate_or_double(phone_without_voicing(first), phone_without_voicing(second))
 }
 
 fn is_voicing(mark: Mark) -> Bool { mark.feature == :voicing }
@@ -134,7 +134,7 @@ fn contradicts(mark: Mark, part: Part) -> Bool {
 }
 
 // What the letter would stand for without its voicing marks.
-fn unmarked(part: Part) -> Phone { phone_of(without_voicing(part)) }
+fn phone_without_voicing(part: Part) -> Phone { phone_of(without_voicing(part)) }
 
 fn without_voicing(part: Part) -> Part {
   Part { ..part, markings: part.markings.filter(it => not is_voicing(it.mark)) }

@@ -1,7 +1,7 @@
 // Finds the lines of Every sound that have each word of a search.
 import unicode
 import ./parts { cedilla }
-import ./summary { Line }
+import ./sound_list { Line }
 
 pub fn search(lines: [Line], query: Str) -> List<Line> {
   sought = unicode.nfd(query)

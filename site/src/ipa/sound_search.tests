@@ -1,8 +1,8 @@
-import ./summary { summarize }
+import ./sound_list { lines_for }
 import ./transcription { transcribe }
 
 fn numbers_found(text: Str, query: Str) -> Text {
-  search(summarize(transcribe(text).sounds), query).map(line => "{line.number}").join(" ")
+  search(lines_for(transcribe(text).sounds), query).map(line => "{line.number}").join(" ")
 }
 
 test numbers_found {

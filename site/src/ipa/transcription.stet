@@ -31,7 +31,8 @@ fn sound_of(piece: Piece) -> Sound {
 // The sound that it would be without the marks at these positions. One may be built into a letter.
 pub fn Sound.without(self, positions: [Size]) -> Sound {
   if positions.is_empty() { return self }
-  kept = @piece.characters.filter_map(it => if positions.has(it.at) { it.unmarked() } else { it })
+  kept =
+    @piece.characters.filter_map(it => if positions.has(it.at) { it.without_mark() } else { it })
   sound_of(group(kept).first_where(piece => piece.is_sound()) else panic("its letters are kept"))
 }
 

@@ -10,14 +10,14 @@ pub view ChangeBar() {
   first = session.mine.transcription.sounds.get(@later - 1) else return
   second = session.mine.transcription.sounds.get(@later) else return
 
-  <Comparison
+  <NeighborChanges
     first={first}
     second={second}
     signs={signs_between(session.mine.transcription, first, second)}
   />
 }
 
-view Comparison(first: Sound, second: Sound, signs: [Text]) {
+view NeighborChanges(first: Sound, second: Sound, signs: [Text]) {
   live changes = changes_between(first, second)
 
   <section class="panel changes" aria-label="What changes">

@@ -20,7 +20,11 @@ pub view LaneTable() {
         <tr>
           <td class="corner"></td>
           for index in stretch.from..stretch.to {
-            <th scope="col" class={sounds[index].kind().name} data-distance={distance(index)}>
+            <th
+              scope="col"
+              class={sounds[index].kind().name}
+              data-distance={steps_from_chosen(index)}
+            >
               <button
                 class="plain ipa"
                 tabindex="-1"
@@ -49,12 +53,12 @@ pub view LaneTable() {
 }
 
 // A narrow screen only has room for the sounds that are nearest to the chosen one.
-fn distance(index: Int) -> Int { min(3, (index - session.position).abs()) }
+fn steps_from_chosen(index: Int) -> Int { min(3, (index - session.position).abs()) }
 
 view Cell(entry: Entry, index: Int) {
   live is_beside = index == session.position or index == session.position + 1
 
-  <td data-distance={distance(index)} class.current={index == session.position}>
+  <td data-distance={steps_from_chosen(index)} class.current={index == session.position}>
     match entry {
       :absent => <span class="sr-only">"doesn’t apply"</span>
       :opens(value) => <span class="bar">{value}</span>

@@ -2,8 +2,8 @@
 import icons { Icon }
 import extra/data_table
 import widgets/toasts
+import ../ipa/sound_list { Line, as_text, lines_for }
 import ../ipa/sound_search { search }
-import ../ipa/summary { Line, as_text, summarize }
 import ../session
 
 // The table's own search folds letters together and drops their marks, so ours is a filter.
@@ -22,7 +22,7 @@ action copy_lines(lines: List<Line>) {
 pub view SoundTable() {
   var query = data_table.Query {}
   live sought = @query.filter_value(search_filter)
-  live lines = summarize(session.mine.transcription.sounds)
+  live lines = lines_for(session.mine.transcription.sounds)
   live found = search(@lines, @sought)
   live columns = [
     data_table.column("number", "No.", width: 70, numeric: true),

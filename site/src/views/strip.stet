@@ -11,7 +11,7 @@ pub view Strip() {
     <div class="words" id="words">
       for i, word in @words key i {
         <div class="word">
-          for j, tile in word key j { <Piece tile={tile}/> }
+          for j, tile in word key j { <TileView tile={tile}/> }
         </div>
       }
     </div>
@@ -19,7 +19,7 @@ pub view Strip() {
   </section>
 }
 
-view Piece(tile: Tile) {
+view TileView(tile: Tile) {
   match tile {
     :sound(index) => <SoundTile index={index}/>
     :sign(text, label, at) => <span

@@ -24,7 +24,7 @@ pub view VowelChart(sound: Sound) {
     <svg viewBox="0 0 540 362" role="img" aria-label="Vowel chart, showing the {sound.name()}">
       <Frame/>
       for letter in @shown {
-        if letter.user is none { <PlainLetter letter={letter}/> }
+        if letter.sound_index is none { <PlainLetter letter={letter}/> }
       }
       // The lines go under the vowels in color. A dashed one leads from a letter to where its marks
       // have moved it.
@@ -39,7 +39,7 @@ pub view VowelChart(sound: Sound) {
         }
       }
       for letter in @shown {
-        if letter.user is some(index) { <UsedLetter letter={letter} index={index}/> }
+        if letter.sound_index is some(index) { <UsedLetter letter={letter} index={index}/> }
       }
       for i, marker in @markers key i {
         <g class="marker ipa" class.later={i > 0} data-tip={sound.name()}>
@@ -75,24 +75,24 @@ view Frame() {
 
 view Line(from: Point, to: Point, ...line) {<line x1={from.x} y1={from.y} x2={to.x} y2={to.y} .../>}
 
-// `user` is the index of the sound that's shown in the letter's place.
-data Shown { key symbol: Char, vowel: Vowel, user: Size?, text: Text, disc: Disc }
+// A letter of the chart. If a sound is shown in its place, `sound_index` says which.
+data ChartLetter { key symbol: Char, vowel: Vowel, sound_index: Size?, text: Text, disc: Disc }
 
 // A letter that the transcription uses gives way to the first sound that has it. If the chosen
 // sound has it, that one's marker stands for it.
-fn letters_shown(sounds: [Sound], chosen: Sound) -> List<Shown> {
+fn letters_shown(sounds: [Sound], chosen: Sound) -> List<ChartLetter> {
   letters.filter_map(letter => {
     :vowel(vowel) = letter.articulation else return none
     symbol = letter.symbol
-    user = if has_letter(chosen, symbol) {
+    sound_index = if has_letter(chosen, symbol) {
       none
     } else {
       sounds.find_where(it => has_letter(it, symbol))
     }
 
-    text = user.map(index => sounds[index].spelling()) else "{symbol}"
+    text = sound_index.map(index => sounds[index].spelling()) else "{symbol}"
     disc = Disc { center: letter_point(vowel, []), radius: radius_for(text, 14.0) }
-    Shown { symbol, vowel, user, text, disc }
+    ChartLetter { symbol, vowel, sound_index, text, disc }
   })
 }
 
@@ -100,7 +100,7 @@ fn has_letter(sound: Sound, symbol: Char) -> Bool {
   sound.phones.any(phone => phone.letter == symbol)
 }
 
-view PlainLetter(letter: Shown) {
+view PlainLetter(letter: ChartLetter) {
   vowel = letter.vowel
 
   <g
@@ -111,7 +111,7 @@ view PlainLetter(letter: Shown) {
   </g>
 }
 
-view UsedLetter(letter: Shown, index: Size) {
+view UsedLetter(letter: ChartLetter, index: Size) {
   sound = session.mine.transcription.sounds[index]
 
   // Clicking it is only a shortcut for the mouse. The keyboard goes by the tiles.

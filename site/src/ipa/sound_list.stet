@@ -16,7 +16,7 @@ pub data Line {
 
 pub Line is fields.Fields
 
-pub fn summarize(sounds: [Sound]) -> List<Line> {
+pub fn lines_for(sounds: [Sound]) -> List<Line> {
   List.filled_by(sounds.size, index => line_for(sounds[index], index + 1))
 }
 
