@@ -1,5 +1,5 @@
 // Says how a sound of mine differs from one of the reference, and what it costs to pair them.
-import ../ipa/changes { change_in, changes_between, value_of }
+import ../ipa/changes { Difference, change_in, changes_between, value_of }
 import ../ipa/features { Feature }
 import ../ipa/marks { Mark }
 import ../ipa/naming { name_of }
@@ -133,8 +133,6 @@ proof fn values_give_the_changes(
   if size > 0 { values_give_the_changes(reference, mine, from, to, size - 1) }
 }
 
-pub data Difference { key label: Text, from: Text, to: Text }
-
 // Lists the features that change from the reference to mine, and then what they don't explain.
 pub fn differences_between(reference: Sound, mine: Sound) -> List<Difference> {
   // Something is said of any two sounds that aren't the same, and nothing of two that are.
@@ -142,8 +140,7 @@ pub fn differences_between(reference: Sound, mine: Sound) -> List<Difference> {
 
   (reference_profile, my_profile) = (profile_of(reference), profile_of(mine))
   if cost_between(reference_profile, my_profile) == 0 { return [] }
-  var found = changes_between(reference, mine)
-    .map(change => Difference { label: change.feature.label, from: change.from, to: change.to })
+  var found = changes_between(reference, mine).map(change => change.labeled())
 
   has_unknown_letter = (reference.phones + mine.phones).any(phone => phone.articulation is none)
   (reference_name, my_name) = (reference_profile.description, my_profile.description)

@@ -9,6 +9,13 @@ import ./transcription { Sound }
 
 pub data Change { feature: Feature, from: Text, to: Text }
 
+// A line in a list of changes. In a comparison it may be about something that isn't a feature.
+pub data Difference { key label: Text, from: Text, to: Text }
+
+pub fn Change.labeled(self) -> Difference {
+  Difference { label: @feature.label, from: @from, to: @to }
+}
+
 // A feature can only change between sounds that both have it. A consonant has no height, for one.
 pub fn changes_between(first: Sound, second: Sound) -> List<Change> {
   claim every change in result {

@@ -3,7 +3,6 @@
 h2 { margin: 0; font: 400 1.3rem/1.3 var(--font-ipa); color: var(--muted-foreground); }
 h2 span { color: var(--kind); }
 .across { display: block; font-size: 0.75rem; line-height: 1.2; color: var(--muted-foreground); }
-dl { display: flex; flex: 1 1 18rem; flex-wrap: wrap; gap: 0.4rem 1.6rem; margin: 0; }
-dl:empty { display: none; }
-dd, p { margin: 0; }
+.changes > :global(dl) { flex: 1 1 18rem; }
+p { margin: 0; }
 .pair .eyebrow { display: block; }

@@ -3,6 +3,7 @@ import ../ipa/changes { changes_between }
 import ../ipa/tiles { signs_between }
 import ../ipa/transcription { Sound }
 import ../session
+import ./change_list { ChangeList }
 
 pub view ChangeBar() {
   live later = max(session.position, 1)
@@ -30,14 +31,7 @@ view NeighborChanges(first: Sound, second: Sound, signs: [Text]) {
       </h2>
       if not signs.is_empty() { <small class="across">"across: {signs.join(", ")}"</small> }
     </div>
-    <dl>
-      for change in @changes key change.feature {
-        <div>
-          <dt class="eyebrow">{change.feature.label}</dt>
-          <dd><span class="muted">"{change.from} → "</span><mark>{change.to}</mark></dd>
-        </div>
-      }
-    </dl>
+    <ChangeList differences={@changes.map(change => change.labeled())}/>
     if (first.phones + second.phones).any(phone => phone.articulation is none) {
       <p class="muted">"An unknown letter can only be compared by its marks."</p>
     } else if @changes.is_empty() {

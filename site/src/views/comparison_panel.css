@@ -1,6 +1,6 @@
 header { display: flex; flex-wrap: wrap; gap: 0.3rem 0.75rem; align-items: center; }
 h2 { margin: 0; font: 600 1rem/1.4 var(--font-sans); }
-p, dd { margin: 0; }
+p { margin: 0; }
 .broad { display: flex; flex-wrap: wrap; gap: 0.1rem 0.75rem; align-items: center; margin-bottom: 0.6rem; }
 
 .line-up { display: flex; flex-wrap: wrap; gap: 0.35rem; align-items: start; margin: 0.6rem -4px 0.3rem; padding: 4px; }
@@ -52,4 +52,3 @@ p, dd { margin: 0; }
 }
 
 h3 { min-width: 5rem; margin: 0; font-size: 1.3rem; }
-dl { display: flex; flex-wrap: wrap; gap: 0.4rem 1.6rem; margin: 0; }

@@ -7,6 +7,7 @@ import ../compare/prosody { Prosody, written }
 import ../ipa/tiles { word_starts }
 import ../ipa/transcription { Sound }
 import ../session
+import ./change_list { ChangeList }
 
 // A phone shows no scroll bar, so a phrase is shown whole. A passage would push the explanation too
 // far down, and scrolls in a box.
@@ -158,14 +159,7 @@ view PairDetail(reference: Sound, mine: Sound) {
   if @differences.is_empty() {
     <p class="remark">"The same sound."</p>
   } else {
-    <dl>
-      for difference in @differences {
-        <div>
-          <dt class="eyebrow">{difference.label}</dt>
-          <dd><span class="muted">"{difference.from} → "</span><mark>{difference.to}</mark></dd>
-        </div>
-      }
-    </dl>
+    <ChangeList differences={@differences}/>
   }
 }
 
