@@ -72,7 +72,5 @@ fn stress_phrase(prosody: Prosody) -> Text {
 }
 
 fn tone_phrase(prosody: Prosody) -> Text {
-  if prosody.tone.is_empty() { "" } else { "tone {written(prosody.tone)}" }
+  if prosody.tone.is_empty() { "" } else { "tone {Text.from_chars(prosody.tone)}" }
 }
-
-pub fn written(symbols: [Char]) -> Text { symbols.map(symbol => "{symbol}").join("") }

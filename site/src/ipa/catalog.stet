@@ -55,7 +55,7 @@ pub fn search(query: Str) -> List<Entry> {
   })
 }
 
-fn symbols_found(query: Str) -> Text { search(query).map(entry => "{entry.symbol}").join("") }
+fn symbols_found(query: Str) -> Text { Text.from_chars(search(query).map(it => it.symbol)) }
 
 expect symbols_found("Voiced velar fric") == "ɣ"
 expect symbols_found("close-mid rounded") == "øɵo"

@@ -61,7 +61,7 @@ pub fn apply(fix: Fix, characters: [Character]) -> Text {
   composed(kept)
 }
 
-fn composed(symbols: [Char]) -> Text { unicode.nfc(symbols.map(symbol => "{symbol}").join("")) }
+fn composed(symbols: [Char]) -> Text { unicode.nfc(Text.from_chars(symbols)) }
 
 pub fn is_sure_lookalike(character: Character) -> Bool {
   character.suspicion is some(suspicion) and suspicion.is_sure

@@ -24,7 +24,7 @@ fn line_for(sound: Sound, number: Int) -> Line {
   Line {
     number,
     sound: sound.spelling(),
-    decomposed: sound.piece.characters.map(it => "{it.typed}").join(""),
+    decomposed: Text.from_chars(sound.piece.characters.map(it => it.typed)),
     name: sound.name(),
     voicing: value_of(sound, :voicing) else "unknown",
     place: value_of(sound, :place) else "unknown",

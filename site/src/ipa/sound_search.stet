@@ -34,7 +34,7 @@ fn is_part_of(word: Str, sound: Str) -> Bool {
 fn other_marks(all: Str, first: Str) -> List<Char>? {
   var others = all.char_list()
   for mark in first.chars { _ = others.remove(try others.find(mark)) }
-  if unicode.nfd(first + others.map(it => "{it}").join("")) == all { others } else { none }
+  if unicode.nfd(first + Text.from_chars(others)) == all { others } else { none }
 }
 
 fn is_combining(symbol: Char) -> Bool { unicode.mark_category(symbol) is not none }

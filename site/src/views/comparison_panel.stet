@@ -3,7 +3,7 @@ import widgets/list_keys
 import ../compare/comparison { Column, most_sounds, summary, tally }
 import ../compare/likeness { differences_between }
 import ../compare/optional_marks { read_against }
-import ../compare/prosody { Prosody, written }
+import ../compare/prosody { Prosody }
 import ../ipa/tiles { word_starts }
 import ../ipa/transcription { Sound }
 import ../session
@@ -134,7 +134,9 @@ view ColumnButton(
 }
 
 // The signs are shown round a dotted circle, as marks are.
-fn signs(prosody: Prosody) -> Text { "{written(prosody.stress)}◌{written(prosody.tone)}" }
+fn signs(prosody: Prosody) -> Text {
+  "{Text.from_chars(prosody.stress)}◌{Text.from_chars(prosody.tone)}"
+}
 
 view Detail(column: Column) {
   <div class="detail" aria-live="polite">
