@@ -87,6 +87,13 @@ pub spec fn accounts_for(problems: [Problem], segment: Segment, part: Part) -> B
   }
 }
 
+// Whether no problem is called a lookalike, nor a contradiction unless there is one.
+pub spec fn has_no_false_alarm(problems: [Problem], is_contradictory: Bool) -> Bool {
+  every problem in problems {
+    problem.severity != :lookalike and (problem.severity != :contradiction or is_contradictory)
+  }
+}
+
 pub spec fn has_contradiction(sound: Sound) -> Bool {
   has_contradictory_tie(sound)
     or sound.segments.any(segment => segment.parts.any(has_unusable_mark))

@@ -9,29 +9,21 @@ import ./parts { Marking, Part, parts_of }
 import ./phone { Phone }
 import ./problem { Fix, Problem, Severity, problem_at, removal, replacement }
 import ./reporting {
-  has_contradiction, has_contradictory_tie, has_unusable_mark, is_fully_reported, is_in_sound,
-  joining_keeps_reports, reports, reports_clash, reports_contradictions, reports_part,
-  reports_segment,
+  has_contradiction, has_contradictory_tie, has_no_false_alarm, has_unusable_mark,
+  is_fully_reported, is_in_sound, joining_keeps_reports, reports, reports_clash,
+  reports_contradictions, reports_part, reports_segment,
 }
 import ./ties { Segment, have_clashing_marks, is_contradictory_tie }
 import ./transcription { Sound }
 
 pub fn check_sound(sound: Sound) -> List<Problem> {
   claim is_fully_reported(sound, result)
-
-  // There's no false alarm.
-  claim every problem in result {
-    problem.severity != :lookalike
-      and (problem.severity != :contradiction or has_contradiction(sound))
-  }
+  claim has_no_false_alarm(result, has_contradiction(sound))
 
   var problems = List<Problem>()
   for at, segment in sound.segments {
     invariant every earlier in sound.segments[..at] { reports_segment(problems, earlier) }
-    invariant every problem in problems {
-      problem.severity != :lookalike
-        and (problem.severity != :contradiction or has_contradiction(sound))
-    }
+    invariant has_no_false_alarm(problems, has_contradiction(sound))
 
     found = check_segment(segment)
     proof joining_keeps_reports(problems, found)
@@ -45,10 +37,7 @@ pub fn check_sound(sound: Sound) -> List<Problem> {
 
 fn check_segment(segment: Segment) -> List<Problem> {
   claim reports_segment(result, segment)
-  claim every problem in result {
-    problem.severity != :lookalike
-      and (problem.severity != :contradiction or segment.parts.any(has_unusable_mark))
-  }
+  claim has_no_false_alarm(result, segment.parts.any(has_unusable_mark))
 
   var problems = List<Problem>()
   for at, part in segment.parts {
@@ -63,17 +52,14 @@ fn check_segment(segment: Segment) -> List<Problem> {
 fn check_part(segment: Segment, part: Part) -> List<Problem> {
   proved require segment.parts.has(part)
   claim reports_part(result, segment, part)
-  claim every problem in result {
-    problem.severity != :lookalike
-      and (problem.severity != :contradiction or has_unusable_mark(part))
-  }
+  claim has_no_false_alarm(result, has_unusable_mark(part))
 
-  check_markings(part)
+  check_known_marks(part)
     + segment.overruled(part).filter_map(mark => overruled_mark(mark, part))
     + part.unknown.map(character => unknown_mark(character, part))
 }
 
-fn check_markings(part: Part) -> List<Problem> {
+fn check_known_marks(part: Part) -> List<Problem> {
   claim reports_contradictions(result, part)
   claim every problem in result {
     problem.severity == :note or (problem.severity == :contradiction and has_unusable_mark(part))
@@ -101,7 +87,7 @@ fn check_markings(part: Part) -> List<Problem> {
     }
 
     problems += check_clashes(firsts[..at], marking, part)
-    if check_marking(marking, part) is some(found) { problems.push(found) }
+    if check_fit(marking, part) is some(found) { problems.push(found) }
   }
 
   problems + repeats.map(marking => {
@@ -148,7 +134,8 @@ fn check_clashes(earlier: [Marking], later: Marking, part: Part) -> List<Problem
   problems
 }
 
-fn check_marking(marking: Marking, part: Part) -> Problem? {
+// Says whether a mark doesn't suit its letter, or is an odd one for it.
+fn check_fit(marking: Marking, part: Part) -> Problem? {
   proved require part.markings.has(marking)
   claim if misfit(marking.mark, part.articulation(), part.marks()) is none {
     result is none or result?.severity == Severity.note
