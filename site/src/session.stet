@@ -30,13 +30,14 @@ pub live is_broad = @texts.is_broad
 pub live current_field = if @is_comparing { @last_used } else { Field.mine }
 pub live flagged = flagged_positions(@mine.problems)
 pub live comparison = compare(@reference.transcription, @mine.transcription, @is_broad)
-pub live count = @mine.transcription.sounds.size
+pub live sounds = @mine.transcription.sounds
+pub live count = @sounds.size
 pub live can_undo = @history.can_undo()
 pub live can_redo = @history.can_redo()
 
 // The text may have become shorter since a sound was chosen.
 pub live position = max(0, min(@wanted, @count - 1))
-pub live sound: Sound? = @mine.transcription.sounds.get(@position)
+pub live sound: Sound? = @sounds.get(@position)
 
 // A long transcription scrolls within its strip, so the chosen tile is brought into view.
 pub fn select(index: Int) {

@@ -15,8 +15,8 @@ pub type SoundMarks { pub readonly all: List<PlacedMark>, letter_count: Size, is
 pub fn marks_of(sound: Sound) -> SoundMarks {
   parts = sound.segments.flat_map(segment => segment.parts)
 
-  // A blend may imply a mark, as in [n͡d].
-  written = parts.flat_map(part => part.marks())
+  // A blend may imply a mark, as in [n͡d]. Asking Part.marks here would slow a long comparison.
+  written = parts.flat_map(part => part.shared + part.markings.map(it => it.mark))
   implied = sound.phones.flat_map(phone => phone.marks).filter(mark => not written.has(mark))
   var all = implied.map(mark => PlacedMark { mark: :known(mark), letter: 0 })
   for (source, mark) in parts.flat_map(part => typed_on(part, sound)) {

@@ -8,8 +8,8 @@ import ./change_list { ChangeList }
 pub view ChangeBar() {
   live later = max(session.position, 1)
 
-  first = session.mine.transcription.sounds.get(@later - 1) else return
-  second = session.mine.transcription.sounds.get(@later) else return
+  first = session.sounds.get(@later - 1) else return
+  second = session.sounds.get(@later) else return
 
   <NeighborChanges
     first={first}

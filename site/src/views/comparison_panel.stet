@@ -48,9 +48,7 @@ fn reference_sound(column: Column) -> Sound? {
   session.reference.transcription.sounds.get(try column.pairing.reference())
 }
 
-fn my_sound(column: Column) -> Sound? {
-  session.mine.transcription.sounds.get(try column.pairing.mine())
-}
+fn my_sound(column: Column) -> Sound? { session.sounds.get(try column.pairing.mine()) }
 
 view LineUp(columns: [Column]) {
   live chosen = session.chosen_among(columns)

@@ -6,7 +6,7 @@ import ../session
 import ./chart_scrolling { ChartScrolling }
 
 pub view ConsonantChart(sound: Sound) {
-  live used = slots_used(session.mine.transcription.sounds)
+  live used = slots_used(session.sounds)
   live grid = grid_for(@used.keys())
   live chosen = slots_of(sound)
 
@@ -77,7 +77,7 @@ view SlotView(slot: Slot, shown: Int?) {
 }
 
 view SoundSymbol(index: Int) {
-  sound = session.mine.transcription.sounds.get(index) else return
+  sound = session.sounds.get(index) else return
   name = sound.name()
 
   if index == session.position {

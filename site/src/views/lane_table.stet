@@ -5,7 +5,7 @@ import ../session
 pub view LaneTable() {
   if session.count < 2 { return }
 
-  sounds = session.mine.transcription.sounds
+  sounds = session.sounds
   stretch = stretch_around(session.position, session.count)
 
   <section class="panel lanes {sounds[session.position].kind().name}">

@@ -22,7 +22,7 @@ action copy_lines(lines: List<Line>) {
 pub view SoundTable() {
   var query = data_table.Query {}
   live sought = @query.filter_value(search_filter)
-  live lines = lines_for(session.mine.transcription.sounds)
+  live lines = lines_for(session.sounds)
   live found = search(@lines, @sought)
   live columns = [
     data_table.column("number", "No.", width: 70, numeric: true),

@@ -44,7 +44,7 @@ fn is_between_sounds(at: Size) -> Bool {
 view SoundTile(index: Int) {
   live is_current = index == session.position
 
-  sound = session.mine.transcription.sounds.get(index) else return
+  sound = session.sounds.get(index) else return
 
   <button
     id="sound-{index}"

@@ -12,7 +12,7 @@ const rows = [Height.close, Height.close_mid, Height.open_mid, Height.open]
 const columns = [Backness.front, Backness.central, Backness.back]
 
 pub view VowelChart(sound: Sound) {
-  live shown = letters_shown(session.mine.transcription.sounds, sound)
+  live shown = letters_shown(session.sounds, sound)
   live markers = place_markers(
     sound.phones,
     radius_for(sound.spelling(), 18.0),
@@ -112,7 +112,7 @@ view PlainLetter(letter: ChartLetter) {
 }
 
 view UsedLetter(letter: ChartLetter, index: Size) {
-  sound = session.mine.transcription.sounds[index]
+  sound = session.sounds[index]
 
   // Clicking it is only a shortcut for the mouse. The keyboard goes by the tiles.
   <g
