@@ -29,7 +29,7 @@ Empty the field with **Clear** (the ✕ button), and paste `[ˈt͡ʃʰi:z̥]`, w
 | i: | long close front unrounded vowel |
 | z̥ | voiceless alveolar fricative |
 
-Press the last tile, or move to it with the arrow keys. The page says of its ring, "The vocal folds stop vibrating." **What changes** lists voiced → voiceless, front → alveolar, vowel → fricative and long → normal. The colon is the one thing to check, and **Fix 1 lookalike** makes the text `[ˈt͡ʃʰiːz̥]`.
+Press the last tile. The page says of its ring, "The vocal folds stop vibrating." **What changes** lists voiced → voiceless, front → alveolar, vowel → fricative and long → normal. The colon is the one thing to check, and **Fix 1 lookalike** makes the text `[ˈt͡ʃʰiːz̥]`. Outside the field, the left and right arrow keys move along the tiles.
 
 ### Comparing two transcriptions
 
